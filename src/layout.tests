@@ -1,0 +1,52 @@
+fn labels(declarations: Str, keeps_stdio: Bool = false) -> Text {
+  words: List<Text> = declarations.words().map(word => "{word}")
+  parse(words, keeps_stdio).openings.map(opening => opening.label()).join(" ")
+}
+
+test labels {
+  ""                                  => ""
+  "4=append:log 0=read:in"            => "0=read:in 4=append:log"
+  "3=update:a=b:c"                    => "3=update:a=b:c"
+  "1=inherit:2 2=inherit:1 0=inherit" => "0=inherit:0 1=inherit:2 2=inherit:1"
+  "2147483647=read:in"                => "2147483647=read:in"
+}
+
+test "same shares an opening, in any order and through a chain" {
+  expect labels("1=same:2 2=same:7 7=write:log 3=same:1") == "1,2,3,7=write:log"
+  expect labels("1=inherit 5=inherit:1") == "1,5=inherit:1"
+}
+
+test "a file that's named twice is opened twice" {
+  expect labels("3=read:in 4=read:in 5=same:4") == "3=read:in 4,5=read:in"
+}
+
+test "the standard streams are only added where they aren't declared" {
+  expect labels("1=write:out 3=same:2", keeps_stdio: true)
+    == "0=inherit:0 1=write:out 2,3=inherit:2"
+}
+
+test "a malformed declaration is refused" {
+  text = each(
+    "3",
+    "=read:a",
+    "-1=read:a",
+    "+1=read:a",
+    "2147483648=read:a",
+    "3=read",
+    "3=read:",
+    "3=read:a\0b",
+    "3=same",
+    "3=same:x",
+    "3=inherit:",
+    "99999999999999999999=inherit",
+  )
+  expect labels(text) fails Problem.malformed(_)
+}
+
+test "a layout that contradicts itself is refused" {
+  expect labels("3=open:a") fails Problem.unknown_kind(_)
+  expect labels("3=read:a 03=read:a") fails Problem.declared_twice(3)
+  expect labels("3=same:4 4=same:5") fails Problem.shares_undeclared(4, 5)
+  expect labels("3=same:3") fails Problem.shares_in_circle(3)
+  expect labels("0=same:1 1=same:2 2=same:1") fails Problem.shares_in_circle(1)
+}
