@@ -1,7 +1,8 @@
 // The layout that an operator declares: which numbers the command gets, and where each leads.
 
-// A descriptor's number, which is a C int.
-pub type Fd = Int where 0 <= it <= 0x7fff_ffff
+pub const max_fd = 0x7fff_ffff  // A descriptor's number is a C int.
+
+pub type Fd = Int where 0 <= it <= max_fd
 
 // The ways to use a file, and the word that declares each.
 pub table Mode | word: Str {
