@@ -4,12 +4,20 @@ pub const max_fd = 0x7fff_ffff  // A descriptor's number is a C int.
 
 pub type Fd = Int where 0 <= it <= max_fd
 
-// The ways to use a file, and the word that declares each.
-pub table Mode | word: Str {
-  read         | "read"
-  write        | "write"
-  append       | "append"
-  update       | "update"
+pub table Access | can_read: Bool | can_write: Bool {
+  read           | true           | false
+  write          | false          | true
+  append         | false          | true
+  read_write     | true           | true
+  neither        | false          | false
+}
+
+// The ways to use a file, and the word that declares each. An input has to exist already.
+pub table Mode | word: Str | access: Access | is_input: Bool | truncates: Bool {
+  read         | "read"    | :read          | true           | false
+  write        | "write"   | :write         | false          | true
+  append       | "append"  | :append        | false          | false
+  update       | "update"  | :read_write    | true           | false
 }
 
 // Where an opening comes from: a file, or one of the launcher's own descriptors.

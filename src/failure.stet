@@ -1,0 +1,13 @@
+// Why the launcher gave up, in words for the operator.
+
+import ./kernel { Errno }
+
+// As with env and timeout, this sets the launcher's own failures apart from the command's.
+pub const launcher_failed: u8 = 125
+
+pub data Failure { message: Text, exit_code: u8 = launcher_failed }
+
+// Runs `work`, and says what `subject` it was about if a system call fails.
+pub fn about<R>(subject: Str, work: fn() -> R fails Errno) -> R {
+  work() catch errno { fail Failure { message: "{subject}: {errno.message()}" } }
+}

@@ -1,0 +1,87 @@
+// Opens the files of a layout, without truncating any.
+
+import system
+import ./failure { Failure, about }
+import ./kernel { Facts, Kernel }
+import ./layout { Fd, Layout, Mode, Opening }
+import ./truncation { Approval, Input, Output }
+
+// An opening's file, as the launcher holds it.
+pub data OpenFile { opening: Opening, fd: Fd, facts: Facts }
+
+// Outputs come last, so that a missing input is never created by one of them.
+type Stage = inherited | input | output
+
+fn stage_of(opening: Opening) -> Stage {
+  match opening.origin {
+    :inherited(_) => :inherited
+    :file(mode, _) => if mode.is_input { :input } else { :output }
+  }
+}
+
+// Returns them in the layout's order.
+pub fn open_all(declared: Layout) -> List<OpenFile> {
+  var files = List<OpenFile>()
+  for stage in Stage.all {
+    for opening in declared.openings {
+      if stage_of(opening) == stage { files.push(open(opening)) }
+    }
+  }
+
+  files.sort_by(file => file.opening.numbers[0])
+  files
+}
+
+fn open(opening: Opening) -> OpenFile {
+  label = opening.label()
+  fd = match opening.origin {
+    :inherited(from) if Kernel.is_inherited(from) => from
+    :inherited(from) => fail Failure { message: "{label}: descriptor {from} isn't open" }
+    :file(mode, path) => about(label, () => open_path(path, mode))
+  }
+
+  OpenFile { opening, fd, facts: about(label, () => Kernel.describe(fd)) }
+}
+
+fn open_path(path: Str, mode: Mode) -> Fd {
+  Kernel.open(system.raw_name_bytes(path), mode.access, creates: not mode.is_input)
+}
+
+fn OpenFile.is_input(self) -> Bool {
+  match @opening.origin {
+    :file(mode, _) => mode.is_input
+    :inherited(_) => @facts.access.can_read
+  }
+}
+
+// Only a regular file loses anything, so /dev/null or a terminal can be both read and written.
+fn OpenFile.is_truncated(self) -> Bool {
+  @opening.origin is :file(mode, _) and mode.truncates and @facts.file_type == :regular
+}
+
+// Fails if an output would truncate one of the layout's inputs, or one of `other_inputs`.
+pub fn approve_outputs(files: [OpenFile], other_inputs: [Input]) -> Approval {
+  claim if succeeds {
+    every output in files {
+      if output.opening.origin is :file(:write, _) and output.facts.file_type == :regular {
+        every input in files {
+          if input.opening.origin is :file(:read | :update, _)
+              or (input.opening.origin is :inherited(_)
+                and input.facts.access is :read | :read_write) {
+            input.facts.file != output.facts.file
+          }
+        } and every input in other_inputs { input.file != output.facts.file }
+      }
+    }
+  }
+
+  inputs = files.filter(file => file.is_input()).map(file => file.as_input())
+  outputs = files.filter(file => file.is_truncated()).map(file => file.as_output())
+  truncation.approve(inputs + other_inputs, outputs)
+}
+
+fn OpenFile.as_input(self) -> Input { Input { label: @opening.label(), file: @facts.file } }
+
+fn OpenFile.as_output(self) -> Output {
+  Output { label: @opening.label(), file: @facts.file, fd: @fd }
+}

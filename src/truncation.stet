@@ -1,0 +1,43 @@
+// The only code that truncates a file. Files are compared once they're open, and the descriptor
+// that was compared is the one that's truncated, so no link or rename can come in between.
+
+import ./failure { Failure, about }
+import ./kernel { FileId, Kernel }
+import ./layout { Fd }
+
+pub data Input { label: Text, file: FileId }
+pub data Output { label: Text, file: FileId, fd: Fd }
+
+// Outputs that are safe to truncate.
+pub type Approval { pub readonly inputs: List<Input>, pub readonly outputs: List<Output> }
+  claim are_apart(@inputs, @outputs)
+
+spec fn are_apart(inputs: [Input], outputs: [Output]) -> Bool {
+  every output in outputs {
+    every input in inputs { input.file != output.file }
+  }
+}
+
+pub fn approve(inputs: [Input], outputs: [Output]) -> Approval {
+  claim succeeds == are_apart(inputs, outputs)
+  claim if succeeds { result.inputs == inputs and result.outputs == outputs }
+
+  by_file = Map.of(inputs, input => (input.file, input.label))
+  for output in outputs {
+    if by_file.get(output.file) is some(input) {
+      fail Failure { message: "{output.label} would truncate the same file as {input}" }
+    }
+  }
+
+  Approval { inputs, outputs }
+}
+
+pub fn Approval.truncate(self) {
+  claim before Kernel.truncate(fd) {
+    any output in @outputs {
+      output.fd == fd and every input in @inputs { input.file != output.file }
+    }
+  }
+
+  for output in @outputs { about(output.label, () => Kernel.truncate(output.fd)) }
+}
