@@ -2,7 +2,7 @@
 
 import system
 import ./failure { Failure, about }
-import ./kernel { Facts, Kernel }
+import ./kernel { Facts, Descriptors }
 import ./layout { Fd, Layout, Mode, Opening }
 import ./truncation { Approval, Input, Output }
 
@@ -35,16 +35,16 @@ pub fn open_all(declared: Layout) -> List<OpenFile> {
 fn open(opening: Opening) -> OpenFile {
   label = opening.label()
   fd = match opening.origin {
-    :inherited(from) if Kernel.is_inherited(from) => from
+    :inherited(from) if Descriptors.is_inherited(from) => from
     :inherited(from) => fail Failure { message: "{label}: descriptor {from} isn't open" }
     :file(mode, path) => about(label, () => open_path(path, mode))
   }
 
-  OpenFile { opening, fd, facts: about(label, () => Kernel.describe(fd)) }
+  OpenFile { opening, fd, facts: about(label, () => Descriptors.describe(fd)) }
 }
 
 fn open_path(path: Str, mode: Mode) -> Fd {
-  Kernel.open(system.raw_name_bytes(path), mode.access, creates: not mode.is_input)
+  Descriptors.open(system.raw_name_bytes(path), mode.access, creates: not mode.is_input)
 }
 
 fn OpenFile.is_input(self) -> Bool {

@@ -9,7 +9,7 @@ type FakeFiles {
   truncated: List<u64> = [],
 }
 
-FakeFiles is Kernel {
+FakeFiles is Descriptors {
   fn open(edit self, path: [u8], access: Access, creates: Bool) -> Fd fails Errno {
     name = path.utf8_lossy()
     if not creates and not @inodes.has(name) { fail Errno { number: 2 } }
@@ -32,9 +32,11 @@ FakeFiles is Kernel {
   }
 
   fn truncate(edit self, fd: Fd) fails Errno { @truncated.push(@open[fd].0) }
+
+  forward identify
 }
 
-with Kernel = FakeFiles {}
+with Descriptors = FakeFiles {}
 
 fn prepare(declarations: Str) -> Text {
   words: List<Text> = declarations.words().map(word => "{word}")
@@ -42,14 +44,14 @@ fn prepare(declarations: Str) -> Text {
     return e.message
   }
 
-  "truncated {Kernel.truncated}"
+  "truncated {Descriptors.truncated}"
 }
 
 test "an output that's also an input is refused, by any name" {
   input = each("0=read:data", "0=read:link", "9=update:link", "0=inherit:0")
   expect prepare("1=write:other 2=write:data {input}")
     == "2=write:data would truncate the same file as {input}"
-  expect Kernel.truncated == []
+  expect Descriptors.truncated == []
 }
 
 test "an input may be appended to, and a device may be both" {
@@ -62,7 +64,7 @@ test "an output may be opened twice, and isn't an input" {
 
 test "a missing input isn't created by an output" {
   expect prepare("1=write:new 3=read:new").starts_with("3=read:new: ")
-  expect not Kernel.inodes.has("new")
+  expect not Descriptors.inodes.has("new")
 }
 
 test "a number that the launcher opened itself can't be inherited" {

@@ -2,7 +2,14 @@
 #include "stet.h"
 #include <errno.h>
 #include <fcntl.h>
+#include <semaphore.h>
+#include <signal.h>
+#include <sys/mman.h>
+#include <sys/prctl.h>
 #include <sys/stat.h>
+#include <sys/syscall.h>
+#include <sys/wait.h>
+#include <time.h>
 #include <unistd.h>
 
 static StetOutcome fail_with_errno(void) { return fail_with_Errno((Errno){.number = errno}); }
@@ -63,6 +70,119 @@ static StetOutcome kernel_describe(int64_t fd, StetOutcome ok(Facts)) {
   });
 }
 
+static StetOutcome kernel_identify(Bytes path, StetOutcome ok(FileId)) {
+  struct stat status;
+  if (stat(c_string(path), &status) < 0) return fail_with_errno();
+  return ok((FileId){.device = status.st_dev, .inode = status.st_ino});
+}
+
 static StetOutcome kernel_truncate(int64_t fd, StetOutcome ok(void)) {
   return TEMP_FAILURE_RETRY(ftruncate(fd, 0)) < 0 ? fail_with_errno() : ok();
+}
+
+// The child
+
+// This is in memory that the launcher shares with the child until its exec. A pipe would have been
+// one more descriptor than was declared.
+struct Child {
+  sem_t arranged, released;
+  int error;
+  pid_t pid;
+  bool is_released;
+};
+
+static bool follow_plan(Plan plan, IntList kept) {
+  for (size_t i = 0; i < plan.moves.size; i++) {
+    if (dup2(plan.moves.data[i].from, plan.moves.data[i].to) < 0) return false;
+  }
+  for (size_t i = 0; i < plan.closes.size; i++) {
+    Span span = plan.closes.data[i];
+    if (syscall(SYS_close_range, span.first, span.last, 0) < 0) return false;
+  }
+  for (size_t i = 0; i < kept.size; i++) {
+    if (fcntl(kept.data[i], F_SETFD, 0) < 0) return false;
+  }
+  return true;
+}
+
+// The launcher has other threads, so nothing here may allocate or take a lock.
+static _Noreturn void become_command(Child *child, pid_t launcher, const char *program, char **argv,
+                                     Plan plan, IntList kept) {
+  // Don't stay paused forever if the launcher is killed.
+  prctl(PR_SET_PDEATHSIG, SIGKILL);
+  if (getppid() != launcher) _exit(1);
+
+  if (!follow_plan(plan, kept)) child->error = errno;
+  sem_post(&child->arranged);
+  TEMP_FAILURE_RETRY(sem_wait(&child->released));
+
+  prctl(PR_SET_PDEATHSIG, 0);
+  sigset_t none;
+  sigemptyset(&none);
+  sigprocmask(SIG_SETMASK, &none, NULL);
+  execv(program, argv);
+  child->error = errno;
+  _exit(1);
+}
+
+// Returns 0 or an errno. It keeps looking in case the child was killed before it could answer.
+static int wait_until_arranged(Child *child) {
+  for (;;) {
+    struct timespec deadline;
+    clock_gettime(CLOCK_MONOTONIC, &deadline);
+    deadline.tv_sec += 1;
+    if (sem_clockwait(&child->arranged, CLOCK_MONOTONIC, &deadline) == 0) return child->error;
+
+    siginfo_t ended = {0};
+    if (waitid(P_PID, child->pid, &ended, WEXITED | WNOHANG | WNOWAIT) < 0) return errno;
+    if (ended.si_pid != 0) return ESRCH;
+  }
+}
+
+static void kernel_free_Child(Child *child) {
+  if (child->pid > 0 && !child->is_released) {
+    kill(child->pid, SIGKILL);
+    TEMP_FAILURE_RETRY(waitpid(child->pid, NULL, 0));
+  }
+  munmap(child, sizeof *child);
+}
+
+static StetOutcome kernel_Child_prepare(Bytes program, BytesList arguments, Plan plan, IntList kept,
+                                        StetOutcome ok(Child *)) {
+  char *path = c_string(program), **argv = stet_allocate((arguments.size + 1) * sizeof *argv);
+  for (size_t i = 0; i < arguments.size; i++) argv[i] = c_string(arguments.data[i]);
+
+  Child *child = mmap(NULL, sizeof *child, PROT_READ | PROT_WRITE, MAP_SHARED | MAP_ANONYMOUS, -1, 0);
+  if (child == MAP_FAILED) return fail_with_errno();
+  sem_init(&child->arranged, true, 0);
+  sem_init(&child->released, true, 0);
+
+  pid_t launcher = getpid(), pid = fork();
+  if (pid == 0) become_command(child, launcher, path, argv, plan, kept);
+  child->pid = pid;
+
+  int error = pid < 0 ? errno : wait_until_arranged(child);
+  if (error == 0) return ok(child);
+  kernel_free_Child(child);
+  return fail_with_Errno((Errno){.number = error});
+}
+
+static void kernel_Child_release(Child *child) {
+  child->is_released = true;
+  sem_post(&child->released);
+}
+
+static Ending ending_of(int status) {
+  if (WIFEXITED(status)) return (Ending){.kind = Ending_exited, .exited = WEXITSTATUS(status)};
+  return (Ending){.kind = Ending_killed, .killed = WTERMSIG(status)};
+}
+
+static StetOutcome kernel_Child_wait(Child *child, StetOutcome ok(Ending)) {
+  int status;
+  if (TEMP_FAILURE_RETRY(waitpid(child->pid, &status, 0)) < 0) return fail_with_errno();
+  return ok(ending_of(status));
+}
+
+static ErrnoOrNone kernel_Child_exec_error(Child *child) {
+  return (ErrnoOrNone){.is_some = child->error != 0, .value = {.number = child->error}};
 }

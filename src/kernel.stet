@@ -3,6 +3,7 @@
 
 import unix
 import ./layout { Access, Fd }
+import ./plan { Plan }
 
 pub data Errno { number: Int }
 
@@ -17,7 +18,14 @@ pub type FileType = regular | folder | stream | other
 // An open descriptor. Only a regular file has a position.
 pub data Facts { file: FileId, file_type: FileType, access: Access, size: Int, position: Int? }
 
-pub port Kernel {
+pub type Signal = Int where 1 <= it <= 127
+pub type Ending = exited(u8) | killed(Signal)
+
+// A fork of the launcher that's to become the command. Dropping it kills it, unless it was
+// released.
+pub foreign type Child
+
+pub port Descriptors {
   // Never truncates. Like all that the launcher opens, the descriptor is closed by an exec.
   open(path: [u8], access: Access, creates: Bool) -> Fd fails Errno
     require not path.has(0)
@@ -25,5 +33,21 @@ pub port Kernel {
   // Whether the launcher was started with `fd`, as opposed to having opened it.
   is_inherited(fd: Fd) -> Bool
   describe(fd: Fd) -> Facts fails Errno
+
+  identify(path: [u8]) -> FileId fails Errno
+    require not path.has(0)
+
   truncate(fd: Fd) fails Errno
+}
+
+pub port Children {
+  // Forks a child, which follows `plan`, makes sure that an exec won't close `kept`, and pauses.
+  Child.prepare(program: [u8], arguments: [List<u8>], plan: Plan, kept: [Fd]) -> Child fails Errno
+
+  // Lets the child exec its program.
+  Child.release(edit self)
+  Child.wait(self) -> Ending fails Errno
+
+  // Why the exec failed, if it did. This is only known once the child has ended.
+  Child.exec_error(self) -> Errno?
 }

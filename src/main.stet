@@ -1,33 +1,74 @@
 import cli
 import io
-import ./layout
+import ./failure { Failure, launcher_failed }
+import ./launch
+import ./layout { Layout }
 import ./plan
+import ./program
 
 // Starts a command with exactly the descriptors that you declare.
-type Command =
-  // print the moves that a layout needs, and open nothing
-  | plan(declarations: List<Text>, PlanOptions)
+type Action =
+  | run(RunOptions)    // start a command
+  | plan(PlanOptions)  // print the moves that a layout needs, and open nothing
 
-data PlanOptions {
+data RunOptions {
+  words: List<Word>,
   stdio: Bool,  // inherit any of 0, 1 and 2 that isn't declared
 }
 
-Command is cli.Cli
+type Word =
+  | word(cli.Setting)  // declarations such as 3=read:in.txt, then --, then the command
+  | dashes
 
-// As with env and timeout, this sets the launcher's own failures apart from the command's.
-const launcher_failed: u8 = 125
+data PlanOptions {
+  declarations: List<Text>,
+  stdio: Bool,  // inherit any of 0, 1 and 2 that isn't declared
+}
+
+Action is cli.Cli
+Word is cli.Cli { word as "WORD", dashes as "--" }
+PlanOptions is cli.Cli { declarations as "DECLARATION" }
 
 fn main() -> u8 {
-  command = cli.read<Command>("exactfd") catch e {
+  action = cli.read<Action>("exactfd") catch e {
     return if cli.report(e) == 0 { 0 } else { launcher_failed }
   }
 
-  :plan(declarations, options) = command
-  declared = layout.parse(declarations, options.stdio) catch problem {
-    io.print_error("exactfd: {problem.message()}")
-    return launcher_failed
+  match action {
+    :run(options) => run(options) catch e { report_failure(e) }
+    :plan(options) => print_plan(options) catch e { report_failure(e) }
+  }
+}
+
+fn report_failure(failure: Failure) -> u8 {
+  io.print_error("exactfd: {failure.message}")
+  failure.exit_code
+}
+
+fn read_layout(declarations: [Text], keeps_stdio: Bool) -> Layout {
+  layout.parse(declarations, keeps_stdio) catch problem {
+    fail Failure { message: problem.message() }
+  }
+}
+
+fn run(options: RunOptions) -> u8 {
+  var declarations = List<Text>(), command_line = List<Setting>(), is_past_dashes = false
+  for word in options.words {
+    match word {
+      :word(given) if is_past_dashes => command_line.push(given.setting())
+      :word(given) => declarations.push(given.text())
+      :dashes => is_past_dashes = true
+    }
   }
 
-  for line in plan.preview(declared) { Console.print(line) }
+  declared = read_layout(declarations, options.stdio)
+  match launch.run(declared, program.find(command_line)) {
+    :exited(code) => code
+    :killed(signal) => u8(128 + signal)
+  }
+}
+
+fn print_plan(options: PlanOptions) -> u8 {
+  for line in plan.preview(read_layout(options.declarations, options.stdio)) { Console.print(line) }
   0
 }

@@ -2,7 +2,7 @@
 // that was compared is the one that's truncated, so no link or rename can come in between.
 
 import ./failure { Failure, about }
-import ./kernel { FileId, Kernel }
+import ./kernel { FileId, Descriptors }
 import ./layout { Fd }
 
 pub data Input { label: Text, file: FileId }
@@ -33,11 +33,11 @@ pub fn approve(inputs: [Input], outputs: [Output]) -> Approval {
 }
 
 pub fn Approval.truncate(self) {
-  claim before Kernel.truncate(fd) {
+  claim before Descriptors.truncate(fd) {
     any output in @outputs {
       output.fd == fd and every input in @inputs { input.file != output.file }
     }
   }
 
-  for output in @outputs { about(output.label, () => Kernel.truncate(output.fd)) }
+  for output in @outputs { about(output.label, () => Descriptors.truncate(output.fd)) }
 }

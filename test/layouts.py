@@ -1,0 +1,109 @@
+#!/usr/bin/env python3
+"""The command gets exactly the declared descriptors, as seen from outside the launcher."""
+import os
+import random
+import signal
+import subprocess
+import unittest
+from support import Case, command_line, read, run, share_a_position, state_of, wait_for, write
+
+PAUSE = ["sh", "-c", "echo $$ > pid; kill -STOP $$"]
+
+
+class Layouts(Case):
+    def test_random_layouts(self):
+        for seed in range(150):
+            self.check_random_layout(random.Random(seed))
+
+    def check_random_layout(self, rng):
+        # The launcher inherits a file of its own at each of 0 to 9.
+        declarations, expected = [], {}
+        for number in rng.sample(range(14), rng.randrange(15)):
+            source = rng.randrange(10)
+            kind = rng.choice(["inherit", "inherit", "inherit", "append", "same"])
+            if kind == "same" and expected:
+                other = rng.choice(list(expected))
+                declarations.append(f"{number}=same:{other}")
+                expected[number] = expected[other]
+            elif kind == "append":
+                declarations.append(f"{number}=append:file{source}")
+                expected[number] = (f"file{source}", f"opened for {number}")
+            else:
+                declarations.append(f"{number}=inherit:{source}")
+                expected[number] = (f"file{source}", "inherited")
+        rng.shuffle(declarations)
+
+        redirections = " ".join(f"{fd}>>file{fd}" for fd in range(10))
+        shell = ["sh", "-c", f'exec "$@" {redirections}', "sh"]
+        launcher = subprocess.Popen(shell + command_line(declarations, PAUSE))
+        pid = self.pid_in("pid")
+        os.remove("pid")
+        wait_for(lambda: state_of(pid) == "T")
+        found = {int(fd): os.readlink(f"/proc/{pid}/fd/{fd}") for fd in os.listdir(f"/proc/{pid}/fd")}
+        self.assertEqual(found, {fd: os.path.abspath(name) for fd, (name, _) in expected.items()}, declarations)
+        for a in expected:
+            for b in expected:
+                self.assertEqual(share_a_position(pid, a, b), expected[a] == expected[b], declarations)
+        os.kill(pid, signal.SIGCONT)
+        self.assertEqual(launcher.wait(), 0)
+
+    def test_shared_and_separate_positions(self):
+        write("in", "one\ntwo\n")
+        script = "read a <&3; read b <&4; read c <&5; echo $a $b $c"
+        self.assertEqual(run("1=inherit 3=read:in 4=same:3 5=read:in", script).stdout, "one two one\n")
+
+    def test_ways_to_write(self):
+        for name in "abc":
+            write(name, "old text")
+        run("3=write:a 4=append:b 5=update:c 6=write:d", "for n in 3 4 5 6; do printf new >&$n; done")
+        self.assertEqual([read(name) for name in "abcd"], ["new", "old textnew", "new text", "new"])
+
+    def test_names_and_arguments_are_bytes(self):
+        run([b"1=write:\xff"], ["printf", "%s|", b"\xfe", "", "--stdio", "--", "-h"])
+        with open(b"\xff", "rb") as out:
+            self.assertEqual(out.read(), b"\xfe||--stdio|--|-h|")
+
+    def test_exit_codes(self):
+        self.assertEqual(run("", "exit 7").returncode, 7)
+        self.assertEqual(run("", "kill -PIPE $$").returncode, 141)
+        self.assertRefused(run("", ["no-such-command"]), "no-such-command: command not found", 127)
+        write("text", "not a program")
+        self.assertRefused(run("", ["./text"]), "./text: it isn't a program that you may run", 126)
+        os.chmod("text", 0o755)
+        self.assertRefused(run("", ["./text"]), "./text: exec format error", 126)
+
+    def test_the_launchers_own_descriptors_cannot_be_inherited(self):
+        for fd in range(3, 12):
+            self.assertRefused(run(f"0=inherit:{fd}", "true"), f"0=inherit:{fd}: descriptor {fd} isn't open")
+
+
+class Truncation(Case):
+    def test_an_input_is_never_truncated(self):
+        write("data", "precious")
+        write("other", "precious too")
+        os.link("data", "hard")
+        os.symlink("data", "soft")
+        os.symlink(".", "here")
+        for name in ["data", "hard", "soft", "here/here/soft", "/dev/stdin"]:
+            for source in ["0=read:data", "9=update:soft", "5=inherit:0"]:
+                with open("data") as data:
+                    result = run(f"1=write:other 3=write:{name} {source}", "touch ran", stdin=data)
+                self.assertRefused(result, f"3=write:{name} would truncate the same file as {source}")
+        self.assertEqual((read("data"), read("other")), ("precious", "precious too"))
+        self.assertFalse(os.path.exists("ran"))
+
+    def test_the_command_is_an_input(self):
+        write("script", "#!/bin/sh\n")
+        os.chmod("script", 0o755)
+        result = run("1=write:script", ["./script"])
+        self.assertRefused(result, "1=write:script would truncate the same file as the command ./script")
+
+    def test_no_refusal_truncates_an_output(self):
+        write("out", "precious")
+        for mistake in ["3=read:missing", "3=write:no/folder", "3=inherit:77", "2147483647=same:1", "x"]:
+            self.assertEqual(run(f"1=write:out {mistake}", "true").returncode, 125)
+        self.assertEqual(run("1=write:out", ["no-such-command"]).returncode, 127)
+        self.assertEqual(read("out"), "precious")
+
+
+unittest.main(failfast=True)

@@ -1,0 +1,84 @@
+"""What the scripts in this folder share. Each test runs in an empty folder of its own."""
+import ctypes
+import os
+import platform
+import signal
+import subprocess
+import tempfile
+import time
+import unittest
+from pathlib import Path
+
+PROGRAM = os.environ["PROGRAM"]
+PATIENCE = 30  # Seconds after which something that should be quick has hung.
+
+
+def command_line(layout, command):
+    words = layout.split() if isinstance(layout, str) else layout
+    return [PROGRAM, "run", *words, "--", *(["bash", "-c", command] if isinstance(command, str) else command)]
+
+
+def run(layout, command, **options):
+    """Runs a command, which is a line for bash or a list of words."""
+    streams = dict(stdin=subprocess.DEVNULL, stdout=subprocess.PIPE, stderr=subprocess.PIPE)
+    return subprocess.run(command_line(layout, command), text=True, timeout=PATIENCE, **streams | options)
+
+
+def wait_for(condition):
+    deadline = time.monotonic() + PATIENCE
+    while not (result := condition()):
+        assert time.monotonic() < deadline, "gave up waiting"
+        time.sleep(0.005)
+    return result
+
+
+def read(name):
+    return Path(name).read_text()
+
+
+def write(name, text):
+    Path(name).write_text(text)
+
+
+def state_of(pid):
+    return read(f"/proc/{pid}/stat").rpartition(")")[2].split()[0]
+
+
+def share_a_position(pid, first, second):
+    kcmp = {"x86_64": 312, "aarch64": 272}[platform.machine()]
+    order = ctypes.CDLL(None).syscall(kcmp, pid, pid, 0, first, second)
+    assert order >= 0
+    return order == 0
+
+
+class Case(unittest.TestCase):
+    def setUp(self):
+        folder = tempfile.TemporaryDirectory(dir=".")
+        self.addCleanup(folder.cleanup)
+        self.addCleanup(os.chdir, os.getcwd())
+        os.chdir(folder.name)
+
+    def start(self, layout, command, **options):
+        streams = dict(stdin=subprocess.DEVNULL, stdout=subprocess.DEVNULL, stderr=subprocess.PIPE)
+        launcher = subprocess.Popen(command_line(layout, command), text=True, **streams | options)
+        self.enterContext(launcher)
+        self.addCleanup(launcher.kill)
+        return launcher
+
+    def pid_in(self, name):
+        """Waits for a process to write its ID in a file, and kills it when the test ends."""
+        pid = int(wait_for(lambda: os.path.exists(name) and read(name)))
+        handle = os.pidfd_open(pid)
+        self.addCleanup(kill_and_close, handle)
+        return pid
+
+    def assertRefused(self, result, message, code=125):
+        self.assertEqual((result.returncode, result.stderr), (code, f"exactfd: {message}\n"))
+
+
+def kill_and_close(handle):
+    try:
+        signal.pidfd_send_signal(handle, signal.SIGKILL)
+    except ProcessLookupError:
+        pass
+    os.close(handle)
