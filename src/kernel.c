@@ -2,6 +2,7 @@
 #include "stet.h"
 #include <errno.h>
 #include <fcntl.h>
+#include <linux/kcmp.h>
 #include <semaphore.h>
 #include <signal.h>
 #include <sys/mman.h>
@@ -112,6 +113,10 @@ static _Noreturn void become_command(Child *child, pid_t launcher, const char *p
   prctl(PR_SET_PDEATHSIG, SIGKILL);
   if (getppid() != launcher) _exit(1);
 
+  // The runtime hides its process from the user's others, and the launcher has to look inside this
+  // fork. The exec would reset this anyway.
+  prctl(PR_SET_DUMPABLE, 1);
+
   if (!follow_plan(plan, kept)) child->error = errno;
   sem_post(&child->arranged);
   TEMP_FAILURE_RETRY(sem_wait(&child->released));
@@ -167,6 +172,8 @@ static StetOutcome kernel_Child_prepare(Bytes program, BytesList arguments, Plan
   return fail_with_Errno((Errno){.number = error});
 }
 
+static int64_t kernel_Child_pid(Child *child) { return child->pid; }
+
 static void kernel_Child_release(Child *child) {
   child->is_released = true;
   sem_post(&child->released);
@@ -185,4 +192,12 @@ static StetOutcome kernel_Child_wait(Child *child, StetOutcome ok(Ending)) {
 
 static ErrnoOrNone kernel_Child_exec_error(Child *child) {
   return (ErrnoOrNone){.is_some = child->error != 0, .value = {.number = child->error}};
+}
+
+// Comparison
+
+static Sharing kernel_compare(int64_t ours, int64_t pid, int64_t theirs) {
+  long order = syscall(SYS_kcmp, getpid(), pid, KCMP_FILE, ours, theirs);
+  if (order < 0) return errno == EBADF || errno == ESRCH ? Sharing_separate : Sharing_unknown;
+  return order == 0 ? Sharing_shared : Sharing_separate;
 }

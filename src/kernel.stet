@@ -18,6 +18,7 @@ pub type FileType = regular | folder | stream | other
 // An open descriptor. Only a regular file has a position.
 pub data Facts { file: FileId, file_type: FileType, access: Access, size: Int, position: Int? }
 
+pub type Pid = Int where 0 < it <= 0x7fff_ffff
 pub type Signal = Int where 1 <= it <= 127
 pub type Ending = exited(u8) | killed(Signal)
 
@@ -43,6 +44,7 @@ pub port Descriptors {
 pub port Children {
   // Forks a child, which follows `plan`, makes sure that an exec won't close `kept`, and pauses.
   Child.prepare(program: [u8], arguments: [List<u8>], plan: Plan, kept: [Fd]) -> Child fails Errno
+  Child.pid(self) -> Pid
 
   // Lets the child exec its program.
   Child.release(edit self)
@@ -50,4 +52,11 @@ pub port Children {
 
   // Why the exec failed, if it did. This is only known once the child has ended.
   Child.exec_error(self) -> Errno?
+}
+
+// Whether two descriptors are one opening. Some kernels and sandboxes won't say.
+pub type Sharing = shared | separate | unknown
+
+pub port Comparison {
+  compare(ours: Fd, pid: Pid, theirs: Fd) -> Sharing
 }

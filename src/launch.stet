@@ -7,8 +7,14 @@ import ./kernel { Child, Ending }
 import ./layout { Fd, Layout }
 import ./plan
 import ./program { Program }
+import ./truncation { Approval }
+import ./verify
 
 pub fn run(declared: Layout, command: Program) -> Ending {
+  // Nothing is truncated or run until the child is known to have the right descriptors.
+  claim before Approval.truncate(_) { verify.check returned _ }
+  claim before Child.release(_) { verify.check returned _ and Approval.truncate returned _ }
+
   check_numbers(declared)
   opened = files.open_all(declared)
   approval = files.approve_outputs(opened, [command.as_input()])
@@ -17,6 +23,7 @@ pub fn run(declared: Layout, command: Program) -> Ending {
     Child.prepare(command.path, command.arguments, plan.make(wanted), wanted.keys())
   })
 
+  _ = verify.check(child.pid(), wanted)
   approval.truncate()
   child.release()
   ending = about("can't wait for the command", () => child.wait())
