@@ -47,6 +47,10 @@ fn open_path(path: Str, mode: Mode) -> Fd {
   Descriptors.open(system.raw_name_bytes(path), mode.access, creates: not mode.is_input)
 }
 
+pub fn OpenFile.current_facts(self) -> Facts {
+  about(@opening.label(), () => Descriptors.describe(@fd))
+}
+
 fn OpenFile.is_input(self) -> Bool {
   match @opening.origin {
     :file(mode, _) => mode.is_input

@@ -3,14 +3,15 @@
 import unix
 import ./failure { Failure, about }
 import ./files { OpenFile }
-import ./kernel { Child, Ending }
+import ./kernel { Child, Facts }
 import ./layout { Fd, Layout }
 import ./plan
 import ./program { Program }
+import ./report { Change, FileUse, Report, Row, Usage }
 import ./truncation { Approval }
 import ./verify
 
-pub fn run(declared: Layout, command: Program) -> Ending {
+pub fn run(declared: Layout, command: Program) -> Report {
   // Nothing is truncated or run until the child is known to have the right descriptors.
   claim before Approval.truncate(_) { verify.check returned _ }
   claim before Child.release(_) { verify.check returned _ and Approval.truncate returned _ }
@@ -23,12 +24,28 @@ pub fn run(declared: Layout, command: Program) -> Ending {
     Child.prepare(command.path, command.arguments, plan.make(wanted), wanted.keys())
   })
 
-  _ = verify.check(child.pid(), wanted)
+  verified = verify.check(child.pid(), wanted)
   approval.truncate()
+  before = opened.map(file => file.current_facts())
   child.release()
   ending = about("can't wait for the command", () => child.wait())
   if child.exec_error() is some(errno) { fail command.exec_failure(errno) }
-  ending
+
+  var rows = List<Row>()
+  for at, file in opened {
+    rows.push(Row { opening: file.opening, usage: usage_of(before[at], file.current_facts()) })
+  }
+
+  Report { command: command.name, pid: child.pid(), ending, verified, rows }
+}
+
+// The launcher's copy of a descriptor shares its position with the command's.
+fn usage_of(before: Facts, after: Facts) -> Usage {
+  (some(start), some(end)) = (before.position, after.position) else return :unmeasured
+  :file(FileUse {
+    position: if before.access == :append { none } else { Change { before: start, after: end } },
+    size: Change { before: before.size, after: after.size },
+  })
 }
 
 fn check_numbers(declared: Layout) {

@@ -62,10 +62,9 @@ fn run(options: RunOptions) -> u8 {
   }
 
   declared = read_layout(declarations, options.stdio)
-  match launch.run(declared, program.find(command_line)) {
-    :exited(code) => code
-    :killed(signal) => u8(128 + signal)
-  }
+  report = launch.run(declared, program.find(command_line))
+  io.print_error(report.text().trim_end())
+  report.exit_code()
 }
 
 fn print_plan(options: PlanOptions) -> u8 {

@@ -58,6 +58,21 @@ class Layouts(Case):
         run("3=write:a 4=append:b 5=update:c 6=write:d", "for n in 3 4 5 6; do printf new >&$n; done")
         self.assertEqual([read(name) for name in "abcd"], ["new", "old textnew", "new text", "new"])
 
+    def test_the_report_says_how_each_was_used(self):
+        write("in", "one\ntwo\n")
+        write("out", "old text")
+        write("log", "old\n")
+        result = run("0=read:in 1=write:out 2=append:log 3=same:1 4=read:in 5=inherit:1",
+                     "read a; echo $a; echo x >&3; echo y >&2")
+        self.assertEqual(result.stderr.splitlines()[1:], [
+            "exactfd: it started with 6 descriptors, verified as declared",
+            "  0=read:in: position 0 -> 4, size stayed 8",
+            "  1,3=write:out: position 0 -> 6, size 0 -> 6",
+            "  2=append:log: size 4 -> 6",
+            "  4=read:in: position stayed 0, size stayed 8",
+            "  5=inherit:1: not measured, since it has no position",
+        ])
+
     def test_names_and_arguments_are_bytes(self):
         run([b"1=write:\xff"], ["printf", "%s|", b"\xfe", "", "--stdio", "--", "-h"])
         with open(b"\xff", "rb") as out:

@@ -1,0 +1,37 @@
+import ./layout
+
+fn row(declarations: [Text], usage: Usage) -> Row {
+  Row { opening: layout.parse(declarations).openings[0], usage }
+}
+
+fn report_of(rows: [Row]) -> Report {
+  Report { command: "job", pid: 7, ending: :exited(0), verified: :fully, rows }
+}
+
+test "each opening has a line" {
+  position = Change { before: 0, after: 4 }
+  grown = Change { before: 10, after: 15 }
+  expect report_of([
+    row(["0=read:in"], :file(FileUse { position, size: Change { before: 9, after: 9 } })),
+    row(["1=append:log", "2=same:1"], :file(FileUse { position: none, size: grown })),
+    row(["3=inherit:0"], :unmeasured),
+  ]).text() == """
+    exactfd: job (pid 7) exited with 0
+    exactfd: it started with 4 descriptors, verified as declared
+      0=read:in: position 0 -> 4, size stayed 9
+      1,2=append:log: size 10 -> 15
+      3=inherit:0: not measured, since it has no position
+
+    """
+}
+
+test "a signal is named, and gives a shell's exit code" {
+  killed = Report { ..report_of([]), ending: :killed(15) }
+  expect killed.text().starts_with("exactfd: job (pid 7) was killed by SIGTERM\n")
+  expect killed.exit_code() == 143
+}
+
+test "a name can't forge a line" {
+  text = report_of([row(["3=read:a\n  4=read:b\u{1b}[2J"], :unmeasured)]).text()
+  expect text.count("\n") == 3 and not text.has(0x1b)
+}
