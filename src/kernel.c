@@ -3,8 +3,11 @@
 #include <errno.h>
 #include <fcntl.h>
 #include <linux/kcmp.h>
+#include <poll.h>
 #include <semaphore.h>
 #include <signal.h>
+#include <stdatomic.h>
+#include <sys/eventfd.h>
 #include <sys/mman.h>
 #include <sys/prctl.h>
 #include <sys/stat.h>
@@ -179,17 +182,6 @@ static void kernel_Child_release(Child *child) {
   sem_post(&child->released);
 }
 
-static Ending ending_of(int status) {
-  if (WIFEXITED(status)) return (Ending){.kind = Ending_exited, .exited = WEXITSTATUS(status)};
-  return (Ending){.kind = Ending_killed, .killed = WTERMSIG(status)};
-}
-
-static StetOutcome kernel_Child_wait(Child *child, StetOutcome ok(Ending)) {
-  int status;
-  if (TEMP_FAILURE_RETRY(waitpid(child->pid, &status, 0)) < 0) return fail_with_errno();
-  return ok(ending_of(status));
-}
-
 static ErrnoOrNone kernel_Child_exec_error(Child *child) {
   return (ErrnoOrNone){.is_some = child->error != 0, .value = {.number = child->error}};
 }
@@ -200,4 +192,75 @@ static Sharing kernel_compare(int64_t ours, int64_t pid, int64_t theirs) {
   long order = syscall(SYS_kcmp, getpid(), pid, KCMP_FILE, ours, theirs);
   if (order < 0) return errno == EBADF || errno == ESRCH ? Sharing_separate : Sharing_unknown;
   return order == 0 ? Sharing_shared : Sharing_separate;
+}
+
+// Events
+
+static const int passed_on[] = {SIGHUP, SIGINT, SIGQUIT, SIGTERM, SIGUSR1, SIGUSR2};
+enum { passed_on_count = sizeof passed_on / sizeof *passed_on };
+
+static struct sigaction former_actions[passed_on_count];
+static atomic_uint from_keyboard, from_elsewhere;  // Each has a bit for each signal's number.
+static int wakeup = -1;
+
+static void note_signal(int number, siginfo_t *info, void *context) {
+  (void)context;
+  int saved_errno = errno;
+  bool is_typed = info->si_code == SI_KERNEL && (number == SIGINT || number == SIGQUIT);
+  atomic_fetch_or(is_typed ? &from_keyboard : &from_elsewhere, 1u << number);
+  eventfd_write(wakeup, 1);
+  errno = saved_errno;
+}
+
+static StetOutcome kernel_catch_signals(StetOutcome ok(void)) {
+  wakeup = eventfd(0, EFD_CLOEXEC | EFD_NONBLOCK);
+  if (wakeup < 0) return fail_with_errno();
+
+  struct sigaction action = {.sa_sigaction = note_signal, .sa_flags = SA_SIGINFO | SA_RESTART};
+  sigaction(SIGCHLD, &action, NULL);
+  for (int i = 0; i < passed_on_count; i++) {
+    sigaction(passed_on[i], NULL, &former_actions[i]);
+    if (former_actions[i].sa_handler != SIG_IGN) sigaction(passed_on[i], &action, NULL);
+  }
+  return ok();
+}
+
+static void kernel_restore_signals(void) {
+  for (int i = 0; i < passed_on_count; i++) sigaction(passed_on[i], &former_actions[i], NULL);
+}
+
+static CaughtList kernel_take_signals(void) {
+  eventfd_t count;
+  eventfd_read(wakeup, &count);
+  unsigned typed = atomic_exchange(&from_keyboard, 0), sent = atomic_exchange(&from_elsewhere, 0);
+
+  CaughtList caught = {0};
+  for (int i = 0; i < passed_on_count; i++) {
+    unsigned bit = 1u << passed_on[i];
+    if (typed & bit) stet_push(&caught, (Caught){.signal = passed_on[i], .is_from_keyboard = true});
+    if (sent & bit) stet_push(&caught, (Caught){.signal = passed_on[i], .is_from_keyboard = false});
+  }
+  return caught;
+}
+
+static StetOutcome kernel_send_signal(int64_t pid, int64_t number, StetOutcome ok(void)) {
+  return kill(pid, number) < 0 ? fail_with_errno() : ok();
+}
+
+static Ending ending_of(int status) {
+  if (WIFEXITED(status)) return (Ending){.kind = Ending_exited, .exited = WEXITSTATUS(status)};
+  return (Ending){.kind = Ending_killed, .killed = WTERMSIG(status)};
+}
+
+static StetOutcome kernel_reap(StetOutcome ok(Reaped)) {
+  int status;
+  pid_t pid = waitpid(-1, &status, WNOHANG | __WALL);
+  if (pid < 0) return errno == ECHILD ? ok((Reaped){.kind = Reaped_no_children}) : fail_with_errno();
+  if (pid == 0) return ok((Reaped){.kind = Reaped_all_running});
+  return ok((Reaped){.kind = Reaped_ended, .ended = {pid, ending_of(status)}});
+}
+
+static StetOutcome kernel_wait(StetOutcome ok(void)) {
+  struct pollfd watched = {.fd = wakeup, .events = POLLIN};
+  return poll(&watched, 1, -1) < 0 && errno != EINTR ? fail_with_errno() : ok();
 }

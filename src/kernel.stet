@@ -48,7 +48,6 @@ pub port Children {
 
   // Lets the child exec its program.
   Child.release(edit self)
-  Child.wait(self) -> Ending fails Errno
 
   // Why the exec failed, if it did. This is only known once the child has ended.
   Child.exec_error(self) -> Errno?
@@ -59,4 +58,22 @@ pub type Sharing = shared | separate | unknown
 
 pub port Comparison {
   compare(ours: Fd, pid: Pid, theirs: Fd) -> Sharing
+}
+
+pub data Caught { signal: Signal, is_from_keyboard: Bool }
+pub type Reaped = ended(Pid, Ending) | all_running | no_children
+
+pub port Events {
+  // Until `restore_signals`, those that would end the launcher are kept for `take_signals`. Any
+  // that it was started ignoring stay ignored.
+  catch_signals() fails Errno
+  restore_signals()
+  take_signals() -> List<Caught>
+  send_signal(pid: Pid, signal: Signal) fails Errno
+
+  // Collects one child that has ended, without waiting.
+  reap() -> Reaped fails Errno
+
+  // Returns once a signal has come or a child has ended since the last `take_signals`.
+  wait() fails Errno
 }

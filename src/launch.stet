@@ -3,11 +3,12 @@
 import unix
 import ./failure { Failure, about }
 import ./files { OpenFile }
-import ./kernel { Child, Facts }
+import ./kernel { Child, Events, Facts }
 import ./layout { Fd, Layout }
 import ./plan
 import ./program { Program }
 import ./report { Change, FileUse, Report, Row, Usage }
+import ./supervise
 import ./truncation { Approval }
 import ./verify
 
@@ -27,8 +28,10 @@ pub fn run(declared: Layout, command: Program) -> Report {
   verified = verify.check(child.pid(), wanted)
   approval.truncate()
   before = opened.map(file => file.current_facts())
+  about("can't catch signals", () => Events.catch_signals())
   child.release()
-  ending = about("can't wait for the command", () => child.wait())
+  ending = about("can't wait for the command", () => supervise.until_end(child.pid()))
+  Events.restore_signals()
   if child.exec_error() is some(errno) { fail command.exec_failure(errno) }
 
   var rows = List<Row>()

@@ -1,0 +1,58 @@
+#!/usr/bin/env python3
+"""Signals reach the command once, and the launcher lives to report."""
+import os
+import pty
+import signal
+import sys
+import unittest
+from support import PATIENCE, Case, command_line, read, run, wait_for
+
+SLEEP = "ulimit -c 0; echo $$ > pid; exec sleep 60"
+
+
+def ignore_some():
+    for number in [signal.SIGHUP, signal.SIGCHLD]:
+        signal.signal(number, signal.SIG_IGN)
+
+
+def restore_all():
+    for number in [signal.SIGHUP, signal.SIGINT, signal.SIGQUIT]:
+        signal.signal(number, signal.SIG_DFL)
+
+
+class Signals(Case):
+    def test_a_signal_is_passed_on(self):
+        for number in [signal.SIGTERM, signal.SIGINT, signal.SIGHUP, signal.SIGQUIT, signal.SIGUSR1]:
+            launcher = self.start("", SLEEP, preexec_fn=restore_all)
+            pid = self.pid_in("pid")
+            os.remove("pid")
+            wait_for(lambda: read(f"/proc/{pid}/comm") == "sleep\n")
+            launcher.send_signal(number)
+            self.assertEqual(launcher.wait(PATIENCE), 128 + number)
+            self.assertIn(f"was killed by {number.name}\n", launcher.stderr.read())
+
+    def test_ctrl_c_is_not_sent_again(self):
+        # This command leaves the terminal's group, so only the launcher could send it a SIGINT.
+        script = ("import os, time; os.setpgid(0, 0); print(os.getpid(), file=open('pid', 'w'), flush=True); "
+                  "time.sleep(60)")
+        launcher, terminal = pty.fork()
+        if launcher == 0:
+            restore_all()
+            line = command_line("--stdio", [sys.executable, "-c", script])
+            os.execv(line[0], line)
+        self.addCleanup(os.close, terminal)
+        self.pid_in("pid")
+        os.write(terminal, b"\x03")
+        self.assertEqual(os.read(terminal, 2), b"^C")
+        os.kill(launcher, signal.SIGTERM)
+        self.assertEqual(os.waitstatus_to_exitcode(os.waitpid(launcher, 0)[1]), 128 + signal.SIGTERM)
+
+    def test_the_command_ignores_what_its_caller_did_and_blocks_nothing(self):
+        result = run("--stdio", ["cat", "/proc/self/status"], preexec_fn=ignore_some)
+        masks = dict(line.split(":\t") for line in result.stdout.splitlines() if line.startswith("Sig"))
+        ignored = {number for number in range(1, 32) if int(masks["SigIgn"], 16) >> (number - 1) & 1}
+        self.assertEqual((result.returncode, int(masks["SigBlk"], 16)), (0, 0))
+        self.assertEqual(ignored & {signal.SIGHUP, signal.SIGPIPE, signal.SIGTERM}, {signal.SIGHUP})
+
+
+unittest.main(failfast=True)
