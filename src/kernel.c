@@ -8,6 +8,7 @@
 #include <signal.h>
 #include <stdatomic.h>
 #include <sys/eventfd.h>
+#include <sys/ioctl.h>
 #include <sys/mman.h>
 #include <sys/prctl.h>
 #include <sys/stat.h>
@@ -82,6 +83,42 @@ static StetOutcome kernel_identify(Bytes path, StetOutcome ok(FileId)) {
 
 static StetOutcome kernel_truncate(int64_t fd, StetOutcome ok(void)) {
   return TEMP_FAILURE_RETRY(ftruncate(fd, 0)) < 0 ? fail_with_errno() : ok();
+}
+
+// Streams
+
+static StetOutcome kernel_make_pipe(StetOutcome ok(IntIntTuple)) {
+  int ends[2];
+  return pipe2(ends, O_CLOEXEC) < 0 ? fail_with_errno() : ok((IntIntTuple){ends[0], ends[1]});
+}
+
+static StetOutcome kernel_make_nonblocking(int64_t fd, StetOutcome ok(void)) {
+  int flags = fcntl(fd, F_GETFL);
+  return flags < 0 || fcntl(fd, F_SETFL, flags | O_NONBLOCK) < 0 ? fail_with_errno() : ok();
+}
+
+static StetOutcome kernel_read(int64_t fd, StetOutcome ok(Chunk)) {
+  static uint8_t buffer[1 << 16];
+  ssize_t size = TEMP_FAILURE_RETRY(read(fd, buffer, sizeof buffer));
+  if (size < 0) return errno == EAGAIN ? ok((Chunk){.kind = Chunk_not_yet}) : fail_with_errno();
+  if (size == 0) return ok((Chunk){.kind = Chunk_end});
+  return ok((Chunk){.kind = Chunk_bytes, .bytes = {buffer, size}});
+}
+
+// The runtime blocks SIGPIPE and SIGXFSZ, so those come back as errors.
+static StetOutcome kernel_write(int64_t fd, Bytes bytes, StetOutcome ok(int64_t)) {
+  ssize_t size = TEMP_FAILURE_RETRY(write(fd, bytes.data, bytes.size));
+  if (size < 0) return errno == EAGAIN ? ok(0) : fail_with_errno();
+  return ok(size);
+}
+
+static StetOutcome kernel_count_unread(int64_t fd, StetOutcome ok(int64_t)) {
+  int count;
+  return ioctl(fd, FIONREAD, &count) < 0 ? fail_with_errno() : ok(count);
+}
+
+static StetOutcome kernel_close(int64_t fd, StetOutcome ok(void)) {
+  return close(fd) < 0 && errno != EINTR ? fail_with_errno() : ok();
 }
 
 // The child
@@ -230,8 +267,6 @@ static void kernel_restore_signals(void) {
 }
 
 static CaughtList kernel_take_signals(void) {
-  eventfd_t count;
-  eventfd_read(wakeup, &count);
   unsigned typed = atomic_exchange(&from_keyboard, 0), sent = atomic_exchange(&from_elsewhere, 0);
 
   CaughtList caught = {0};
@@ -260,7 +295,21 @@ static StetOutcome kernel_reap(StetOutcome ok(Reaped)) {
   return ok((Reaped){.kind = Reaped_ended, .ended = {pid, ending_of(status)}});
 }
 
-static StetOutcome kernel_wait(StetOutcome ok(void)) {
-  struct pollfd watched = {.fd = wakeup, .events = POLLIN};
-  return poll(&watched, 1, -1) < 0 && errno != EINTR ? fail_with_errno() : ok();
+static StetOutcome kernel_wait(WatchList watches, DurationOrNone timeout, StetOutcome ok(BoolList)) {
+  struct pollfd *polled = stet_allocate((watches.size + 1) * sizeof *polled);
+  for (size_t i = 0; i < watches.size; i++) {
+    Watch watch = watches.data[i];
+    polled[i] = (struct pollfd){.fd = watch.fd, .events = watch.is_for_writing ? POLLOUT : POLLIN};
+  }
+  polled[watches.size] = (struct pollfd){.fd = wakeup, .events = POLLIN};
+
+  struct timespec limit = {.tv_sec = timeout.value / 1000000, .tv_nsec = timeout.value % 1000000 * 1000};
+  int outcome = ppoll(polled, watches.size + 1, timeout.is_some ? &limit : NULL, NULL);
+  if (outcome < 0 && errno != EINTR) return fail_with_errno();
+
+  eventfd_t count;
+  if (polled[watches.size].revents) eventfd_read(wakeup, &count);
+  BoolList ready = {0};
+  for (size_t i = 0; i < watches.size; i++) stet_push(&ready, polled[i].revents != 0);
+  return ok(ready);
 }

@@ -41,6 +41,23 @@ pub port Descriptors {
   truncate(fd: Fd) fails Errno
 }
 
+pub type Chunk = bytes(List<u8>) | not_yet | end
+
+pub port Streams {
+  // Returns the end to read, and then the end to write.
+  make_pipe() -> (Fd, Fd) fails Errno
+  make_nonblocking(fd: Fd) fails Errno
+  read(fd: Fd) -> Chunk fails Errno
+
+  // Returns how many bytes were written, which is 0 if there's no room yet.
+  write(fd: Fd, bytes: [u8]) -> Size fails Errno
+    guarded claim if succeeds { result <= bytes.size }
+
+  // How many bytes are waiting in a pipe.
+  count_unread(fd: Fd) -> Size fails Errno
+  close(fd: Fd) fails Errno
+}
+
 pub port Children {
   // Forks a child, which follows `plan`, makes sure that an exec won't close `kept`, and pauses.
   Child.prepare(program: [u8], arguments: [List<u8>], plan: Plan, kept: [Fd]) -> Child fails Errno
@@ -61,6 +78,7 @@ pub port Comparison {
 }
 
 pub data Caught { signal: Signal, is_from_keyboard: Bool }
+pub data Watch { fd: Fd, is_for_writing: Bool }
 pub type Reaped = ended(Pid, Ending) | all_running | no_children
 
 pub port Events {
@@ -74,6 +92,7 @@ pub port Events {
   // Collects one child that has ended, without waiting.
   reap() -> Reaped fails Errno
 
-  // Returns once a signal has come or a child has ended since the last `take_signals`.
-  wait() fails Errno
+  // Returns which of `watches` are ready, once any is or the time is up. It also returns if a
+  // signal has come or a child has ended since the last call.
+  wait(watches: [Watch], timeout: Duration?) -> List<Bool> fails Errno
 }

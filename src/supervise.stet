@@ -8,7 +8,7 @@ pub fn until_end(command: Pid) -> Ending {
     pass_on_signals(command)
     match Events.reap() {
       :ended(pid, ending) => if pid == command { return ending }
-      :all_running => Events.wait()
+      :all_running => _ = Events.wait([], none)
       :no_children => panic("the command is a child until it's reaped")
     }
   }
