@@ -28,7 +28,7 @@ pub fn open_all(declared: Layout) -> List<OpenFile> {
     }
   }
 
-  files.sort_by(file => file.opening.numbers[0])
+  files.sort_by(file => file.opening.first_number())
   files
 }
 
@@ -67,9 +67,10 @@ fn OpenFile.is_truncated(self) -> Bool {
 pub fn approve_outputs(files: [OpenFile], other_inputs: [Input]) -> Approval {
   claim if succeeds {
     every output in files {
-      if output.opening.origin is :file(:write, _) and output.facts.file_type == :regular {
+      if output.opening.origin is :file(:write | :capture, _)
+          and output.facts.file_type == :regular {
         every input in files {
-          if input.opening.origin is :file(:read | :update, _)
+          if input.opening.origin is :file(:read | :update | :feed, _)
               or (input.opening.origin is :inherited(_)
                 and input.facts.access is :read | :read_write) {
             input.facts.file != output.facts.file

@@ -48,9 +48,10 @@ fn prepare(declarations: Str) -> Text {
 }
 
 test "an output that's also an input is refused, by any name" {
-  input = each("0=read:data", "0=read:link", "9=update:link", "0=inherit:0")
-  expect prepare("1=write:other 2=write:data {input}")
-    == "2=write:data would truncate the same file as {input}"
+  input = each("0=read:data", "0=feed:link", "0=read:link", "9=update:link", "0=inherit:0")
+  output = each("2=write:data", "2=capture:data")
+  expect prepare("1=write:other {output} {input}")
+    == "{output} would truncate the same file as {input}"
   expect Descriptors.truncated == []
 }
 

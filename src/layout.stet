@@ -18,6 +18,8 @@ pub table Mode | word: Str | access: Access | is_input: Bool | truncates: Bool {
   write        | "write"   | :write         | false          | true
   append       | "append"  | :append        | false          | false
   update       | "update"  | :read_write    | true           | false
+  feed         | "feed"    | :read          | true           | false
+  capture      | "capture" | :write         | false          | true
 }
 
 // Where an opening comes from: a file, or one of the launcher's own descriptors.
@@ -115,6 +117,8 @@ fn find_owner(
   for number in chain { owners[number] = owner }
   owner
 }
+
+pub fn Opening.first_number(self) -> Fd { @numbers[0] }
 
 // Names an opening as it was declared, as in "1,2=write:log".
 pub fn Opening.label(self) -> Text {

@@ -13,7 +13,8 @@ type Action =
 
 data RunOptions {
   words: List<Word>,
-  stdio: Bool,  // inherit any of 0, 1 and 2 that isn't declared
+  stdio: Bool,           // inherit any of 0, 1 and 2 that isn't declared
+  grace: Duration = 1s,  // how long descendants get to let go, once the command has ended
 }
 
 type Word =
@@ -62,9 +63,10 @@ fn run(options: RunOptions) -> u8 {
   }
 
   declared = read_layout(declarations, options.stdio)
-  report = launch.run(declared, program.find(command_line))
-  io.print_error(report.text().trim_end())
-  report.exit_code()
+  outcome = launch.run(declared, program.find(command_line), options.grace)
+  io.print_error(outcome.report.text().trim_end())
+  outcome.pipes.finish()
+  outcome.report.exit_code()
 }
 
 fn print_plan(options: PlanOptions) -> u8 {

@@ -2,6 +2,7 @@
 
 import printf
 import unix
+import ./failure { launcher_failed }
 import ./kernel { Ending, Pid }
 import ./layout { Opening }
 import ./verify { Verified }
@@ -11,14 +12,28 @@ pub data Report { command: Text, pid: Pid, ending: Ending, verified: Verified, r
 pub data Row { opening: Opening, usage: Usage }
 
 // The kernel keeps no count for a terminal, a device or someone else's pipe.
-pub type Usage = file(FileUse) | unmeasured
+pub type Usage = file(FileUse) | feed(FeedUse) | capture(CaptureUse) | unmeasured
 
 pub data Change { before: Int, after: Int }
 
 // A file that's appended to has no position worth giving.
 pub data FileUse { position: Change?, size: Change }
 
+pub data FeedUse { bytes_read: Int, was_all_read: Bool, error: Text? }
+
+// A capture `was_cut_off` if someone still had it open to write when the launcher stopped reading.
+pub data CaptureUse { bytes_written: Int, bytes_saved: Int, was_cut_off: Bool, error: Text? }
+
+fn Usage.has_failed(self) -> Bool {
+  match self {
+    :feed(feed) => feed.error is not none
+    :capture(capture) => capture.error is not none
+    :file(_) | :unmeasured => false
+  }
+}
+
 pub fn Report.exit_code(self) -> u8 {
+  if @rows.any(row => row.usage.has_failed()) { return launcher_failed }
   match @ending {
     :exited(code) => code
     :killed(signal) => u8(128 + signal)
@@ -55,10 +70,32 @@ fn Usage.text(self) -> Text {
       position = file.position else return "size {file.size.text()}"
       "position {position.text()}, size {file.size.text()}"
     }
+    :feed(feed) => feed.text()
+    :capture(capture) => capture.text()
     :unmeasured => "not measured, since it has no position"
   }
 }
 
+fn FeedUse.text(self) -> Text {
+  bytes = @bytes_read.with_noun("byte", "bytes")
+  if @error is some(error) { return "read {bytes}, and the rest couldn't be fed: {error}" }
+  if @was_all_read { "read {bytes}, which was all" } else { "read {bytes}, and left the rest" }
+}
+
+fn CaptureUse.text(self) -> Text {
+  written = @bytes_written.with_noun("byte", "bytes")
+  saved = @bytes_saved.with_commas()
+  if @error is some(error) {
+    return "wrote at least {written}, and only {saved} were saved: {error}"
+  }
+
+  var text = "wrote {written}"
+  if @bytes_saved < @bytes_written { text.add(" ({saved} delivered so far)") }
+  if @was_cut_off { text.add(", and was cut off while still open") }
+  text
+}
+
 fn Change.text(self) -> Text {
-  if @before == @after { "stayed {@before}" } else { "{@before} -> {@after}" }
+  before = @before.with_commas()
+  if @before == @after { "stayed {before}" } else { "{before} -> {@after.with_commas()}" }
 }

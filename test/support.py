@@ -24,6 +24,11 @@ def run(layout, command, **options):
     return subprocess.run(command_line(layout, command), text=True, timeout=PATIENCE, **streams | options)
 
 
+def rows(report):
+    """The report's lines about descriptors."""
+    return [line[2:] for line in report.splitlines() if line.startswith("  ")]
+
+
 def wait_for(condition):
     deadline = time.monotonic() + PATIENCE
     while not (result := condition()):

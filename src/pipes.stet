@@ -1,0 +1,111 @@
+// The pipes that the launcher makes. A feed is filled from its file, and a capture is emptied into
+// it.
+
+import ./failure { Failure, about }
+import ./files { OpenFile }
+import ./kernel { Errno, Streams }
+import ./layout { Fd, Opening }
+import ./relay { Relay, pump }
+import ./report { CaptureUse, FeedUse, Usage }
+
+// `relay` is a place in `Pipes.relays`.
+data Pipe { opening: Opening, is_feed: Bool, command_end: Fd, relay: Size }
+
+// The pipes are kept by their openings' first numbers.
+pub type Pipes { by_number: Map<Fd, Pipe> = Map(), relays: List<Relay> = [] }
+
+pub fn open_all(opened: [OpenFile]) -> Pipes {
+  var pipes = Pipes {}
+  for file in opened {
+    :file(mode, _) = file.opening.origin else continue
+    if mode is not :feed | :capture { continue }
+    if file.facts.file_type == :folder {
+      fail Failure { message: "{file.opening.label()}: is a directory" }
+    }
+
+    about(file.opening.label(), () => pipes.add(file, is_feed: mode == :feed))
+  }
+
+  pipes
+}
+
+fn Pipes.add(edit self, file: OpenFile, is_feed: Bool) {
+  (read_end, write_end) = Streams.make_pipe()
+  command_end = if is_feed { read_end } else { write_end }
+  pipe = Pipe { opening: file.opening, is_feed, command_end, relay: @relays.size }
+  @relays.push(if is_feed { Relay.new(file.fd, write_end) } else { Relay.new(read_end, file.fd) })
+  @by_number[file.opening.first_number()] = pipe
+}
+
+// The end that the command gets, if this opening is a pipe.
+pub fn Pipes.command_end(self, opening: Opening) -> Fd? {
+  @by_number.get(opening.first_number())?.command_end
+}
+
+// A capture would never end while the launcher could write to it. A feed's end is kept, to count
+// what the command leaves unread.
+pub fn Pipes.hand_over(self) {
+  for _, pipe in @by_number {
+    if not pipe.is_feed { Streams.close(pipe.command_end) }
+  }
+}
+
+pub fn Pipes.pump(edit self, timeout: Duration?) { pump(edit @relays, timeout) }
+
+pub fn Pipes.is_capturing(self) -> Bool {
+  @by_number.any((_, pipe) => @is_unfinished_capture(pipe))
+}
+
+fn Pipes.is_unfinished_capture(self, pipe: Pipe) -> Bool {
+  not pipe.is_feed and not @relays[pipe.relay].is_finished
+}
+
+// Stops feeding and capturing, and returns how each pipe was used, by its first number.
+pub fn Pipes.stop(edit self) -> Map<Fd, Usage> {
+  var usages = Map<Fd, Usage>()
+  for number, pipe in @by_number {
+    edit relay = @relays[pipe.relay]
+    usages[number] = if pipe.is_feed {
+      stop_feed(edit relay, pipe.command_end)
+    } else {
+      stop_capture(edit relay)
+    }
+  }
+
+  usages
+}
+
+fn stop_feed(edit relay: Relay, command_end: Fd) -> Usage {
+  relay.advance()  // The command may have read the last byte before the relay saw that it was.
+  unread = Streams.count_unread(command_end)
+  :feed(FeedUse {
+    bytes_read: relay.delivered - unread,
+    was_all_read: relay.supply == :ended and relay.delivered == relay.taken and unread == 0,
+    error: relay.error.map(errno => errno.message()),
+  })
+}
+
+fn stop_capture(edit relay: Relay) -> Usage {
+  relay.cut_off()
+  :capture(CaptureUse {
+    bytes_written: relay.taken,
+    bytes_saved: relay.delivered,
+    was_cut_off: relay.supply == :cut_off and relay.error is none,
+    error: relay.error.map(errno => errno.message()),
+  })
+}
+
+// Delivers what `stop` took from the captures, for as long as their files' readers take.
+pub fn Pipes.finish(take self) {
+  late = @by_number.values().filter(pipe => @is_unfinished_capture(pipe))
+  var relays = late.map(pipe => @relays[pipe.relay])
+  while relays.any(each => not each.is_finished) {
+    about("can't wait for a capture's reader", () => pump(edit relays, none))
+  }
+
+  for at, pipe in late {
+    if relays[at].error is some(errno) {
+      fail Failure { message: "{pipe.opening.label()}: output was lost: {errno.message()}" }
+    }
+  }
+}
