@@ -282,6 +282,10 @@ static StetOutcome kernel_send_signal(int64_t pid, int64_t number, StetOutcome o
   return kill(pid, number) < 0 ? fail_with_errno() : ok();
 }
 
+static StetOutcome kernel_adopt_orphans(StetOutcome ok(void)) {
+  return prctl(PR_SET_CHILD_SUBREAPER, 1) < 0 ? fail_with_errno() : ok();
+}
+
 static Ending ending_of(int status) {
   if (WIFEXITED(status)) return (Ending){.kind = Ending_exited, .exited = WEXITSTATUS(status)};
   return (Ending){.kind = Ending_killed, .killed = WTERMSIG(status)};

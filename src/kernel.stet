@@ -89,6 +89,9 @@ pub port Events {
   take_signals() -> List<Caught>
   send_signal(pid: Pid, signal: Signal) fails Errno
 
+  // From now on, a descendant whose parent ends becomes the launcher's child.
+  adopt_orphans() fails Errno
+
   // Collects one child that has ended, without waiting.
   reap() -> Reaped fails Errno
 

@@ -45,3 +45,50 @@ fn field(text: Str, name: Str) -> Text? {
 
   none
 }
+
+// A process, as /proc/PID/stat describes it. Its ID may be reused, but not with its `start_time`.
+pub data Status { pid: Pid, name: Text, parent: Int, start_time: u64, is_zombie: Bool }
+
+// Leaves out those that end meanwhile, and those that the system hides from this user.
+pub fn processes() -> List<Status> {
+  var found = List<Status>()
+  for pid in list_pids("/proc") {
+    path: Path = "/proc/{pid}/stat"
+    bytes = io.read(path) catch e {
+      if e.reason is :denied or is_gone(pid, e) { continue }
+      fail e
+    }
+
+    found.push(parse_status(pid, bytes.utf8_lossy()) else fail io.error(path, :invalid))
+  }
+
+  found
+}
+
+// Whether a failure to read about a process only means that it, or its descriptor, has gone.
+pub fn is_gone(pid: Pid, error: io.Error) -> Bool {
+  error.reason is :missing or not io.exists("/proc/{pid}/stat")
+}
+
+// A thread that has the process's descriptors. The first one loses them if it ends before the rest.
+pub fn live_thread(process: Status) -> Pid? {
+  if not process.is_zombie { return process.pid }
+  copy list_pids("/proc/{process.pid}/task").first_where(thread => thread != process.pid)
+}
+
+fn list_pids(folder: Path) -> List<Pid> {
+  io.list_names(folder).filter_map(name => Pid.of(try name.to_int())).sorted()
+}
+
+// A process chooses its own name, which may have spaces and parentheses.
+fn parse_status(pid: Pid, text: Str) -> Status? {
+  (front, back) = text.cut_last(')')
+  fields = (try back).words().list()
+  Status {
+    pid,
+    name: try front.cut('(').1,
+    parent: try (try fields.get(1)).to_int(),
+    start_time: try (try fields.get(19)).to_u64(),
+    is_zombie: (try fields.first()) is "Z" | "X",
+  }
+}

@@ -11,3 +11,10 @@ test "a descriptor's entry is read" {
 test "an entry with no inode, as before Linux 5.14, isn't guessed at" {
   expect parse_entry("pos:\t0\nflags:\t0100000\nmnt_id:\t28\n") is none
 }
+
+test "a process can't pass for another's child by its name" {
+  line = "42 (a) S 1 (b\n) Z 7 42 42 0 -1 4194304 90 0 0 0 0 0 0 0 20 0 1 0 555 8192 100\n"
+  expect parse_status(42, line)
+    == Status { pid: 42, name: "a) S 1 (b\n", parent: 7, start_time: 555, is_zombie: true }
+  expect parse_status(42, "42 (a) S 7") is none
+}

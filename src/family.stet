@@ -1,0 +1,40 @@
+// Tells the command's descendants from all the other processes. The launcher adopts orphans, so
+// they stay below it even if they start a new session or their parents end.
+
+import unix
+import ./failure { Failure, about }
+import ./kernel { Events, Pid }
+import ./proc { Status }
+
+// `strangers` has the ID and start time of each process that was below the launcher before the
+// command was. A shell leaves those when it execs the launcher, as for a >(command).
+pub type Family { launcher: Int, strangers: Set<(Pid, u64)> = Set() }
+
+// Call this before the command is forked.
+pub fn begin() -> Family {
+  everyone = Family { launcher: Process.pid() }
+  first = about("can't adopt the command's orphans", () => {
+    Events.adopt_orphans()
+    Events.reap()
+  })
+
+  if first == :no_children { return everyone }
+  table = proc.processes() catch e { fail Failure { message: "can't list the processes: {e}" } }
+  earlier = everyone.members(table).map(process => (process.pid, process.start_time))
+  Family { ..everyone, strangers: Set.of(earlier) }
+}
+
+// The table isn't read in an instant, so a reused ID can make a circle in it.
+pub fn Family.members(self, table: [Status]) -> List<Status> {
+  var children = table.group_by(process => process.parent)
+  var found = List<Status>(), parents: List<Int> = [@launcher]
+  while parents.pop() is some(parent) {
+    for child in children.swap_remove(parent) else [] {
+      if child.pid == @launcher or @strangers.has((child.pid, child.start_time)) { continue }
+      parents.push(child.pid)
+      found.push(child)
+    }
+  }
+
+  found.sorted_by(process => process.pid)
+}
