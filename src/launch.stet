@@ -2,11 +2,14 @@
 
 import unix
 import ./failure { Failure, about }
+import ./family
 import ./files { OpenFile }
-import ./kernel { Child, Events, Facts }
-import ./layout { Fd, Layout }
+import ./holders { Findings, Search, Target }
+import ./kernel { Child, Events, Facts, Streams }
+import ./layout { Fd, Layout, Opening }
 import ./pipes { Pipes }
 import ./plan
+import ./proc
 import ./program { Program }
 import ./report { Change, FileUse, Report, Row, Usage }
 import ./supervise
@@ -26,38 +29,80 @@ pub fn run(declared: Layout, command: Program, grace: Duration) -> Outcome {
   approval = files.approve_outputs(opened, [command.as_input()])
   var piped = pipes.open_all(opened)
   wanted = sources_by_number(opened, piped)
+  search = Search.new(family.begin(), opened.map(file => target_of(file, piped)))
   var child = about("can't arrange the descriptors", () => {
     Child.prepare(command.path, command.arguments, plan.make(wanted), wanted.keys())
   })
 
   verified = verify.check(child.pid(), wanted)
   about("can't get ready to watch the command", () => {
-    piped.hand_over()
+    hand_over(opened, piped)
     Events.catch_signals()
   })
 
   approval.truncate()
-  before = opened.map(file => file.current_facts())
+  before = measure(opened, piped)
   child.release()
   ending = about("can't watch the command", () => supervise.until_end(child.pid(), edit piped))
   if child.exec_error() is some(errno) { fail command.exec_failure(errno) }
 
-  pipe_usages = about("can't watch the command's pipes", () => {
-    supervise.linger(grace, edit piped)
-    piped.stop()
-  })
-
+  // The search comes first, since a holder may die of SIGPIPE once its capture is stopped.
+  findings = about("can't watch the descendants", () => supervise.linger(grace, search, edit piped))
+  var usages = about("can't stop the pipes", () => piped.stop())
   Events.restore_signals()
-  var rows = List<Row>()
-  for at, file in opened {
-    usage =
-      pipe_usages.get(file.opening.first_number()) else usage_of(before[at], file.current_facts())
-    rows.push(Row { opening: file.opening, usage })
+  for first, after in measure(opened, piped) { usages[first] = usage_of(before[first], after) }
+
+  report = Report {
+    command: command.name,
+    pid: child.pid(),
+    ending,
+    verified,
+    rows: opened.map(file => row_of(file.opening, usages, findings)),
+    hidden: findings.hidden,
+    was_search_complete: findings.is_complete,
   }
 
-  Outcome {
-    report: Report { command: command.name, pid: child.pid(), ending, verified, rows },
-    pipes: piped,
+  Outcome { report, pipes: piped }
+}
+
+fn target_of(file: OpenFile, piped: Pipes) -> Target {
+  pipe = piped.command_end(file.opening)
+  entry = proc.own_entry(pipe else file.fd) catch e {
+    fail Failure { message: "{file.opening.label()}: {e}" }
+  }
+
+  is_stream = pipe is not none or file.facts.file_type == :stream
+  Target { opening: file.opening, entry, own_copy: if is_stream { none } else { file.fd } }
+}
+
+// If the command closes a stream, whoever is at the other end should find out at once. So the
+// launcher closes its own copies, apart from its standard error, which is for its messages.
+fn hand_over(opened: [OpenFile], piped: Pipes) {
+  piped.hand_over()
+  for file in opened {
+    is_direct = piped.command_end(file.opening) is none
+    if is_direct and file.facts.file_type == :stream and file.fd != 2 { Streams.close(file.fd) }
+  }
+}
+
+// Describes the regular files that the command gets directly, by their openings' first numbers.
+fn measure(opened: [OpenFile], piped: Pipes) -> Map<Fd, Facts> {
+  var facts = Map<Fd, Facts>()
+  for file in opened {
+    if file.facts.file_type == :regular and piped.command_end(file.opening) is none {
+      facts[file.opening.first_number()] = file.current_facts()
+    }
+  }
+
+  facts
+}
+
+fn row_of(opening: Opening, usages: Map<Fd, Usage>, findings: Findings) -> Row {
+  first = opening.first_number()
+  Row {
+    opening,
+    usage: usages.get(first) else :unmeasured,
+    holders: findings.holders.get(first) else [],
   }
 }
 

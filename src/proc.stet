@@ -67,7 +67,7 @@ pub fn processes() -> List<Status> {
 
 // Whether a failure to read about a process only means that it, or its descriptor, has gone.
 pub fn is_gone(pid: Pid, error: io.Error) -> Bool {
-  error.reason is :missing or not io.exists("/proc/{pid}/stat")
+  error.reason is :missing or not (io.exists("/proc/{pid}/stat") catch _ { true })
 }
 
 // A thread that has the process's descriptors. The first one loses them if it ends before the rest.

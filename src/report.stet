@@ -3,13 +3,22 @@
 import printf
 import unix
 import ./failure { launcher_failed }
+import ./holders { Descendant, Holder }
 import ./kernel { Ending, Pid }
 import ./layout { Opening }
 import ./verify { Verified }
 
-pub data Report { command: Text, pid: Pid, ending: Ending, verified: Verified, rows: List<Row> }
+pub data Report {
+  command: Text,
+  pid: Pid,
+  ending: Ending,
+  verified: Verified,
+  rows: List<Row>,
+  hidden: List<Descendant> = [],
+  was_search_complete: Bool = true,
+}
 
-pub data Row { opening: Opening, usage: Usage }
+pub data Row { opening: Opening, usage: Usage, holders: List<Holder> = [] }
 
 // The kernel keeps no count for a terminal, a device or someone else's pipe.
 pub type Usage = file(FileUse) | feed(FeedUse) | capture(CaptureUse) | unmeasured
@@ -48,10 +57,29 @@ pub fn Report.text(self) -> Text {
     "exactfd: it started with {count}, verified as declared{caveat}",
   ]
 
-  for row in @rows { lines.push("  {row.opening.label()}: {row.usage.text()}") }
+  for row in @rows { lines.append(row.lines()) }
+  for process in @hidden {
+    lines.push("exactfd: {process.name} (pid {process.pid}) lingers, and can't be looked inside")
+  }
+
+  if not @was_search_complete { lines.push("exactfd: the search for holders was cut short") }
 
   // No name may add a line, or send codes to the terminal.
   lines.map(line => "{printf.replace_control_chars(line)}\n").join("")
+}
+
+fn Row.lines(self) -> List<Text> {
+  var lines: List<Text> = ["  {@opening.label()}: {@usage.text()}"]
+  for holder in @holders {
+    numbers = holder.descriptors.map(fd => "{fd}").join(",")
+    lines.push("    still held by {holder.name} (pid {holder.pid}) as {numbers}")
+  }
+
+  if @holders.is_empty() and @usage is :capture(capture) and capture.was_cut_off {
+    lines.push("    still held by a process that wasn't found among the descendants")
+  }
+
+  lines
 }
 
 fn describe(ending: Ending) -> Text {

@@ -35,3 +35,18 @@ test "a name can't forge a line" {
   text = report_of([row(["3=read:a\n  4=read:b\u{1b}[2J"], :unmeasured)]).text()
   expect text.count("\n") == 3 and not text.has(0x1b)
 }
+
+test "it admits what the search couldn't see" {
+  capture = CaptureUse { bytes_written: 1, bytes_saved: 1, was_cut_off: true, error: none }
+  expect Report {
+    ..report_of([row(["3=capture:out"], :capture(capture))]),
+    hidden: [Descendant { pid: 9, name: "agent" }],
+    was_search_complete: false,
+  }.text().lines()[2..]
+    == [
+      "  3=capture:out: wrote 1 byte, and was cut off while still open",
+      "    still held by a process that wasn't found among the descendants",
+      "exactfd: agent (pid 9) lingers, and can't be looked inside",
+      "exactfd: the search for holders was cut short",
+    ]
+}

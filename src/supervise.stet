@@ -1,8 +1,11 @@
 // Looks after the command while it runs.
 
 import io
+import ./holders { Findings, Search }
 import ./kernel { Ending, Events, Pid }
 import ./pipes { Pipes }
+
+const search_interval = 25ms
 
 pub fn until_end(command: Pid, edit pipes: Pipes) -> Ending {
   loop {
@@ -15,12 +18,38 @@ pub fn until_end(command: Pid, edit pipes: Pipes) -> Ending {
   }
 }
 
-// Gives whatever the command left behind until `grace` is over to close its pipes. A signal ends
-// that at once.
-pub fn linger(grace: Duration, edit pipes: Pipes) {
+// Gives whatever the command left behind until `grace` is over to let go, and returns who hasn't.
+// A signal ends the grace at once.
+pub fn linger(grace: Duration, search: Search, edit pipes: Pipes) -> Findings {
   deadline = Clock.monotonic() + grace
-  while pipes.is_capturing() and Events.take_signals().is_empty() {
-    left = deadline - Clock.monotonic()
+  loop {
+    has_children = reap_orphans(deadline)
+    is_over = Clock.monotonic() >= deadline or not Events.take_signals().is_empty()
+    if is_over or not pipes.is_capturing() {
+      findings = if has_children { search.run() } else { Findings {} }
+      if is_over or findings.is_clear() or Clock.monotonic() >= deadline { return findings }
+    }
+
+    pump_until(min(deadline, Clock.monotonic() + search_interval), edit pipes)
+  }
+}
+
+// Returns whether the launcher may still have children.
+fn reap_orphans(deadline: MonotonicTime) -> Bool {
+  loop {
+    match Events.reap() {
+      :ended(_, _) => if Clock.monotonic() >= deadline { return true }
+      :all_running => return true
+      :no_children => return false
+    }
+  }
+}
+
+// Returns early if the last capture ends.
+fn pump_until(until: MonotonicTime, edit pipes: Pipes) {
+  was_capturing = pipes.is_capturing()
+  while pipes.is_capturing() == was_capturing {
+    left = until - Clock.monotonic()
     if left <= 0s { return }
     pipes.pump(left)
   }

@@ -1,0 +1,109 @@
+// Finds the descendants that still hold the layout's openings, at whatever numbers.
+
+import io
+import ./family { Family }
+import ./kernel { Comparison, Pid }
+import ./layout { Fd, Opening }
+import ./proc { Entry, Node, Status }
+
+// An opening to look for. A pipe or a socket is known by its inode, even if it was opened again
+// through /dev/fd. Anything else is compared with `own_copy`, since others may open the same file.
+pub data Target { opening: Opening, entry: Entry, own_copy: Fd? }
+
+pub data Descendant { pid: Pid, name: Text }
+pub data Holder { pid: Pid, name: Text, descriptors: List<Fd> }
+
+// `holders` is kept by the openings' first numbers. `hidden` has the descendants that this user may
+// not look inside.
+pub data Findings {
+  holders: Map<Fd, List<Holder>> = Map(),
+  hidden: List<Descendant> = [],
+  is_complete: Bool = true,
+}
+
+pub fn Findings.is_clear(self) -> Bool {
+  @holders.is_empty() and @hidden.is_empty() and @is_complete
+}
+
+// Descendants can multiply faster than they're searched, so these bound a search.
+const time_limit = 5s
+const max_passes = 4
+
+pub type Search {
+  family: Family,
+  by_number: Map<Fd, Frozen<Target>>,
+  by_node: Map<Node, List<Frozen<Target>>>,
+}
+
+pub fn Search.new(family: Family, targets: [Target]) -> Search {
+  var search = Search { family, by_number: Map(), by_node: Map() }
+  for target in targets {
+    shared = Frozen.of(target)
+    for number in target.opening.numbers { search.by_number[number] = shared }
+    search.by_node.get_or_insert(target.entry.node, []).push(shared)
+  }
+
+  search
+}
+
+// A process can fork and end between being listed and being looked at, as a daemon does. So this
+// lists them again until it finds no new ones.
+pub fn Search.run(self) -> Findings {
+  deadline = Clock.monotonic() + time_limit
+  var findings = Findings {}, seen = Set<Pid>()
+  for _ in 0..max_passes {
+    table = proc.processes() catch _ { return Findings { ..findings, is_complete: false } }
+    unseen = @family.members(table).filter(process => not seen.has(process.pid))
+    if unseen.is_empty() { return findings }
+
+    for process in unseen {
+      if Clock.monotonic() > deadline { return Findings { ..findings, is_complete: false } }
+      seen.add(process.pid)
+      @inspect(process, deadline, edit findings) catch e {
+        if proc.is_gone(process.pid, e) { continue }
+        findings.hidden.push(Descendant { pid: process.pid, name: process.name })
+      }
+    }
+  }
+
+  Findings { ..findings, is_complete: false }
+}
+
+fn Search.inspect(self, process: Status, deadline: MonotonicTime, edit findings: Findings) {
+  thread = proc.live_thread(process) else return
+  var held = Map<Fd, List<Fd>>()
+  for fd in proc.descriptors(thread) {
+    if Clock.monotonic() > deadline {
+      findings.is_complete = false
+      break
+    }
+
+    entry = proc.entry(thread, fd) catch io.Error { reason: :missing, .. } { continue }
+    if @opening_of(thread, fd, entry) is some(first) { held.get_or_insert(first, []).push(fd) }
+  }
+
+  for first, descriptors in held {
+    holder = Holder { pid: process.pid, name: process.name, descriptors }
+    findings.holders.get_or_insert(first, []).push(holder)
+  }
+}
+
+// Several openings may fit, as when 0, 1 and 2 are one terminal, so the one that was declared at
+// this number is tried first.
+fn Search.opening_of(self, thread: Pid, fd: Fd, entry: Entry) -> Fd? {
+  if @by_number.get(fd) is some(target) and target.is_held_as(thread, fd, entry) {
+    return target.opening.first_number()
+  }
+
+  for target in try @by_node.get(entry.node) {
+    if target.is_held_as(thread, fd, entry) { return target.opening.first_number() }
+  }
+
+  none
+}
+
+fn Target.is_held_as(self, thread: Pid, fd: Fd, entry: Entry) -> Bool {
+  if entry.node != @entry.node { return false }
+  if @own_copy is some(ours) { return Comparison.compare(ours, thread, fd) != :separate }
+  (entry.can_read and @entry.can_read) or (entry.can_write and @entry.can_write)
+}

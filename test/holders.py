@@ -1,0 +1,95 @@
+#!/usr/bin/env python3
+"""Lingering descendants are named, and can't hold up the report."""
+import os
+import signal
+import subprocess
+import sys
+import unittest
+from support import PATIENCE, Case, command_line, read, rows, run, state_of, wait_for, write
+
+UNTIL_SLEEPING = 'until test -s pid && test "$(cat /proc/$(cat pid)/comm)" = sleep; do sleep 0.01; done'
+
+
+def leave_sleeping(redirections="", prefix=""):
+    """A line for bash that leaves an orphan behind, whose ID is in the file pid."""
+    return f"({prefix} bash -c 'echo $$ > pid; exec sleep 100 {redirections}' &); {UNTIL_SLEEPING}"
+
+
+class Holders(Case):
+    def test_a_daemon_that_holds_a_pipe_is_named_and_left_running(self):
+        result = run("--grace 100ms 3=capture:status", "echo hi >&3; " + leave_sleeping("8>&3 3>&-", "setsid"))
+        pid = self.pid_in("pid")
+        self.assertEqual((result.returncode, read("status"), rows(result.stderr)), (0, "hi\n", [
+            "3=capture:status: wrote 3 bytes, and was cut off while still open",
+            f"  still held by sleep (pid {pid}) as 8",
+        ]))
+        self.assertIn(state_of(pid), "RS")
+
+    def test_only_the_opening_that_is_held_is_named(self):
+        write("in", "text")
+        result = run("--grace 0s 3=read:in 4=read:in 5=feed:in 6=capture:out",
+                     leave_sleeping("3<in 7</dev/fd/5 5<&- 6>&-"))
+        pid = self.pid_in("pid")
+        self.assertEqual(rows(result.stderr), [
+            "3=read:in: position stayed 0, size stayed 4",
+            "4=read:in: position stayed 0, size stayed 4",
+            f"  still held by sleep (pid {pid}) as 4",
+            "5=feed:in: read 0 bytes, and left the rest",
+            f"  still held by sleep (pid {pid}) as 7",
+            "6=capture:out: wrote 0 bytes",
+        ])
+
+    def test_a_descendant_that_holds_nothing_is_not_waited_for(self):
+        result = run("--grace 1h 3=capture:out", leave_sleeping("3>&-"))
+        self.pid_in("pid")
+        self.assertEqual(rows(result.stderr), ["3=capture:out: wrote 0 bytes"])
+
+    def test_a_flood_cannot_delay_the_report(self):
+        result = run("--grace 200ms 1=capture:/dev/null", "yes & until test $(cat /proc/$!/comm) = yes; do :; done")
+        self.assertRegex(rows(result.stderr)[1], r"still held by yes \(pid \d+\) as 1")
+
+    def test_nor_can_a_holder_that_keeps_changing_its_id(self):
+        # It hops until its pipe is closed, which kills it.
+        script = "import os\nwhile True:\n  if os.fork(): os._exit(0)\n  os.write(3, b'.')"
+        result = run("--grace 200ms --stdio 2=write:errors 3=capture:/dev/null", [sys.executable, "-c", script])
+        self.assertIn("was cut off while still open\n    still held by", result.stderr)
+
+    def test_a_holder_whose_first_thread_has_ended_is_found(self):
+        script = """if True:
+            import ctypes, os, threading, time
+            if pid := os.fork():
+                while ") Z" not in open(f"/proc/{pid}/stat").read(): time.sleep(0.01)
+                print(pid, file=open("pid", "w"), flush=True)
+                os._exit(0)
+            threading.Thread(target=time.sleep, args=[100]).start()
+            ctypes.CDLL(None).pthread_exit(0)"""
+        result = run("--grace 0s 9=capture:out", [sys.executable, "-c", script])
+        self.assertIn(f"(pid {self.pid_in('pid')}) as 9\n", result.stderr)
+
+    def test_a_signal_ends_the_grace(self):
+        launcher = self.start("--grace 1h 3=capture:out", leave_sleeping() + "; echo $$ > command")
+        pid = self.pid_in("pid")
+        command = int(wait_for(lambda: os.path.exists("command") and read("command")))
+        wait_for(lambda: not os.path.exists(f"/proc/{command}"))
+        launcher.send_signal(signal.SIGTERM)
+        self.assertEqual(launcher.wait(PATIENCE), 0)
+        self.assertIn(f"still held by sleep (pid {pid}) as 3\n", launcher.stderr.read())
+
+    def test_an_inherited_pipes_holder_is_named_but_the_shells_child_is_not(self):
+        shell = ["bash", "-c", 'sleep 100 2>&- & echo $! > stranger; exec "$@"', "bash"]
+        result = subprocess.Popen(shell + command_line("--grace 0s 5=inherit:1", leave_sleeping()), text=True,
+                                  stdout=subprocess.PIPE, stderr=subprocess.PIPE)
+        with result:
+            self.pid_in("stranger")
+            pid = self.pid_in("pid")
+            self.assertEqual(rows(result.stderr.read())[1:], [f"  still held by sleep (pid {pid}) as 5"])
+
+    def test_the_launcher_does_not_hold_an_inherited_pipe_itself(self):
+        launcher = self.start("3=inherit:1", "echo ready >&3; echo $$ > pid; exec sleep 100 3>&-",
+                              stdout=subprocess.PIPE)
+        self.assertEqual(launcher.stdout.read(), "ready\n")
+        self.pid_in("pid")
+        self.assertIsNone(launcher.poll())
+
+
+unittest.main(failfast=True)
