@@ -4,28 +4,21 @@ import system
 import ./failure { Failure, about }
 import ./kernel { Facts, Descriptors }
 import ./layout { Fd, Layout, Mode, Opening }
+import ./locks
 import ./truncation { Approval, Input, Output }
 
 // An opening's file, as the launcher holds it.
 pub data OpenFile { opening: Opening, fd: Fd, facts: Facts }
 
-// Outputs come last, so that a missing input is never created by one of them.
-type Stage = inherited | input | output
-
-fn stage_of(opening: Opening) -> Stage {
-  match opening.origin {
-    :inherited(_) => :inherited
-    :file(mode, _) => if mode.is_input { :input } else { :output }
-  }
-}
-
-// Returns them in the layout's order.
-pub fn open_all(declared: Layout) -> List<OpenFile> {
-  var files = List<OpenFile>()
-  for stage in Stage.all {
-    for opening in declared.openings {
-      if stage_of(opening) == stage { files.push(open(opening)) }
-    }
+// Returns them in the layout's order. The locks come first, so that the other files are as the last
+// holder left them. The outputs come last, so that a missing input isn't created by one of them.
+pub fn open_all(declared: Layout, lock_wait: Duration) -> List<OpenFile> {
+  var files = locks.take_all(declared, lock_wait)
+  others = declared.openings.filter(opening => not opening.is_lock())
+  for opening in others.sorted_by(
+    opening => opening.origin is :file(mode, _) and not mode.is_input
+  ) {
+    files.push(open(opening))
   }
 
   files.sort_by(file => file.opening.first_number())

@@ -33,14 +33,14 @@ FakeFiles is Descriptors {
 
   fn truncate(edit self, fd: Fd) fails Errno { @truncated.push(@open[fd].0) }
 
-  forward identify
+  forward identify, try_lock
 }
 
 with Descriptors = FakeFiles {}
 
 fn prepare(declarations: Str) -> Text {
   words: List<Text> = declarations.words().map(word => "{word}")
-  approve_outputs(open_all(layout.parse(words)), []).truncate() catch Failure(e) {
+  approve_outputs(open_all(layout.parse(words), 0s), []).truncate() catch Failure(e) {
     return e.message
   }
 

@@ -8,6 +8,7 @@
 #include <signal.h>
 #include <stdatomic.h>
 #include <sys/eventfd.h>
+#include <sys/file.h>
 #include <sys/ioctl.h>
 #include <sys/mman.h>
 #include <sys/prctl.h>
@@ -83,6 +84,11 @@ static StetOutcome kernel_identify(Bytes path, StetOutcome ok(FileId)) {
 
 static StetOutcome kernel_truncate(int64_t fd, StetOutcome ok(void)) {
   return TEMP_FAILURE_RETRY(ftruncate(fd, 0)) < 0 ? fail_with_errno() : ok();
+}
+
+static StetOutcome kernel_try_lock(int64_t fd, bool is_exclusive, StetOutcome ok(bool)) {
+  if (flock(fd, (is_exclusive ? LOCK_EX : LOCK_SH) | LOCK_NB) == 0) return ok(true);
+  return errno == EWOULDBLOCK ? ok(false) : fail_with_errno();
 }
 
 // Streams

@@ -39,6 +39,9 @@ pub port Descriptors {
     require not path.has(0)
 
   truncate(fd: Fd) fails Errno
+
+  // Takes an flock, or returns false if someone else has it.
+  try_lock(fd: Fd, is_exclusive: Bool) -> Bool fails Errno
 }
 
 pub type Chunk = bytes(List<u8>) | not_yet | end

@@ -7,6 +7,7 @@ import ./files { OpenFile }
 import ./holders { Findings, Search, Target }
 import ./kernel { Child, Events, Facts, Streams }
 import ./layout { Fd, Layout, Opening }
+import ./locks
 import ./pipes { Pipes }
 import ./plan
 import ./proc
@@ -19,13 +20,15 @@ import ./verify
 // A run that's ready to report. Its pipes may have output left to deliver.
 pub data Outcome { report: Report, pipes: Pipes }
 
-pub fn run(declared: Layout, command: Program, grace: Duration) -> Outcome {
+pub data Patience { lock_wait: Duration, grace: Duration }
+
+pub fn run(declared: Layout, command: Program, patience: Patience) -> Outcome {
   // Nothing is truncated or run until the child is known to have the right descriptors.
   claim before Approval.truncate(_) { verify.check returned _ }
   claim before Child.release(_) { verify.check returned _ and Approval.truncate returned _ }
 
   check_numbers(declared)
-  opened = files.open_all(declared)
+  opened = files.open_all(declared, patience.lock_wait)
   approval = files.approve_outputs(opened, [command.as_input()])
   var piped = pipes.open_all(opened)
   wanted = sources_by_number(opened, piped)
@@ -47,10 +50,14 @@ pub fn run(declared: Layout, command: Program, grace: Duration) -> Outcome {
   if child.exec_error() is some(errno) { fail command.exec_failure(errno) }
 
   // The search comes first, since a holder may die of SIGPIPE once its capture is stopped.
-  findings = about("can't watch the descendants", () => supervise.linger(grace, search, edit piped))
+  findings =
+    about("can't watch the descendants", () => supervise.linger(patience.grace, search, edit piped))
   var usages = about("can't stop the pipes", () => piped.stop())
   Events.restore_signals()
   for first, after in measure(opened, piped) { usages[first] = usage_of(before[first], after) }
+  for file in opened {
+    if file.opening.is_lock() { usages[file.opening.first_number()] = locks.usage_of(file) }
+  }
 
   report = Report {
     command: command.name,

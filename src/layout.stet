@@ -13,13 +13,15 @@ pub table Access | can_read: Bool | can_write: Bool {
 }
 
 // The ways to use a file, and the word that declares each. An input has to exist already.
-pub table Mode | word: Str | access: Access | is_input: Bool | truncates: Bool {
-  read         | "read"    | :read          | true           | false
-  write        | "write"   | :write         | false          | true
-  append       | "append"  | :append        | false          | false
-  update       | "update"  | :read_write    | true           | false
-  feed         | "feed"    | :read          | true           | false
-  capture      | "capture" | :write         | false          | true
+pub table Mode | word: Str     | access: Access | is_input: Bool | truncates: Bool {
+  read         | "read"        | :read          | true           | false
+  write        | "write"       | :write         | false          | true
+  append       | "append"      | :append        | false          | false
+  update       | "update"      | :read_write    | true           | false
+  feed         | "feed"        | :read          | true           | false
+  capture      | "capture"     | :write         | false          | true
+  lock         | "lock"        | :read          | false          | false
+  shared_lock  | "shared-lock" | :read          | false          | false
 }
 
 // Where an opening comes from: a file, or one of the launcher's own descriptors.
@@ -119,6 +121,8 @@ fn find_owner(
 }
 
 pub fn Opening.first_number(self) -> Fd { @numbers[0] }
+
+pub fn Opening.is_lock(self) -> Bool { @origin is :file(:lock | :shared_lock, _) }
 
 // Names an opening as it was declared, as in "1,2=write:log".
 pub fn Opening.label(self) -> Text {

@@ -13,8 +13,9 @@ type Action =
 
 data RunOptions {
   words: List<Word>,
-  stdio: Bool,           // inherit any of 0, 1 and 2 that isn't declared
-  grace: Duration = 1s,  // how long descendants get to let go, once the command has ended
+  stdio: Bool,               // inherit any of 0, 1 and 2 that isn't declared
+  lock_wait: Duration = 0s,  // how long to wait for locks that others hold
+  grace: Duration = 1s,      // how long descendants get to let go, once the command has ended
 }
 
 type Word =
@@ -63,7 +64,8 @@ fn run(options: RunOptions) -> u8 {
   }
 
   declared = read_layout(declarations, options.stdio)
-  outcome = launch.run(declared, program.find(command_line), options.grace)
+  patience = launch.Patience { lock_wait: options.lock_wait, grace: options.grace }
+  outcome = launch.run(declared, program.find(command_line), patience)
   io.print_error(outcome.report.text().trim_end())
   outcome.pipes.finish()
   outcome.report.exit_code()

@@ -18,6 +18,12 @@ pub fn own_entry(fd: Fd) -> Entry { read_entry("/proc/self/fdinfo/{fd}") }
 
 pub fn entry(pid: Pid, fd: Fd) -> Entry { read_entry("/proc/{pid}/fdinfo/{fd}") }
 
+pub fn holds_own_lock(fd: Fd) -> Bool {
+  io.read("/proc/self/fdinfo/{fd}")
+    .split('\n')
+    .any(line => line.starts_with("lock:") and line.contains("FLOCK"))
+}
+
 pub fn descriptors(pid: Pid) -> List<Fd> {
   io.list_names("/proc/{pid}/fdinfo").filter_map(name => Fd.of(try name.to_int())).sorted()
 }

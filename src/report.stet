@@ -21,7 +21,7 @@ pub data Report {
 pub data Row { opening: Opening, usage: Usage, holders: List<Holder> = [] }
 
 // The kernel keeps no count for a terminal, a device or someone else's pipe.
-pub type Usage = file(FileUse) | feed(FeedUse) | capture(CaptureUse) | unmeasured
+pub type Usage = file(FileUse) | feed(FeedUse) | capture(CaptureUse) | lock(LockUse) | unmeasured
 
 pub data Change { before: Int, after: Int }
 
@@ -33,11 +33,13 @@ pub data FeedUse { bytes_read: Int, was_all_read: Bool, error: Text? }
 // A capture `was_cut_off` if someone still had it open to write when the launcher stopped reading.
 pub data CaptureUse { bytes_written: Int, bytes_saved: Int, was_cut_off: Bool, error: Text? }
 
+pub data LockUse { was_held_to_end: Bool }
+
 fn Usage.has_failed(self) -> Bool {
   match self {
     :feed(feed) => feed.error is not none
     :capture(capture) => capture.error is not none
-    :file(_) | :unmeasured => false
+    :file(_) | :lock(_) | :unmeasured => false
   }
 }
 
@@ -100,6 +102,11 @@ fn Usage.text(self) -> Text {
     }
     :feed(feed) => feed.text()
     :capture(capture) => capture.text()
+    :lock(lock) => if lock.was_held_to_end {
+      "locked to the end"
+    } else {
+      "unlocked during the run"
+    }
     :unmeasured => "not measured, since it has no position"
   }
 }

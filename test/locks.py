@@ -1,0 +1,77 @@
+#!/usr/bin/env python3
+"""Locks keep runs apart, and are taken before anything is read or truncated."""
+import fcntl
+import os
+import unittest
+from support import PATIENCE, Case, read, rows, run, wait_for, write
+
+
+def has_open(pid, name):
+    for fd in os.listdir(f"/proc/{pid}/fd"):
+        try:
+            if os.readlink(f"/proc/{pid}/fd/{fd}") == os.path.abspath(name):
+                return True
+        except FileNotFoundError:
+            pass
+    return False
+
+
+class Locks(Case):
+    def hold(self, name, kind=fcntl.LOCK_EX):
+        file = self.enterContext(open(name, "a"))
+        fcntl.flock(file, kind)
+        return file
+
+    def test_a_busy_lock_truncates_nothing(self):
+        self.hold("lock")
+        write("out", "the other run's")
+        for kind in ["lock", "shared-lock"]:
+            result = run(f"--lock-wait 50ms 1=write:out 9={kind}:lock", "true")
+            self.assertRefused(result, f"9={kind}:lock: someone else holds the lock")
+        self.assertEqual(read("out"), "the other run's")
+
+    def test_shared_locks_only_keep_out_an_exclusive_one(self):
+        self.hold("lock", fcntl.LOCK_SH)
+        self.assertEqual(run("8=shared-lock:lock 9=shared-lock:lock", "true").returncode, 0)
+        self.assertEqual(run("9=lock:lock", "true").returncode, 125)
+
+    def test_a_layout_cannot_wait_for_itself(self):
+        os.symlink("lock", "link")
+        result = run("--lock-wait 1h 8=shared-lock:lock 9=lock:link", "true")
+        self.assertRefused(result, "9=lock:link: it would wait forever for 8=shared-lock:lock")
+
+    def test_runs_take_turns_whatever_order_they_declare(self):
+        # Each replaces its input, and removes a lock's file, which must not let two in at once.
+        write("count", "0")
+        script = "read n; sleep 0.01; echo $((n + 1)) > next; mv next count; rm a"
+        orders = ["8=lock:a 9=lock:b", "8=lock:b 9=lock:a", "8=lock:a"] * 5
+        launchers = [self.start(f"--lock-wait 1m 0=read:count {order}", script) for order in orders]
+        self.assertEqual([launcher.wait(PATIENCE) for launcher in launchers], [0] * 15)
+        self.assertEqual(read("count"), "15\n")
+
+    def test_a_lock_whose_file_was_replaced_is_taken_again(self):
+        old = self.hold("lock")
+        launcher = self.start("--lock-wait 1m 9=lock:lock", "test lock -ef /dev/fd/9 && ! flock -n lock true")
+        # Only root may look inside the launcher, to be sure that it has the old file open.
+        wait_for(lambda: os.geteuid() != 0 or has_open(launcher.pid, "lock"))
+        os.remove("lock")
+        old.close()
+        self.assertEqual(launcher.wait(PATIENCE), 0)
+
+    def test_the_report_says_what_became_of_each(self):
+        result = run("--grace 0s 7=lock:. 8=lock:a 9=lock:b",
+                     "flock -u 8; exec 7<&- 8<&-; sleep 100 & echo $! > pid")
+        pid = self.pid_in("pid")
+        self.assertEqual(rows(result.stderr)[:3], [
+            "7=lock:.: locked to the end",
+            "8=lock:a: unlocked during the run",
+            "9=lock:b: locked to the end",
+        ])
+        self.assertIn(f"(pid {pid}) as 9", rows(result.stderr)[3])
+        self.assertEqual([run(f"9=lock:{name}", "true").returncode for name in ".ab"], [0, 0, 125])
+
+    def test_a_lock_does_not_create_a_missing_input(self):
+        self.assertRefused(run("0=read:data 9=lock:data", "true"), "9=lock:data: no such file or directory")
+
+
+unittest.main(failfast=True)
