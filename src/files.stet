@@ -78,7 +78,7 @@ pub fn approve_outputs(files: [OpenFile], other_inputs: [Input]) -> Approval {
   truncation.approve(inputs + other_inputs, outputs)
 }
 
-fn OpenFile.as_input(self) -> Input { Input { label: @opening.label(), file: @facts.file } }
+pub fn OpenFile.as_input(self) -> Input { Input { label: @opening.label(), file: @facts.file } }
 
 fn OpenFile.as_output(self) -> Output {
   Output { label: @opening.label(), file: @facts.file, fd: @fd }

@@ -1,6 +1,7 @@
 // One run, from opening the files to the command's end.
 
 import unix
+import ./destination
 import ./failure { Failure, about }
 import ./family
 import ./files { OpenFile }
@@ -17,19 +18,19 @@ import ./supervise
 import ./truncation { Approval }
 import ./verify
 
-// A run that's ready to report. Its pipes may have output left to deliver.
-pub data Outcome { report: Report, pipes: Pipes }
+pub data Options { lock_wait: Duration, grace: Duration, report_path: Text?, is_json: Bool }
 
-pub data Patience { lock_wait: Duration, grace: Duration }
-
-pub fn run(declared: Layout, command: Program, patience: Patience) -> Outcome {
+// Returns the launcher's exit code.
+pub fn run(declared: Layout, command: Program, options: Options) -> u8 {
   // Nothing is truncated or run until the child is known to have the right descriptors.
   claim before Approval.truncate(_) { verify.check returned _ }
   claim before Child.release(_) { verify.check returned _ and Approval.truncate returned _ }
 
   check_numbers(declared)
-  opened = files.open_all(declared, patience.lock_wait)
-  approval = files.approve_outputs(opened, [command.as_input()])
+  opened = files.open_all(declared, options.lock_wait)
+  other_inputs = [command.as_input()]
+  approval = files.approve_outputs(opened, other_inputs)
+  sink = destination.open(options.report_path, opened, other_inputs)
   var piped = pipes.open_all(opened)
   wanted = sources_by_number(opened, piped)
   search = Search.new(family.begin(), opened.map(file => target_of(file, piped)))
@@ -44,6 +45,7 @@ pub fn run(declared: Layout, command: Program, patience: Patience) -> Outcome {
   })
 
   approval.truncate()
+  sink.approval.truncate()
   before = measure(opened, piped)
   child.release()
   ending = about("can't watch the command", () => supervise.until_end(child.pid(), edit piped))
@@ -51,7 +53,7 @@ pub fn run(declared: Layout, command: Program, patience: Patience) -> Outcome {
 
   // The search comes first, since a holder may die of SIGPIPE once its capture is stopped.
   findings =
-    about("can't watch the descendants", () => supervise.linger(patience.grace, search, edit piped))
+    about("can't watch the descendants", () => supervise.linger(options.grace, search, edit piped))
   var usages = about("can't stop the pipes", () => piped.stop())
   Events.restore_signals()
   for first, after in measure(opened, piped) { usages[first] = usage_of(before[first], after) }
@@ -69,7 +71,9 @@ pub fn run(declared: Layout, command: Program, patience: Patience) -> Outcome {
     was_search_complete: findings.is_complete,
   }
 
-  Outcome { report, pipes: piped }
+  sink.write(if options.is_json { report.json() } else { report.text() })
+  piped.finish()
+  report.exit_code()
 }
 
 fn target_of(file: OpenFile, piped: Pipes) -> Target {
@@ -107,7 +111,8 @@ fn measure(opened: [OpenFile], piped: Pipes) -> Map<Fd, Facts> {
 fn row_of(opening: Opening, usages: Map<Fd, Usage>, findings: Findings) -> Row {
   first = opening.first_number()
   Row {
-    opening,
+    declaration: opening.label(),
+    numbers: opening.numbers,
     usage: usages.get(first) else :unmeasured,
     holders: findings.holders.get(first) else [],
   }

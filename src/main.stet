@@ -14,6 +14,8 @@ type Action =
 data RunOptions {
   words: List<Word>,
   stdio: Bool,               // inherit any of 0, 1 and 2 that isn't declared
+  report: cli.File?,         // write the report here, and not to standard error
+  json: Bool,                // write the report as JSON
   lock_wait: Duration = 0s,  // how long to wait for locks that others hold
   grace: Duration = 1s,      // how long descendants get to let go, once the command has ended
 }
@@ -64,11 +66,12 @@ fn run(options: RunOptions) -> u8 {
   }
 
   declared = read_layout(declarations, options.stdio)
-  patience = launch.Patience { lock_wait: options.lock_wait, grace: options.grace }
-  outcome = launch.run(declared, program.find(command_line), patience)
-  io.print_error(outcome.report.text().trim_end())
-  outcome.pipes.finish()
-  outcome.report.exit_code()
+  launch.run(declared, program.find(command_line), launch.Options {
+    lock_wait: options.lock_wait,
+    grace: options.grace,
+    report_path: options.report?.text(),
+    is_json: options.json,
+  })
 }
 
 fn print_plan(options: PlanOptions) -> u8 {

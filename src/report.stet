@@ -1,11 +1,12 @@
 // What the operator is told after a run.
 
+import json { Json }
 import printf
 import unix
 import ./failure { launcher_failed }
 import ./holders { Descendant, Holder }
 import ./kernel { Ending, Pid }
-import ./layout { Opening }
+import ./layout { Fd }
 import ./verify { Verified }
 
 pub data Report {
@@ -18,10 +19,14 @@ pub data Report {
   was_search_complete: Bool = true,
 }
 
-pub data Row { opening: Opening, usage: Usage, holders: List<Holder> = [] }
+Report is Json { rows as "openings" }
+
+pub data Row { declaration: Text, numbers: List<Fd>, usage: Usage, holders: List<Holder> = [] }
 
 // The kernel keeps no count for a terminal, a device or someone else's pipe.
 pub type Usage = file(FileUse) | feed(FeedUse) | capture(CaptureUse) | lock(LockUse) | unmeasured
+
+Usage is Json { tag = :member("type") }
 
 pub data Change { before: Int, after: Int }
 
@@ -51,8 +56,10 @@ pub fn Report.exit_code(self) -> u8 {
   }
 }
 
+pub fn Report.json(self) -> Text { "{json.encode(self)}\n" }
+
 pub fn Report.text(self) -> Text {
-  count = @rows.sum(row => row.opening.numbers.size).with_noun("descriptor", "descriptors")
+  count = @rows.sum(row => row.numbers.size).with_noun("descriptor", "descriptors")
   caveat = if @verified == :fully { "" } else { " (the kernel wouldn't say which are shared)" }
   var lines: List<Text> = [
     "exactfd: {@command} (pid {@pid}) {describe(@ending)}",
@@ -71,7 +78,7 @@ pub fn Report.text(self) -> Text {
 }
 
 fn Row.lines(self) -> List<Text> {
-  var lines: List<Text> = ["  {@opening.label()}: {@usage.text()}"]
+  var lines: List<Text> = ["  {@declaration}: {@usage.text()}"]
   for holder in @holders {
     numbers = holder.descriptors.map(fd => "{fd}").join(",")
     lines.push("    still held by {holder.name} (pid {holder.pid}) as {numbers}")

@@ -1,7 +1,8 @@
 import ./layout
 
 fn row(declarations: [Text], usage: Usage) -> Row {
-  Row { opening: layout.parse(declarations).openings[0], usage }
+  opening = layout.parse(declarations).openings[0]
+  Row { declaration: opening.label(), numbers: opening.numbers, usage }
 }
 
 fn report_of(rows: [Row]) -> Report {

@@ -1,0 +1,55 @@
+#!/usr/bin/env python3
+"""The report can go to a file, and be read by a program."""
+import json
+import os
+import subprocess
+import unittest
+from support import PATIENCE, Case, read, run, write
+
+
+class Reports(Case):
+    def test_json(self):
+        write("in", "one\ntwo\n")
+        write("report", "an old and much longer report" * 100)
+        result = run("--json --report report --grace 0s 0=read:in 1=append:log 2=same:1 3=capture:status "
+                     "4=feed:in 5=lock:lock 6=read:/dev/null",
+                     "echo $$ > command; read a; echo $a; echo ok >&3; cat <&4; exec 0<&- 1>&- 2>&- 4<&- 5<&- 6<&-; "
+                     "sleep 100 & echo $! > pid; until test $(</proc/$!/comm) = sleep; do :; done; exit 3")
+        holder = {"pid": self.pid_in("pid"), "name": "sleep", "descriptors": [3]}
+        self.assertEqual((result.returncode, result.stderr), (3, ""))
+        report = json.loads(read("report"))
+        self.assertEqual([(row["declaration"], row["numbers"], row["usage"], row["holders"])
+                          for row in report.pop("openings")], [
+            ("0=read:in", [0],
+             {"type": "file", "position": {"before": 0, "after": 4}, "size": {"before": 8, "after": 8}}, []),
+            ("1,2=append:log", [1, 2], {"type": "file", "size": {"before": 0, "after": 12}}, []),
+            ("3=capture:status", [3],
+             {"type": "capture", "bytes_written": 3, "bytes_saved": 3, "was_cut_off": True}, [holder]),
+            ("4=feed:in", [4], {"type": "feed", "bytes_read": 8, "was_all_read": True}, []),
+            ("5=lock:lock", [5], {"type": "lock", "was_held_to_end": True}, []),
+            ("6=read:/dev/null", [6], {"type": "unmeasured"}, []),
+        ])
+        self.assertEqual(report, {"command": "bash", "pid": int(read("command")), "ending": {"exited": 3},
+                                  "verified": "fully", "hidden": [], "was_search_complete": True})
+
+    def test_the_report_cannot_overwrite_a_declared_file(self):
+        write("data", "precious")
+        os.link("data", "link")
+        for declaration in ["0=read:data", "1=append:data", "1=write:data"]:
+            result = run(f"--report link {declaration}", "true")
+            self.assertRefused(result, f"--report link would truncate the same file as {declaration}")
+        self.assertEqual(read("data"), "precious")
+
+    def test_a_lost_report_is_a_failure(self):
+        self.assertRefused(run("--report /dev/full", "true"),
+                           "the report was lost: --report /dev/full: no space left on device")
+
+    def test_it_waits_for_room_in_a_standard_error_that_was_left_non_blocking(self):
+        launcher = self.start("1=inherit:2", "dd if=/dev/zero oflag=nonblock count=1000 2>/dev/null; true")
+        with self.assertRaises(subprocess.TimeoutExpired):
+            launcher.wait(0.5)
+        self.assertIn("1=inherit:2: not measured", launcher.stderr.read())
+        self.assertEqual(launcher.wait(PATIENCE), 0)
+
+
+unittest.main(failfast=True)
