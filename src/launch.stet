@@ -15,10 +15,16 @@ import ./proc
 import ./program { Program }
 import ./report { Change, FileUse, Report, Row, Usage }
 import ./supervise
-import ./truncation { Approval }
+import ./truncation { Approval, Input }
 import ./verify
 
-pub data Options { lock_wait: Duration, grace: Duration, report_path: Text?, is_json: Bool }
+pub data Options {
+  layout_files: List<Input>,
+  lock_wait: Duration,
+  grace: Duration,
+  report_path: Text?,
+  is_json: Bool,
+}
 
 // Returns the launcher's exit code.
 pub fn run(declared: Layout, command: Program, options: Options) -> u8 {
@@ -28,7 +34,7 @@ pub fn run(declared: Layout, command: Program, options: Options) -> u8 {
 
   check_numbers(declared)
   opened = files.open_all(declared, options.lock_wait)
-  other_inputs = [command.as_input()]
+  other_inputs = [command.as_input()] + options.layout_files
   approval = files.approve_outputs(opened, other_inputs)
   sink = destination.open(options.report_path, opened, other_inputs)
   var piped = pipes.open_all(opened)

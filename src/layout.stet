@@ -58,6 +58,14 @@ pub fn parse(declarations: [Text], keeps_stdio: Bool = false) -> Layout {
   Layout { openings: group(sources) }
 }
 
+// A layout file has one declaration on each line. Blank lines and those that begin with # are
+// skipped.
+pub fn declarations_in(file_text: Str) -> List<Text> {
+  file_text.lines()
+    .map(line => "{line.trim()}")
+    .filter(line => line != "" and not line.starts_with("#"))
+}
+
 fn parse_declaration(text: Str) -> (Fd, Source) {
   (digits, some(rest)) = text.cut('=') else fail Problem.malformed(text)
   number = parse_number(digits) else fail Problem.malformed(text)

@@ -50,3 +50,8 @@ test "a layout that contradicts itself is refused" {
   expect labels("3=same:3") fails Problem.shares_in_circle(3)
   expect labels("0=same:1 1=same:2 2=same:1") fails Problem.shares_in_circle(1)
 }
+
+test "a layout file has comments, and its names may have spaces" {
+  expect declarations_in("# Input\r\n  0=read:my #1 file \n\n3=same:0")
+    == ["0=read:my #1 file", "3=same:0"]
+}

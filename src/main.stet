@@ -1,18 +1,24 @@
 import cli
 import io
-import ./failure { Failure, launcher_failed }
+import system
+import ./failure { Failure, about, launcher_failed }
+import ./kernel { Descriptors }
 import ./launch
 import ./layout { Layout }
 import ./plan
 import ./program
+import ./truncation { Input }
 
 // Starts a command with exactly the descriptors that you declare.
 type Action =
-  | run(RunOptions)    // start a command
-  | plan(PlanOptions)  // print the moves that a layout needs, and open nothing
+  // Start a command, as in: exactfd run 0=read:in 1=write:out 2=same:1 -- sort
+  | run(RunOptions)
+  // Print the moves that a layout needs, and open nothing.
+  | plan(PlanOptions)
 
 data RunOptions {
   words: List<Word>,
+  layout: List<cli.File>,    // read more declarations from this file, one on each line
   stdio: Bool,               // inherit any of 0, 1 and 2 that isn't declared
   report: cli.File?,         // write the report here, and not to standard error
   json: Bool,                // write the report as JSON
@@ -21,12 +27,15 @@ data RunOptions {
 }
 
 type Word =
-  | word(cli.Setting)  // declarations such as 3=read:in.txt, then --, then the command
+  // declarations, then --, then the command. A declaration is N=inherit, N=inherit:M, N=same:M or
+  // N=KIND:FILE, where KIND is read, write, append, update, feed, capture, lock or shared-lock
+  | word(cli.Setting)
   | dashes
 
 data PlanOptions {
-  declarations: List<Text>,
-  stdio: Bool,  // inherit any of 0, 1 and 2 that isn't declared
+  declarations: List<Text>,  // as for run
+  layout: List<cli.File>,    // read more declarations from this file, one on each line
+  stdio: Bool,               // inherit any of 0, 1 and 2 that isn't declared
 }
 
 Action is cli.Cli
@@ -49,12 +58,6 @@ fn report_failure(failure: Failure) -> u8 {
   failure.exit_code
 }
 
-fn read_layout(declarations: [Text], keeps_stdio: Bool) -> Layout {
-  layout.parse(declarations, keeps_stdio) catch problem {
-    fail Failure { message: problem.message() }
-  }
-}
-
 fn run(options: RunOptions) -> u8 {
   var declarations = List<Text>(), command_line = List<Setting>(), is_past_dashes = false
   for word in options.words {
@@ -65,8 +68,10 @@ fn run(options: RunOptions) -> u8 {
     }
   }
 
-  declared = read_layout(declarations, options.stdio)
+  if command_line.is_empty() { fail Failure { message: "a command is needed, after --" } }
+  declared = read_layout(options.layout, declarations, options.stdio)
   launch.run(declared, program.find(command_line), launch.Options {
+    layout_files: options.layout.map(file => as_input(file)),
     lock_wait: options.lock_wait,
     grace: options.grace,
     report_path: options.report?.text(),
@@ -75,6 +80,24 @@ fn run(options: RunOptions) -> u8 {
 }
 
 fn print_plan(options: PlanOptions) -> u8 {
-  for line in plan.preview(read_layout(options.declarations, options.stdio)) { Console.print(line) }
+  declared = read_layout(options.layout, options.declarations, options.stdio)
+  for line in plan.preview(declared) { Console.print(line) }
   0
+}
+
+fn read_layout(files: [cli.File], take declarations: List<Text>, keeps_stdio: Bool) -> Layout {
+  for file in files {
+    bytes = io.read(file.path()) catch e { fail Failure { message: "--layout {e.unquoted()}" } }
+    declarations.append(layout.declarations_in(system.decode_file_name(bytes)))
+  }
+
+  layout.parse(declarations, keeps_stdio) catch problem {
+    fail Failure { message: problem.message() }
+  }
+}
+
+fn as_input(layout_file: cli.File) -> Input {
+  label = "--layout {layout_file.text()}"
+  path = system.raw_name_bytes(layout_file.text())
+  Input { label, file: about(label, () => Descriptors.identify(path)) }
 }

@@ -14,7 +14,9 @@ pub data Program { name: Text, path: List<u8>, arguments: List<List<u8>> }
 
 // `words` has the command's name and then its arguments.
 pub fn find(words: [Setting]) -> Program {
-  name = words.first() else fail Failure { message: "a command is needed, after --" }
+  require not words.is_empty()
+
+  name = words[0]
   path = exec.which(name) else {
     if name.has('/') and exists(name) {
       fail Failure {

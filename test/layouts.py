@@ -113,6 +113,13 @@ class Truncation(Case):
         result = run("1=write:script", ["./script"])
         self.assertRefused(result, "1=write:script would truncate the same file as the command ./script")
 
+    def test_a_layout_file_is_an_input(self):
+        write("layout", "# The job's output\n1=write:my output\n")
+        run("--layout layout 2=same:1", "echo a; echo b >&2")
+        self.assertEqual(read("my output"), "a\nb\n")
+        result = run("--layout layout 2=write:./layout", "true")
+        self.assertRefused(result, "2=write:./layout would truncate the same file as --layout layout")
+
     def test_no_refusal_truncates_an_output(self):
         write("out", "precious")
         for mistake in ["3=read:missing", "3=write:no/folder", "3=inherit:77", "2147483647=same:1", "x"]:
