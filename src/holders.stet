@@ -2,7 +2,7 @@
 
 import io
 import ./family { Family }
-import ./kernel { Comparison, Pid }
+import ./kernel { Comparison, Pid, Porters }
 import ./layout { Fd, Opening }
 import ./proc { Entry, Node, Status }
 
@@ -50,7 +50,7 @@ pub fn Search.new(family: Family, targets: [Target]) -> Search {
 // lists them again until it finds no new ones.
 pub fn Search.run(self) -> Findings {
   deadline = Clock.monotonic() + time_limit
-  var findings = Findings {}, seen = Set<Pid>()
+  var findings = Findings {}, seen = Set.of(Porters.porters())
   for _ in 0..max_passes {
     table = proc.processes() catch _ { return Findings { ..findings, is_complete: false } }
     unseen = @family.members(table).filter(process => not seen.has(process.pid))

@@ -7,6 +7,8 @@
 #include <semaphore.h>
 #include <signal.h>
 #include <stdatomic.h>
+#include <stdlib.h>
+#include <string.h>
 #include <sys/eventfd.h>
 #include <sys/file.h>
 #include <sys/ioctl.h>
@@ -91,6 +93,161 @@ static StetOutcome kernel_try_lock(int64_t fd, bool is_exclusive, StetOutcome ok
   return errno == EWOULDBLOCK ? ok(false) : fail_with_errno();
 }
 
+// The porter
+
+enum { chunk_size = 1 << 16 };
+typedef enum { Errand_read, Errand_write, Errand_count, Errand_close } Errand;
+
+// This is in memory that the launcher shares with the porter.
+typedef struct {
+  sem_t asked, answered;
+  Errand errand;
+  int fd, error;
+  size_t size;
+  ssize_t result;
+  uint8_t buffer[chunk_size];
+} Desk;
+
+static Desk *desk;      // This is null while there's no porter that answers.
+static pid_t *porters;  // The last is the one at the desk.
+static size_t porter_count;
+static bool *is_entrusted;  // It has an item for each number below entrusted_end.
+static int entrusted_end;
+static pid_t command_pid;
+
+static ssize_t perform(Errand errand, int fd, void *data, size_t size) {
+  int count;
+  switch (errand) {
+    case Errand_read: return TEMP_FAILURE_RETRY(read(fd, data, size));
+    case Errand_write: return TEMP_FAILURE_RETRY(write(fd, data, size));
+    case Errand_count: return ioctl(fd, FIONREAD, &count) < 0 ? -1 : count;
+    default: return close(fd) < 0 && errno != EINTR ? -1 : 0;
+  }
+}
+
+static void die_with(pid_t launcher) {
+  prctl(PR_SET_PDEATHSIG, SIGKILL);
+  if (getppid() != launcher) _exit(1);
+}
+
+static _Noreturn void become_porter(Desk *own, pid_t launcher) {
+  die_with(launcher);
+  for (int fd = 0; fd < entrusted_end; fd++) {
+    if (!is_entrusted[fd]) close(fd);
+  }
+  syscall(SYS_close_range, entrusted_end, ~0u, 0);
+
+  for (;;) {
+    TEMP_FAILURE_RETRY(sem_wait(&own->asked));
+    own->result = perform(own->errand, own->fd, own->buffer, own->size);
+    own->error = errno;
+    sem_post(&own->answered);
+  }
+}
+
+static bool hire_porter(void) {
+  pid_t *grown = realloc(porters, (porter_count + 1) * sizeof *porters);
+  if (!grown) return false;
+  porters = grown;
+  Desk *fresh = mmap(NULL, sizeof *fresh, PROT_READ | PROT_WRITE, MAP_SHARED | MAP_ANONYMOUS, -1, 0);
+  if (fresh == MAP_FAILED) return false;
+  sem_init(&fresh->asked, true, 0);
+  sem_init(&fresh->answered, true, 0);
+
+  // The porter keeps every signal blocked, so that it outlasts a Ctrl-C as the launcher does.
+  sigset_t all, former;
+  sigfillset(&all);
+  pthread_sigmask(SIG_SETMASK, &all, &former);
+  pid_t launcher = getpid(), pid = fork();
+  if (pid == 0) become_porter(fresh, launcher);
+  pthread_sigmask(SIG_SETMASK, &former, NULL);
+  if (pid < 0) return false;
+
+  porters[porter_count++] = pid;
+  desk = fresh;
+  return true;
+}
+
+static bool wait_a_tenth(sem_t *semaphore) {
+  struct timespec deadline;
+  clock_gettime(CLOCK_MONOTONIC, &deadline);
+  long nanoseconds = deadline.tv_nsec + 100000000;
+  deadline = (struct timespec){deadline.tv_sec + nanoseconds / 1000000000, nanoseconds % 1000000000};
+  return TEMP_FAILURE_RETRY(sem_clockwait(semaphore, CLOCK_MONOTONIC, &deadline)) == 0;
+}
+
+static bool has_ended(pid_t child) {
+  siginfo_t ended = {0};
+  return waitid(P_PID, child, &ended, WEXITED | WNOHANG | WNOWAIT) < 0 || ended.si_pid != 0;
+}
+
+// Returns 0 or an errno. It counts waits and not time, so that a Ctrl-Z doesn't look like a jam.
+static int wait_for_porter(void) {
+  for (int tenths = 0; tenths < 20; tenths += has_ended(command_pid)) {
+    if (wait_a_tenth(&desk->answered)) return 0;
+    if (has_ended(porters[porter_count - 1])) return ECHILD;
+  }
+  return EDEADLK;
+}
+
+static ssize_t run_errand(Errand errand, int fd, void *data, size_t size) {
+  if (fd >= entrusted_end || !is_entrusted[fd]) return perform(errand, fd, data, size);
+  if (!desk && !hire_porter()) return -1;
+
+  // Only the last close of a pipe's end takes its lock, and that will be the porter's.
+  if (errand == Errand_close) {
+    is_entrusted[fd] = false;
+    close(fd);
+  }
+
+  desk->errand = errand;
+  desk->fd = fd;
+  desk->size = size < chunk_size ? size : chunk_size;
+  if (errand == Errand_write) memcpy(desk->buffer, data, desk->size);
+  sem_post(&desk->asked);
+  int error = wait_for_porter();
+  if (error != 0) {
+    desk = NULL;
+    errno = error;
+    return -1;
+  }
+
+  if (errand == Errand_read && desk->result > 0) memcpy(data, desk->buffer, desk->result);
+  errno = desk->error;
+  return desk->result;
+}
+
+static StetOutcome kernel_entrust(IntList ends, int64_t command, StetOutcome ok(void)) {
+  for (size_t i = 0; i < ends.size; i++) {
+    if (ends.data[i] >= entrusted_end) entrusted_end = ends.data[i] + 1;
+  }
+  is_entrusted = calloc(entrusted_end, sizeof *is_entrusted);
+  if (!is_entrusted) abort();
+  for (size_t i = 0; i < ends.size; i++) is_entrusted[ends.data[i]] = true;
+  command_pid = command;
+  return hire_porter() ? ok() : fail_with_errno();
+}
+
+static IntList kernel_porters(void) {
+  IntList pids = {0};
+  for (size_t i = 0; i < porter_count; i++) stet_push(&pids, porters[i]);
+  return pids;
+}
+
+static void kernel_dismiss(void) {
+  for (int fd = 0; fd < entrusted_end; fd++) {
+    if (is_entrusted[fd]) close(fd);
+  }
+  entrusted_end = 0;
+  if (!desk) return;
+
+  // It may jam as it closes the ends, so it isn't waited for long.
+  pid_t pid = porters[porter_count - 1];
+  if (!has_ended(pid)) kill(pid, SIGKILL);
+  for (int tries = 0; tries < 1000 && waitpid(pid, NULL, WNOHANG) == 0; tries++) usleep(200);
+  desk = NULL;
+}
+
 // Streams
 
 static StetOutcome kernel_make_pipe(StetOutcome ok(IntIntTuple)) {
@@ -104,8 +261,8 @@ static StetOutcome kernel_make_nonblocking(int64_t fd, StetOutcome ok(void)) {
 }
 
 static StetOutcome kernel_read(int64_t fd, StetOutcome ok(Chunk)) {
-  static uint8_t buffer[1 << 16];
-  ssize_t size = TEMP_FAILURE_RETRY(read(fd, buffer, sizeof buffer));
+  static uint8_t buffer[chunk_size];
+  ssize_t size = run_errand(Errand_read, fd, buffer, sizeof buffer);
   if (size < 0) return errno == EAGAIN ? ok((Chunk){.kind = Chunk_not_yet}) : fail_with_errno();
   if (size == 0) return ok((Chunk){.kind = Chunk_end});
   return ok((Chunk){.kind = Chunk_bytes, .bytes = {buffer, size}});
@@ -113,18 +270,18 @@ static StetOutcome kernel_read(int64_t fd, StetOutcome ok(Chunk)) {
 
 // The runtime blocks SIGPIPE and SIGXFSZ, so those come back as errors.
 static StetOutcome kernel_write(int64_t fd, Bytes bytes, StetOutcome ok(int64_t)) {
-  ssize_t size = TEMP_FAILURE_RETRY(write(fd, bytes.data, bytes.size));
+  ssize_t size = run_errand(Errand_write, fd, (void *)bytes.data, bytes.size);
   if (size < 0) return errno == EAGAIN ? ok(0) : fail_with_errno();
   return ok(size);
 }
 
 static StetOutcome kernel_count_unread(int64_t fd, StetOutcome ok(int64_t)) {
-  int count;
-  return ioctl(fd, FIONREAD, &count) < 0 ? fail_with_errno() : ok(count);
+  ssize_t count = run_errand(Errand_count, fd, NULL, 0);
+  return count < 0 ? fail_with_errno() : ok(count);
 }
 
 static StetOutcome kernel_close(int64_t fd, StetOutcome ok(void)) {
-  return close(fd) < 0 && errno != EINTR ? fail_with_errno() : ok();
+  return run_errand(Errand_close, fd, NULL, 0) < 0 ? fail_with_errno() : ok();
 }
 
 // The child
@@ -155,9 +312,7 @@ static bool follow_plan(Plan plan, IntList kept) {
 // The launcher has other threads, so nothing here may allocate or take a lock.
 static _Noreturn void become_command(Child *child, pid_t launcher, const char *program, char **argv,
                                      Plan plan, IntList kept) {
-  // Don't stay paused forever if the launcher is killed.
-  prctl(PR_SET_PDEATHSIG, SIGKILL);
-  if (getppid() != launcher) _exit(1);
+  die_with(launcher);  // Don't stay paused forever if the launcher is killed.
 
   // The runtime hides its process from the user's others, and the launcher has to look inside this
   // fork. The exec would reset this anyway.
@@ -178,16 +333,10 @@ static _Noreturn void become_command(Child *child, pid_t launcher, const char *p
 
 // Returns 0 or an errno. It keeps looking in case the child was killed before it could answer.
 static int wait_until_arranged(Child *child) {
-  for (;;) {
-    struct timespec deadline;
-    clock_gettime(CLOCK_MONOTONIC, &deadline);
-    deadline.tv_sec += 1;
-    if (sem_clockwait(&child->arranged, CLOCK_MONOTONIC, &deadline) == 0) return child->error;
-
-    siginfo_t ended = {0};
-    if (waitid(P_PID, child->pid, &ended, WEXITED | WNOHANG | WNOWAIT) < 0) return errno;
-    if (ended.si_pid != 0) return ESRCH;
+  while (!wait_a_tenth(&child->arranged)) {
+    if (has_ended(child->pid)) return ESRCH;
   }
+  return child->error;
 }
 
 static void kernel_free_Child(Child *child) {

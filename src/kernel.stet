@@ -7,7 +7,15 @@ import ./plan { Plan }
 
 pub data Errno { number: Int }
 
-pub fn Errno.message(self) -> Text { "{unix.SystemError { number: @number }}" }
+const jammed = Errno { number: 35 }  // EDEADLK, which none of these calls gives by itself.
+
+pub fn Errno.message(self) -> Text {
+  if self == jammed {
+    return "a descendant has jammed the pipe, as a blocked splice does"
+  }
+
+  "{unix.SystemError { number: @number }}"
+}
 
 // A file, whichever name or link leads to it.
 pub data FileId { device: u64, inode: u64 }
@@ -59,6 +67,23 @@ pub port Streams {
   // How many bytes are waiting in a pipe.
   count_unread(fd: Fd) -> Size fails Errno
   close(fd: Fd) fails Errno
+}
+
+// Linux holds a pipe's lock while a splice() waits on a socket. Anyone else who reads, writes,
+// counts or closes that pipe then blocks, even in non-blocking mode, and can't be killed. So the
+// launcher's calls on the command's pipes are made by a *porter*, a process that it can leave
+// behind.
+pub port Porters {
+  // From now on, `Streams` uses a porter for `ends`. A call fails with `jammed` if it's still
+  // blocked two seconds after `command` has ended, and the next call gets a new porter. Call this
+  // only once.
+  entrust(ends: [Fd], command: Pid) fails Errno
+    require not ends.is_empty()
+
+  porters() -> List<Pid>
+
+  // Closes the ends that are still open.
+  dismiss()
 }
 
 pub port Children {

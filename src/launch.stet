@@ -6,7 +6,7 @@ import ./failure { Failure, about }
 import ./family
 import ./files { OpenFile }
 import ./holders { Findings, Search, Target }
-import ./kernel { Child, Events, Facts, Streams }
+import ./kernel { Child, Events, Facts, Pid, Streams }
 import ./layout { Fd, Layout, Opening }
 import ./locks
 import ./pipes { Pipes }
@@ -46,7 +46,7 @@ pub fn run(declared: Layout, command: Program, options: Options) -> u8 {
 
   verified = verify.check(child.pid(), wanted)
   about("can't get ready to watch the command", () => {
-    hand_over(opened, piped)
+    hand_over(opened, piped, child.pid())
     Events.catch_signals()
   })
 
@@ -60,7 +60,7 @@ pub fn run(declared: Layout, command: Program, options: Options) -> u8 {
   // The search comes first, since a holder may die of SIGPIPE once its capture is stopped.
   findings =
     about("can't watch the descendants", () => supervise.linger(options.grace, search, edit piped))
-  var usages = about("can't stop the pipes", () => piped.stop())
+  var usages = piped.stop()
   Events.restore_signals()
   for first, after in measure(opened, piped) { usages[first] = usage_of(before[first], after) }
   for file in opened {
@@ -94,8 +94,8 @@ fn target_of(file: OpenFile, piped: Pipes) -> Target {
 
 // If the command closes a stream, whoever is at the other end should find out at once. So the
 // launcher closes its own copies, apart from its standard error, which is for its messages.
-fn hand_over(opened: [OpenFile], piped: Pipes) {
-  piped.hand_over()
+fn hand_over(opened: [OpenFile], piped: Pipes, command: Pid) {
+  piped.hand_over(command)
   for file in opened {
     is_direct = piped.command_end(file.opening) is none
     if is_direct and file.facts.file_type == :stream and file.fd != 2 { Streams.close(file.fd) }

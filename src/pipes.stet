@@ -3,13 +3,13 @@
 
 import ./failure { Failure, about }
 import ./files { OpenFile }
-import ./kernel { Errno, Streams }
+import ./kernel { Pid, Porters, Streams }
 import ./layout { Fd, Opening }
 import ./relay { Relay, pump }
 import ./report { CaptureUse, FeedUse, Usage }
 
 // `relay` is a place in `Pipes.relays`.
-data Pipe { opening: Opening, is_feed: Bool, command_end: Fd, relay: Size }
+data Pipe { opening: Opening, is_feed: Bool, command_end: Fd, own_end: Fd, relay: Size }
 
 // The pipes are kept by their openings' first numbers.
 pub type Pipes { by_number: Map<Fd, Pipe> = Map(), relays: List<Relay> = [] }
@@ -31,8 +31,8 @@ pub fn open_all(opened: [OpenFile]) -> Pipes {
 
 fn Pipes.add(edit self, file: OpenFile, is_feed: Bool) {
   (read_end, write_end) = Streams.make_pipe()
-  command_end = if is_feed { read_end } else { write_end }
-  pipe = Pipe { opening: file.opening, is_feed, command_end, relay: @relays.size }
+  (command_end, own_end) = if is_feed { (read_end, write_end) } else { (write_end, read_end) }
+  pipe = Pipe { opening: file.opening, is_feed, command_end, own_end, relay: @relays.size }
   @relays.push(if is_feed { Relay.new(file.fd, write_end) } else { Relay.new(read_end, file.fd) })
   @by_number[file.opening.first_number()] = pipe
 }
@@ -44,10 +44,14 @@ pub fn Pipes.command_end(self, opening: Opening) -> Fd? {
 
 // A capture would never end while the launcher could write to it. A feed's end is kept, to count
 // what the command leaves unread.
-pub fn Pipes.hand_over(self) {
+pub fn Pipes.hand_over(self, command: Pid) {
+  var kept = List<Fd>()
   for _, pipe in @by_number {
-    if not pipe.is_feed { Streams.close(pipe.command_end) }
+    kept.push(pipe.own_end)
+    if pipe.is_feed { kept.push(pipe.command_end) } else { Streams.close(pipe.command_end) }
   }
+
+  if not kept.is_empty() { Porters.entrust(kept, command) }
 }
 
 pub fn Pipes.pump(edit self, timeout: Duration?) { pump(edit @relays, timeout) }
@@ -72,12 +76,20 @@ pub fn Pipes.stop(edit self) -> Map<Fd, Usage> {
     }
   }
 
+  Porters.dismiss()
   usages
 }
 
 fn stop_feed(edit relay: Relay, command_end: Fd) -> Usage {
   relay.advance()  // The command may have read the last byte before the relay saw that it was.
-  unread = Streams.count_unread(command_end)
+  unread = Streams.count_unread(command_end) catch errno {
+    return :feed(FeedUse {
+      bytes_read: relay.delivered,
+      was_all_read: false,
+      error: errno.message(),
+    })
+  }
+
   :feed(FeedUse {
     bytes_read: relay.delivered - unread,
     was_all_read: relay.supply == :ended and relay.delivered == relay.taken and unread == 0,

@@ -33,6 +33,7 @@ pub data Change { before: Int, after: Int }
 // A file that's appended to has no position worth giving.
 pub data FileUse { position: Change?, size: Change }
 
+// After an error, `bytes_read` is only the most that can have been read.
 pub data FeedUse { bytes_read: Int, was_all_read: Bool, error: Text? }
 
 // A capture `was_cut_off` if someone still had it open to write when the launcher stopped reading.
@@ -120,7 +121,7 @@ fn Usage.text(self) -> Text {
 
 fn FeedUse.text(self) -> Text {
   bytes = @bytes_read.with_noun("byte", "bytes")
-  if @error is some(error) { return "read {bytes}, and the rest couldn't be fed: {error}" }
+  if @error is some(error) { return "read at most {bytes}, and the feed failed: {error}" }
   if @was_all_read { "read {bytes}, which was all" } else { "read {bytes}, and left the rest" }
 }
 

@@ -54,6 +54,32 @@ class Holders(Case):
         result = run("--grace 200ms --stdio 2=write:errors 3=capture:/dev/null", [sys.executable, "-c", script])
         self.assertIn("was cut off while still open\n    still held by", result.stderr)
 
+    def test_nor_can_a_holder_that_jams_a_pipe(self):
+        # A splice that waits on a socket keeps the pipe's lock, so even a non-blocking call blocks.
+        script = """if True:
+            import os, signal, socket, sys, time
+            near, far = socket.socketpair()
+            if pid := os.fork():
+                print(pid, file=open("pid", "w"), flush=True)
+                time.sleep(0.5)
+                os.write(5, b"last words")
+                os._exit(0)
+            signal.alarm(100)
+            far.send(sys.argv[2].encode())
+            while True:
+                os.splice(*((near.fileno(), 3) if sys.argv[1] == "capture" else (3, near.fileno())), 65536)"""
+        runs = []
+        for kind, sent in [("capture", ""), ("capture", "hi"), ("feed", "")]:
+            os.mkdir(folder := kind + sent)
+            layout = f"--grace 100ms 3={kind}:/dev/zero 5=capture:status 9=lock:lock"
+            runs.append((folder, self.start(layout, [sys.executable, "-c", script, kind, sent], cwd=folder)))
+        for folder, launcher in runs:
+            pid = self.pid_in(f"{folder}/pid")
+            report = launcher.communicate(timeout=PATIENCE)[1]
+            self.assertRegex(rows(report)[1], rf"still held by .* \(pid {pid}\) as 3")
+            self.assertEqual(launcher.returncode, 125 if "jammed" in report else 0)
+            self.assertEqual(read(f"{folder}/status"), "last words")
+
     def test_a_holder_whose_first_thread_has_ended_is_found(self):
         script = """if True:
             import ctypes, os, threading, time

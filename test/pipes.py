@@ -58,7 +58,7 @@ class Pipes(Case):
         result = run("3=capture:/dev/full 4=feed:/proc/self/mem", "echo hi >&3; read a <&4; true")
         self.assertEqual((result.returncode, rows(result.stderr)), (125, [
             "3=capture:/dev/full: wrote at least 3 bytes, and only 0 were saved: no space left on device",
-            "4=feed:/proc/self/mem: read 0 bytes, and the rest couldn't be fed: input/output error",
+            "4=feed:/proc/self/mem: read at most 0 bytes, and the feed failed: input/output error",
         ]))
 
     def test_a_folder_cannot_be_fed(self):
