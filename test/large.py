@@ -1,0 +1,53 @@
+#!/usr/bin/env python3
+"""Layouts about as large as the limit on open files allows."""
+import json
+import os
+import resource
+import sys
+import unittest
+from support import Case, read, run, write
+
+LIMIT = min(resource.getrlimit(resource.RLIMIT_NOFILE)[1], 20_000)
+ROOM = LIMIT - 100
+
+
+class Large(Case):
+    def run_large(self, declarations, script, **options):
+        write("layout", "\n".join(declarations))
+        result = run("--layout layout --stdio --json --report report --grace 0s",
+                     [sys.executable, "-c", f"import os, time\n{script}"], **options)
+        self.assertEqual(result.returncode, 0, result.stderr)
+        return json.loads(read("report"))["openings"][3:]
+
+    def test_one_long_cycle(self):
+        resource.setrlimit(resource.RLIMIT_NOFILE, (LIMIT, LIMIT))
+        write("in", "")
+        fds = [os.open("in", os.O_RDONLY) for _ in range(ROOM)]
+        for fd in fds:
+            self.addCleanup(os.close, fd)
+            os.lseek(fd, fd, os.SEEK_SET)
+        pairs = list(zip(fds, fds[1:] + fds[:1]))
+        write("pairs", json.dumps(pairs))
+        script = "import json; assert all(os.lseek(fd, 0, 1) == source for fd, source in json.load(open('pairs')))"
+        self.run_large([f"{fd}=inherit:{source}" for fd, source in pairs], script, pass_fds=fds)
+
+    def test_one_long_chain(self):
+        chain = [f"{fd}=same:{fd + 1}" for fd in range(3, ROOM)] + [f"{ROOM}=write:out"]
+        [row] = self.run_large(chain, f"for fd in range(3, {ROOM + 1}): os.write(fd, b'.')")
+        self.assertEqual(row["usage"]["size"]["after"], ROOM - 2)
+
+    def test_a_holder_of_many_openings_of_one_file(self):
+        write("in", "")
+        script = "if pid := os.fork(): print(pid, file=open('pid', 'w'))\nelse: os.closerange(0, 3); time.sleep(100)"
+        rows = self.run_large([f"{fd}=read:in" for fd in range(3, ROOM)], script)
+        pid = self.pid_in("pid")
+        self.assertTrue(all([(holder["pid"], holder["descriptors"]) for holder in row["holders"]]
+                            == [(pid, row["numbers"])] for row in rows))
+
+    def test_many_pipes(self):
+        fds = range(3, ROOM // 3)
+        self.run_large([f"{fd}=capture:out{fd}" for fd in fds], f"for fd in {fds}: os.write(fd, b'%d' % fd)")
+        self.assertTrue(all(read(f"out{fd}") == str(fd) for fd in fds))
+
+
+unittest.main(failfast=True)
