@@ -73,6 +73,17 @@ pub fn approve_outputs(files: [OpenFile], other_inputs: [Input]) -> Approval {
     }
   }
 
+  // Nothing else is approved to be truncated.
+  claim if succeeds {
+    every output in result.outputs {
+      any file in files {
+        file.fd == output.fd
+          and file.facts.file_type == :regular
+          and file.opening.origin is :file(:write | :capture, _)
+      }
+    }
+  }
+
   inputs = files.filter(file => file.is_input()).map(file => file.as_input())
   outputs = files.filter(file => file.is_truncated()).map(file => file.as_output())
   truncation.approve(inputs + other_inputs, outputs)

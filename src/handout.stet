@@ -1,0 +1,90 @@
+// The launcher's side of the descriptors that it hands to the command, from before the fork until
+// it has measured how each was used.
+
+import ./failure { Failure }
+import ./files { OpenFile }
+import ./holders { Findings, Target }
+import ./kernel { Facts, Pid, Streams }
+import ./layout { Fd }
+import ./locks
+import ./pipes { Pipes }
+import ./proc
+import ./report { Change, FileUse, Row, Usage }
+
+// `at_start` is kept by the openings' first numbers.
+pub type Handout { opened: List<OpenFile>, pub pipes: Pipes, at_start: Map<Fd, Facts> = Map() }
+
+pub fn Handout.new(take opened: List<OpenFile>) -> Handout {
+  Handout { pipes: pipes.open_all(opened), opened }
+}
+
+fn Handout.source_of(self, file: OpenFile) -> Fd { @pipes.command_end(file.opening) else file.fd }
+
+// Whether the command gets the file itself, and not a pipe that leads to it.
+fn Handout.is_direct(self, file: OpenFile) -> Bool { @pipes.command_end(file.opening) is none }
+
+// The launcher's descriptor for each of the command's numbers.
+pub fn Handout.sources(self) -> Map<Fd, Fd> {
+  var sources = Map<Fd, Fd>()
+  for file in @opened {
+    for number in file.opening.numbers { sources[number] = @source_of(file) }
+  }
+
+  sources
+}
+
+pub fn Handout.targets(self) -> List<Target> {
+  @opened.map(file => {
+    entry = proc.own_entry(@source_of(file)) catch e {
+      fail Failure { message: "{file.opening.label()}: {e}" }
+    }
+
+    is_stream = not @is_direct(file) or file.facts.file_type == :stream
+    Target { opening: file.opening, entry, own_copy: if is_stream { none } else { file.fd } }
+  })
+}
+
+// If the command closes a stream, whoever is at the other end should find out at once. So the
+// launcher closes its own copies, apart from its standard error, which is for its messages.
+pub fn Handout.hand_over(self, command: Pid) {
+  @pipes.hand_over(command)
+  for file in @opened {
+    if @is_direct(file) and file.facts.file_type == :stream and file.fd != 2 {
+      Streams.close(file.fd)
+    }
+  }
+}
+
+pub fn Handout.start_measuring(edit self) {
+  for file in @opened {
+    if @is_direct(file) and file.facts.file_type == :regular {
+      @at_start[file.opening.first_number()] = file.current_facts()
+    }
+  }
+}
+
+// Stops the pipes, and says what became of each opening.
+pub fn Handout.stop(edit self, findings: Findings) -> List<Row> {
+  pipe_usages = @pipes.stop()
+  @opened.map(file => {
+    first = file.opening.first_number()
+    Row {
+      declaration: file.opening.label(),
+      numbers: file.opening.numbers,
+      usage: pipe_usages.get(first) else @direct_usage(file),
+      holders: findings.holders.get(first) else [],
+    }
+  })
+}
+
+// The launcher's copy of a descriptor shares its position with the command's.
+fn Handout.direct_usage(self, file: OpenFile) -> Usage {
+  if file.opening.is_lock() { return locks.usage_of(file) }
+  before = @at_start.get(file.opening.first_number()) else return :unmeasured
+  after = file.current_facts()
+  (some(start), some(end)) = (before.position, after.position) else return :unmeasured
+  :file(FileUse {
+    position: if before.access == :append { none } else { Change { before: start, after: end } },
+    size: Change { before: before.size, after: after.size },
+  })
+}
