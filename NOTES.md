@@ -16,3 +16,37 @@
 4. A run that's refused, or that can't get its locks, empties none of my files and starts nothing.
 5. A lingering grandchild can't delay my report indefinitely, and the report names it.
 6. Nothing that my command wrote to a pipe is lost without my being told.
+
+## Other rules
+- **Limit:** the command's soft limit on open files is the hard limit, since Stet's runtime raises it
+  and doesn't say what it was. To choose it, begin the command with `prlimit --nofile=1024:`.
+- **Limit:** a process that's blocked in `splice` on a feed or a capture jams that pipe for everyone.
+  While the command runs, the other pipes and passed-on signals wait for it. Once the command has
+  ended, the pipe is given up on after about 2 s, the report says so, and the exit code is 125.
+- After the command ends, the report waits for the grace period at most, plus up to 5 s to search for
+  holders. It comes sooner if nobody holds anything, or if a signal arrives.
+- A descendant that shares standard error can fill it, and if nobody reads it the report waits there.
+  `--report FILE` avoids that.
+- Holders are a snapshot of the command's descendants. The report says if one couldn't be looked
+  inside, if the search was cut short, or if a capture is held by a process that it didn't find.
+- Children that exactfd already had when it started aren't descendants, but orphans that they leave
+  during the run are taken to be.
+- When the grace ends, what's already in a capture is still saved, and a later write to it gets
+  SIGPIPE. A feed ends there too, even if its file hasn't.
+- If a capture's file is a slow pipe, the report comes first, and exactfd stays to deliver the rest.
+- A file's use is its position and size, before and after, so `pread` and `mmap` don't show. Only
+  feeds and captures count bytes.
+- A lock lasts until exactfd and every holder have ended or closed it, or until one unlocks it. Two
+  locks on one file in one layout are refused, unless both are shared.
+- A lock doesn't create a missing file that the layout also reads by the same name.
+- A refused run may leave new, empty files, and leaves an old `--report` file as it was. If the exec
+  itself fails, as for a script with no `#!`, the outputs have already been truncated.
+- The report's file can't be any file that the layout uses.
+- Paths are opened by exactfd, so /dev/fd/N and /dev/stdout name its descriptors and not the
+  command's. As in a shell, opening a named pipe waits for its other end.
+- If exactfd is started with 0, 1 or 2 closed, inheriting that gives /dev/null, opened the wrong way.
+- SIGHUP, SIGINT, SIGQUIT, SIGTERM, SIGUSR1 and SIGUSR2 are passed on to the command, unless they were
+  typed at the terminal, which has already sent them to it. The command starts with none blocked.
+- If exactfd is killed outright, the command runs on, and its feeds and captures are closed.
+- Where the kernel refuses `kcmp`, sharing isn't verified and the report says so. A descendant that
+  has the same file open by itself is then named as a holder too.
