@@ -1,14 +1,5 @@
 # Notes
 
-## Open questions about the spec
-- **Are standard input, output and error closed if they aren't declared?** Taken as yes, since the
-  child gets "exactly the declared descriptors". `--stdio` declares them in one word.
-- **What counts as an input?** Taken as every file that the layout reads, any inherited descriptor
-  that can be read, the layout file and the command's own file. A lock's file isn't one, so a run may
-  lock the file that it rewrites. Files that the command's arguments name are unknown to the layout.
-- **What happens to a lingering descendant?** The spec only says to name it, so it isn't killed, and
-  it doesn't change the exit code.
-
 ## Rules that must always hold
 1. My command starts with exactly the descriptors that I declared, each leading where I said.
 2. No planned move overwrites a source that's still needed.
@@ -23,6 +14,11 @@
 - **Limit:** a process that's blocked in `splice` on a feed or a capture jams that pipe for everyone.
   While the command runs, the other pipes and passed-on signals wait for it. Once the command has
   ended, the pipe is given up on after about 2 s, the report says so, and the exit code is 125.
+- Standard input, output and error are closed unless they're declared, as `--stdio` does in one word.
+- The inputs are every file that the layout reads, any inherited descriptor that can be read, the
+  layout file and the command's own file. A lock's file isn't one, so a run may lock the file that it
+  rewrites. Files that the command's arguments name are unknown to the layout.
+- A lingering descendant is named and not killed, and it doesn't change the exit code.
 - After the command ends, the report waits for the grace period at most, plus up to 5 s to search for
   holders. It comes sooner if nobody holds anything, or if a signal arrives.
 - A descendant that shares standard error can fill it, and if nobody reads it the report waits there.
