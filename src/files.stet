@@ -2,7 +2,7 @@
 
 import system
 import ./failure { Failure, about }
-import ./kernel { Facts, Descriptors }
+import ./kernel { Facts, FileId, Descriptors }
 import ./layout { Fd, Layout, Mode, Opening }
 import ./locks
 import ./truncation { Approval, Input, Output }
@@ -87,6 +87,20 @@ pub fn approve_outputs(files: [OpenFile], other_inputs: [Input]) -> Approval {
   inputs = files.filter(file => file.is_input()).map(file => file.as_input())
   outputs = files.filter(file => file.is_truncated()).map(file => file.as_output())
   truncation.approve(inputs + other_inputs, outputs)
+}
+
+// Whether each capture into a regular file is all that the run can write that file with.
+pub spec fn captures_are_sole_writers(files: [OpenFile], standard_error: FileId) -> Bool {
+  every at, capture in files {
+    if capture.opening.origin is :file(:capture, _) and capture.facts.file_type == :regular {
+      capture.facts.file != standard_error and every other_at, other in files {
+        if other_at != at and other.facts.file == capture.facts.file {
+          other.opening.origin is :file(:read | :feed | :lock | :shared_lock, _)
+            or (other.opening.origin is :inherited(_) and other.facts.access is :read | :neither)
+        }
+      }
+    }
+  }
 }
 
 pub fn OpenFile.as_input(self) -> Input { Input { label: @opening.label(), file: @facts.file } }

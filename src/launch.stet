@@ -7,7 +7,7 @@ import ./family
 import ./files
 import ./handout { Handout }
 import ./holders { Search }
-import ./kernel { Child, Events }
+import ./kernel { Child, Descriptors, Events }
 import ./layout { Layout }
 import ./locks
 import ./plan
@@ -34,6 +34,13 @@ pub fn run(declared: Layout, command: Program, options: Options) -> u8 {
   }
 
   claim before Child.release(_) { verify.check returned _ and Approval.truncate returned _ }
+
+  // Nor is anything truncated or run if the command or the report could overwrite a capture.
+  claim before Approval.truncate(_) {
+    last files.open_all returned opened
+      and last Descriptors.describe(2) returned standard_error
+      and files.captures_are_sole_writers(opened, standard_error.file)
+  }
 
   check_numbers(declared)
   opened = files.open_all(declared, options.lock_wait)

@@ -1,6 +1,7 @@
 #!/usr/bin/env python3
 """A capture has its file to itself, so nothing else in the run can overwrite what it saves."""
 import os
+import random
 import subprocess
 import unittest
 from support import PROGRAM, Case, read, rows, run, write
@@ -79,6 +80,44 @@ class Allowed(Case):
     def test_plan(self):
         result = subprocess.run([PROGRAM, "plan", "1=capture:log", "2=capture:log"], capture_output=True)
         self.assertEqual((result.returncode, result.stderr), (0, b""))
+
+
+class Drawn(Case):
+    def test_captured_output_is_saved_or_the_run_is_refused(self):
+        for name in "abcd":
+            write(name, "")
+        os.link("a", "hard")
+        os.symlink("a", "soft")
+        codes = [self.check_random_run(random.Random(seed)) for seed in range(400)]
+        self.assertGreater(min(codes.count(0), codes.count(125)), 50)
+
+    def check_random_run(self, rng):
+        for name in "abcd":
+            write(name, "old\n")
+        kinds = ["capture", "capture", "capture", "write", "append", "update", "read", "feed", "shared-lock"]
+        names = ["a", "hard", "soft", "b", "./b", "c", "d"]
+        uses = {fd: (rng.choice(kinds), rng.choice(names)) for fd in rng.sample(range(3, 9), 3)}
+        declarations = [f"{fd}={kind}:{name}" for fd, (kind, name) in uses.items()]
+        declarations += rng.choice([[], ["9=inherit:1"]]) + rng.choice([[], [f"--report={rng.choice('de')}"]])
+
+        # The command writes a line to every descriptor that will take one.
+        script = "touch ran; for fd in 3 4 5 6 7 8 9; do echo written to $fd >&$fd; done; true"
+        out, error = rng.choice("abcd"), rng.choice("abcdeeee")
+        with open(out, rng.choice(["r", "r+", "a"])) as stdout, open(error, "a") as stderr:
+            case = (declarations, stdout, stderr)
+            code = run(declarations, script, stdout=stdout, stderr=stderr).returncode
+
+        if code == 125:
+            self.assertFalse(os.path.exists("ran"), case)
+            for name in "abcd":
+                self.assertRegex(read(name), r"\Aold\nexactfd: .*\n\Z" if name == error else r"\Aold\n\Z", case)
+        else:
+            self.assertEqual(code, 0, case)
+            os.remove("ran")
+            for fd, (kind, name) in uses.items():
+                if kind == "capture":
+                    self.assertEqual(read(name), f"written to {fd}\n", case)
+        return code
 
 
 unittest.main(failfast=True)
