@@ -38,6 +38,13 @@
 - A refused run may leave new, empty files, and leaves an old `--report` file as it was. If the exec
   itself fails, as for a script with no `#!`, the outputs have already been truncated.
 - The report's file can't be any file that the layout uses.
+- If a layout would both truncate an input and share a capture's file, the refusal names the input.
+  Of several clashes with captures, it names the lowest number that clashes with a file's first
+  capture, and standard error last.
+- Standard error clashes with a capture even if it was opened only to read. Any other inherited
+  descriptor only clashes if it's declared.
+- Writers of a file that no capture leads to aren't compared. So with `1=write:log` and `2>log`, the
+  report overwrites the command's output.
 - Paths are opened by exactfd, so /dev/fd/N and /dev/stdout name its descriptors and not the
   command's. As in a shell, opening a named pipe waits for its other end.
 - If exactfd is started with 0, 1 or 2 closed, inheriting that gives /dev/null, opened the wrong way.

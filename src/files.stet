@@ -51,6 +51,13 @@ fn OpenFile.is_input(self) -> Bool {
   }
 }
 
+fn OpenFile.is_written(self) -> Bool {
+  match @opening.origin {
+    :file(mode, _) => mode.access.can_write
+    :inherited(_) => @facts.access.can_write
+  }
+}
+
 // Only a regular file loses anything, so /dev/null or a terminal can be both read and written.
 fn OpenFile.is_truncated(self) -> Bool {
   @opening.origin is :file(mode, _) and mode.truncates and @facts.file_type == :regular
@@ -89,7 +96,7 @@ pub fn approve_outputs(files: [OpenFile], other_inputs: [Input]) -> Approval {
   truncation.approve(inputs + other_inputs, outputs)
 }
 
-// Whether each capture into a regular file is all that the run can write that file with.
+// Whether no capture's regular file is also standard error, or that of another writable opening.
 pub spec fn captures_are_sole_writers(files: [OpenFile], standard_error: FileId) -> Bool {
   every at, capture in files {
     if capture.opening.origin is :file(:capture, _) and capture.facts.file_type == :regular {
@@ -101,6 +108,44 @@ pub spec fn captures_are_sole_writers(files: [OpenFile], standard_error: FileId)
       }
     }
   }
+}
+
+// A capture is saved from a position of its own, so it and another writer of its file would
+// overwrite each other. Standard error counts even if the report goes elsewhere, since the
+// launcher's messages still go there.
+pub fn check_captures(files: [OpenFile], standard_error: FileId) {
+  claim succeeds == captures_are_sole_writers(files, standard_error)
+
+  var first_captures = Map<FileId, Size>()
+  for at, file in files {
+    invariant every id, first in first_captures {
+      first < at and files[first].facts.file == id and files[first].is_regular_capture()
+    }
+
+    invariant every done in files[..at] {
+      if done.is_regular_capture() { first_captures.has(done.facts.file) }
+    }
+
+    if file.is_regular_capture() { _ = first_captures.get_or_insert(file.facts.file, at) }
+  }
+
+  for at, file in files {
+    if file.is_written() and first_captures.get(file.facts.file) is some(first) and first != at {
+      fail files[first].clash_with(file.opening.label())
+    }
+  }
+
+  if first_captures.get(standard_error) is some(first) {
+    fail files[first].clash_with("standard error")
+  }
+}
+
+fn OpenFile.is_regular_capture(self) -> Bool {
+  @opening.origin is :file(:capture, _) and @facts.file_type == :regular
+}
+
+fn OpenFile.clash_with(self, writer: Str) -> Failure {
+  Failure { message: "{@opening.label()} would write the same file as {writer}" }
 }
 
 pub fn OpenFile.as_input(self) -> Input { Input { label: @opening.label(), file: @facts.file } }

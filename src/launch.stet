@@ -35,7 +35,8 @@ pub fn run(declared: Layout, command: Program, options: Options) -> u8 {
 
   claim before Child.release(_) { verify.check returned _ and Approval.truncate returned _ }
 
-  // Nor is anything truncated or run if the command or the report could overwrite a capture.
+  // Nor is anything truncated or run if another opening or standard error could overwrite a
+  // capture.
   claim before Approval.truncate(_) {
     last files.open_all returned opened
       and last Descriptors.describe(2) returned standard_error
@@ -47,6 +48,10 @@ pub fn run(declared: Layout, command: Program, options: Options) -> u8 {
   other_inputs = [command.as_input()] + options.layout_files
   approval = files.approve_outputs(opened, other_inputs)
   sink = destination.open(options.report_path, opened, other_inputs)
+
+  // This comes after the approvals, since a danger to an input is the one to report first.
+  standard_error = about("standard error", () => Descriptors.describe(2))
+  files.check_captures(opened, standard_error.file)
 
   var handout = Handout.new(opened)
   search = Search.new(family.begin(), handout.targets())
