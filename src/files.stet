@@ -63,19 +63,35 @@ fn OpenFile.is_truncated(self) -> Bool {
   @opening.origin is :file(mode, _) and mode.truncates and @facts.file_type == :regular
 }
 
+// Whether the operator asked for this file to be emptied.
+pub spec fn is_output(file: OpenFile) -> Bool {
+  file.opening.origin is :file(:write | :capture, _) and file.facts.file_type == :regular
+}
+
+// Whether no output is a file that the layout reads, or one of `other_inputs`.
+pub spec fn outputs_spare_inputs(files: [OpenFile], other_inputs: [Input]) -> Bool {
+  every output in files {
+    if is_output(output) {
+      every input in files {
+        if input.opening.origin is :file(:read | :update | :feed, _)
+            or (input.opening.origin is :inherited(_)
+              and input.facts.access is :read | :read_write) {
+          input.facts.file != output.facts.file
+        }
+      } and every input in other_inputs { input.file != output.facts.file }
+    }
+  }
+}
+
 // Fails if an output would truncate one of the layout's inputs, or one of `other_inputs`.
 pub fn approve_outputs(files: [OpenFile], other_inputs: [Input]) -> Approval {
+  claim succeeds == outputs_spare_inputs(files, other_inputs)
+
+  // Every output is approved to be truncated.
   claim if succeeds {
-    every output in files {
-      if output.opening.origin is :file(:write | :capture, _)
-          and output.facts.file_type == :regular {
-        every input in files {
-          if input.opening.origin is :file(:read | :update | :feed, _)
-              or (input.opening.origin is :inherited(_)
-                and input.facts.access is :read | :read_write) {
-            input.facts.file != output.facts.file
-          }
-        } and every input in other_inputs { input.file != output.facts.file }
+    every file in files {
+      if is_output(file) {
+        any output in result.outputs { output.fd == file.fd }
       }
     }
   }
@@ -83,11 +99,7 @@ pub fn approve_outputs(files: [OpenFile], other_inputs: [Input]) -> Approval {
   // Nothing else is approved to be truncated.
   claim if succeeds {
     every output in result.outputs {
-      any file in files {
-        file.fd == output.fd
-          and file.facts.file_type == :regular
-          and file.opening.origin is :file(:write | :capture, _)
-      }
+      any file in files { file.fd == output.fd and is_output(file) }
     }
   }
 

@@ -39,5 +39,9 @@ pub fn Approval.truncate(self) {
     }
   }
 
+  claim if succeeds {
+    every output in @outputs { Descriptors.truncate(output.fd) returned _ }
+  }
+
   for output in @outputs { about(output.label, () => Descriptors.truncate(output.fd)) }
 }
