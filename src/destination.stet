@@ -3,14 +3,49 @@
 import system
 import ./failure { about }
 import ./files { OpenFile }
-import ./kernel { Descriptors, Events, Streams, Watch }
+import ./kernel { Descriptors, Events, FileId, Streams, Watch }
 import ./layout { Fd }
 import ./truncation { Approval, Input, Output }
 
-pub type Destination { label: Text, fd: Fd, pub readonly approval: Approval }
+pub type Destination { label: Text, pub readonly fd: Fd, pub readonly approval: Approval }
+
+pub spec fn is_unused(id: FileId, opened: [OpenFile], other_inputs: [Input]) -> Bool {
+  every file in opened { file.facts.file != id }
+    and every input in other_inputs { input.file != id }
+}
 
 // The file isn't truncated yet. It may be neither one of `opened` nor one of `other_inputs`.
 pub fn open(path: Str?, opened: [OpenFile], other_inputs: [Input]) -> Destination {
+  claim if path is none {
+    succeeds and result.fd == 2 and result.approval.outputs.is_empty()
+  }
+
+  claim if succeeds and path is some(given) {
+    Descriptors.open(system.raw_name_bytes(given), :write, true) returned result.fd
+  }
+
+  // All that's approved to be truncated is the report's own file, which the run doesn't otherwise
+  // use.
+  claim if succeeds {
+    every output in result.approval.outputs {
+      output.fd == result.fd
+        and any Descriptors.describe(described) returned found {
+          described == output.fd and is_unused(found.file, opened, other_inputs)
+        }
+    }
+  }
+
+  // Once it's open, only a regular file that's in use is refused. Any other regular file is
+  // approved.
+  claim every Descriptors.describe(_) returned found {
+    if found.file_type == :regular {
+      succeeds == is_unused(found.file, opened, other_inputs)
+        and if succeeds { result.approval.outputs.size == 1 }
+    } else {
+      succeeds and result.approval.outputs.is_empty()
+    }
+  }
+
   name = path
     else return Destination { label: "standard error", fd: 2, approval: truncation.approve([], []) }
 

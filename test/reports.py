@@ -40,6 +40,17 @@ class Reports(Case):
             self.assertRefused(result, f"--report link would truncate the same file as {declaration}")
         self.assertEqual(read("data"), "precious")
 
+    def test_nor_the_command_or_any_layout_file(self):
+        texts = {"script": "#!/bin/sh\n", "first": "0=read:/dev/null\n", "second": "1=same:0\n"}
+        for name, text in texts.items():
+            write(name, text)
+            os.symlink(name, f"{name}-link")
+        os.chmod("script", 0o755)
+        for name, label in zip(texts, ["the command ./script", "--layout first", "--layout second"]):
+            result = run(f"--report {name}-link --layout first --layout second", ["./script"])
+            self.assertRefused(result, f"--report {name}-link would truncate the same file as {label}")
+        self.assertEqual({name: read(name) for name in texts}, texts)
+
     def test_a_lost_report_is_a_failure(self):
         self.assertRefused(run("--report /dev/full", "true"),
                            "the report was lost: --report /dev/full: no space left on device")
