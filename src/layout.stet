@@ -31,6 +31,16 @@ pub type Origin = file(Mode, Text) | inherited(Fd)
 pub data Opening { origin: Origin, numbers: List<Fd> }
 
 pub type Layout { pub readonly openings: List<Opening> }
+  claim have_own_numbers(@openings)
+
+// Whether each opening has a number, and no number belongs to two of them.
+pub spec fn have_own_numbers(openings: [Opening]) -> Bool {
+  every at, opening in openings {
+    opening.numbers.size > 0 and every other_at, other in openings {
+      every number in opening.numbers { other_at == at or not other.numbers.has(number) }
+    }
+  }
+}
 
 pub type Problem =
   | malformed(Text)
@@ -40,6 +50,9 @@ pub type Problem =
   | shares_in_circle(Fd)
 
 type Source = own(Origin) | same(Fd)
+
+// The declaration that opens something, at the end of a chain of `same`.
+data Owner { number: Fd, origin: Origin }
 
 // Reads declarations such as "3=read:in.txt", whose order doesn't matter. With `keeps_stdio`, any
 // of 0, 1 and 2 that isn't declared is inherited.
@@ -88,43 +101,154 @@ fn parse_declaration(text: Str) -> (Fd, Source) {
 
 fn parse_number(digits: Str) -> Fd? { Fd.of(try digits.parse_digits(10)) }
 
+// Whether a number that's declared as `source` belongs in `opening`.
+spec fn leads_to(source: Source, opening: Opening) -> Bool {
+  match source {
+    :own(origin) => opening.origin == origin
+    :same(other) => opening.numbers.has(other)
+  }
+}
+
+// Whether each of an opening's numbers belongs there, and at most one of them names a file.
+spec fn follows_sources(opening: Opening, sources: Map<Fd, Source>) -> Bool {
+  every number in opening.numbers {
+    sources.get(number) is some(source)
+      and leads_to(source, opening)
+      and every other in opening.numbers {
+        if source is :own(:file(_, _)) and sources.get(other) is some(:own(_)) { other == number }
+      }
+  }
+}
+
 // Gathers the numbers that share an opening, in order of each opening's lowest number.
 fn group(sources: Map<Fd, Source>) -> List<Opening> {
-  var openings = List<Opening>(), owners = Map<Fd, (Fd, Origin)>()
-  var places = Map<(Bool, Fd), Size>()
-  for number in sources.keys().sorted() {
-    (owner, origin) = find_owner(number, sources, edit owners)
+  claim if succeeds { have_own_numbers(result) }
+  claim if succeeds {
+    every number, _ in sources {
+      any opening in result { opening.numbers.has(number) }
+    }
+  }
 
-    // A file is opened again for each declaration, but an inherited descriptor is open only once.
-    key = if origin is :inherited(from) { (true, from) } else { (false, owner) }
-    place = copy places.get_or_insert(key, openings.size)
-    if place == openings.size { openings.push(Opening { origin, numbers: [] }) }
+  claim if succeeds {
+    every opening in result { follows_sources(opening, sources) }
+  }
+
+  var openings = List<Opening>(), owners = Map<Fd, Owner>()
+  var places = Map<(Bool, Fd), Size>()
+  numbers = sources.keys().sorted()
+  for at, number in numbers {
+    invariant are_owners(owners, sources)
+    invariant every place, opening in openings {
+      opening.numbers.size > 0 and every member in opening.numbers {
+        owners.has(member)
+          and owners[member].origin == opening.origin
+          and places.get(opening_key(owners[member])) == place
+      }
+    }
+
+    invariant every key, place in places {
+      place < openings.size and opening_key(owners[openings[place].numbers[0]]) == key
+    }
+
+    invariant every done in numbers[..at] {
+      owners.has(done)
+        and places.has(opening_key(owners[done]))
+        and openings[places[opening_key(owners[done])]].numbers.has(done)
+    }
+
+    owner = find_owner(number, sources, edit owners)
+    place = copy places.get_or_insert(opening_key(owner), openings.size)
+    if place == openings.size { openings.push(Opening { origin: owner.origin, numbers: [] }) }
     openings[place].numbers.push(number)
+  }
+
+  prove every place, opening in openings { follows_sources(opening, sources) } by {
+    prove every number, owner in owners {
+      opening.numbers.has(number) == (places.get(opening_key(owner)) == place)
+    } by {
+      prove numbers.has(number)
+    }
+
+    one_key_follows_sources(opening, opening_key(owners[opening.numbers[0]]), owners, sources)
   }
 
   openings
 }
 
+// A file is opened again for each declaration, but an inherited descriptor is open only once.
+fn opening_key(owner: Owner) -> (Bool, Fd) {
+  if owner.origin is :inherited(from) { (true, from) } else { (false, owner.number) }
+}
+
+// Whether each number in `owners` has the declaration at the end of its chain of `same`.
+spec fn are_owners(owners: Map<Fd, Owner>, sources: Map<Fd, Source>) -> Bool {
+  every number, owner in owners {
+    sources.get(owner.number) == Source.own(owner.origin)
+      and sources.get(number) is some(source)
+      and match source {
+        :own(_) => owner.number == number
+        :same(other) => owners.get(other) == owner
+      }
+  }
+}
+
+proof fn one_key_follows_sources(
+  opening: Opening,
+  key: (Bool, Fd),
+  owners: Map<Fd, Owner>,
+  sources: Map<Fd, Source>,
+) {
+  require are_owners(owners, sources)
+  require every member in opening.numbers {
+    owners.has(member) and owners[member].origin == opening.origin
+  }
+
+  require every number, owner in owners {
+    opening.numbers.has(number) == (opening_key(owner) == key)
+  }
+
+  claim follows_sources(opening, sources)
+}
+
 // Follows `same` from `start` to the declaration that opens something. `owners` remembers the
 // answers, so that a long chain is followed only once.
-fn find_owner(
-  start: Fd,
-  sources: Map<Fd, Source>,
-  edit owners: Map<Fd, (Fd, Origin)>,
-) -> (Fd, Origin) {
+fn find_owner(start: Fd, sources: Map<Fd, Source>, edit owners: Map<Fd, Owner>) -> Owner {
+  proved require sources.has(start) and are_owners(owners, sources)
+  claim if succeeds { are_owners(owners, sources) and owners.get(start) == result }
+  claim every number, owner in old owners { owners.get(number) == owner }
+
   var chain = Set<Fd>(), at = start
   while not owners.has(at) {
+    invariant are_owners(owners, sources) and sources.has(at) and (at == start or chain.has(start))
+    invariant every number, owner in old owners { owners.get(number) == owner }
+    invariant every link in chain {
+      if owners.has(link) {
+        link == at
+      } else {
+        sources.get(link) is some(:same(next)) and (next == at or chain.has(next))
+      }
+    }
+
     if chain.has(at) { fail Problem.shares_in_circle(at) }
     chain.add(at)
     match sources[at] {
-      :own(origin) => owners[at] = (at, origin)
+      :own(origin) => owners[at] = Owner { number: at, origin }
       :same(other) if sources.has(other) => at = other
       :same(other) => fail Problem.shares_undeclared(at, other)
     }
   }
 
   owner = copy owners[at]
-  for number in chain { owners[number] = owner }
+  spec known = owners
+  for number in chain {
+    invariant every link: Fd {
+      owners.get(link)
+        == if chain.has(link) and not _rest.has(link) { some(owner) } else { known.get(link) }
+    }
+
+    owners[number] = owner
+  }
+
   owner
 }
 

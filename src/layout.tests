@@ -25,6 +25,50 @@ test "the standard streams are only added where they aren't declared" {
     == "0=inherit:0 1=write:out 2,3=inherit:2"
 }
 
+// A plain version of `parse`. `kinds` has what follows each number's "=", or "" if it has none.
+fn plain_openings(kinds: [Text]) -> List<Opening>? {
+  var by_name = Map<Text, Opening>()
+  for number, kind in kinds {
+    if kind == "" { continue }
+    var at = Int(number)
+    for _ in kinds {
+      if kinds[at].strip_prefix("same:") is some(other) { at = try other.to_int() }
+    }
+
+    (name, origin) = match kinds[at].cut(':') {
+      ("read", some(path)) => ("opened for {at}", Origin.file(:read, path))
+      ("inherit", some(from)) => ("inherited {from}", Origin.inherited(try from.to_int()))
+      else => return none
+    }
+
+    by_name.get_or_insert(name, Opening { origin, numbers: [] }).numbers.push(number)
+  }
+
+  by_name.values()
+}
+
+test "every layout of four numbers is grouped or refused as the plain version says" {
+  choices = ["", "read:a", "inherit:0", "inherit:1", "same:0", "same:1", "same:2", "same:3"]
+  keeps_stdio = each(false, true)
+  for code in 0..8.pow(4) {
+    var kinds = List<Text>(), declarations = List<Text>()
+    for number in 0..4 {
+      kind = choices[code / 8.pow(number) % 8]
+      if kind != "" { declarations.insert(0, "{number}={kind}") }
+      kinds.push(
+        if kind == "" and keeps_stdio and number < 3 { "inherit:{number}" } else { "{kind}" }
+      )
+    }
+
+    if plain_openings(kinds) is some(openings) {
+      expect parse(declarations, keeps_stdio).openings == openings
+    } else {
+      expect parse(declarations, keeps_stdio) fails Problem.shares_undeclared(_, _)
+        | Problem.shares_in_circle(_)
+    }
+  }
+}
+
 test "a malformed declaration is refused" {
   text = each(
     "3",
