@@ -57,8 +57,73 @@ data Owner { number: Fd, origin: Origin }
 // Reads declarations such as "3=read:in.txt", whose order doesn't matter. With `keeps_stdio`, any
 // of 0, 1 and 2 that isn't declared is inherited.
 pub fn parse(declarations: [Text], keeps_stdio: Bool = false) -> Layout {
+  // Every declaration is carried out.
+  claim if succeeds {
+    every text in declarations {
+      meaning(text) is some((number, source)) and any opening in result.openings {
+        opening.numbers.has(number) and leads_to(source, opening)
+      }
+    }
+  }
+
+  // The only other numbers are the standard ones, if they were asked for, and each is inherited.
+  claim if succeeds {
+    every opening in result.openings {
+      every number in opening.numbers {
+        is_declared(number, declarations)
+          or (keeps_stdio and number <= 2 and opening.origin == :inherited(number))
+      }
+    }
+  }
+
+  claim if succeeds and keeps_stdio {
+    every number in 0..=2 {
+      any opening in result.openings { opening.numbers.has(number) }
+    }
+  }
+
+  // A declaration of a file gets an opening of its own, which only `same` can share.
+  claim if succeeds {
+    every first in declarations {
+      every second in declarations {
+        if meaning(first) is some((a, :own(:file(_, _))))
+            and meaning(second) is some((b, :own(_)))
+            and a != b {
+          every opening in result.openings {
+            not (opening.numbers.has(a) and opening.numbers.has(b))
+          }
+        }
+      }
+    }
+  }
+
+  Layout { openings: group(read_sources(declarations, keeps_stdio)) }
+}
+
+fn read_sources(declarations: [Text], keeps_stdio: Bool) -> Map<Fd, Source> {
+  claim if succeeds {
+    every text in declarations {
+      meaning(text) is some((number, source)) and result.get(number) == source
+    }
+  }
+
+  claim if succeeds {
+    every number, source in result {
+      is_declared(number, declarations)
+        or (keeps_stdio and number <= 2 and source == :own(:inherited(number)))
+    }
+  }
+
+  claim if succeeds and keeps_stdio { result.has(0) and result.has(1) and result.has(2) }
+
   var sources = Map<Fd, Source>()
-  for declaration in declarations {
+  for at, declaration in declarations {
+    invariant every text in declarations[..at] {
+      meaning(text) is some((fd, meant)) and sources.get(fd) == meant
+    }
+
+    invariant every fd, _ in sources { is_declared(fd, declarations) }
+
     (number, source) = parse_declaration(declaration)
     if sources.has(number) { fail Problem.declared_twice(number) }
     sources[number] = source
@@ -68,7 +133,7 @@ pub fn parse(declarations: [Text], keeps_stdio: Bool = false) -> Layout {
     for number in 0..=2 { _ = sources.get_or_insert(number, :own(:inherited(number))) }
   }
 
-  Layout { openings: group(sources) }
+  sources
 }
 
 // A layout file has one declaration on each line. Blank lines and those that begin with # are
@@ -79,7 +144,49 @@ pub fn declarations_in(file_text: Str) -> List<Text> {
     .filter(line => line != "" and not line.starts_with("#"))
 }
 
+spec fn is_declared(number: Fd, declarations: [Text]) -> Bool {
+  any text in declarations { meaning(text) is some((declared, _)) and declared == number }
+}
+
+// What a declaration says, by the table in README.md.
+spec fn meaning(text: Str) -> (Fd, Source)? {
+  opaque
+  (digits, rest) = text.cut('=')
+  number = try number_in(digits)
+  source: Source = match (try rest).cut(':') {
+    ("inherit", none) => :own(:inherited(number))
+    ("inherit", some(from)) => :own(:inherited(try number_in(from)))
+    ("same", some(other)) => :same(try number_in(other))
+    (word, some(path)) if path.size > 0 and not path.has(0) =>
+      :own(:file(try mode_called(word), path))
+    else => return none
+  }
+
+  (number, source)
+}
+
+spec fn number_in(digits: [u8]) -> Fd? {
+  number = try digits.parse_digits(10)
+  if number < 1 << 31 { number } else { none }
+}
+
+spec fn mode_called(word: [u8]) -> Mode? {
+  match word {
+    "read" => :read
+    "write" => :write
+    "append" => :append
+    "update" => :update
+    "feed" => :feed
+    "capture" => :capture
+    "lock" => :lock
+    "shared-lock" => :shared_lock
+    else => none
+  }
+}
+
 fn parse_declaration(text: Str) -> (Fd, Source) {
+  claim if succeeds { meaning(text) == result } else { meaning(text) is none }
+
   (digits, some(rest)) = text.cut('=') else fail Problem.malformed(text)
   number = parse_number(digits) else fail Problem.malformed(text)
   (kind, operand) = rest.cut(':')
