@@ -3,29 +3,64 @@
 import system
 import ./failure { Failure, about }
 import ./kernel { Facts, FileId, Descriptors }
-import ./layout { Fd, Layout, Mode, Opening }
+import ./layout { Access, Fd, Layout, Mode, Opening }
 import ./locks
 import ./truncation { Approval, Input, Output }
 
 // An opening's file, as the launcher holds it.
 pub data OpenFile { opening: Opening, fd: Fd, facts: Facts }
 
+// Whether the kernel gave `file` its descriptor, as its opening asks, and its facts.
+pub spec fn is_opened_as_declared(file: OpenFile) -> Bool {
+  Descriptors.describe(file.fd) returned file.facts and match file.opening.origin {
+    :inherited(from) => file.fd == from and Descriptors.is_inherited(from) returned true
+    :file(mode, path) =>
+      Descriptors.open(system.raw_name_bytes(path), access_for(mode)) returned file.fd
+  }
+}
+
+spec fn access_for(mode: Mode) -> Access {
+  match mode {
+    :read | :feed | :lock | :shared_lock => :read
+    :write | :capture => :write
+    :append => :append
+    :update => :read_write
+  }
+}
+
 // Returns them in the layout's order. The locks come first, so that the other files are as the last
 // holder left them. The outputs come last, so that a missing input isn't created by one of them.
 pub fn open_all(declared: Layout, lock_wait: Duration) -> List<OpenFile> {
+  claim if succeeds {
+    is_permutation(result.map(file => file.opening), declared.openings)
+  }
+
+  claim if succeeds {
+    every file in result { is_opened_as_declared(file) and locks.has_its_lock(file) }
+  }
+
+  // No other file is opened until the locks are held.
+  claim before open(_) { locks.take_all(declared) returned _ }
+
   var files = locks.take_all(declared, lock_wait)
   others = declared.openings.filter(opening => not opening.is_lock())
-  for opening in others.sorted_by(
-    opening => opening.origin is :file(mode, _) and not mode.is_input
-  ) {
+  in_order = others.sorted_by(opening => opening.origin is :file(mode, _) and not mode.is_input)
+  spec locked = files.map(file => file.opening)
+  for at, opening in in_order {
+    invariant files.map(file => file.opening) == locked + in_order[..at]
+
     files.push(open(opening))
   }
 
+  prove is_permutation(locked + in_order, declared.openings)
+  prove is_permutation(files.map(file => file.opening), declared.openings)
   files.sort_by(file => file.opening.first_number())
   files
 }
 
 fn open(opening: Opening) -> OpenFile {
+  claim if succeeds { result.opening == opening and is_opened_as_declared(result) }
+
   label = opening.label()
   fd = match opening.origin {
     :inherited(from) if Descriptors.is_inherited(from) => from

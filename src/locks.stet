@@ -14,13 +14,50 @@ const no_such_file = Errno { number: 2 }
 
 data Lock { file: OpenFile, path: List<u8>, is_exclusive: Bool }
 
+// Whether the kernel granted the lock that `file` declares, if it declares one.
+pub spec fn has_its_lock(file: OpenFile) -> Bool {
+  match file.opening.origin {
+    :file(:lock, _) => Descriptors.try_lock(file.fd, true) returned true
+    :file(:shared_lock, _) => Descriptors.try_lock(file.fd, false) returned true
+    else => true
+  }
+}
+
 pub fn take_all(declared: Layout, wait: Duration) -> List<OpenFile> {
+  claim if succeeds {
+    is_permutation(
+      result.map(file => file.opening),
+      declared.openings.filter(opening => opening.is_lock()),
+    )
+  }
+
+  claim if succeeds {
+    every file in result { files.is_opened_as_declared(file) }
+  }
+
+  claim if succeeds {
+    every file in result { has_its_lock(file) }
+  }
+
+  // A lock from a try that was given up doesn't count.
+  claim if succeeds {
+    every file in result {
+      after Streams.close(_) returned _ { has_its_lock(file) }
+    }
+  }
+
   deadline = Clock.monotonic() + wait
   loop {
     // Every run takes them in the same order, so no two runs wait for each other.
     locks = open_all(declared).sorted_by(lock => (lock.id().device, lock.id().inode))
     refuse_conflicts(locks)
-    for lock in locks { lock.take_by(deadline) }
+    for at, lock in locks {
+      invariant every done in locks[..at] {
+        after Streams.close(_) returned _ { has_its_lock(done.file) }
+      }
+
+      lock.take_by(deadline)
+    }
 
     // The last holder may have removed or replaced a file, and its old self would keep nobody out.
     stale = locks.first_where(lock => not lock.is_still_at_path())
@@ -34,6 +71,20 @@ pub fn take_all(declared: Layout, wait: Duration) -> List<OpenFile> {
 }
 
 fn open_all(declared: Layout) -> List<Lock> {
+  claim if succeeds {
+    result.map(lock => lock.file.opening) == declared.openings.filter(opening => opening.is_lock())
+  }
+
+  claim if succeeds {
+    every lock in result { files.is_opened_as_declared(lock.file) }
+  }
+
+  claim if succeeds {
+    every lock in result {
+      lock.is_exclusive == (lock.file.opening.origin is :file(:lock, _))
+    }
+  }
+
   var inputs = Set<Text>(), locks = List<Lock>()
   for opening in declared.openings {
     if opening.origin is :file(mode, path) and mode.is_input { inputs.add(path) }
@@ -77,6 +128,8 @@ fn refuse_conflicts(locks: [Lock]) {
 fn Lock.id(self) -> FileId { @file.facts.file }
 
 fn Lock.take_by(self, deadline: MonotonicTime) {
+  claim if succeeds { Descriptors.try_lock(@file.fd, @is_exclusive) returned true }
+
   while not about(@file.opening.label(), () => Descriptors.try_lock(@file.fd, @is_exclusive)) {
     left = deadline - Clock.monotonic()
     if left <= 0s { fail @refusal("someone else holds the lock") }

@@ -1,6 +1,7 @@
 #!/usr/bin/env python3
 """Locks keep runs apart, and are taken before anything is read or truncated."""
 import fcntl
+import itertools
 import os
 import unittest
 from support import PATIENCE, Case, read, rows, run, wait_for, write
@@ -29,6 +30,21 @@ class Locks(Case):
             result = run(f"--lock-wait 50ms 1=write:out 9={kind}:lock", "true")
             self.assertRefused(result, f"9={kind}:lock: someone else holds the lock")
         self.assertEqual(read("out"), "the other run's")
+
+    def test_each_of_several_locks_is_held_as_declared(self):
+        script = "for name in a b c; do flock -ns $name true; echo -n $?; flock -nx $name true; echo $?; done"
+        for kinds in itertools.product(["lock", "shared-lock"], repeat=3):
+            layout = [f"{fd}={kind}:{name}" for fd, kind, name in zip([9, 7, 8], kinds, "abc")]
+            self.assertEqual(run(["1=inherit", *layout], script).stdout.split(),
+                             ["11" if kind == "lock" else "01" for kind in kinds])
+
+    def test_any_one_busy_lock_stops_the_run(self):
+        for name in "abc":
+            with self.hold(name):
+                result = run("7=lock:a 8=shared-lock:b 9=lock:c 1=write:out", "touch ran")
+            self.assertEqual(result.returncode, 125)
+            self.assertIn(f"lock:{name}: someone else holds the lock", result.stderr)
+            self.assertEqual(sorted(os.listdir()), ["a", "b", "c"])
 
     def test_shared_locks_only_keep_out_an_exclusive_one(self):
         self.hold("lock", fcntl.LOCK_SH)
