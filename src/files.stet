@@ -19,6 +19,17 @@ pub spec fn is_opened_as_declared(file: OpenFile) -> Bool {
   }
 }
 
+// Whether each file has a number, and no number belongs to two of them.
+pub spec fn have_own_numbers(files: [OpenFile]) -> Bool {
+  every at, file in files {
+    file.opening.numbers.size > 0 and every other_at, other in files {
+      every number in file.opening.numbers {
+        other_at == at or not other.opening.numbers.has(number)
+      }
+    }
+  }
+}
+
 spec fn access_for(mode: Mode) -> Access {
   match mode {
     :read | :feed | :lock | :shared_lock => :read
@@ -38,6 +49,8 @@ pub fn open_all(declared: Layout, lock_wait: Duration) -> List<OpenFile> {
   claim if succeeds {
     every file in result { is_opened_as_declared(file) and locks.has_its_lock(file) }
   }
+
+  claim if succeeds { have_own_numbers(result) }
 
   // No other file is opened until the locks are held.
   claim before open(_) { locks.take_all(declared) returned _ }

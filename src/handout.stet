@@ -12,9 +12,20 @@ import ./proc
 import ./report { Change, FileUse, Row, Usage }
 
 // `at_start` is kept by the openings' first numbers.
-pub type Handout { opened: List<OpenFile>, pub pipes: Pipes, at_start: Map<Fd, Facts> = Map() }
+pub type Handout {
+  pub readonly opened: List<OpenFile>,
+  pub pipes: Pipes,
+  at_start: Map<Fd, Facts> = Map(),
+}
+  claim files.have_own_numbers(@opened)
 
 pub fn Handout.new(take opened: List<OpenFile>) -> Handout {
+  proved require files.have_own_numbers(opened)
+  claim if succeeds { result.opened == opened }
+  claim if succeeds {
+    every file in opened { result.pipes.connect(result.source_of(file), file) }
+  }
+
   Handout { pipes: pipes.open_all(opened), opened }
 }
 
@@ -25,6 +36,14 @@ fn Handout.is_direct(self, file: OpenFile) -> Bool { @pipes.command_end(file.ope
 
 // The launcher's descriptor for each of the command's numbers.
 pub fn Handout.sources(self) -> Map<Fd, Fd> {
+  claim every file in @opened {
+    every number in file.opening.numbers { result.get(number) == @source_of(file) }
+  }
+
+  claim every number, _ in result {
+    any file in @opened { file.opening.numbers.has(number) }
+  }
+
   var sources = Map<Fd, Fd>()
   for file in @opened {
     for number in file.opening.numbers { sources[number] = @source_of(file) }

@@ -8,7 +8,7 @@ import ./files
 import ./handout { Handout }
 import ./holders { Search }
 import ./kernel { Child, Descriptors, Events }
-import ./layout { Layout }
+import ./layout { Fd, Layout }
 import ./locks
 import ./plan
 import ./program { Program }
@@ -27,6 +27,31 @@ pub data Options {
 
 // Returns the launcher's exit code.
 pub fn run(declared: Layout, command: Program, options: Options) -> u8 {
+  // What's handed out is the declared openings, each opened as it asks and with its lock held.
+  claim before Handout.new(opened) {
+    is_permutation(opened.map(file => file.opening), declared.openings) and every file in opened {
+      files.is_opened_as_declared(file) and locks.has_its_lock(file)
+    }
+  }
+
+  // There's one child. Its plan leaves each declared number leading to its own opening, and closes
+  // exactly the other numbers.
+  claim Child.prepare.calls.size <= 1
+  claim before Child.prepare(_, _, steps, kept) {
+    last Handout.new returned handout and every file in handout.opened {
+      every number in file.opening.numbers {
+        kept.has(number) and handout.pipes.connect(plan.origin(steps.moves, number), file)
+      }
+    }
+  }
+
+  claim before Child.prepare(_, _, steps, _) {
+    every number: Fd {
+      plan.is_closed(steps.closes, number)
+        == every opening in declared.openings { not opening.numbers.has(number) }
+    }
+  }
+
   // Nothing is truncated or run until the locks are held, the outputs are approved and the child is
   // known to have the right descriptors.
   claim before Approval.truncate(_) {

@@ -13,10 +13,46 @@ data Pipe { opening: Opening, is_feed: Bool, command_end: Fd, own_end: Fd, relay
 
 // The pipes are kept by their openings' first numbers.
 pub type Pipes { by_number: Map<Fd, Pipe> = Map(), relays: List<Relay> = [] }
+  claim every _, pipe in @by_number { pipe.relay < @relays.size }
+
+// Whether `source` is what the command should get for `file`. For a feed or a capture that's one
+// end of a new pipe, whose other end is relayed from the file or to it. Otherwise it's the file
+// itself.
+pub spec fn Pipes.connect(self, source: Fd, file: OpenFile) -> Bool {
+  match (file.opening.origin, @pipe_for(file.opening)) {
+    (:file(:feed, _), some(pipe)) => pipe.is_feed
+      and @relays[pipe.relay].from == file.fd
+      and any Streams.make_pipe returned ends { ends == (source, @relays[pipe.relay].to) }
+    (:file(:capture, _), some(pipe)) => not pipe.is_feed
+      and @relays[pipe.relay].to == file.fd
+      and any Streams.make_pipe returned ends { ends == (@relays[pipe.relay].from, source) }
+    (:file(:feed | :capture, _), none) => false
+    (_, pipe) => pipe is none and source == file.fd
+  }
+}
+
+spec fn Pipes.pipe_for(self, opening: Opening) -> Pipe? {
+  @by_number.get(try opening.numbers.first())
+}
 
 pub fn open_all(opened: [OpenFile]) -> Pipes {
+  proved require files.have_own_numbers(opened)
+  claim if succeeds {
+    every file in opened {
+      result.connect(result.command_end(file.opening) else file.fd, file)
+    }
+  }
+
   var pipes = Pipes {}
-  for file in opened {
+  for at, file in opened {
+    invariant every done in opened[..at] {
+      pipes.connect(pipes.command_end(done.opening) else done.fd, done)
+    }
+
+    invariant every later in at..opened.size {
+      not pipes.by_number.has(opened[later].opening.numbers[0])
+    }
+
     :file(mode, _) = file.opening.origin else continue
     if mode is not :feed | :capture { continue }
     if file.facts.file_type == :folder {

@@ -12,12 +12,12 @@ pub data Span { first: Fd, last: Fd }
 pub data Plan { moves: List<Move>, closes: List<Span> }
 
 // Which of the launcher's descriptors `fd` is a copy of, once `moves` have been made.
-spec fn origin(moves: [Move], fd: Fd) -> Fd {
+pub spec fn origin(moves: [Move], fd: Fd) -> Fd {
   last = moves.last() else return fd
   origin(moves[..moves.size - 1], if fd == last.to { last.from } else { fd })
 }
 
-spec fn is_closed(closes: [Span], fd: Int) -> Bool {
+pub spec fn is_closed(closes: [Span], fd: Int) -> Bool {
   any span in closes { span.first <= fd <= span.last }
 }
 

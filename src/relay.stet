@@ -9,8 +9,8 @@ pub type Supply = open | ended | cut_off
 // `held` has the bytes that have been taken and not yet delivered. Each descriptor is closed as
 // soon as it's done with, so that whoever is at its other end finds out.
 pub type Relay {
-  from: Fd,
-  to: Fd,
+  pub readonly from: Fd,
+  pub readonly to: Fd,
   held: List<u8> = [],
   pub readonly supply: Supply = :open,
   pub readonly taken: Int = 0,
