@@ -52,6 +52,20 @@ pub fn run(declared: Layout, command: Program, options: Options) -> u8 {
     }
   }
 
+  // That child is checked against the same openings.
+  claim before verify.check(pid, wanted) {
+    Child.pid returned pid
+      and last Handout.new returned handout
+      and every file in handout.opened {
+        every number in file.opening.numbers {
+          wanted.get(number) is some(source) and handout.pipes.connect(source, file)
+        }
+      }
+      and every number, _ in wanted {
+        any opening in declared.openings { opening.numbers.has(number) }
+      }
+  }
+
   // Nothing is truncated or run until the locks are held, the outputs are approved and the child is
   // known to have the right descriptors.
   claim before Approval.truncate(_) {

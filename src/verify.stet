@@ -22,10 +22,52 @@ pub type Verified = fully | files_only
 
 // `wanted` gives the launcher's descriptor for each of the child's numbers.
 pub fn check(child: Pid, wanted: Map<Fd, Fd>) -> Verified {
+  // It passes only if the kernel listed exactly the wanted numbers for this child.
+  claim if succeeds {
+    any proc.descriptors(pid) returned numbers {
+      pid == child and every number: Fd { numbers.has(number) == wanted.has(number) }
+    }
+  }
+
+  // Each has its source's file and access, and will survive the exec.
+  claim if succeeds {
+    every number, source in wanted {
+      any proc.own_entry(fd) returned ours {
+        fd == source and any proc.entry(pid, at) returned theirs {
+          pid == child and at == number and theirs == Entry { ..ours, closes_on_exec: false }
+        }
+      }
+    }
+  }
+
+  // Each is the same opening as its source, or else the kernel wouldn't say and the result admits
+  // it.
+  claim if succeeds {
+    every number, source in wanted {
+      Comparison.compare(source, child, number) returned :shared
+        or (Comparison.compare(source, child, number) returned :unknown and result == :files_only)
+    }
+  }
+
   var expected = Map<Fd, Entry>(), found = Map<Fd, Found>()
   {
-    for number, source in wanted { expected[number] = proc.own_entry(source) }
-    for number in proc.descriptors(child) {
+    for number, source in wanted {
+      invariant every fd: Fd { expected.has(fd) == (wanted.has(fd) and not _rest.has(fd)) }
+      invariant every fd, entry in expected { proc.own_entry(wanted[fd]) returned entry }
+
+      expected[number] = proc.own_entry(source)
+    }
+
+    numbers = proc.descriptors(child)
+    for at, number in numbers {
+      invariant every fd: Fd { found.has(fd) == numbers[..at].has(fd) }
+      invariant every fd, each in found { proc.entry(child, fd) returned each.entry }
+      invariant every fd, each in found {
+        if wanted.get(fd) is some(source) {
+          Comparison.compare(source, child, fd) returned each.sharing
+        }
+      }
+
       sharing = wanted.get(number).map(source => Comparison.compare(source, child, number))
       found[number] = Found { entry: proc.entry(child, number), sharing: sharing else :separate }
     }
