@@ -116,16 +116,17 @@ pub spec fn is_output(file: OpenFile) -> Bool {
   file.opening.origin is :file(:write | :capture, _) and file.facts.file_type == :regular
 }
 
+pub spec fn is_read(file: OpenFile) -> Bool {
+  file.opening.origin is :file(:read | :update | :feed, _)
+    or (file.opening.origin is :inherited(_) and file.facts.access is :read | :read_write)
+}
+
 // Whether no output is a file that the layout reads, or one of `other_inputs`.
 pub spec fn outputs_spare_inputs(files: [OpenFile], other_inputs: [Input]) -> Bool {
   every output in files {
     if is_output(output) {
       every input in files {
-        if input.opening.origin is :file(:read | :update | :feed, _)
-            or (input.opening.origin is :inherited(_)
-              and input.facts.access is :read | :read_write) {
-          input.facts.file != output.facts.file
-        }
+        if is_read(input) { input.facts.file != output.facts.file }
       } and every input in other_inputs { input.file != output.facts.file }
     }
   }

@@ -1,5 +1,6 @@
 // One run, from opening the files to the command's end.
 
+import system
 import unix
 import ./destination
 import ./failure { Failure, about }
@@ -28,10 +29,13 @@ pub data Options {
 // Returns the launcher's exit code.
 pub fn run(declared: Layout, command: Program, options: Options) -> u8 {
   // What's handed out is the declared openings, each opened as it asks and with its lock held.
+  claim files.open_all.calls.size <= 1
   claim before Handout.new(opened) {
-    is_permutation(opened.map(file => file.opening), declared.openings) and every file in opened {
-      files.is_opened_as_declared(file) and locks.has_its_lock(file)
-    }
+    files.open_all returned opened
+      and is_permutation(opened.map(file => file.opening), declared.openings)
+      and every file in opened {
+        files.is_opened_as_declared(file) and locks.has_its_lock(file)
+      }
   }
 
   // There's one child. Its plan leaves each declared number leading to its own opening, and closes
@@ -74,12 +78,57 @@ pub fn run(declared: Layout, command: Program, options: Options) -> u8 {
 
   claim before Child.release(_) { verify.check returned _ and Approval.truncate returned _ }
 
+  claim before Approval.truncate(_) {
+    last files.open_all returned opened and every opening in declared.openings {
+      any file in opened { file.opening == opening and locks.has_its_lock(file) }
+    }
+  }
+
   // Nor is anything truncated or run if another opening or standard error could overwrite a
   // capture.
   claim before Approval.truncate(_) {
     last files.open_all returned opened
       and last Descriptors.describe(2) returned standard_error
       and files.captures_are_sole_writers(opened, standard_error.file)
+  }
+
+  // What's truncated is never a file that the layout reads, the command or a layout file.
+  claim before Descriptors.truncate(fd) {
+    last files.open_all(declared) returned opened
+      and any Descriptors.describe(described) returned target {
+        described == fd
+          and every file in opened {
+            if files.is_read(file) { file.facts.file != target.file }
+          }
+          and any Descriptors.identify(path) returned id {
+            path == command.path and id != target.file
+          }
+          and every input in options.layout_files { input.file != target.file }
+      }
+  }
+
+  // It's one of the layout's outputs, or else the report's file, which the layout doesn't use at
+  // all.
+  claim before Descriptors.truncate(fd) {
+    last files.open_all returned opened
+      and (any file in opened { file.fd == fd and files.is_output(file) }
+        or (options.report_path is some(path)
+          and Descriptors.open(system.raw_name_bytes(path)) returned fd
+          and any Descriptors.describe(described) returned target {
+            described == fd and every file in opened { file.facts.file != target.file }
+          }))
+  }
+
+  // The command starts with every output empty.
+  claim before Child.release(_) {
+    last files.open_all returned opened and every file in opened {
+      if files.is_output(file) { Descriptors.truncate(file.fd) returned _ }
+    }
+  }
+
+  // There's no refusal once truncating has begun. Only a failed system call can stop the start.
+  claim after Approval.truncate(_) returned _ {
+    Child.release called or Descriptors.truncate failed _ or Descriptors.describe failed _
   }
 
   check_numbers(declared)

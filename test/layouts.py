@@ -120,6 +120,18 @@ class Truncation(Case):
         result = run("--layout layout 2=write:./layout", "true")
         self.assertRefused(result, "2=write:./layout would truncate the same file as --layout layout")
 
+    def test_so_is_each_layout_file_and_a_command_on_the_path(self):
+        os.mkdir("jobs")
+        texts = {"jobs/job": "#!/bin/sh\n", "first": "0=read:/dev/null\n", "second": "3=same:0\n"}
+        for name, text in texts.items():
+            write(name, text)
+        os.chmod("jobs/job", 0o755)
+        for name, label in zip(texts, ["the command job", "--layout first", "--layout second"]):
+            for output in [f"1=write:{name}", f"1=capture:{name}"]:
+                result = run(f"--layout first --layout second {output}", ["job"], env={"PATH": os.path.abspath("jobs")})
+                self.assertRefused(result, f"{output} would truncate the same file as {label}")
+        self.assertEqual({name: read(name) for name in texts}, texts)
+
     def test_no_refusal_truncates_an_output(self):
         write("out", "precious")
         for mistake in ["3=read:missing", "3=write:no/folder", "3=inherit:77", "2147483647=same:1", "x"]:
