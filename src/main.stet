@@ -2,7 +2,7 @@ import cli
 import io
 import system
 import ./failure { Failure, about, launcher_failed }
-import ./kernel { Descriptors }
+import ./kernel { Child, Descriptors }
 import ./launch
 import ./layout { Layout }
 import ./plan
@@ -42,6 +42,10 @@ Action is cli.Cli
 Word is cli.Cli { word as "WORD", dashes as "--" }
 PlanOptions is cli.Cli { declarations as "DECLARATION" }
 
+// Nothing is truncated or started except under the claims of `launch.run`.
+claim never uses Descriptors.truncate except [launch.run]
+claim never uses Child.release except [launch.run]
+
 fn main() -> u8 {
   action = cli.read<Action>("exactfd") catch e {
     return if cli.report(e) == 0 { 0 } else { launcher_failed }
@@ -59,8 +63,33 @@ fn report_failure(failure: Failure) -> u8 {
 }
 
 fn run(options: RunOptions) -> u8 {
+  // The run gets the layout that was read, and has each layout file as an input.
+  claim before launch.run(declared, _, given) {
+    last layout.parse(_, options.stdio) returned declared and every at, file in options.layout {
+      given.layout_files.get(at) is some(input)
+        and Descriptors.identify(system.raw_name_bytes(file.text())) returned input.file
+    }
+  }
+
+  // That layout is read from those files, and from exactly the words before the dashes.
+  claim before read_layout(files, texts, _) {
+    identical(files, options.layout[..])
+      and texts.size == (options.words.find_where(word => word is :dashes) else options.words.size)
+      and every at, text in texts { options.words[at] is :word(given) and text == given.text() }
+  }
+
   var declarations = List<Text>(), command_line = List<Setting>(), is_past_dashes = false
-  for word in options.words {
+  for at, word in options.words {
+    invariant if is_past_dashes {
+      declarations.size < at and options.words[declarations.size] is :dashes
+    } else {
+      declarations.size == at
+    }
+
+    invariant every place, text in declarations {
+      options.words[place] is :word(given) and text == given.text()
+    }
+
     match word {
       :word(given) if is_past_dashes => command_line.push(given.setting())
       :word(given) => declarations.push(given.text())
@@ -86,6 +115,15 @@ fn print_plan(options: PlanOptions) -> u8 {
 }
 
 fn read_layout(files: [cli.File], take declarations: List<Text>, keeps_stdio: Bool) -> Layout {
+  // No declaration is left out, whether it's from the command line or a file.
+  claim before layout.parse(parsed, _) {
+    every text in declarations { parsed.has(text) }
+      and every layout.declarations_in(_) returned lines {
+        every line in lines { parsed.has(line) }
+      }
+      and layout.declarations_in.calls.size == files.size
+  }
+
   for file in files {
     bytes = io.read(file.path()) catch e { fail Failure { message: "--layout {e.unquoted()}" } }
     declarations.append(layout.declarations_in(system.decode_file_name(bytes)))
@@ -97,6 +135,10 @@ fn read_layout(files: [cli.File], take declarations: List<Text>, keeps_stdio: Bo
 }
 
 fn as_input(layout_file: cli.File) -> Input {
+  claim if succeeds {
+    Descriptors.identify(system.raw_name_bytes(layout_file.text())) returned result.file
+  }
+
   label = "--layout {layout_file.text()}"
   path = system.raw_name_bytes(layout_file.text())
   Input { label, file: about(label, () => Descriptors.identify(path)) }
