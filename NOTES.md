@@ -29,7 +29,8 @@
   during the run are taken to be.
 - When the grace ends, what's already in a capture is still saved, and a later write to it gets
   SIGPIPE. A feed ends there too, even if its file hasn't.
-- If a capture's file is a slow pipe, the report comes first, and exactfd stays to deliver the rest.
+- If a capture's file is a slow pipe, the report comes first, and exactfd stays to deliver the rest,
+  even if the report couldn't be written. Then it names each thing that was lost, and exits with 125.
 - A file's use is its position and size, before and after, so `pread` and `mmap` don't show. Only
   feeds and captures count bytes.
 - A lock lasts until exactfd and every holder have ended or closed it, or until one unlocks it. Two

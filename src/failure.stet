@@ -7,6 +7,9 @@ pub const launcher_failed: u8 = 125
 
 pub data Failure { message: Text, exit_code: u8 = launcher_failed }
 
+// Each message gets a line, which begins as main begins the first.
+pub fn several(messages: [Text]) -> Failure { Failure { message: messages.join("\nexactfd: ") } }
+
 // Runs `work`, and says what `subject` it was about if a system call fails.
 pub fn about<R>(subject: Str, work: fn() -> R fails Errno) -> R {
   work() catch errno { fail Failure { message: "{subject}: {errno.message()}" } }

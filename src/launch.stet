@@ -179,8 +179,14 @@ pub fn run(declared: Layout, command: Program, options: Options) -> u8 {
     was_search_complete: findings.is_complete,
   }
 
-  sink.write(if options.is_json { report.json() } else { report.text() })
-  handout.pipes.finish()
+  // The captures are still delivered if the report can't be.
+  var losses = List<Text>()
+  sink.write(if options.is_json { report.json() } else { report.text() }) catch e {
+    losses.push(e.message)
+  }
+
+  losses.append(handout.pipes.finish())
+  if not losses.is_empty() { fail failure.several(losses) }
   report.exit_code()
 }
 

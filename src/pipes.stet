@@ -143,17 +143,22 @@ fn stop_capture(edit relay: Relay) -> Usage {
   })
 }
 
-// Delivers what `stop` took from the captures, for as long as their files' readers take.
-pub fn Pipes.finish(take self) {
+// Delivers what `stop` took from the captures, for as long as their files' readers take. Returns a
+// message for each one that couldn't be delivered.
+pub fn Pipes.finish(edit self) -> List<Text> {
   late = @by_number.values().filter(pipe => @is_unfinished_capture(pipe))
   var relays = late.map(pipe => @relays[pipe.relay])
   while relays.any(each => not each.is_finished) {
     about("can't wait for a capture's reader", () => pump(edit relays, none))
   }
 
+  var losses = List<Text>()
   for at, pipe in late {
+    @relays[pipe.relay] = relays[at]
     if relays[at].error is some(errno) {
-      fail Failure { message: "{pipe.opening.label()}: output was lost: {errno.message()}" }
+      losses.push("{pipe.opening.label()}: output was lost: {errno.message()}")
     }
   }
+
+  losses
 }

@@ -2,10 +2,18 @@
 """Feeds and captures carry every byte, and say so when they can't."""
 import os
 import random
+import re
+import signal
 import subprocess
 import unittest
 from pathlib import Path
-from support import PATIENCE, Case, read, rows, run, write
+from support import PATIENCE, Case, read, rows, run, wait_for, write
+
+
+def has_stopped_its_pipes(launcher):
+    """Once the command has started, that's when the launcher stops catching signals."""
+    caught = re.search(r"SigCgt:\t(\w+)", read(f"/proc/{launcher.pid}/status"))[1]
+    return not int(caught, 16) >> (signal.SIGUSR1 - 1) & 1
 
 
 class Pipes(Case):
@@ -53,6 +61,27 @@ class Pipes(Case):
         launcher.stdout.close()
         self.assertEqual(launcher.wait(PATIENCE), 125)
         self.assertIn("1=capture:/dev/stdout: output was lost: broken pipe\n", launcher.stderr.read())
+
+    def test_a_slow_reader_gets_everything_even_if_the_report_is_lost(self):
+        launcher = self.start("--grace 0s --report /dev/full 1=capture:/dev/stdout",
+                              "head -c 100000 /dev/zero; touch done", stdout=subprocess.PIPE)
+        wait_for(lambda: os.path.exists("done") and has_stopped_its_pipes(launcher))
+        self.assertEqual((len(launcher.stdout.read()), launcher.wait(PATIENCE), launcher.stderr.read()),
+                         (100000, 125, "exactfd: the report was lost: --report /dev/full: no space left on device\n"))
+
+    def test_every_loss_after_the_report_is_named(self):
+        lost_report = "exactfd: the report was lost: --report /dev/full: no space left on device"
+        for report, first_lines in [("/dev/null", []), ("/dev/full", [lost_report])]:
+            readers, writers = zip(os.pipe(), os.pipe())
+            layout = [f"{number}=capture:/dev/fd/{fd}" for number, fd in zip([3, 4], writers)]
+            script = "for fd in 3 4; do head -c 100000 /dev/zero >&$fd; done; touch done"
+            launcher = self.start(["--grace=0s", f"--report={report}", *layout], script, pass_fds=writers)
+            wait_for(lambda: os.path.exists("done") and has_stopped_its_pipes(launcher))
+            os.remove("done")
+            for fd in readers + writers:
+                os.close(fd)
+            self.assertEqual((launcher.wait(PATIENCE), launcher.stderr.read().splitlines()),
+                             (125, first_lines + [f"exactfd: {each}: output was lost: broken pipe" for each in layout]))
 
     def test_lost_bytes_are_a_failure(self):
         result = run("3=capture:/dev/full 4=feed:/proc/self/mem", "echo hi >&3; read a <&4; true")
