@@ -22,6 +22,39 @@ pub type Relay {
 
   // A relay that has finished with no error has delivered all that it took.
   claim if @is_finished and @error is none { @delivered == @taken }
+  claim if @is_finished { @supply != :open } else { @error is none }
+
+// Whether a call that moves bytes has failed. A close counts, since it may report a failed write.
+pub spec fn has_a_call_failed() -> Bool {
+  Streams.read failed _ or Streams.write failed _ or Streams.close failed _
+}
+
+// Whether this is what `earlier` may become: it keeps its descriptors and any error, and it only
+// takes its supply to have ended if a read said so.
+pub spec fn Relay.follows(self, earlier: Relay) -> Bool {
+  @from == earlier.from
+    and @to == earlier.to
+    and (if earlier.is_finished { self == earlier })
+    and (if @supply == :ended {
+      earlier.supply == :ended or Streams.read(@from) returned :end
+    })
+}
+
+// Whether what `earlier` held, and then what's been read, is what's been written and then what's
+// held.
+spec fn Relay.accounts_for_bytes(self, earlier: Relay) -> Bool {
+  fresh = bytes_read(Streams.read.calls)
+  earlier.held + fresh == bytes_written(Streams.write.calls) + @held
+    and @taken == earlier.taken + fresh.size
+}
+
+spec fn bytes_read(calls: [CallOf<Streams.read>]) -> [u8] {
+  calls.flat_map(call => if call.result is some(:bytes(bytes)) { bytes[..] } else { [] })
+}
+
+spec fn bytes_written(calls: [CallOf<Streams.write>]) -> [u8] {
+  calls.flat_map(call => call.args.bytes.first_items(call.result else 0))
+}
 
 pub fn Relay.new(from: Fd, to: Fd) -> Relay {
   Streams.make_nonblocking(from)
@@ -39,6 +72,12 @@ fn Relay.watch(self) -> Watch {
 
 // Does a bounded amount of work, however much is on offer.
 pub fn Relay.advance(edit self) {
+  claim @follows(old self)
+  claim if has_a_call_failed() { @error is not none }
+  claim before Streams.read(fd) { fd == old @from }
+  claim before Streams.write(fd, _) { fd == old @to }
+  claim @accounts_for_bytes(old self)
+
   if @is_finished { return }
   {
     if @supply == :open and @held.is_empty() { _ = @take_chunk() }
@@ -50,11 +89,20 @@ pub fn Relay.advance(edit self) {
 
 // Takes what's in the pipe that it reads, and no more even if someone is still writing.
 pub fn Relay.cut_off(edit self) {
+  claim @follows(old self)
+  claim if has_a_call_failed() { @error is not none }
+  claim before Streams.read(fd) { fd == old @from }
+  claim before Streams.write(fd, _) { fd == old @to }
+  claim @accounts_for_bytes(old self)
+  claim @supply != :open
+
   if @is_finished or @supply != :open { return }
   {
     // It reads once more than that, to learn whether the pipe has ended.
     var left = Int(Streams.count_unread(@from))
     while left >= 0 and @supply == :open {
+      invariant @held == old @held + bytes_read(Streams.read.calls)
+
       size = @take_chunk()
       if size == 0 { break }
       left -= size
@@ -69,6 +117,7 @@ pub fn Relay.cut_off(edit self) {
 
 fn Relay.take_chunk(edit self) -> Size {
   proved require not @is_finished
+  claim @held == old @held + bytes_read(Streams.read.calls)
 
   match Streams.read(@from) {
     :bytes(bytes) => {
@@ -84,11 +133,15 @@ fn Relay.take_chunk(edit self) -> Size {
 }
 
 fn Relay.stop_reading(edit self, why: Supply) {
+  proved require why != :open
+
   @supply = why
   Streams.close(@from)
 }
 
 fn Relay.deliver(edit self) {
+  claim old @held == bytes_written(Streams.write.calls) + @held
+
   while not @held.is_empty() {
     size = Streams.write(@to, @held)
     if size == 0 { return }
@@ -104,7 +157,6 @@ fn Relay.deliver(edit self) {
 
 // Only the first error is kept, since it's the one that explains what was lost.
 fn Relay.give_up(edit self, errno: Errno) {
-  @error = errno
   if @supply == :open {
     @stop_reading(:cut_off) catch _ {}
   }
@@ -113,11 +165,17 @@ fn Relay.give_up(edit self, errno: Errno) {
     Streams.close(@to) catch _ {}
   }
 
+  @error = errno
   @is_finished = true
 }
 
 // Waits as `Events.wait` does, and advances the relays that are ready.
 pub fn pump(edit relays: [Relay], timeout: Duration?) {
+  claim every at, relay in relays { relay.follows((old relays)[at]) }
+  claim if has_a_call_failed() {
+    any relay in relays { relay.error is not none }
+  }
+
   var places = List<Size>(), watches = List<Watch>()
   for place, relay in relays {
     if not relay.is_finished {
