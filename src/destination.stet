@@ -5,6 +5,7 @@ import ./failure { about }
 import ./files { OpenFile }
 import ./kernel { Descriptors, Events, FileId, Streams, Watch }
 import ./layout { Fd }
+import ./relay
 import ./truncation { Approval, Input, Output }
 
 pub type Destination { label: Text, pub readonly fd: Fd, pub readonly approval: Approval }
@@ -60,15 +61,20 @@ pub fn open(path: Str?, opened: [OpenFile], other_inputs: [Input]) -> Destinatio
 
 // The command may share standard error, and may have left it non-blocking.
 pub fn Destination.write(self, report: Str) {
-  about("the report was lost: {@label}", () => {
-    var done = 0
-    while done < report.size {
+  claim before Streams.write(fd, _) { fd == @fd }
+  claim if succeeds { relay.bytes_written(Streams.write.calls) == report.bytes }
+
+  var done = 0
+  while done < report.size {
+    invariant relay.bytes_written(Streams.write.calls) == report.bytes[..done]
+
+    done += about("the report was lost: {@label}", () => {
       size = Streams.write(@fd, report.bytes[done..])
       if size == 0 {
         _ = Events.wait([Watch { fd: @fd, is_for_writing: true }], none)
       }
 
-      done += size
-    }
-  })
+      size
+    })
+  }
 }

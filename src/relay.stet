@@ -52,7 +52,7 @@ spec fn bytes_read(calls: [CallOf<Streams.read>]) -> [u8] {
   calls.flat_map(call => if call.result is some(:bytes(bytes)) { bytes[..] } else { [] })
 }
 
-spec fn bytes_written(calls: [CallOf<Streams.write>]) -> [u8] {
+pub spec fn bytes_written(calls: [CallOf<Streams.write>]) -> [u8] {
   calls.flat_map(call => call.args.bytes.first_items(call.result else 0))
 }
 

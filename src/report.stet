@@ -41,6 +41,10 @@ pub data CaptureUse { bytes_written: Int, bytes_saved: Int, was_cut_off: Bool, e
 
 pub data LockUse { was_held_to_end: Bool }
 
+pub spec fn shows_an_error(usage: Usage) -> Bool {
+  usage is :feed(FeedUse { error: some(_), .. }) | :capture(CaptureUse { error: some(_), .. })
+}
+
 fn Usage.has_failed(self) -> Bool {
   match self {
     :feed(feed) => feed.error is not none
@@ -50,6 +54,15 @@ fn Usage.has_failed(self) -> Bool {
 }
 
 pub fn Report.exit_code(self) -> u8 {
+  claim if any row in @rows { shows_an_error(row.usage) } {
+    result == 125
+  } else {
+    match @ending {
+      :exited(code) => result == code
+      :killed(signal) => result == 128 + signal
+    }
+  }
+
   if @rows.any(row => row.usage.has_failed()) { return launcher_failed }
   match @ending {
     :exited(code) => code
@@ -57,9 +70,31 @@ pub fn Report.exit_code(self) -> u8 {
   }
 }
 
-pub fn Report.json(self) -> Text { "{json.encode(self)}\n" }
+pub fn Report.json(self) -> Text {
+  claim result.size > 0 and json.spells(result.bytes[..result.size - 1], self)
+
+  "{json.encode(self)}\n"
+}
 
 pub fn Report.text(self) -> Text {
+  claim every row in @rows {
+    result.contains("{printf.replace_control_chars(row.headline())}\n")
+  }
+
+  // No name may add a line, or send codes to the terminal.
+  lines = @lines().map(line => "{printf.replace_control_chars(line)}\n")
+  prove every row in @rows {
+    lines.has("{printf.replace_control_chars(row.headline())}\n")
+  }
+
+  text = lines.join("")
+  prove every line in lines { text.contains(line) }
+  text
+}
+
+fn Report.lines(self) -> List<Text> {
+  claim every row in @rows { result.has(row.headline()) }
+
   count = @rows.sum(row => row.numbers.size).with_noun("descriptor", "descriptors")
   caveat = if @verified == :fully { "" } else { " (the kernel wouldn't say which are shared)" }
   var lines: List<Text> = [
@@ -67,19 +102,40 @@ pub fn Report.text(self) -> Text {
     "exactfd: it started with {count}, verified as declared{caveat}",
   ]
 
-  for row in @rows { lines.append(row.lines()) }
+  for at, row in @rows {
+    invariant every done in @rows[..at] { lines.has(done.headline()) }
+
+    lines.append(row.lines())
+  }
+
   for process in @hidden {
+    invariant every row in @rows { lines.has(row.headline()) }
+
     lines.push("exactfd: {process.name} (pid {process.pid}) lingers, and can't be looked inside")
   }
 
   if not @was_search_complete { lines.push("exactfd: the search for holders was cut short") }
 
-  // No name may add a line, or send codes to the terminal.
-  lines.map(line => "{printf.replace_control_chars(line)}\n").join("")
+  lines
+}
+
+fn Row.headline(self) -> Text {
+  claim result.starts_with("  {@declaration}: ")
+  claim if @usage is :capture(capture) {
+    if capture.error is some(error) {
+      result.ends_with(" were saved: {error}")
+    } else if capture.was_cut_off {
+      result.ends_with(", and was cut off while still open")
+    }
+  }
+
+  "  {@declaration}: {@usage.text()}"
 }
 
 fn Row.lines(self) -> List<Text> {
-  var lines: List<Text> = ["  {@declaration}: {@usage.text()}"]
+  claim result.has(@headline())
+
+  var lines: List<Text> = [@headline()]
   for holder in @holders {
     numbers = holder.descriptors.map(fd => "{fd}").join(",")
     lines.push("    still held by {holder.name} (pid {holder.pid}) as {numbers}")

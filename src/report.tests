@@ -32,6 +32,25 @@ test "a signal is named, and gives a shell's exit code" {
   expect killed.exit_code() == 143
 }
 
+test "a pipe's error gives 125, however the command ended" {
+  ending = each(Ending.exited(0), :exited(3), :killed(13))
+  usage = each(
+    Usage.capture(CaptureUse {
+      bytes_written: 3,
+      bytes_saved: 0,
+      was_cut_off: false,
+      error: "full",
+    }),
+    :feed(FeedUse { bytes_read: 0, was_all_read: false, error: "full" }),
+  )
+  report = Report {
+    ..report_of([row(["0=inherit"], :unmeasured), row(["3=inherit"], usage)]),
+    ending,
+  }
+
+  expect report.exit_code() == 125 and report.text().ends_with(": full\n")
+}
+
 test "a name can't forge a line" {
   text = report_of([row(["3=read:a\n  4=read:b\u{1b}[2J"], :unmeasured)]).text()
   expect text.count("\n") == 3 and not text.has(0x1b)
