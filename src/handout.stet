@@ -4,7 +4,7 @@
 import ./failure { Failure }
 import ./files { OpenFile }
 import ./holders { Findings, Target }
-import ./kernel { Facts, Pid, Streams }
+import ./kernel { Descriptors, Facts, Pid, Streams }
 import ./layout { Fd }
 import ./locks
 import ./pipes { Pipes }
@@ -75,6 +75,8 @@ pub fn Handout.hand_over(self, command: Pid) {
 }
 
 pub fn Handout.start_measuring(edit self) {
+  claim if fails { Descriptors.describe failed _ }
+
   for file in @opened {
     if @is_direct(file) and file.facts.file_type == :regular {
       @at_start[file.opening.first_number()] = file.current_facts()
@@ -82,22 +84,41 @@ pub fn Handout.start_measuring(edit self) {
   }
 }
 
+// Whether `row` has the file's numbers, and tells the truth about its pipe if it has one.
+pub spec fn Handout.is_row_for(self, row: Row, file: OpenFile) -> Bool {
+  row.numbers == file.opening.numbers
+    and row.numbers.first() is some(first)
+    and @pipes.bear_out(first, row.usage)
+}
+
 // Stops the pipes, and says what became of each opening.
 pub fn Handout.stop(edit self, findings: Findings) -> List<Row> {
+  claim @pipes.follow(old @pipes)
+  claim if succeeds {
+    result.size == @opened.size and every at, file in @opened { @is_row_for(result[at], file) }
+  }
+
   pipe_usages = @pipes.stop()
-  @opened.map(file => {
+  var rows = List<Row>()
+  for at, file in @opened {
+    invariant rows.size == at and every done in 0..at { @is_row_for(rows[done], @opened[done]) }
+
     first = file.opening.first_number()
-    Row {
+    rows.push(Row {
       declaration: file.opening.label(),
       numbers: file.opening.numbers,
       usage: pipe_usages.get(first) else @direct_usage(file),
       holders: findings.holders.get(first) else [],
-    }
-  })
+    })
+  }
+
+  rows
 }
 
 // The launcher's copy of a descriptor shares its position with the command's.
 fn Handout.direct_usage(self, file: OpenFile) -> Usage {
+  claim if succeeds { result is :file(_) | :lock(_) | :unmeasured }
+
   if file.opening.is_lock() { return locks.usage_of(file) }
   before = @at_start.get(file.opening.first_number()) else return :unmeasured
   after = file.current_facts()

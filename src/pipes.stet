@@ -14,6 +14,13 @@ data Pipe { opening: Opening, is_feed: Bool, command_end: Fd, own_end: Fd, relay
 // The pipes are kept by their openings' first numbers.
 pub type Pipes { by_number: Map<Fd, Pipe> = Map(), relays: List<Relay> = [] }
   claim every _, pipe in @by_number { pipe.relay < @relays.size }
+  // Each relay is that of exactly one pipe.
+  claim every place in 0..@relays.size {
+    any _, pipe in @by_number { pipe.relay == place }
+  }
+  claim every number, pipe in @by_number {
+    every other_number, other in @by_number { other.relay != pipe.relay or other_number == number }
+  }
 
 // Whether `source` is what the command should get for `file`. For a feed or a capture that's one
 // end of a new pipe, whose other end is relayed from the file or to it. Otherwise it's the file
@@ -35,8 +42,44 @@ spec fn Pipes.pipe_for(self, opening: Opening) -> Pipe? {
   @by_number.get(try opening.numbers.first())
 }
 
+pub spec fn Pipes.are_all_for(self, opened: [OpenFile]) -> Bool {
+  every number, _ in @by_number {
+    any file in opened { file.opening.numbers.first() == number }
+  }
+}
+
+// Whether these are the pipes of `earlier`, after some copying whose failures they have kept.
+pub spec fn Pipes.follow(self, earlier: Pipes) -> Bool {
+  identical(@by_number, earlier.by_number)
+    and @relays.size == earlier.relays.size
+    and every place, each in @relays { each.follows(earlier.relays[place]) }
+    and if relay.has_a_call_failed() { @have_an_error() }
+}
+
+pub spec fn Pipes.have_an_error(self) -> Bool {
+  any each in @relays { each.error is not none }
+}
+
+// Whether `usage` owns up to any error of the pipe whose first number this is. For a capture, it
+// also has the true counts, and says that it was cut off unless it failed or was read to its end.
+pub spec fn Pipes.bear_out(self, number: Fd, usage: Usage) -> Bool {
+  pipe = @by_number.get(number) else return not report.shows_an_error(usage)
+  copier = @relays[pipe.relay]
+  if pipe.is_feed { return copier.error is none or report.shows_an_error(usage) }
+  usage is :capture(capture)
+    and capture.bytes_written == copier.taken
+    and capture.bytes_saved == copier.delivered
+    and (capture.error is none) == (copier.error is none)
+    and capture.was_cut_off == (copier.error is none and copier.supply != :ended)
+}
+
 pub fn open_all(opened: [OpenFile]) -> Pipes {
   proved require files.have_own_numbers(opened)
+  claim if succeeds { result.are_all_for(opened) }
+  claim if succeeds {
+    every each in result.relays { each.supply == :open }
+  }
+
   claim if succeeds {
     every file in opened {
       result.connect(result.command_end(file.opening) else file.fd, file)
@@ -66,6 +109,8 @@ pub fn open_all(opened: [OpenFile]) -> Pipes {
 }
 
 fn Pipes.add(edit self, file: OpenFile, is_feed: Bool) {
+  proved require file.opening.numbers.first() is some(first) and not @by_number.has(first)
+
   (read_end, write_end) = Streams.make_pipe()
   (command_end, own_end) = if is_feed { (read_end, write_end) } else { (write_end, read_end) }
   pipe = Pipe { opening: file.opening, is_feed, command_end, own_end, relay: @relays.size }
@@ -90,7 +135,11 @@ pub fn Pipes.hand_over(self, command: Pid) {
   if not kept.is_empty() { Porters.entrust(kept, command) }
 }
 
-pub fn Pipes.pump(edit self, timeout: Duration?) { pump(edit @relays, timeout) }
+pub fn Pipes.pump(edit self, timeout: Duration?) {
+  claim @follow(old self)
+
+  pump(edit @relays, timeout)
+}
 
 pub fn Pipes.is_capturing(self) -> Bool {
   @by_number.any((_, pipe) => @is_unfinished_capture(pipe))
@@ -102,6 +151,10 @@ fn Pipes.is_unfinished_capture(self, pipe: Pipe) -> Bool {
 
 // Stops feeding and capturing, and returns how each pipe was used, by its first number.
 pub fn Pipes.stop(edit self) -> Map<Fd, Usage> {
+  claim @follow(old self)
+  claim every number: Fd { result.has(number) == @by_number.has(number) }
+  claim every number, usage in result { @bear_out(number, usage) }
+
   var usages = Map<Fd, Usage>()
   for number, pipe in @by_number {
     edit relay = @relays[pipe.relay]
@@ -146,14 +199,45 @@ fn stop_capture(edit relay: Relay) -> Usage {
 // Delivers what `stop` took from the captures, for as long as their files' readers take. Returns a
 // message for each one that couldn't be delivered.
 pub fn Pipes.finish(edit self) -> List<Text> {
+  claim if succeeds { @follow(old self) }
+
+  // With no message, nothing has failed meanwhile, and each capture has finished.
+  claim if succeeds and result.is_empty() { not relay.has_a_call_failed() }
+  claim if succeeds and result.is_empty() {
+    every _, pipe in @by_number {
+      (pipe.is_feed or @relays[pipe.relay].is_finished)
+        and @relays[pipe.relay].error == (old @relays)[pipe.relay].error
+    }
+  }
+
   late = @by_number.values().filter(pipe => @is_unfinished_capture(pipe))
+  prove every pipe in late { pipe.relay < @relays.size }
+  prove @by_number.values().all_distinct(pipe => pipe.relay)
+  prove late.all_distinct(pipe => pipe.relay)
+  prove every _, pipe in @by_number { not @is_unfinished_capture(pipe) or late.has(pipe) }
   var relays = late.map(pipe => @relays[pipe.relay])
   while relays.any(each => not each.is_finished) {
+    invariant relays.size == late.size
+      and every at, pipe in late { relays[at].follows(@relays[pipe.relay]) }
+    invariant if relay.has_a_call_failed() {
+      any each in relays { each.error is not none }
+    }
+
     about("can't wait for a capture's reader", () => pump(edit relays, none))
   }
 
   var losses = List<Text>()
   for at, pipe in late {
+    invariant @relays.size == old @relays.size
+    invariant every done in 0..at { @relays[late[done].relay] == relays[done] }
+    invariant every place, each in @relays {
+      each == (old @relays)[place] or any done in 0..at { late[done].relay == place }
+    }
+
+    invariant if losses.is_empty() {
+      every done in 0..at { relays[done].error is none }
+    }
+
     @relays[pipe.relay] = relays[at]
     if relays[at].error is some(errno) {
       losses.push("{pipe.opening.label()}: output was lost: {errno.message()}")

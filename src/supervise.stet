@@ -8,6 +8,8 @@ import ./pipes { Pipes }
 const search_interval = 25ms
 
 pub fn until_end(command: Pid, edit pipes: Pipes) -> Ending {
+  claim pipes.follow(old pipes)
+
   loop {
     pass_on_signals(command)
     match Events.reap() {
@@ -21,6 +23,8 @@ pub fn until_end(command: Pid, edit pipes: Pipes) -> Ending {
 // Gives whatever the command left behind until `grace` is over to let go, and returns who hasn't.
 // A signal ends the grace at once.
 pub fn linger(grace: Duration, search: Search, edit pipes: Pipes) -> Findings {
+  claim pipes.follow(old pipes)
+
   deadline = Clock.monotonic() + grace
   loop {
     has_children = reap_orphans(deadline)
@@ -47,6 +51,8 @@ fn reap_orphans(deadline: MonotonicTime) -> Bool {
 
 // Returns early if the last capture ends.
 fn pump_until(until: MonotonicTime, edit pipes: Pipes) {
+  claim pipes.follow(old pipes)
+
   was_capturing = pipes.is_capturing()
   while pipes.is_capturing() == was_capturing {
     left = until - Clock.monotonic()

@@ -43,5 +43,7 @@ pub fn Approval.truncate(self) {
     every output in @outputs { Descriptors.truncate(output.fd) returned _ }
   }
 
+  claim if fails { Descriptors.truncate failed _ }
+
   for output in @outputs { about(output.label, () => Descriptors.truncate(output.fd)) }
 }
