@@ -21,7 +21,10 @@ pub type Handout {
 
 pub fn Handout.new(take opened: List<OpenFile>) -> Handout {
   proved require files.have_own_numbers(opened)
-  claim if succeeds { result.opened == opened }
+  claim if succeeds {
+    result.opened == opened and result.pipes.are_for(opened) and result.pipes.are_open()
+  }
+
   claim if succeeds {
     every file in opened { result.pipes.connect(result.source_of(file), file) }
   }
@@ -76,6 +79,7 @@ pub fn Handout.hand_over(self, command: Pid) {
 
 pub fn Handout.start_measuring(edit self) {
   claim if fails { Descriptors.describe failed _ }
+  claim identical(@pipes, old @pipes) and @opened == old @opened
 
   for file in @opened {
     if @is_direct(file) and file.facts.file_type == :regular {
@@ -93,7 +97,13 @@ pub spec fn Handout.is_row_for(self, row: Row, file: OpenFile) -> Bool {
 
 // Stops the pipes, and says what became of each opening.
 pub fn Handout.stop(edit self, findings: Findings) -> List<Row> {
+  proved require @pipes.are_for(@opened)
   claim @pipes.follow(old @pipes)
+  claim succeeds or fails Failure { exit_code: 125, .. }
+  claim if succeeds and @pipes.have_an_error() {
+    any row in result { report.shows_an_error(row.usage) }
+  }
+
   claim if succeeds {
     result.size == @opened.size and every at, file in @opened { @is_row_for(result[at], file) }
   }

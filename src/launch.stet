@@ -2,21 +2,23 @@
 
 import system
 import unix
-import ./destination
+import ./destination { Destination }
 import ./failure { Failure, about }
 import ./family
-import ./files
+import ./files { OpenFile }
 import ./handout { Handout }
 import ./holders { Search }
 import ./kernel { Child, Descriptors, Events }
 import ./layout { Fd, Layout }
 import ./locks
+import ./pipes { Pipes }
 import ./plan
 import ./program { Program }
-import ./report { Report }
+import ./relay
+import ./report { Report, shows_an_error }
 import ./supervise
 import ./truncation { Approval, Input }
-import ./verify
+import ./verify { Verified }
 
 pub data Options {
   layout_files: List<Input>,
@@ -131,6 +133,23 @@ pub fn run(declared: Layout, command: Program, options: Options) -> u8 {
     Child.release called or Descriptors.truncate failed _ or Descriptors.describe failed _
   }
 
+  // If any read, write or close fails, the exit code is 125, unless the command couldn't be run.
+  claim not relay.has_a_call_failed()
+    or Child.exec_error returned some(_)
+    or if succeeds { result == 125 } else { fails Failure { exit_code: 125, .. } }
+
+  // With any other result, all that was taken from each capture has been saved.
+  claim if succeeds and result != 125 {
+    last files.open_all returned opened and has_saved_captures(opened)
+  }
+
+  // The report is written. It says that a capture failed or was cut off, unless it was read to its
+  // end.
+  claim if succeeds { Destination.write returned _ }
+  claim before Destination.write(_, text) { Report.text returned text or Report.json returned text }
+  claim before Report.text(told) { last Handout.new returned handout and owns_up(told, handout) }
+  claim before Report.json(told) { last Handout.new returned handout and owns_up(told, handout) }
+
   check_numbers(declared)
   opened = files.open_all(declared, options.lock_wait)
   other_inputs = [command.as_input()] + options.layout_files
@@ -159,17 +178,41 @@ pub fn run(declared: Layout, command: Program, options: Options) -> u8 {
   handout.start_measuring()
   child.release()
 
+  report = watch(command, child, verified, search, options.grace, edit handout)
+  conclude(report, sink, options.is_json, edit handout)
+}
+
+// Looks after the command until it has ended, and its descendants have had their grace.
+fn watch(
+  command: Program,
+  child: Child,
+  verified: Verified,
+  search: Search,
+  grace: Duration,
+  edit handout: Handout,
+) -> Report {
+  proved require handout.pipes.are_for(handout.opened) and handout.pipes.are_open()
+  claim handout.opened == old handout.opened and handout.pipes.are_for(handout.opened)
+  claim if succeeds { owns_up(result, old handout) }
+  claim if succeeds and (relay.has_a_call_failed() or handout.pipes.have_an_error()) {
+    any row in result.rows { shows_an_error(row.usage) }
+  }
+
+  claim succeeds or fails Failure { exit_code: 125, .. } or Child.exec_error returned some(_)
+
   // The search comes before the pipes are stopped, since that may kill a holder with SIGPIPE.
   (ending, findings) = about("can't watch the command", () => {
     ended = supervise.until_end(child.pid(), edit handout.pipes)
-    (ended, supervise.linger(options.grace, search, edit handout.pipes))
+    (ended, supervise.linger(grace, search, edit handout.pipes))
   })
 
+  prove handout.pipes.follow(old handout.pipes)
   rows = handout.stop(findings)
+  prove handout.pipes.follow(old handout.pipes)
   Events.restore_signals()
   if child.exec_error() is some(errno) { fail command.exec_failure(errno) }
 
-  report = Report {
+  Report {
     command: command.name,
     pid: child.pid(),
     ending,
@@ -178,16 +221,49 @@ pub fn run(declared: Layout, command: Program, options: Options) -> u8 {
     hidden: findings.hidden,
     was_search_complete: findings.is_complete,
   }
+}
 
-  // The captures are still delivered if the report can't be.
-  var losses = List<Text>()
-  sink.write(if options.is_json { report.json() } else { report.text() }) catch e {
-    losses.push(e.message)
+// Writes the report, delivers the rest of the captures even if that failed, and returns the exit
+// code.
+fn conclude(report: Report, sink: Destination, is_json: Bool, edit handout: Handout) -> u8 {
+  proved require handout.pipes.are_for(handout.opened)
+  claim if succeeds {
+    result == report.exit_code() and not relay.has_a_call_failed()
+  } else {
+    fails Failure { exit_code: 125, .. }
   }
 
+  claim if succeeds and not (old handout.pipes).have_an_error() {
+    has_saved_captures(old handout.opened)
+  }
+
+  var losses = List<Text>()
+  sink.write(if is_json { report.json() } else { report.text() }) catch e { losses.push(e.message) }
   losses.append(handout.pipes.finish())
   if not losses.is_empty() { fail failure.several(losses) }
   report.exit_code()
+}
+
+spec fn has_saved_captures(opened: [OpenFile]) -> Bool {
+  any Pipes.finish(finished) returned _ {
+    every file in opened {
+      if file.opening.origin is :file(:capture, _) { finished.have_saved(file) }
+    }
+  }
+}
+
+// Whether the report says of each capture that it failed or was cut off, unless it was read to its
+// end.
+spec fn owns_up(told: Report, handout: Handout) -> Bool {
+  told.rows.size == handout.opened.size and every at, file in handout.opened {
+    if file.opening.origin is :file(:capture, _) {
+      told.rows[at].numbers == file.opening.numbers
+        and told.rows[at].usage is :capture(capture)
+        and (capture.error is not none
+          or capture.was_cut_off
+          or handout.pipes.have_drained(file.opening))
+    }
+  }
 }
 
 fn check_numbers(declared: Layout) {

@@ -47,6 +47,10 @@ claim never uses Descriptors.truncate except [launch.run]
 claim never uses Child.release except [launch.run]
 
 fn main() -> u8 {
+  // The exit code is the one that the run chose.
+  claim every launch.run returned code { result == code }
+  claim every launch.run failed reason { result == reason.exit_code }
+
   action = cli.read<Action>("exactfd") catch e {
     return if cli.report(e) == 0 { 0 } else { launcher_failed }
   }

@@ -42,10 +42,18 @@ spec fn Pipes.pipe_for(self, opening: Opening) -> Pipe? {
   @by_number.get(try opening.numbers.first())
 }
 
-pub spec fn Pipes.are_all_for(self, opened: [OpenFile]) -> Bool {
+// Whether each pipe is for one of `opened`, and each capture has a pipe that leads to its file.
+pub spec fn Pipes.are_for(self, opened: [OpenFile]) -> Bool {
   every number, _ in @by_number {
     any file in opened { file.opening.numbers.first() == number }
   }
+    and every file in opened {
+      if file.opening.origin is :file(:capture, _) {
+        @pipe_for(file.opening) is some(pipe)
+          and not pipe.is_feed
+          and @relays[pipe.relay].to == file.fd
+      }
+    }
 }
 
 // Whether these are the pipes of `earlier`, after some copying whose failures they have kept.
@@ -54,6 +62,10 @@ pub spec fn Pipes.follow(self, earlier: Pipes) -> Bool {
     and @relays.size == earlier.relays.size
     and every place, each in @relays { each.follows(earlier.relays[place]) }
     and if relay.has_a_call_failed() { @have_an_error() }
+}
+
+pub spec fn Pipes.are_open(self) -> Bool {
+  every each in @relays { each.supply == :open }
 }
 
 pub spec fn Pipes.have_an_error(self) -> Bool {
@@ -73,12 +85,22 @@ pub spec fn Pipes.bear_out(self, number: Fd, usage: Usage) -> Bool {
     and capture.was_cut_off == (copier.error is none and copier.supply != :ended)
 }
 
+// Whether a read has found this opening's pipe empty, and with no writer left.
+pub spec fn Pipes.have_drained(self, opening: Opening) -> Bool {
+  @pipe_for(opening) is some(pipe) and Streams.read(@relays[pipe.relay].from) returned :end
+}
+
+// Whether all that was taken from this opening's pipe has been written to its file.
+pub spec fn Pipes.have_saved(self, file: OpenFile) -> Bool {
+  pipe = @pipe_for(file.opening) else return false
+  copier = @relays[pipe.relay]
+  copier.to == file.fd and copier.is_finished and copier.delivered == copier.taken
+}
+
 pub fn open_all(opened: [OpenFile]) -> Pipes {
   proved require files.have_own_numbers(opened)
-  claim if succeeds { result.are_all_for(opened) }
-  claim if succeeds {
-    every each in result.relays { each.supply == :open }
-  }
+  claim if succeeds { result.are_for(opened) }
+  claim if succeeds { result.are_open() }
 
   claim if succeeds {
     every file in opened {
@@ -200,6 +222,7 @@ fn stop_capture(edit relay: Relay) -> Usage {
 // message for each one that couldn't be delivered.
 pub fn Pipes.finish(edit self) -> List<Text> {
   claim if succeeds { @follow(old self) }
+  claim succeeds or fails Failure { exit_code: 125, .. }
 
   // With no message, nothing has failed meanwhile, and each capture has finished.
   claim if succeeds and result.is_empty() { not relay.has_a_call_failed() }
