@@ -150,6 +150,15 @@ pub fn run(declared: Layout, command: Program, options: Options) -> u8 {
   claim before Report.text(told) { last Handout.new returned handout and owns_up(told, handout) }
   claim before Report.json(told) { last Handout.new returned handout and owns_up(told, handout) }
 
+  // From the command's end until the report is being written, each wait for a pipe has a time
+  // limit.
+  claim before Events.wait(_, timeout) {
+    timeout is not none
+      or supervise.until_end never returned _
+      or Report.text called
+      or Report.json called
+  }
+
   check_numbers(declared)
   opened = files.open_all(declared, options.lock_wait)
   other_inputs = [command.as_input()] + options.layout_files

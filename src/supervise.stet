@@ -23,6 +23,7 @@ pub fn until_end(command: Pid, edit pipes: Pipes) -> Ending {
 // Gives whatever the command left behind until `grace` is over to let go, and returns who hasn't.
 // A signal ends the grace at once.
 pub fn linger(grace: Duration, search: Search, edit pipes: Pipes) -> Findings {
+  claim before Events.wait(_, timeout) { timeout is not none }
   claim pipes.follow(old pipes)
 
   deadline = Clock.monotonic() + grace

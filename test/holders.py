@@ -25,6 +25,12 @@ class Holders(Case):
         ]))
         self.assertIn(state_of(pid), "RS")
 
+    def test_every_holder_is_named(self):
+        result = run("--grace 0s 3=capture:status", f"{leave_sleeping()}; mv pid first; {leave_sleeping('4>&3')}")
+        holders = sorted([(self.pid_in("first"), "3"), (self.pid_in("pid"), "3,4")])
+        self.assertEqual(rows(result.stderr)[1:],
+                         [f"  still held by sleep (pid {pid}) as {numbers}" for pid, numbers in holders])
+
     def test_only_the_opening_that_is_held_is_named(self):
         write("in", "text")
         result = run("--grace 0s 3=read:in 4=read:in 5=feed:in 6=capture:out",

@@ -1,0 +1,116 @@
+import clock { FakeClock }
+import system { FakeDisk }
+import unix
+import ./family
+import ./files { OpenFile }
+import ./holders { Descendant, Holder, Target }
+import ./kernel { Caught, Chunk, Errno, Facts, FileId, Porters, Reaped, Streams, Watch }
+import ./layout { Fd }
+import ./proc
+
+// How the command's descendants behave, for ever.
+type Habit = idle | flooding | orphaning
+
+type FakeEvents { habit: Habit = :idle }
+
+FakeEvents is Events {
+  fn adopt_orphans(self) fails Errno {}
+  fn take_signals(self) -> List<Caught> { [] }
+
+  fn reap(self) -> Reaped fails Errno {
+    if @habit == :orphaning { :ended(99, :exited(0)) } else { :all_running }
+  }
+
+  fn wait(self, watches: [Watch], _timeout: Duration?) -> List<Bool> fails Errno {
+    watches.map(_ => @habit == :flooding)
+  }
+
+  forward catch_signals, restore_signals, send_signal
+}
+
+// A pipe that always has more to read.
+type EndlessPipe {}
+
+EndlessPipe is Streams {
+  fn make_pipe(self) -> (Fd, Fd) fails Errno { (5, 6) }
+  fn make_nonblocking(self, _fd: Fd) fails Errno {}
+  fn read(self, _fd: Fd) -> Chunk fails Errno { :bytes(['y']) }
+  fn write(self, _fd: Fd, bytes: [u8]) -> Size fails Errno { bytes.size }
+
+  forward count_unread, close
+}
+
+EndlessPipe is Porters {
+  fn porters(self) -> List<Pid> { [] }
+
+  forward entrust, dismiss
+}
+
+// Time passes each time that it's read.
+const tick = 10ms
+
+with Clock = FakeClock { step: tick.ms() }, Events = FakeEvents {}
+with Streams, Porters = EndlessPipe {}
+with Fs, Disk, FileInfo, FileControl = FakeDisk.new()
+
+// The launcher is process 10. This adds a child of it, which has the capture at each of `numbers`.
+fn put_holder(pid: Pid, numbers: [Fd]) {
+  stat = "{pid} (daemon) S 10 1 1 0 -1 0 0 0 0 0 0 0 0 0 20 0 1 0 555 0 0\n"
+  Fs.files["/proc/{pid}/stat"] = stat.into_bytes()
+  Fs.folders["/proc/{pid}/fdinfo"] = true
+  for number in numbers {
+    Fs.files["/proc/{pid}/fdinfo/{number}"] = copy "flags:\t01\nmnt_id:\t1\nino:\t50\n".bytes
+  }
+}
+
+// Lingers after a run of 3=capture:out, and also returns how long that took.
+fn linger_for(grace: Duration) -> (Findings, Duration) {
+  opening = layout.parse(["3=capture:out"]).openings[0]
+  file = FileId { device: 1, inode: 2 }
+  facts = Facts { file, file_type: :regular, access: :write, size: 0, position: 0 }
+  var capture = pipes.open_all([OpenFile { opening, fd: 4, facts }])
+
+  Process.pid.answer_next(10)
+  Events.reap.answer_next(:no_children)
+  node = proc.Node { mount: 1, inode: 50 }
+  entry = proc.Entry { node, can_read: false, can_write: true, closes_on_exec: true }
+  search = Search.new(family.begin(), [Target { opening, entry, own_copy: none }])
+
+  start = Clock.monotonic()
+  findings = linger(grace, search, edit capture)
+  (findings, Clock.monotonic() - start)
+}
+
+test "holders get the grace and no more, whatever they do, and each is named" {
+  Events.habit = each(Habit.all)
+  grace = each(0s, 1s, 20s)
+  put_holder(11, [3])
+  put_holder(12, [7, 8])
+  (findings, delay) = linger_for(grace)
+  expect grace <= delay <= grace + tick * 20
+  expect findings.is_complete
+    and findings.holders[3] == [
+      Holder { pid: 11, name: "daemon", descriptors: [3] },
+      Holder { pid: 12, name: "daemon", descriptors: [7, 8] },
+    ]
+}
+
+test "a search of too many processes or descriptors stops after 5 s, and says so" {
+  if each(true, false) {
+    for pid in 11..611 { put_holder(pid, []) }
+  } else {
+    put_holder(11, List.filled_by(600, number => Fd(number)))
+  }
+
+  (findings, delay) = linger_for(0s)
+  expect not findings.is_complete and 5s <= delay <= 5s + tick * 20
+}
+
+test "a descendant that can't be looked inside is named, and doesn't hide the rest" {
+  put_holder(11, [3])
+  put_holder(12, [3])
+  Fs.denied.push("/proc/11/fdinfo")
+  (findings, _) = linger_for(0s)
+  expect findings.hidden == [Descendant { pid: 11, name: "daemon" }]
+  expect findings.holders[3] == [Holder { pid: 12, name: "daemon", descriptors: [3] }]
+}
