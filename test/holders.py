@@ -2,6 +2,7 @@
 """Lingering descendants are named, and can't hold up the report."""
 import os
 import signal
+import socket
 import subprocess
 import sys
 import unittest
@@ -122,6 +123,15 @@ class Holders(Case):
         self.assertEqual(launcher.stdout.read(), "ready\n")
         self.pid_in("pid")
         self.assertIsNone(launcher.poll())
+
+    def test_nor_an_inherited_socket(self):
+        near, far = socket.socketpair()
+        with near, far:
+            launcher = self.start("3=inherit:1", "echo $$ > pid; exec sleep 100 3>&-", stdout=far)
+            far.close()
+            self.pid_in("pid")
+            near.settimeout(PATIENCE)
+            self.assertEqual((near.recv(1), launcher.poll()), (b"", None))
 
 
 unittest.main(failfast=True)

@@ -1,7 +1,9 @@
 #!/usr/bin/env python3
 """The command gets exactly the declared descriptors, as seen from outside the launcher."""
+import fcntl
 import os
 import random
+import resource
 import signal
 import subprocess
 import unittest
@@ -46,6 +48,32 @@ class Layouts(Case):
                 self.assertEqual(share_a_position(pid, a, b), expected[a] == expected[b], declarations)
         os.kill(pid, signal.SIGCONT)
         self.assertEqual(launcher.wait(), 0)
+
+    def test_each_kind_has_its_own_access_and_no_other_flag(self):
+        kinds = {"read": os.O_RDONLY, "write": os.O_WRONLY, "append": os.O_WRONLY | os.O_APPEND, "update": os.O_RDWR,
+                 "feed": os.O_RDONLY, "capture": os.O_WRONLY, "lock": os.O_RDONLY, "shared-lock": os.O_RDONLY}
+        for kind in kinds:
+            write(kind, "")
+        self.start([f"{fd}={kind}:{kind}" for fd, kind in enumerate(kinds, 20)], PAUSE)
+        pid = self.pid_in("pid")
+        for fd, (kind, flags) in enumerate(kinds.items(), 20):
+            found = int(read(f"/proc/{pid}/fdinfo/{fd}").split("flags:")[1].split()[0], 8)
+            self.assertEqual(found & (os.O_ACCMODE | os.O_APPEND | os.O_NONBLOCK | os.O_PATH), flags, kind)
+            self.assertEqual(os.readlink(f"/proc/{pid}/fd/{fd}").partition(":[")[0],
+                             "pipe" if kind in ["feed", "capture"] else os.path.abspath(kind))
+
+    def test_a_missing_input_is_not_created(self):
+        for kind in ["read", "update", "feed"]:
+            self.assertRefused(run(f"0={kind}:missing", "true"), f"0={kind}:missing: no such file or directory")
+        self.assertEqual(os.listdir(), [])
+
+    def test_a_number_has_to_be_below_the_limit(self):
+        def lower_limit():
+            resource.setrlimit(resource.RLIMIT_NOFILE, (200, 200))
+
+        self.assertEqual(run("199=inherit:1", "echo hi >&199", preexec_fn=lower_limit).stdout, "hi\n")
+        self.assertRefused(run("200=inherit:1", "true", preexec_fn=lower_limit),
+                           "200=inherit:1: numbers have to be below 200, the limit on open files")
 
     def test_shared_and_separate_positions(self):
         write("in", "one\ntwo\n")
@@ -107,6 +135,15 @@ class Truncation(Case):
         self.assertEqual((read("data"), read("other")), ("precious", "precious too"))
         self.assertFalse(os.path.exists("ran"))
 
+    def test_an_inherited_descriptor_is_an_input_if_it_can_be_read(self):
+        for flags, is_input in [(os.O_RDONLY, True), (os.O_RDWR, True), (os.O_RDWR | os.O_APPEND, True),
+                                (os.O_WRONLY, False), (os.O_WRONLY | os.O_APPEND, False), (os.O_PATH, False)]:
+            write("data", "precious")
+            fd = os.open("data", flags)
+            self.addCleanup(os.close, fd)
+            code = run("0=inherit 1=write:data", ["true"], stdin=fd).returncode
+            self.assertEqual((code, read("data")), (125, "precious") if is_input else (0, ""), flags)
+
     def test_the_command_is_an_input(self):
         write("script", "#!/bin/sh\n")
         os.chmod("script", 0o755)
@@ -138,6 +175,15 @@ class Truncation(Case):
             self.assertEqual(run(f"1=write:out {mistake}", "true").returncode, 125)
         self.assertEqual(run("1=write:out", ["no-such-command"]).returncode, 127)
         self.assertEqual(read("out"), "precious")
+
+    def test_an_output_that_cannot_be_truncated_stops_the_run(self):
+        sealed = os.memfd_create("sealed", os.MFD_ALLOW_SEALING)
+        self.addCleanup(os.close, sealed)
+        os.write(sealed, b"old")
+        fcntl.fcntl(sealed, fcntl.F_ADD_SEALS, fcntl.F_SEAL_SHRINK)
+        result = run("1=write:/dev/stdin", "touch ran", stdin=sealed)
+        self.assertRefused(result, "1=write:/dev/stdin: operation not permitted")
+        self.assertFalse(os.path.exists("ran"))
 
 
 unittest.main(failfast=True)

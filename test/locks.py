@@ -86,6 +86,9 @@ class Locks(Case):
         self.assertIn(f"(pid {pid}) as 9", rows(result.stderr)[3])
         self.assertEqual([run(f"9=lock:{name}", "true").returncode for name in ".ab"], [0, 0, 125])
 
+    def test_a_pipe_cannot_be_locked(self):
+        self.assertRefused(run("9=lock:/dev/stdout", "true"), "9=lock:/dev/stdout: a pipe can't be locked")
+
     def test_a_lock_does_not_create_a_missing_input(self):
         self.assertRefused(run("0=read:data 9=lock:data", "true"), "9=lock:data: no such file or directory")
 

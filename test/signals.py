@@ -22,7 +22,7 @@ def restore_all():
 
 class Signals(Case):
     def test_a_signal_is_passed_on(self):
-        for number in [signal.SIGTERM, signal.SIGINT, signal.SIGHUP, signal.SIGQUIT, signal.SIGUSR1]:
+        for number in [signal.SIGTERM, signal.SIGINT, signal.SIGHUP, signal.SIGQUIT, signal.SIGUSR1, signal.SIGUSR2]:
             launcher = self.start("", SLEEP, preexec_fn=restore_all)
             pid = self.pid_in("pid")
             os.remove("pid")
