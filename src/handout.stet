@@ -108,6 +108,10 @@ pub fn Handout.stop(edit self, findings: Findings) -> List<Row> {
     result.size == @opened.size and every at, file in @opened { @is_row_for(result[at], file) }
   }
 
+  claim if succeeds {
+    every row in result { row.holders == findings.holders_of(row.numbers) }
+  }
+
   pipe_usages = @pipes.stop()
   var rows = List<Row>()
   for at, file in @opened {

@@ -25,6 +25,11 @@ pub fn Findings.is_clear(self) -> Bool {
   @holders.is_empty() and @hidden.is_empty() and @is_complete
 }
 
+pub spec fn Findings.holders_of(self, numbers: [Fd]) -> List<Holder> {
+  first = numbers.first() else return []
+  @holders.get(first) else []
+}
+
 // Descendants can multiply faster than they're searched, so these bound a search.
 const time_limit = 5s
 const max_passes = 4
@@ -49,14 +54,23 @@ pub fn Search.new(family: Family, targets: [Target]) -> Search {
 // A process can fork and end between being listed and being looked at, as a daemon does. So this
 // lists them again until it finds no new ones.
 pub fn Search.run(self) -> Findings {
+  // It's only called complete if the last listing had no descendant that wasn't looked at.
+  claim if result.is_complete {
+    last Family.members returned members and every member in members { was_looked_at(member.pid) }
+  }
+
   deadline = Clock.monotonic() + time_limit
   var findings = Findings {}, seen = Set.of(Porters.porters())
   for _ in 0..max_passes {
+    invariant every pid in seen { was_looked_at(pid) }
+
     table = proc.processes() catch _ { return Findings { ..findings, is_complete: false } }
     unseen = @family.members(table).filter(process => not seen.has(process.pid))
     if unseen.is_empty() { return findings }
 
     for process in unseen {
+      invariant every pid in seen { was_looked_at(pid) }
+
       if Clock.monotonic() > deadline { return Findings { ..findings, is_complete: false } }
       seen.add(process.pid)
       @inspect(process, deadline, edit findings) catch e {
@@ -67,6 +81,13 @@ pub fn Search.run(self) -> Findings {
   }
 
   Findings { ..findings, is_complete: false }
+}
+
+// A porter is the launcher's own, so it needs no look.
+spec fn was_looked_at(pid: Pid) -> Bool {
+  any Porters.porters returned porters { porters.has(pid) }
+    or any Search.inspect(_, process) returned _ { process.pid == pid }
+    or any Search.inspect(_, process) failed _ { process.pid == pid }
 }
 
 fn Search.inspect(self, process: Status, deadline: MonotonicTime, edit findings: Findings) {

@@ -209,6 +209,14 @@ fn watch(
 
   claim succeeds or fails Failure { exit_code: 125, .. } or Child.exec_error returned some(_)
 
+  // The report has all that the search found, and admits what it missed.
+  claim if succeeds {
+    last supervise.linger returned found
+      and result.hidden == found.hidden
+      and result.was_search_complete == found.is_complete
+      and every row in result.rows { row.holders == found.holders_of(row.numbers) }
+  }
+
   // The search comes before the pipes are stopped, since that may kill a holder with SIGPIPE.
   (ending, findings) = about("can't watch the command", () => {
     ended = supervise.until_end(child.pid(), edit handout.pipes)

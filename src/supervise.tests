@@ -4,7 +4,9 @@ import unix
 import ./family
 import ./files { OpenFile }
 import ./holders { Descendant, Holder, Target }
-import ./kernel { Caught, Chunk, Errno, Facts, FileId, Porters, Reaped, Streams, Watch }
+import ./kernel {
+  Caught, Chunk, Comparison, Errno, Facts, FileId, Porters, Reaped, Sharing, Streams, Watch,
+}
 import ./layout { Fd }
 import ./proc
 
@@ -64,7 +66,7 @@ fn put_holder(pid: Pid, numbers: [Fd]) {
 }
 
 // Lingers after a run of 3=capture:out, and also returns how long that took.
-fn linger_for(grace: Duration) -> (Findings, Duration) {
+fn linger_for(grace: Duration, own_copy: Fd? = none) -> (Findings, Duration) {
   opening = layout.parse(["3=capture:out"]).openings[0]
   file = FileId { device: 1, inode: 2 }
   facts = Facts { file, file_type: :regular, access: :write, size: 0, position: 0 }
@@ -74,7 +76,7 @@ fn linger_for(grace: Duration) -> (Findings, Duration) {
   Events.reap.answer_next(:no_children)
   node = proc.Node { mount: 1, inode: 50 }
   entry = proc.Entry { node, can_read: false, can_write: true, closes_on_exec: true }
-  search = Search.new(family.begin(), [Target { opening, entry, own_copy: none }])
+  search = Search.new(family.begin(), [Target { opening, entry, own_copy }])
 
   start = Clock.monotonic()
   findings = linger(grace, search, edit capture)
@@ -113,4 +115,17 @@ test "a descendant that can't be looked inside is named, and doesn't hide the re
   (findings, _) = linger_for(0s)
   expect findings.hidden == [Descendant { pid: 11, name: "daemon" }]
   expect findings.holders[3] == [Holder { pid: 12, name: "daemon", descriptors: [3] }]
+}
+
+test "a search that can't list the processes says so" {
+  put_holder(11, [3])
+  Fs.denied.push("/proc")
+  expect not linger_for(0s).0.is_complete
+}
+
+test "a file's holder is named unless the kernel says that its opening is another" {
+  sharing = each(Sharing.all)
+  put_holder(11, [7])
+  Comparison.compare.answer_next(sharing)
+  expect linger_for(0s, own_copy: 4).0.holders.has(3) == (sharing != :separate)
 }
