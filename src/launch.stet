@@ -1,5 +1,7 @@
 // One run, from opening the files to the command's end.
 
+part launch_rules
+
 import system
 import unix
 import ./destination { Destination }
@@ -12,7 +14,7 @@ import ./kernel { Child, Descriptors, Events }
 import ./layout { Fd, Layout }
 import ./locks
 import ./pipes { Pipes }
-import ./plan
+import ./plan { Plan }
 import ./program { Program }
 import ./relay
 import ./report { Report, shows_an_error }
@@ -30,46 +32,18 @@ pub data Options {
 
 // Returns the launcher's exit code.
 pub fn run(declared: Layout, command: Program, options: Options) -> u8 {
-  // What's handed out is the declared openings, each opened as it asks and with its lock held.
+  // What's handed out is the declared openings, each opened as it asks and with its lock granted.
   claim files.open_all.calls.size <= 1
   claim before Handout.new(opened) {
-    files.open_all returned opened
-      and is_permutation(opened.map(file => file.opening), declared.openings)
-      and every file in opened {
-        files.is_opened_as_declared(file) and locks.has_its_lock(file)
-      }
+    files.open_all returned opened and are_as_declared(opened, declared)
   }
 
-  // There's one child. Its plan leaves each declared number leading to its own opening, and closes
-  // exactly the other numbers.
+  // There's one child, which is arranged to have exactly those, and is checked against them.
   claim Child.prepare.calls.size <= 1
-  claim before Child.prepare(_, _, steps, kept) {
-    last Handout.new returned handout and every file in handout.opened {
-      every number in file.opening.numbers {
-        kept.has(number) and handout.pipes.connect(plan.origin(steps.moves, number), file)
-      }
-    }
-  }
-
-  claim before Child.prepare(_, _, steps, _) {
-    every number: Fd {
-      plan.is_closed(steps.closes, number)
-        == every opening in declared.openings { not opening.numbers.has(number) }
-    }
-  }
-
-  // That child is checked against the same openings.
+  claim before Child.prepare(_, _, steps, kept) { gives_each_opening(steps, kept) }
+  claim before Child.prepare(_, _, steps, _) { closes_the_undeclared(steps, declared) }
   claim before verify.check(pid, wanted) {
-    Child.pid returned pid
-      and last Handout.new returned handout
-      and every file in handout.opened {
-        every number in file.opening.numbers {
-          wanted.get(number) is some(source) and handout.pipes.connect(source, file)
-        }
-      }
-      and every number, _ in wanted {
-        any opening in declared.openings { opening.numbers.has(number) }
-      }
+    Child.pid returned pid and are_the_sources(wanted, declared)
   }
 
   // Nothing is truncated or run until the locks are held, the outputs are approved and the child is
@@ -79,12 +53,8 @@ pub fn run(declared: Layout, command: Program, options: Options) -> u8 {
   }
 
   claim before Child.release(_) { verify.check returned _ and Approval.truncate returned _ }
-
-  claim before Approval.truncate(_) {
-    last files.open_all returned opened and every opening in declared.openings {
-      any file in opened { file.opening == opening and locks.has_its_lock(file) }
-    }
-  }
+  claim before Approval.truncate(_) { has_every_lock(declared) }
+  claim never uses Descriptors.truncate except [Approval.truncate]
 
   // Nor is anything truncated or run if another opening or standard error could overwrite a
   // capture.
@@ -94,39 +64,11 @@ pub fn run(declared: Layout, command: Program, options: Options) -> u8 {
       and files.captures_are_sole_writers(opened, standard_error.file)
   }
 
-  // What's truncated is never a file that the layout reads, the command or a layout file.
-  claim before Descriptors.truncate(fd) {
-    last files.open_all(declared) returned opened
-      and any Descriptors.describe(described) returned target {
-        described == fd
-          and every file in opened {
-            if files.is_read(file) { file.facts.file != target.file }
-          }
-          and any Descriptors.identify(path) returned id {
-            path == command.path and id != target.file
-          }
-          and every input in options.layout_files { input.file != target.file }
-      }
-  }
-
-  // It's one of the layout's outputs, or else the report's file, which the layout doesn't use at
-  // all.
-  claim before Descriptors.truncate(fd) {
-    last files.open_all returned opened
-      and (any file in opened { file.fd == fd and files.is_output(file) }
-        or (options.report_path is some(path)
-          and Descriptors.open(system.raw_name_bytes(path)) returned fd
-          and any Descriptors.describe(described) returned target {
-            described == fd and every file in opened { file.facts.file != target.file }
-          }))
-  }
-
-  // The command starts with every output empty.
-  claim before Child.release(_) {
-    last files.open_all returned opened and every file in opened {
-      if files.is_output(file) { Descriptors.truncate(file.fd) returned _ }
-    }
-  }
+  // No input is truncated. Every output is, before the command starts, and nothing else but the
+  // report.
+  claim before Descriptors.truncate(fd) { is_no_input(fd, declared, command, options) }
+  claim before Descriptors.truncate(fd) { is_output_or_report(fd, options) }
+  claim before Child.release(_) { has_truncated_outputs() }
 
   // There's no refusal once truncating has begun. Only a failed system call can stop the start.
   claim after Approval.truncate(_) returned _ {
@@ -259,28 +201,6 @@ fn conclude(report: Report, sink: Destination, is_json: Bool, edit handout: Hand
   losses.append(handout.pipes.finish())
   if not losses.is_empty() { fail failure.several(losses) }
   report.exit_code()
-}
-
-spec fn has_saved_captures(opened: [OpenFile]) -> Bool {
-  any Pipes.finish(finished) returned _ {
-    every file in opened {
-      if file.opening.origin is :file(:capture, _) { finished.have_saved(file) }
-    }
-  }
-}
-
-// Whether the report says of each capture that it failed or was cut off, unless it was read to its
-// end.
-spec fn owns_up(told: Report, handout: Handout) -> Bool {
-  told.rows.size == handout.opened.size and every at, file in handout.opened {
-    if file.opening.origin is :file(:capture, _) {
-      told.rows[at].numbers == file.opening.numbers
-        and told.rows[at].usage is :capture(capture)
-        and (capture.error is not none
-          or capture.was_cut_off
-          or handout.pipes.have_drained(file.opening))
-    }
-  }
 }
 
 fn check_numbers(declared: Layout) {

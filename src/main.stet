@@ -128,6 +128,13 @@ fn read_layout(files: [cli.File], take declarations: List<Text>, keeps_stdio: Bo
       and layout.declarations_in.calls.size == files.size
   }
 
+  // And none is made up.
+  claim before layout.parse(parsed, _) {
+    every text in parsed {
+      declarations.has(text) or any layout.declarations_in(_) returned lines { lines.has(text) }
+    }
+  }
+
   for file in files {
     bytes = io.read(file.path()) catch e { fail Failure { message: "--layout {e.unquoted()}" } }
     declarations.append(layout.declarations_in(system.decode_file_name(bytes)))
