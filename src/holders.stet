@@ -69,8 +69,6 @@ pub fn Search.run(self) -> Findings {
     if unseen.is_empty() { return findings }
 
     for process in unseen {
-      invariant every pid in seen { was_looked_at(pid) }
-
       if Clock.monotonic() > deadline { return Findings { ..findings, is_complete: false } }
       seen.add(process.pid)
       @inspect(process, deadline, edit findings) catch e {

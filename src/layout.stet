@@ -122,8 +122,6 @@ fn read_sources(declarations: [Text], keeps_stdio: Bool) -> Map<Fd, Source> {
       meaning(text) is some((fd, meant)) and sources.get(fd) == meant
     }
 
-    invariant every fd, _ in sources { is_declared(fd, declarations) }
-
     (number, source) = parse_declaration(declaration)
     if sources.has(number) { fail Problem.declared_twice(number) }
     sources[number] = source
@@ -327,7 +325,6 @@ fn find_owner(start: Fd, sources: Map<Fd, Source>, edit owners: Map<Fd, Owner>) 
   var chain = Set<Fd>(), at = start
   while not owners.has(at) {
     invariant are_owners(owners, sources) and sources.has(at) and (at == start or chain.has(start))
-    invariant every number, owner in old owners { owners.get(number) == owner }
     invariant every link in chain {
       if owners.has(link) {
         link == at

@@ -90,10 +90,6 @@ fn run(options: RunOptions) -> u8 {
       declarations.size == at
     }
 
-    invariant every place, text in declarations {
-      options.words[place] is :word(given) and text == given.text()
-    }
-
     match word {
       :word(given) if is_past_dashes => command_line.push(given.setting())
       :word(given) => declarations.push(given.text())

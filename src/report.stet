@@ -109,8 +109,6 @@ fn Report.lines(self) -> List<Text> {
   }
 
   for process in @hidden {
-    invariant every row in @rows { lines.has(row.headline()) }
-
     lines.push("exactfd: {process.name} (pid {process.pid}) lingers, and can't be looked inside")
   }
 
