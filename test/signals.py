@@ -54,5 +54,11 @@ class Signals(Case):
         self.assertEqual((result.returncode, int(masks["SigBlk"], 16)), (0, 0))
         self.assertEqual(ignored & {signal.SIGHUP, signal.SIGPIPE, signal.SIGTERM}, {signal.SIGHUP})
 
+    def test_the_report_comes_though_the_caller_blocked_sigchld(self):
+        result = run("", ["sleep", "0.2"],
+                     preexec_fn=lambda: signal.pthread_sigmask(signal.SIG_BLOCK, [signal.SIGCHLD]))
+        self.assertEqual(result.returncode, 0)
+        self.assertIn("exited with 0\n", result.stderr)
+
 
 unittest.main(failfast=True)
