@@ -2,12 +2,14 @@
 """Signals reach the command once, and the launcher lives to report."""
 import os
 import pty
+import random
 import signal
 import sys
 import unittest
 from support import PATIENCE, Case, command_line, read, run, wait_for
 
 SLEEP = "ulimit -c 0; echo $$ > pid; exec sleep 60"
+PASSED_ON = [signal.SIGTERM, signal.SIGINT, signal.SIGHUP, signal.SIGQUIT, signal.SIGUSR1, signal.SIGUSR2]
 
 
 def ignore_some():
@@ -22,7 +24,7 @@ def restore_all():
 
 class Signals(Case):
     def test_a_signal_is_passed_on(self):
-        for number in [signal.SIGTERM, signal.SIGINT, signal.SIGHUP, signal.SIGQUIT, signal.SIGUSR1, signal.SIGUSR2]:
+        for number in PASSED_ON:
             launcher = self.start("", SLEEP, preexec_fn=restore_all)
             pid = self.pid_in("pid")
             os.remove("pid")
@@ -59,6 +61,26 @@ class Signals(Case):
                      preexec_fn=lambda: signal.pthread_sigmask(signal.SIG_BLOCK, [signal.SIGCHLD]))
         self.assertEqual(result.returncode, 0)
         self.assertIn("exited with 0\n", result.stderr)
+
+    def test_a_run_can_be_stopped_whatever_its_caller_blocked_or_ignored(self):
+        catchable = sorted(signal.valid_signals() - {signal.SIGKILL, signal.SIGSTOP})
+        for seed in range(60):
+            rng = random.Random(seed)
+            sent = rng.choice(PASSED_ON)
+
+            def draw_inheritance():
+                for number in catchable:
+                    is_ignored = number != sent and rng.random() < 0.5
+                    signal.signal(number, signal.SIG_IGN if is_ignored else signal.SIG_DFL)
+                signal.pthread_sigmask(signal.SIG_SETMASK, rng.sample(catchable, len(catchable) // 2))
+
+            launcher = self.start(rng.choice(["", "3=capture:out"]), SLEEP, preexec_fn=draw_inheritance)
+            pid = self.pid_in("pid")
+            os.remove("pid")
+            wait_for(lambda: read(f"/proc/{pid}/comm") == "sleep\n")
+            launcher.send_signal(sent)
+            self.assertEqual(launcher.wait(PATIENCE), 128 + sent, seed)
+            self.assertIn(f"was killed by {sent.name}\n", launcher.stderr.read())
 
 
 unittest.main(failfast=True)
