@@ -404,15 +404,25 @@ static void note_signal(int number, siginfo_t *info, void *context) {
   errno = saved_errno;
 }
 
+// The launcher inherits its caller's mask, so the signal may have been blocked.
+static void catch_signal(int number) {
+  struct sigaction action = {.sa_sigaction = note_signal, .sa_flags = SA_SIGINFO | SA_RESTART};
+  sigaction(number, &action, NULL);
+
+  sigset_t only;
+  sigemptyset(&only);
+  sigaddset(&only, number);
+  pthread_sigmask(SIG_UNBLOCK, &only, NULL);
+}
+
 static StetOutcome kernel_catch_signals(StetOutcome ok(void)) {
   wakeup = eventfd(0, EFD_CLOEXEC | EFD_NONBLOCK);
   if (wakeup < 0) return fail_with_errno();
 
-  struct sigaction action = {.sa_sigaction = note_signal, .sa_flags = SA_SIGINFO | SA_RESTART};
-  sigaction(SIGCHLD, &action, NULL);
+  catch_signal(SIGCHLD);
   for (int i = 0; i < passed_on_count; i++) {
     sigaction(passed_on[i], NULL, &former_actions[i]);
-    if (former_actions[i].sa_handler != SIG_IGN) sigaction(passed_on[i], &action, NULL);
+    if (former_actions[i].sa_handler != SIG_IGN) catch_signal(passed_on[i]);
   }
   return ok();
 }

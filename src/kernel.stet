@@ -111,7 +111,7 @@ pub type Reaped = ended(Pid, Ending) | all_running | no_children
 
 pub port Events {
   // Until `restore_signals`, those that would end the launcher are kept for `take_signals`. Any
-  // that it was started ignoring stay ignored.
+  // that it was started ignoring stay ignored, but none stays blocked.
   catch_signals() fails Errno
   restore_signals()
   take_signals() -> List<Caught>
