@@ -92,5 +92,11 @@ class Locks(Case):
     def test_a_lock_does_not_create_a_missing_input(self):
         self.assertRefused(run("0=read:data 9=lock:data", "true"), "9=lock:data: no such file or directory")
 
+    def test_nor_one_that_it_names_another_way(self):
+        write("out", "precious")
+        result = run("0=read:./data 1=write:out 9=lock:data", ["cat"])
+        self.assertRefused(result, "0=read:./data: no such file or directory")
+        self.assertEqual((os.listdir(), read("out")), (["out"], "precious"))
+
 
 unittest.main(failfast=True)
