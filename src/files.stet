@@ -39,6 +39,16 @@ spec fn access_for(mode: Mode) -> Access {
   }
 }
 
+// Whether each file that the layout reads has been seen to exist.
+pub spec fn has_found_inputs(declared: Layout) -> Bool {
+  every opening in declared.openings {
+    if opening.origin is :file(:read | :update | :feed, path) {
+      Descriptors.identify(system.raw_name_bytes(path)) returned _
+        or Descriptors.open(system.raw_name_bytes(path), creates: false) returned _
+    }
+  }
+}
+
 // Returns them in the layout's order. The locks come first, so that the other files are as the last
 // holder left them. The outputs come last, so that a missing input isn't created by one of them.
 pub fn open_all(declared: Layout, lock_wait: Duration) -> List<OpenFile> {
@@ -54,6 +64,9 @@ pub fn open_all(declared: Layout, lock_wait: Duration) -> List<OpenFile> {
 
   // No other file is opened until the locks are held.
   claim before open(_) { locks.take_all(declared) returned _ }
+
+  // A missing input is never created, whatever other name leads to it.
+  claim before Descriptors.open(_, _, creates) { not creates or has_found_inputs(declared) }
 
   var files = locks.take_all(declared, lock_wait)
   others = declared.openings.filter(opening => not opening.is_lock())
