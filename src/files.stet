@@ -49,6 +49,16 @@ pub spec fn has_found_inputs(declared: Layout) -> Bool {
   }
 }
 
+pub fn find_inputs(declared: Layout) {
+  claim if succeeds { has_found_inputs(declared) }
+
+  for opening in declared.openings {
+    if opening.origin is :file(mode, path) and mode.is_input {
+      _ = about(opening.label(), () => Descriptors.identify(system.raw_name_bytes(path)))
+    }
+  }
+}
+
 // Returns them in the layout's order. The locks come first, so that the other files are as the last
 // holder left them. The outputs come last, so that a missing input isn't created by one of them.
 pub fn open_all(declared: Layout, lock_wait: Duration) -> List<OpenFile> {

@@ -33,7 +33,12 @@ FakeFiles is Descriptors {
 
   fn truncate(edit self, fd: Fd) fails Errno { @truncated.push(@open[fd].0) }
 
-  forward identify, try_lock
+  fn identify(self, path: [u8]) -> FileId fails Errno {
+    inode = @inodes.get(path.utf8_lossy()) else fail Errno { number: 2 }
+    FileId { device: 1, inode }
+  }
+
+  forward try_lock
 }
 
 with Descriptors = FakeFiles {}

@@ -46,11 +46,18 @@ pub fn take_all(declared: Layout, wait: Duration) -> List<OpenFile> {
     }
   }
 
+  // A lock's file is only created once the inputs have been found.
+  claim before Descriptors.open(_, _, creates) { not creates or files.has_found_inputs(declared) }
+  claim if succeeds {
+    files.has_found_inputs(declared) and Streams.close never failed _
+  }
+
+  claim succeeds or fails Failure { exit_code: 125, .. }
+
   deadline = Clock.monotonic() + wait
   loop {
-    // Every run takes them in the same order, so no two runs wait for each other.
-    locks = open_all(declared).sorted_by(lock => (lock.id().device, lock.id().inode))
-    refuse_conflicts(locks)
+    wait_for_inputs(declared, deadline)
+    locks = in_locking_order(open_all(declared, may_create: true))
     for at, lock in locks {
       invariant every done in locks[..at] {
         after Streams.close(_) returned _ { has_its_lock(done.file) }
@@ -64,14 +71,34 @@ pub fn take_all(declared: Layout, wait: Duration) -> List<OpenFile> {
       else return locks.map(lock => lock.file)
 
     if Clock.monotonic() >= deadline { fail stale.refusal("it was replaced while being locked") }
-    for lock in locks {
-      about(lock.file.opening.label(), () => Streams.close(lock.file.fd))
-    }
+    give_up(locks)
   }
 }
 
-fn open_all(declared: Layout) -> List<Lock> {
-  claim if succeeds {
+// A lock's missing file may be an input by another name, so none is created while an input is
+// missing. But whoever holds one of the other locks may be about to leave that input.
+fn wait_for_inputs(declared: Layout, deadline: MonotonicTime) {
+  claim if succeeds { files.has_found_inputs(declared) }
+  claim before Descriptors.open(_, _, creates) { not creates }
+
+  files.find_inputs(declared) catch _ {
+    existing = in_locking_order(open_all(declared, may_create: false))
+    for lock in existing { lock.take_by(deadline) }
+    files.find_inputs(declared)
+    give_up(existing)
+  }
+}
+
+fn give_up(locks: [Lock]) {
+  for lock in locks {
+    about(lock.file.opening.label(), () => Streams.close(lock.file.fd))
+  }
+}
+
+// Without `may_create`, it leaves out the locks whose files are missing.
+fn open_all(declared: Layout, may_create: Bool) -> List<Lock> {
+  claim before Descriptors.open(_, _, creates) { may_create or not creates }
+  claim if succeeds and may_create {
     result.map(lock => lock.file.opening) == declared.openings.filter(opening => opening.is_lock())
   }
 
@@ -93,11 +120,14 @@ fn open_all(declared: Layout) -> List<Lock> {
   for opening in declared.openings {
     if opening.origin is :file(mode, name) and opening.is_lock() {
       path = system.raw_name_bytes(name)
-      file = about(opening.label(), () => {
-        fd = open(path, may_create: not inputs.has(name))
-        OpenFile { opening, fd, facts: Descriptors.describe(fd) }
-      })
 
+      // An input that was just found may have been removed since, by whoever has it locked.
+      fd = open(path, may_create: may_create and not inputs.has(name)) catch errno {
+        if errno == no_such_file and not may_create { continue }
+        fail Failure { message: "{opening.label()}: {errno.message()}" }
+      }
+
+      file = OpenFile { opening, fd, facts: about(opening.label(), () => Descriptors.describe(fd)) }
       lock = Lock { file, path, is_exclusive: mode == :lock }
       if file.facts.file_type == :stream { fail lock.refusal("a pipe can't be locked") }
       locks.push(lock)
@@ -115,14 +145,18 @@ fn open(path: [u8], may_create: Bool) -> Fd {
   }
 }
 
-// `locks` is sorted, so those on one file are together.
-fn refuse_conflicts(locks: [Lock]) {
+// Every run takes them in the same order, so no two runs wait for each other. Fails if one run
+// would wait for itself.
+fn in_locking_order(unsorted: [Lock]) -> List<Lock> {
+  locks = unsorted.sorted_by(lock => (lock.id().device, lock.id().inode))
   for at in 1..locks.size {
     (first, second) = (locks[at - 1], locks[at])
     if first.id() == second.id() and (first.is_exclusive or second.is_exclusive) {
       fail second.refusal("it would wait forever for {first.file.opening.label()}")
     }
   }
+
+  locks
 }
 
 fn Lock.id(self) -> FileId { @file.facts.file }

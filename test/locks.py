@@ -23,6 +23,12 @@ class Locks(Case):
         fcntl.flock(file, kind)
         return file
 
+    def start_waiting(self, layout, command, lock):
+        launcher = self.start(f"--lock-wait 1m {layout}", command)
+        # Only root may look inside the launcher, to be sure that it has the lock's file open.
+        wait_for(lambda: os.geteuid() != 0 or has_open(launcher.pid, lock))
+        return launcher
+
     def test_a_busy_lock_truncates_nothing(self):
         self.hold("lock")
         write("out", "the other run's")
@@ -67,9 +73,7 @@ class Locks(Case):
 
     def test_a_lock_whose_file_was_replaced_is_taken_again(self):
         old = self.hold("lock")
-        launcher = self.start("--lock-wait 1m 9=lock:lock", "test lock -ef /dev/fd/9 && ! flock -n lock true")
-        # Only root may look inside the launcher, to be sure that it has the old file open.
-        wait_for(lambda: os.geteuid() != 0 or has_open(launcher.pid, "lock"))
+        launcher = self.start_waiting("9=lock:lock", "test lock -ef /dev/fd/9 && ! flock -n lock true", "lock")
         os.remove("lock")
         old.close()
         self.assertEqual(launcher.wait(PATIENCE), 0)
@@ -90,13 +94,32 @@ class Locks(Case):
         self.assertRefused(run("9=lock:/dev/stdout", "true"), "9=lock:/dev/stdout: a pipe can't be locked")
 
     def test_a_lock_does_not_create_a_missing_input(self):
-        self.assertRefused(run("0=read:data 9=lock:data", "true"), "9=lock:data: no such file or directory")
+        self.assertRefused(run("0=read:data 9=lock:data", "true"), "0=read:data: no such file or directory")
 
     def test_nor_one_that_it_names_another_way(self):
         write("out", "precious")
         result = run("0=read:./data 1=write:out 9=lock:data", ["cat"])
         self.assertRefused(result, "0=read:./data: no such file or directory")
         self.assertEqual((os.listdir(), read("out")), (["out"], "precious"))
+
+    def test_nor_one_that_a_link_leads_to(self):
+        os.symlink("data", "link")
+        for kind, (name, other) in itertools.product(["read", "update", "feed"], [("data", "link"), ("link", "data")]):
+            result = run(f"0={kind}:{name} 9=shared-lock:{other}", "true")
+            self.assertRefused(result, f"0={kind}:{name}: no such file or directory")
+            self.assertEqual(os.listdir(), ["link"])
+
+    def test_nor_one_that_the_last_holder_removed(self):
+        with self.hold("data"):
+            launcher = self.start_waiting("0=read:./data 9=lock:data", "true", "data")
+            os.remove("data")
+        self.assertEqual((launcher.wait(PATIENCE), os.listdir()), (125, []))
+
+    def test_the_last_holder_may_leave_an_input(self):
+        with self.hold("busy"):
+            launcher = self.start_waiting("0=read:data 1=write:out 8=lock:new 9=lock:busy", ["cat"], "busy")
+            write("data", "just made")
+        self.assertEqual((launcher.wait(PATIENCE), read("out")), (0, "just made"))
 
 
 unittest.main(failfast=True)
