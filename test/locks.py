@@ -121,5 +121,22 @@ class Locks(Case):
             write("data", "just made")
         self.assertEqual((launcher.wait(PATIENCE), read("out")), (0, "just made"))
 
+    def test_a_layout_file_that_was_saved_during_the_wait_is_still_an_input(self):
+        write("layout", "9=lock:lock\n")
+        with self.hold("lock"):
+            launcher = self.start_waiting("--layout layout 1=write:layout", "true", "lock")
+            write("edited", "9=lock:lock\n# precious\n")
+            os.rename("edited", "layout")
+        self.assertEqual((launcher.wait(PATIENCE), read("layout")), (125, "9=lock:lock\n# precious\n"))
+
+    def test_and_a_new_output_is_not_taken_for_its_old_self(self):
+        # Most file systems would give the output the inode that was just freed.
+        write("layout", "9=lock:lock\n")
+        with self.hold("lock"):
+            launcher = self.start_waiting("--layout layout 1=write:out", "true", "lock")
+            write("edited", "9=lock:lock\n")
+            os.rename("edited", "layout")
+        self.assertEqual(launcher.wait(PATIENCE), 0)
+
 
 unittest.main(failfast=True)
