@@ -10,7 +10,7 @@ import ./family
 import ./files { OpenFile }
 import ./handout { Handout }
 import ./holders { Search }
-import ./kernel { Child, Descriptors, Events }
+import ./kernel { Child, Descriptors, Events, FileId }
 import ./layout { Fd, Layout }
 import ./locks
 import ./pipes { Pipes }

@@ -46,17 +46,31 @@ spec fn has_every_lock(declared: Layout) -> Bool {
 }
 
 // Whether `fd` leads to none of the files that the layout reads, the command or the layout files.
+// An open may wait for long, or give a file a new inode, so only answers since the last one count.
 spec fn is_no_input(fd: Fd, declared: Layout, command: Program, options: Options) -> Bool {
   last files.open_all(declared) returned opened
-    and any Descriptors.describe(described) returned target {
-      described == fd
-        and every file in opened {
-          if files.is_read(file) { file.facts.file != target.file }
-        }
-        and any Descriptors.identify(path) returned id {
-          path == command.path and id != target.file
-        }
-        and every input in options.layout_files { input.file != target.file }
+    and Descriptors.open returned fd
+    and after Descriptors.open(_) returned _ {
+      any Descriptors.describe(described) returned target {
+        described == fd and is_apart_from_inputs(target.file, opened, command, options)
+      }
+    }
+}
+
+spec fn is_apart_from_inputs(
+  id: FileId,
+  opened: [OpenFile],
+  command: Program,
+  options: Options,
+) -> Bool {
+  every file in opened {
+    if files.is_read(file) {
+      any Descriptors.describe(fd) returned facts { fd == file.fd and facts.file != id }
+    }
+  }
+    and any Descriptors.identify(path) returned found { path == command.path and found != id }
+    and every input in options.layout_files {
+      Descriptors.identify returned input.file and input.file != id
     }
 }
 
