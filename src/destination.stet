@@ -8,55 +8,60 @@ import ./layout { Fd }
 import ./relay
 import ./truncation { Approval, Input, Output }
 
-pub type Destination { label: Text, pub readonly fd: Fd, pub readonly approval: Approval }
+pub type Destination { label: Text, pub readonly fd: Fd, pub readonly is_named: Bool }
 
 pub spec fn is_unused(id: FileId, opened: [OpenFile], other_inputs: [Input]) -> Bool {
   every file in opened { file.facts.file != id }
     and every input in other_inputs { input.file != id }
 }
 
-// The file isn't truncated yet. It may be neither one of `opened` nor one of `other_inputs`.
-pub fn open(path: Str?, opened: [OpenFile], other_inputs: [Input]) -> Destination {
-  claim if path is none {
-    succeeds and result.fd == 2 and result.approval.outputs.is_empty()
-  }
-
+// The file isn't truncated yet.
+pub fn open(path: Str?) -> Destination {
+  claim if path is none { succeeds and result.fd == 2 }
+  claim if succeeds { result.is_named == (path is not none) }
   claim if succeeds and path is some(given) {
     Descriptors.open(system.raw_name_bytes(given), :write, true) returned result.fd
   }
 
+  name = path else return Destination { label: "standard error", fd: 2, is_named: false }
+  label = "--report {name}"
+  fd = about(label, () => Descriptors.open(system.raw_name_bytes(name), :write, creates: true))
+  Destination { label, fd, is_named: true }
+}
+
+// A regular file may be neither one of `opened` nor one of `other_inputs`.
+pub fn Destination.approve(self, opened: [OpenFile], other_inputs: [Input]) -> Approval {
+  claim if not @is_named { succeeds and result.outputs.is_empty() }
+
   // All that's approved to be truncated is the report's own file, which the run doesn't otherwise
   // use.
   claim if succeeds {
-    every output in result.approval.outputs {
-      output.fd == result.fd
+    every output in result.outputs {
+      output.fd == @fd
         and any Descriptors.describe(described) returned found {
           described == output.fd and is_unused(found.file, opened, other_inputs)
         }
     }
   }
 
-  // Once it's open, only a regular file that's in use is refused. Any other regular file is
-  // approved.
+  // Only a regular file that's in use is refused. Any other regular file is approved.
   claim every Descriptors.describe(_) returned found {
     if found.file_type == :regular {
       succeeds == is_unused(found.file, opened, other_inputs)
-        and if succeeds { result.approval.outputs.size == 1 }
+        and if succeeds { result.outputs.size == 1 }
     } else {
-      succeeds and result.approval.outputs.is_empty()
+      succeeds and result.outputs.is_empty()
     }
   }
 
-  name = path
-    else return Destination { label: "standard error", fd: 2, approval: truncation.approve([], []) }
-
-  label = "--report {name}"
-  fd = about(label, () => Descriptors.open(system.raw_name_bytes(name), :write, creates: true))
-  facts = about(label, () => Descriptors.describe(fd))
+  if not @is_named { return truncation.approve([], []) }
+  facts = about(@label, () => Descriptors.describe(@fd))
   var outputs = List<Output>()
-  if facts.file_type == :regular { outputs.push(Output { label, file: facts.file, fd }) }
-  in_use = opened.map(file => file.as_input()) + other_inputs
-  Destination { label, fd, approval: truncation.approve(in_use, outputs) }
+  if facts.file_type == :regular {
+    outputs.push(Output { label: @label, file: facts.file, fd: @fd })
+  }
+
+  truncation.approve(opened.map(file => file.as_input()) + other_inputs, outputs)
 }
 
 // The command may share standard error, and may have left it non-blocking.

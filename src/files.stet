@@ -111,6 +111,39 @@ fn open_path(path: Str, mode: Mode) -> Fd {
   Descriptors.open(system.raw_name_bytes(path), mode.access, creates: not mode.is_input)
 }
 
+// Opening a file can change the inode of one that's already open, as when overlayfs copies it up.
+// So files are only compared by the facts from after the last open.
+pub fn describe_again(files: [OpenFile]) -> List<OpenFile> {
+  claim if succeeds {
+    result.size == files.size and every at, file in result {
+      file.opening == files[at].opening and file.fd == files[at].fd
+    }
+  }
+
+  claim if succeeds {
+    every file in result { Descriptors.describe(file.fd) returned file.facts }
+  }
+
+  claim if succeeds {
+    result.map(file => file.opening) == files.map(file => file.opening)
+  }
+
+  claim if succeeds and have_own_numbers(files) { have_own_numbers(result) }
+
+  var described = List<OpenFile>()
+  for at, file in files {
+    invariant described.size == at and every place, done in described {
+      done.opening == files[place].opening and done.fd == files[place].fd
+    }
+
+    invariant every done in described { Descriptors.describe(done.fd) returned done.facts }
+
+    described.push(OpenFile { ..file, facts: file.current_facts() })
+  }
+
+  described
+}
+
 pub fn OpenFile.current_facts(self) -> Facts {
   about(@opening.label(), () => Descriptors.describe(@fd))
 }

@@ -7,6 +7,7 @@ import ./plan { Plan }
 
 pub data Errno { number: Int }
 
+pub const no_such_file = Errno { number: 2 }
 const jammed = Errno { number: 35 }  // EDEADLK, which none of these calls gives by itself.
 
 pub fn Errno.message(self) -> Text {

@@ -12,6 +12,7 @@ import ./handout { Handout }
 import ./holders { Search }
 import ./kernel { Child, Descriptors, Events, FileId }
 import ./layout { Fd, Layout }
+import ./layout_file { LayoutFile }
 import ./locks
 import ./pipes { Pipes }
 import ./plan { Plan }
@@ -23,7 +24,7 @@ import ./truncation { Approval, Input }
 import ./verify { Verified }
 
 pub data Options {
-  layout_files: List<Input>,
+  layout_files: List<LayoutFile>,
   lock_wait: Duration,
   grace: Duration,
   report_path: Text?,
@@ -33,9 +34,9 @@ pub data Options {
 // Returns the launcher's exit code.
 pub fn run(declared: Layout, command: Program, options: Options) -> u8 {
   // What's handed out is the declared openings, each opened as it asks and with its lock granted.
-  claim files.open_all.calls.size <= 1
+  claim files.open_all.calls.size <= 1 and files.describe_again.calls.size <= 1
   claim before Handout.new(opened) {
-    files.open_all returned opened and are_as_declared(opened, declared)
+    files.describe_again returned opened and are_as_declared(opened, declared)
   }
 
   // There's one child, which is arranged to have exactly those, and is checked against them.
@@ -59,7 +60,7 @@ pub fn run(declared: Layout, command: Program, options: Options) -> u8 {
   // Nor is anything truncated or run if another opening or standard error could overwrite a
   // capture.
   claim before Approval.truncate(_) {
-    last files.open_all returned opened
+    last files.describe_again returned opened
       and last Descriptors.describe(2) returned standard_error
       and files.captures_are_sole_writers(opened, standard_error.file)
   }
@@ -82,7 +83,7 @@ pub fn run(declared: Layout, command: Program, options: Options) -> u8 {
 
   // With any other result, all that was taken from each capture has been saved.
   claim if succeeds and result != 125 {
-    last files.open_all returned opened and has_saved_captures(opened)
+    last files.describe_again returned opened and has_saved_captures(opened)
   }
 
   // The report is written. It says that a capture failed or was cut off, unless it was read to its
@@ -102,10 +103,9 @@ pub fn run(declared: Layout, command: Program, options: Options) -> u8 {
   }
 
   check_numbers(declared)
-  opened = files.open_all(declared, options.lock_wait)
-  other_inputs = [command.as_input()] + options.layout_files
-  approval = files.approve_outputs(opened, other_inputs)
-  sink = destination.open(options.report_path, opened, other_inputs)
+  as_opened = files.open_all(declared, options.lock_wait)
+  sink = destination.open(options.report_path)
+  (opened, approval, report_approval) = compare_files(as_opened, sink, command, options)
 
   // This comes after the approvals, since a danger to an input is the one to report first.
   standard_error = about("standard error", () => Descriptors.describe(2))
@@ -125,12 +125,58 @@ pub fn run(declared: Layout, command: Program, options: Options) -> u8 {
   })
 
   approval.truncate()
-  sink.approval.truncate()
+  report_approval.truncate()
   handout.start_measuring()
   child.release()
 
   report = watch(command, child, verified, search, options.grace, edit handout)
   conclude(report, sink, options.is_json, edit handout)
+}
+
+// Call this once every file is open. Returns the layout's files as they are now, and the approvals
+// to truncate its outputs and the report's file.
+fn compare_files(
+  as_opened: [OpenFile],
+  sink: Destination,
+  command: Program,
+  options: Options,
+) -> (List<OpenFile>, Approval, Approval) {
+  claim if succeeds {
+    every output in result.1.outputs { leads_to_no_input(output.fd, result.0, command, options) }
+  }
+
+  claim if succeeds {
+    every output in result.2.outputs { leads_to_no_input(output.fd, result.0, command, options) }
+  }
+
+  opened = files.describe_again(as_opened)
+  other_inputs = find_other_inputs(command, options.layout_files)
+  approval = files.approve_outputs(opened, other_inputs)
+  report_approval = sink.approve(opened, other_inputs)
+  prove every file in opened {
+    if files.is_output(file) {
+      is_apart_from_inputs(file.facts.file, opened, command, options)
+    }
+  }
+
+  (opened, approval, report_approval)
+}
+
+fn find_other_inputs(command: Program, layout_files: [LayoutFile]) -> List<Input> {
+  claim if succeeds {
+    result.first() is some(first)
+      and Descriptors.identify(command.path) returned first.file
+      and every file in layout_files { file.is_among(result) }
+  }
+
+  var inputs: List<Input> = [command.as_input()]
+  for at, file in layout_files {
+    invariant every done in layout_files[..at] { done.is_among(inputs) }
+
+    inputs.append(file.as_inputs())
+  }
+
+  inputs
 }
 
 // Looks after the command until it has ended, and its descendants have had their grace.

@@ -40,7 +40,7 @@ spec fn are_the_sources(wanted: Map<Fd, Fd>, declared: Layout) -> Bool {
 }
 
 spec fn has_every_lock(declared: Layout) -> Bool {
-  last files.open_all returned opened and every opening in declared.openings {
+  last files.describe_again returned opened and every opening in declared.openings {
     any file in opened { file.opening == opening and locks.has_its_lock(file) }
   }
 }
@@ -48,13 +48,16 @@ spec fn has_every_lock(declared: Layout) -> Bool {
 // Whether `fd` leads to none of the files that the layout reads, the command or the layout files.
 // An open may wait for long, or give a file a new inode, so only answers since the last one count.
 spec fn is_no_input(fd: Fd, declared: Layout, command: Program, options: Options) -> Bool {
-  last files.open_all(declared) returned opened
+  last files.describe_again returned opened
+    and is_permutation(opened.map(file => file.opening), declared.openings)
     and Descriptors.open returned fd
-    and after Descriptors.open(_) returned _ {
-      any Descriptors.describe(described) returned target {
-        described == fd and is_apart_from_inputs(target.file, opened, command, options)
-      }
-    }
+    and after Descriptors.open(_) returned _ { leads_to_no_input(fd, opened, command, options) }
+}
+
+spec fn leads_to_no_input(fd: Fd, opened: [OpenFile], command: Program, options: Options) -> Bool {
+  any Descriptors.describe(described) returned target {
+    described == fd and is_apart_from_inputs(target.file, opened, command, options)
+  }
 }
 
 spec fn is_apart_from_inputs(
@@ -69,14 +72,16 @@ spec fn is_apart_from_inputs(
     }
   }
     and any Descriptors.identify(path) returned found { path == command.path and found != id }
-    and every input in options.layout_files {
-      Descriptors.identify returned input.file and input.file != id
+    and every file in options.layout_files {
+      any Descriptors.describe(fd) returned facts { fd == file.fd and facts.file != id }
+        and (file.has_lost_its_name()
+          or any Descriptors.identify(path) returned found { path == file.path and found != id })
     }
 }
 
 // The report only counts if its file is none of the layout's.
 spec fn is_output_or_report(fd: Fd, options: Options) -> Bool {
-  last files.open_all returned opened
+  last files.describe_again returned opened
     and (any file in opened { file.fd == fd and files.is_output(file) }
       or (options.report_path is some(path)
         and Descriptors.open(system.raw_name_bytes(path)) returned fd
@@ -86,7 +91,7 @@ spec fn is_output_or_report(fd: Fd, options: Options) -> Bool {
 }
 
 spec fn has_truncated_outputs() -> Bool {
-  last files.open_all returned opened and every file in opened {
+  last files.describe_again returned opened and every file in opened {
     if files.is_output(file) { Descriptors.truncate(file.fd) returned _ }
   }
 }

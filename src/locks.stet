@@ -4,13 +4,12 @@
 import system
 import ./failure { Failure, about }
 import ./files { OpenFile }
-import ./kernel { Descriptors, Errno, Events, FileId, Streams }
+import ./kernel { Descriptors, Events, FileId, Streams, no_such_file }
 import ./layout { Fd, Layout, Opening }
 import ./proc
 import ./report { LockUse, Usage }
 
 const retry_interval = 20ms
-const no_such_file = Errno { number: 2 }
 
 data Lock { file: OpenFile, path: List<u8>, is_exclusive: Bool }
 

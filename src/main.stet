@@ -1,13 +1,13 @@
 import cli
 import io
 import system
-import ./failure { Failure, about, launcher_failed }
+import ./failure { Failure, launcher_failed }
 import ./kernel { Child, Descriptors }
 import ./launch
 import ./layout { Layout }
+import ./layout_file
 import ./plan
 import ./program
-import ./truncation { Input }
 
 // Starts a command with exactly the descriptors that you declare.
 type Action =
@@ -70,8 +70,9 @@ fn run(options: RunOptions) -> u8 {
   // The run gets the layout that was read, and has each layout file as an input.
   claim before launch.run(declared, _, given) {
     last layout.parse(_, options.stdio) returned declared and every at, file in options.layout {
-      given.layout_files.get(at) is some(input)
-        and Descriptors.identify(system.raw_name_bytes(file.text())) returned input.file
+      given.layout_files.get(at) is some(held)
+        and held.path == system.raw_name_bytes(file.text())
+        and Descriptors.open(held.path) returned held.fd
     }
   }
 
@@ -98,9 +99,10 @@ fn run(options: RunOptions) -> u8 {
   }
 
   if command_line.is_empty() { fail Failure { message: "a command is needed, after --" } }
+  layout_files = options.layout.map(file => layout_file.hold(file.text()))
   declared = read_layout(options.layout, declarations, options.stdio)
   launch.run(declared, program.find(command_line), launch.Options {
-    layout_files: options.layout.map(file => as_input(file)),
+    layout_files,
     lock_wait: options.lock_wait,
     grace: options.grace,
     report_path: options.report?.text(),
@@ -139,14 +141,4 @@ fn read_layout(files: [cli.File], take declarations: List<Text>, keeps_stdio: Bo
   layout.parse(declarations, keeps_stdio) catch problem {
     fail Failure { message: problem.message() }
   }
-}
-
-fn as_input(layout_file: cli.File) -> Input {
-  claim if succeeds {
-    Descriptors.identify(system.raw_name_bytes(layout_file.text())) returned result.file
-  }
-
-  label = "--layout {layout_file.text()}"
-  path = system.raw_name_bytes(layout_file.text())
-  Input { label, file: about(label, () => Descriptors.identify(path)) }
 }

@@ -138,5 +138,13 @@ class Locks(Case):
             os.rename("edited", "layout")
         self.assertEqual(launcher.wait(PATIENCE), 0)
 
+    def test_a_layout_file_may_lose_its_name_and_is_still_an_input(self):
+        for output, code in [("out", 0), ("renamed", 125)]:
+            write("layout", "9=lock:lock\n")
+            with self.hold("lock"):
+                launcher = self.start_waiting(f"--layout layout 1=write:{output}", "true", "lock")
+                os.rename("layout", "renamed")
+            self.assertEqual((launcher.wait(PATIENCE), read("renamed")), (code, "9=lock:lock\n"))
+
 
 unittest.main(failfast=True)
