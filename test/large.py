@@ -44,6 +44,26 @@ class Large(Case):
         self.assertTrue(all([(holder["pid"], holder["descriptors"]) for holder in row["holders"]]
                             == [(pid, row["numbers"])] for row in rows))
 
+    def runs_near_the_limit(self, others):
+        """Yields each run that started, of layouts on both sides of the largest that fits."""
+        were_started = set()
+        for count in range(40, 64):
+            write("out", "old")
+            layout = ["--grace=0s", "1=write:out", *others, *(f"{fd}=read:/dev/null" for fd in range(4, count))]
+            result = run(layout, ["sh", "-c", "echo new; sleep 100 & echo $! > pid"],
+                         preexec_fn=lambda: resource.setrlimit(resource.RLIMIT_NOFILE, (64, 64)))
+            were_started.add(os.path.exists("pid"))
+            if os.path.exists("pid"):
+                yield result, self.pid_in("pid")
+                os.remove("pid")
+            else:
+                self.assertEqual((result.returncode, read("out")), (125, "old"))
+        self.assertEqual(were_started, {True, False})
+
+    def test_the_largest_layout_with_a_lock_gets_its_report(self):
+        for result, _ in self.runs_near_the_limit(["3=shared-lock:lock"]):
+            self.assertIn("3=shared-lock:lock: locked to the end\n", result.stderr)
+
     def test_many_pipes(self):
         fds = range(3, ROOM // 3)
         self.run_large([f"{fd}=capture:out{fd}" for fd in fds], f"for fd in {fds}: os.write(fd, b'%d' % fd)")
