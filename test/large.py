@@ -1,5 +1,6 @@
 #!/usr/bin/env python3
 """Layouts about as large as the limit on open files allows."""
+import itertools
 import json
 import os
 import resource
@@ -46,11 +47,13 @@ class Large(Case):
 
     def runs_near_the_limit(self, others):
         """Yields each run that started, of layouts on both sides of the largest that fits."""
-        were_started = set()
+        were_started, unread = set(), os.pipe()
+        for end in unread:
+            self.addCleanup(os.close, end)
         for count in range(40, 64):
             write("out", "old")
             layout = ["--grace=0s", "1=write:out", *others, *(f"{fd}=read:/dev/null" for fd in range(4, count))]
-            result = run(layout, ["sh", "-c", "echo new; sleep 100 & echo $! > pid"],
+            result = run(layout, ["sh", "-c", "echo new; sleep 100 & echo $! > pid"], stdout=unread[1],
                          preexec_fn=lambda: resource.setrlimit(resource.RLIMIT_NOFILE, (64, 64)))
             were_started.add(os.path.exists("pid"))
             if os.path.exists("pid"):
@@ -63,6 +66,15 @@ class Large(Case):
     def test_the_largest_layout_with_a_lock_gets_its_report(self):
         for result, _ in self.runs_near_the_limit(["3=shared-lock:lock"]):
             self.assertIn("3=shared-lock:lock: locked to the end\n", result.stderr)
+
+    def test_near_the_limit_a_run_is_refused_or_fully_reported(self):
+        write("in", "text")
+        kinds = ["read:in", "inherit:1", "feed:in", "capture:/dev/stdout", "shared-lock:lock"]
+        for first, second in itertools.combinations_with_replacement(kinds, 2):
+            for result, pid in self.runs_near_the_limit([f"2={first}", f"3={second}"]):
+                self.assertEqual(result.returncode, 0, (first, second, result.stderr))
+                self.assertRegex(result.stderr, rf"size 0 -> 4\n    still held by \w+ \(pid {pid}\) as 1\n")
+                self.assertNotIn("cut short", result.stderr)
 
     def test_many_pipes(self):
         fds = range(3, ROOM // 3)
