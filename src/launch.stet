@@ -10,7 +10,7 @@ import ./family
 import ./files { OpenFile }
 import ./handout { Handout }
 import ./holders { Search }
-import ./kernel { Child, Descriptors, Events, FileId }
+import ./kernel { Child, Descriptors, Events, FileId, Streams }
 import ./layout { Fd, Layout }
 import ./layout_file { LayoutFile }
 import ./locks
@@ -122,6 +122,7 @@ pub fn run(declared: Layout, command: Program, options: Options) -> u8 {
   about("can't get ready to watch the command", () => {
     handout.hand_over(child.pid())
     Events.catch_signals()
+    check_room()
   })
 
   approval.truncate()
@@ -259,5 +260,15 @@ fn check_numbers(declared: Layout) {
         message: "{opening.label()}: numbers have to be below {limit}, the limit on open files",
       }
     }
+  }
+}
+
+// Fails unless four more descriptors can be opened. The report needs two to read /proc, and one of
+// the runtime's threads may not have opened its two yet.
+fn check_room() {
+  pairs = [Streams.make_pipe(), Streams.make_pipe()]
+  for (read_end, write_end) in pairs {
+    Streams.close(read_end)
+    Streams.close(write_end)
   }
 }
