@@ -176,14 +176,23 @@ class Truncation(Case):
         self.assertEqual(run("1=write:out", ["no-such-command"]).returncode, 127)
         self.assertEqual(read("out"), "precious")
 
-    def test_an_output_that_cannot_be_truncated_stops_the_run(self):
+    def sealed_file(self, contents=b"old", seals=fcntl.F_SEAL_SHRINK):
         sealed = os.memfd_create("sealed", os.MFD_ALLOW_SEALING)
         self.addCleanup(os.close, sealed)
-        os.write(sealed, b"old")
-        fcntl.fcntl(sealed, fcntl.F_ADD_SEALS, fcntl.F_SEAL_SHRINK)
-        result = run("1=write:/dev/stdin", "touch ran", stdin=sealed)
+        os.write(sealed, contents)
+        fcntl.fcntl(sealed, fcntl.F_ADD_SEALS, seals)
+        return sealed
+
+    def test_an_output_that_cannot_be_truncated_stops_the_run(self):
+        result = run("1=write:/dev/stdin", "touch ran", stdin=self.sealed_file())
         self.assertRefused(result, "1=write:/dev/stdin: operation not permitted")
         self.assertFalse(os.path.exists("ran"))
+
+    def test_and_leaves_the_other_outputs_alone(self):
+        write("out", "precious")
+        result = run("1=write:out 3=write:/dev/stdin", "touch ran", stdin=self.sealed_file())
+        self.assertRefused(result, "3=write:/dev/stdin: operation not permitted")
+        self.assertEqual(read("out"), "precious")
 
 
 unittest.main(failfast=True)
