@@ -1,6 +1,7 @@
 #!/usr/bin/env python3
 """The command gets exactly the declared descriptors, as seen from outside the launcher."""
 import fcntl
+import itertools
 import os
 import random
 import resource
@@ -193,6 +194,18 @@ class Truncation(Case):
         result = run("1=write:out 3=write:/dev/stdin", "touch ran", stdin=self.sealed_file())
         self.assertRefused(result, "3=write:/dev/stdin: operation not permitted")
         self.assertEqual(read("out"), "precious")
+
+    def test_outputs_are_all_truncated_or_none_is(self):
+        seals = [0, fcntl.F_SEAL_SHRINK, fcntl.F_SEAL_SEAL, fcntl.F_SEAL_SHRINK | fcntl.F_SEAL_SEAL]
+        for names, contents, seal in itertools.product(itertools.permutations(["a", "b", "/dev/stdin"]),
+                                                       [b"", b"precious"], seals):
+            write("a", "precious")
+            write("b", "precious")
+            result = run("1=inherit 3=write:{} 4=capture:{} --report {}".format(*names), ["echo", "ran"],
+                         stdin=self.sealed_file(contents, seal))
+            outcome = (result.returncode, result.stdout, [read("a"), read("b")].count("precious"))
+            is_stuck = contents and seal & fcntl.F_SEAL_SHRINK
+            self.assertEqual(outcome, (125, "", 2) if is_stuck else (0, "ran\n", 0), (names, contents, seal))
 
 
 unittest.main(failfast=True)
