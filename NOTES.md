@@ -38,8 +38,8 @@
 - A lock doesn't create a missing file that the layout also reads by the same name.
 - A refused run may leave new, empty files, and leaves an old `--report` file as it was. If the exec
   itself fails, as for a script with no `#!`, the outputs have already been truncated.
-- If the system won't truncate an output, as for a sealed file, the command isn't started and the
-  exit code is 125, but outputs with lower numbers have already been truncated.
+- An output that's sealed against shrinking is refused. If truncating fails for another reason, the
+  command isn't started and the exit code is 125, but outputs with lower numbers are already empty.
 - The report's file can't be any file that the layout uses.
 - If a layout would both truncate an input and share a capture's file, the refusal names the input.
   Of several clashes with captures, it names the lowest number that clashes with a file's first

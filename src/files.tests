@@ -38,7 +38,7 @@ FakeFiles is Descriptors {
     FileId { device: 1, inode }
   }
 
-  forward try_lock
+  forward check_seals, try_lock
 }
 
 with Descriptors = FakeFiles {}

@@ -88,6 +88,14 @@ static StetOutcome kernel_truncate(int64_t fd, StetOutcome ok(void)) {
   return TEMP_FAILURE_RETRY(ftruncate(fd, 0)) < 0 ? fail_with_errno() : ok();
 }
 
+static StetOutcome kernel_check_seals(int64_t fd, StetOutcome ok(void)) {
+  struct stat status;
+  int seals = fcntl(fd, F_GET_SEALS);  // This fails for a file that can't have any.
+  if (seals < 0 || !(seals & F_SEAL_SHRINK)) return ok();
+  if (fstat(fd, &status) < 0) return fail_with_errno();
+  return status.st_size == 0 ? ok() : fail_with_Errno((Errno){.number = EPERM});
+}
+
 static StetOutcome kernel_try_lock(int64_t fd, bool is_exclusive, StetOutcome ok(bool)) {
   if (flock(fd, (is_exclusive ? LOCK_EX : LOCK_SH) | LOCK_NB) == 0) return ok(true);
   return errno == EWOULDBLOCK ? ok(false) : fail_with_errno();

@@ -49,6 +49,9 @@ pub port Descriptors {
 
   truncate(fd: Fd) fails Errno
 
+  // Fails as `truncate` would for a sealed file. The kernel can't be asked about other refusals.
+  check_seals(fd: Fd) fails Errno
+
   // Takes an flock, or returns false if someone else has it.
   try_lock(fd: Fd, is_exclusive: Bool) -> Bool fails Errno
 }

@@ -110,6 +110,8 @@ pub fn run(declared: Layout, command: Program, options: Options) -> u8 {
   // This comes after the approvals, since a danger to an input is the one to report first.
   standard_error = about("standard error", () => Descriptors.describe(2))
   files.check_captures(opened, standard_error.file)
+  approval.check_seals()
+  report_approval.check_seals()
 
   var handout = Handout.new(opened)
   search = Search.new(family.begin(), handout.targets())

@@ -28,7 +28,7 @@ FakeOverlay is Descriptors {
     FileId { device: 1, inode: @inodes[path.utf8_lossy()] }
   }
 
-  forward truncate, try_lock
+  forward truncate, check_seals, try_lock
 }
 
 with Descriptors = FakeOverlay {}

@@ -32,6 +32,13 @@ pub fn approve(inputs: [Input], outputs: [Output]) -> Approval {
   Approval { inputs, outputs }
 }
 
+// Call this on every approval before any is carried out.
+pub fn Approval.check_seals(self) {
+  for output in @outputs {
+    about(output.label, () => Descriptors.check_seals(output.fd))
+  }
+}
+
 pub fn Approval.truncate(self) {
   claim before Descriptors.truncate(fd) {
     any output in @outputs {
