@@ -1,10 +1,12 @@
 #!/usr/bin/env python3
 """A jammed pipe holds up nothing but itself."""
 import os
+import random
 import signal
 import subprocess
 import sys
 import unittest
+from pathlib import Path
 from support import PATIENCE, Case, read, rows, wait_for
 
 HERE = os.path.dirname(os.path.abspath(__file__))
@@ -43,6 +45,28 @@ class Jams(Case):
         self.assertRegex(rows(wait_for(lambda: read("report")))[1], rf"still held by .* \(pid {pid}\)")
         os.kill(pid, signal.SIGKILL)
         self.assertEqual((launcher.stdout.read(), launcher.wait(PATIENCE)), ("late", 0))
+
+    def test_a_feed_still_ends(self):
+        Path("in").write_bytes(bytes(300000))
+        script = ("pid = jam('/dev/fd/3', lambda: os.write(3, b'x')); "
+                  "assert len(open(4, 'rb').read()) == 300000; os.kill(pid, 9); os.wait()")
+        launcher = self.start("3=capture:out 4=feed:in", python(script))
+        self.assertEqual((launcher.wait(PATIENCE), read("out")), (0, "x"))
+
+    def test_every_byte_gets_through_drawn_jams_of_every_kind_of_pipe(self):
+        os.mkfifo("source")
+        os.mkfifo("sink")
+        for seed in range(5):
+            data = random.Random(seed).randbytes(6_000_000)
+            Path("in").write_bytes(data)
+            peers = [subprocess.Popen(line, shell=True) for line in ["cat in > source", "cat sink > piped"]]
+            launcher = self.start("--stdio 3=feed:in 4=capture:out 5=feed:source 6=capture:sink",
+                                  python(f"copy_through_jams({seed})"))
+            self.assertEqual(launcher.wait(2 * PATIENCE), 0, seed)
+            self.assertEqual([row.partition(": ")[2] for row in rows(launcher.stderr.read())[3:]],
+                             ["read 6,000,000 bytes, which was all", "wrote 6,000,000 bytes"] * 2)
+            self.assertEqual([peer.wait(PATIENCE) for peer in peers], [0, 0])
+            self.assertTrue(Path("out").read_bytes() == Path("piped").read_bytes() == data, seed)
 
 
 unittest.main(failfast=True)
