@@ -12,8 +12,9 @@
 - **Limit:** the command's soft limit on open files is the hard limit, since Stet's runtime raises it
   and doesn't say what it was. To choose it, begin the command with `prlimit --nofile=1024:`.
 - **Limit:** a process that's blocked in `splice` on a feed or a capture jams that pipe for everyone.
-  While the command runs, the other pipes and passed-on signals wait for it. Once the command has
-  ended, the pipe is given up on after about 2 s, the report says so, and the exit code is 125.
+  The other pipes and passed-on signals wait a tenth of a second for it. Once the command has ended,
+  each pipe in turn is given up on if it stays jammed for 2 to 4 s. The report then says so, and the
+  exit code is 125. A jammed pipe that a feed comes from, or a capture leads to, only counts as slow.
 - Standard input, output and error are closed unless they're declared, as `--stdio` does in one word.
 - The inputs are every file that the layout reads, any inherited descriptor that can be read, the
   layout file and the command's own file. A lock's file isn't one, so a run may lock the file that it

@@ -69,7 +69,7 @@ pub fn Handout.targets(self) -> List<Target> {
 // If the command closes a stream, whoever is at the other end should find out at once. So the
 // launcher closes its own copies, apart from its standard error, which is for its messages.
 pub fn Handout.hand_over(self, command: Pid) {
-  @pipes.hand_over(command)
+  @pipes.hand_over(@opened, command)
   for file in @opened {
     if @is_direct(file) and file.facts.file_type == :stream and file.fd != 2 {
       Streams.close(file.fd)

@@ -4,6 +4,7 @@
 #include <fcntl.h>
 #include <linux/kcmp.h>
 #include <poll.h>
+#include <pthread.h>
 #include <semaphore.h>
 #include <signal.h>
 #include <stdatomic.h>
@@ -103,12 +104,14 @@ static StetOutcome kernel_try_lock(int64_t fd, bool is_exclusive, StetOutcome ok
 
 // The porter
 
-enum { chunk_size = 1 << 16 };
+enum { chunk_size = 1 << 16, patience_in_tenths = 20 };
 typedef enum { Errand_read, Errand_write, Errand_count, Errand_close } Errand;
 
 // This is in memory that the launcher shares with the porter.
 typedef struct {
-  sem_t asked, answered;
+  sem_t asked, answered, relieved;
+  pid_t porter;
+  bool has_errand;
   Errand errand;
   int fd, error;
   size_t size;
@@ -116,11 +119,18 @@ typedef struct {
   uint8_t buffer[chunk_size];
 } Desk;
 
-static Desk *desk;      // This is null while there's no porter that answers.
-static pid_t *porters;  // The last is the one at the desk.
+// `stalled` is the desk of a read or a write whose answer hasn't been collected.
+typedef struct {
+  bool is_entrusted;
+  Role role;
+  Desk *stalled;
+} Slot;
+
+static Desk *desk;  // This is null while there's no porter that's free.
+static pid_t *porters;
 static size_t porter_count;
-static bool *is_entrusted;  // It has an item for each number below entrusted_end.
-static int entrusted_end;
+static Slot *slots;  // It has one for each number below slot_count.
+static int slot_count;
 static pid_t command_pid;
 
 static ssize_t perform(Errand errand, int fd, void *data, size_t size) {
@@ -138,22 +148,50 @@ static void die_with(pid_t launcher) {
   if (getppid() != launcher) _exit(1);
 }
 
+static bool has_ended(pid_t child) {
+  siginfo_t ended = {0};
+  return waitid(P_PID, child, &ended, WEXITED | WNOHANG | WNOWAIT) < 0 || ended.si_pid != 0;
+}
+
+// A relieved porter's copies of the other pipes would keep them from ending.
+static void *let_go_when_relieved(void *argument) {
+  Desk *own = argument;
+  TEMP_FAILURE_RETRY(sem_wait(&own->relieved));
+  if (own->fd > 0) syscall(SYS_close_range, 0, own->fd - 1, 0);
+  syscall(SYS_close_range, own->fd + 1, ~0u, 0);
+  return NULL;
+}
+
 static _Noreturn void become_porter(Desk *own, pid_t launcher) {
   die_with(launcher);
-  for (int fd = 0; fd < entrusted_end; fd++) {
-    if (!is_entrusted[fd]) close(fd);
+  for (int fd = 0; fd < slot_count; fd++) {
+    if (!slots[fd].is_entrusted) close(fd);
   }
-  syscall(SYS_close_range, entrusted_end, ~0u, 0);
+  syscall(SYS_close_range, slot_count, ~0u, 0);
+
+  // Only a jam needs this thread, so the porter goes on even if it can't have one.
+  pthread_t thread;
+  pthread_create(&thread, NULL, let_go_when_relieved, own);
 
   for (;;) {
     TEMP_FAILURE_RETRY(sem_wait(&own->asked));
+    if (!own->has_errand) _exit(0);
     own->result = perform(own->errand, own->fd, own->buffer, own->size);
     own->error = errno;
+    own->has_errand = false;
     sem_post(&own->answered);
   }
 }
 
+// Their IDs may be given to descendants.
+static void forget_ended_porters(void) {
+  for (size_t i = porter_count; i-- > 0;) {
+    if (has_ended(porters[i])) porters[i] = porters[--porter_count];
+  }
+}
+
 static bool hire_porter(void) {
+  forget_ended_porters();
   pid_t *grown = realloc(porters, (porter_count + 1) * sizeof *porters);
   if (!grown) return false;
   porters = grown;
@@ -161,6 +199,7 @@ static bool hire_porter(void) {
   if (fresh == MAP_FAILED) return false;
   sem_init(&fresh->asked, true, 0);
   sem_init(&fresh->answered, true, 0);
+  sem_init(&fresh->relieved, true, 0);
 
   // The porter keeps every signal blocked, so that it outlasts a Ctrl-C as the launcher does.
   sigset_t all, former;
@@ -171,9 +210,16 @@ static bool hire_porter(void) {
   pthread_sigmask(SIG_SETMASK, &former, NULL);
   if (pid < 0) return false;
 
-  porters[porter_count++] = pid;
+  porters[porter_count++] = fresh->porter = pid;
   desk = fresh;
   return true;
+}
+
+// Leaves the porter to finish its errand and exit, which wakes kernel_wait by a SIGCHLD.
+static void relieve_porter(void) {
+  sem_post(&desk->relieved);
+  sem_post(&desk->asked);
+  desk = NULL;
 }
 
 static bool wait_a_tenth(sem_t *semaphore) {
@@ -184,73 +230,103 @@ static bool wait_a_tenth(sem_t *semaphore) {
   return TEMP_FAILURE_RETRY(sem_clockwait(semaphore, CLOCK_MONOTONIC, &deadline)) == 0;
 }
 
-static bool has_ended(pid_t child) {
-  siginfo_t ended = {0};
-  return waitid(P_PID, child, &ended, WEXITED | WNOHANG | WNOWAIT) < 0 || ended.si_pid != 0;
-}
-
 // Returns 0 or an errno. It counts waits and not time, so that a Ctrl-Z doesn't look like a jam.
-static int wait_for_porter(void) {
-  for (int tenths = 0; tenths < 20; tenths += has_ended(command_pid)) {
-    if (wait_a_tenth(&desk->answered)) return 0;
-    if (has_ended(porters[porter_count - 1])) return ECHILD;
+static int wait_for_answer(Desk *asked, int tenths) {
+  while (tenths-- > 0) {
+    if (wait_a_tenth(&asked->answered)) return 0;
+    if (has_ended(asked->porter)) return sem_trywait(&asked->answered) == 0 ? 0 : ECHILD;
   }
   return EDEADLK;
 }
 
-static ssize_t run_errand(Errand errand, int fd, void *data, size_t size) {
-  if (fd >= entrusted_end || !is_entrusted[fd]) return perform(errand, fd, data, size);
-  if (!desk && !hire_porter()) return -1;
+static bool is_stalled(int fd) { return fd < slot_count && slots[fd].stalled; }
 
-  // Only the last close of a pipe's end takes its lock, and that will be the porter's.
-  if (errand == Errand_close) {
-    is_entrusted[fd] = false;
-    close(fd);
-  }
+static bool has_late_answer(int fd) {
+  if (!is_stalled(fd)) return false;
+  int answers;
+  sem_getvalue(&slots[fd].stalled->answered, &answers);
+  return answers > 0 || has_ended(slots[fd].stalled->porter);
+}
 
+// Only the last close of a pipe's end takes its lock, so call this while the porter has a copy.
+static void close_own_copy(int fd) {
+  if (slots[fd].stalled) munmap(slots[fd].stalled, sizeof(Desk));
+  slots[fd] = (Slot){0};
+  close(fd);
+}
+
+static Desk *ask_porter(Errand errand, int fd, const void *data, size_t size) {
+  if (!desk && !hire_porter()) return NULL;
+  if (errand == Errand_close) close_own_copy(fd);
+
+  desk->has_errand = true;
   desk->errand = errand;
   desk->fd = fd;
   desk->size = size < chunk_size ? size : chunk_size;
   if (errand == Errand_write) memcpy(desk->buffer, data, desk->size);
   sem_post(&desk->asked);
-  int error = wait_for_porter();
-  if (error != 0) {
-    desk = NULL;
-    errno = error;
-    return -1;
-  }
-
-  if (errand == Errand_read && desk->result > 0) memcpy(data, desk->buffer, desk->result);
-  errno = desk->error;
-  return desk->result;
+  return desk;
 }
 
-static StetOutcome kernel_entrust(IntList ends, int64_t command, StetOutcome ok(void)) {
-  for (size_t i = 0; i < ends.size; i++) {
-    if (ends.data[i] >= entrusted_end) entrusted_end = ends.data[i] + 1;
+// Stands in for `perform`, as kernel.stet says of Porters.entrust.
+static ssize_t run_errand(Errand errand, int fd, void *data, size_t size) {
+  if (fd >= slot_count || !slots[fd].is_entrusted) return perform(errand, fd, data, size);
+
+  Slot *slot = &slots[fd];
+  bool moves_bytes = errand == Errand_read || errand == Errand_write;
+  Desk *asked = moves_bytes && slot->stalled ? slot->stalled : ask_porter(errand, fd, data, size);
+  if (!asked) return -1;
+
+  int error = wait_for_answer(asked, 1);
+  if (error != 0 && asked == desk) relieve_porter();
+  if (error == EDEADLK && moves_bytes && (slot->role != Role_end || !has_ended(command_pid))) {
+    slot->stalled = asked;
+    errno = EAGAIN;
+    return -1;
   }
-  is_entrusted = calloc(entrusted_end, sizeof *is_entrusted);
-  if (!is_entrusted) abort();
-  for (size_t i = 0; i < ends.size; i++) is_entrusted[ends.data[i]] = true;
+  if (error == EDEADLK && errand != Errand_close) error = wait_for_answer(asked, patience_in_tenths);
+
+  ssize_t result = error == EDEADLK && errand == Errand_close ? 0 : -1;
+  if (error == 0) {
+    result = asked->result;
+    error = asked->error;
+    if (errand == Errand_read && result > 0) memcpy(data, asked->buffer, result);
+  }
+  if (asked == slot->stalled) slot->stalled = NULL;
+  if (asked != desk) munmap(asked, sizeof *asked);
+  errno = error;
+  return result;
+}
+
+static StetOutcome kernel_entrust(ChargeList charges, int64_t command, StetOutcome ok(void)) {
+  for (size_t i = 0; i < charges.size; i++) {
+    if (charges.data[i].fd >= slot_count) slot_count = charges.data[i].fd + 1;
+  }
+  slots = calloc(slot_count, sizeof *slots);
+  if (!slots) abort();
+  for (size_t i = 0; i < charges.size; i++) {
+    slots[charges.data[i].fd] = (Slot){.is_entrusted = true, .role = charges.data[i].role};
+  }
   command_pid = command;
   return hire_porter() ? ok() : fail_with_errno();
 }
 
 static IntList kernel_porters(void) {
+  forget_ended_porters();
   IntList pids = {0};
   for (size_t i = 0; i < porter_count; i++) stet_push(&pids, porters[i]);
   return pids;
 }
 
 static void kernel_dismiss(void) {
-  for (int fd = 0; fd < entrusted_end; fd++) {
-    if (is_entrusted[fd]) close(fd);
+  // With no porter to make the last closes, they're left for the launcher's exit.
+  if (slot_count == 0 || (!desk && !hire_porter())) return;
+  for (int fd = 0; fd < slot_count; fd++) {
+    if (slots[fd].is_entrusted && slots[fd].role != Role_sink) close_own_copy(fd);
   }
-  entrusted_end = 0;
-  if (!desk) return;
 
   // It may jam as it closes the ends, so it isn't waited for long.
-  pid_t pid = porters[porter_count - 1];
+  pid_t pid = desk->porter;
   if (!has_ended(pid)) kill(pid, SIGKILL);
   for (int tries = 0; tries < 1000 && waitpid(pid, NULL, WNOHANG) == 0; tries++) usleep(200);
   desk = NULL;
@@ -284,8 +360,17 @@ static StetOutcome kernel_write(int64_t fd, Bytes bytes, StetOutcome ok(int64_t)
 }
 
 static StetOutcome kernel_count_unread(int64_t fd, StetOutcome ok(int64_t)) {
+  ssize_t in_hand = 0;
+  if (is_stalled(fd)) {
+    Desk *stalled = slots[fd].stalled;
+    int error = wait_for_answer(stalled, patience_in_tenths);
+    if (error != 0) return fail_with_Errno((Errno){.number = error});
+    sem_post(&stalled->answered);  // The next read still collects it.
+    if (stalled->result > 0) in_hand = stalled->result;
+  }
+
   ssize_t count = run_errand(Errand_count, fd, NULL, 0);
-  return count < 0 ? fail_with_errno() : ok(count);
+  return count < 0 ? fail_with_errno() : ok(in_hand + count);
 }
 
 static StetOutcome kernel_close(int64_t fd, StetOutcome ok(void)) {
@@ -477,6 +562,10 @@ static StetOutcome kernel_wait(WatchList watches, DurationOrNone timeout, StetOu
   for (size_t i = 0; i < watches.size; i++) {
     Watch watch = watches.data[i];
     polled[i] = (struct pollfd){.fd = watch.fd, .events = watch.is_for_writing ? POLLOUT : POLLIN};
+
+    // A stalled descriptor is ready when its porter is, whatever the pipe says.
+    if (is_stalled(watch.fd)) polled[i].fd = -1;
+    if (has_late_answer(watch.fd)) timeout = (DurationOrNone){.is_some = true, .value = 0};
   }
   polled[watches.size] = (struct pollfd){.fd = wakeup, .events = POLLIN};
 
@@ -487,6 +576,8 @@ static StetOutcome kernel_wait(WatchList watches, DurationOrNone timeout, StetOu
   eventfd_t count;
   if (polled[watches.size].revents) eventfd_read(wakeup, &count);
   BoolList ready = {0};
-  for (size_t i = 0; i < watches.size; i++) stet_push(&ready, polled[i].revents != 0);
+  for (size_t i = 0; i < watches.size; i++) {
+    stet_push(&ready, polled[i].revents != 0 || has_late_answer(watches.data[i].fd));
+  }
   return ok(ready);
 }

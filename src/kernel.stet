@@ -68,25 +68,33 @@ pub port Streams {
   write(fd: Fd, bytes: [u8]) -> Size fails Errno
     guarded claim if succeeds { result <= bytes.size }
 
-  // How many bytes are waiting in a pipe.
+  // How many bytes are waiting in a pipe, or have been read by a porter and not handed in.
   count_unread(fd: Fd) -> Size fails Errno
   close(fd: Fd) fails Errno
 }
 
+// An end of one of the command's pipes, or a pipe that's a feed's source or a capture's sink.
+pub type Role = end | source | sink
+pub data Charge { fd: Fd, role: Role }
+
 // Linux holds a pipe's lock while a splice() waits on a socket. Anyone else who reads, writes,
 // counts or closes that pipe then blocks, even in non-blocking mode, and can't be killed. So the
-// launcher's calls on the command's pipes are made by a *porter*, a process that it can leave
+// launcher's calls on the pipes that it relays are made by a *porter*, a process that it can leave
 // behind.
 pub port Porters {
-  // From now on, `Streams` uses a porter for `ends`. A call fails with `jammed` if it's still
-  // blocked two seconds after `command` has ended, and the next call gets a new porter. Call this
-  // only once.
-  entrust(ends: [Fd], command: Pid) fails Errno
-    require not ends.is_empty()
+  // From now on, `Streams` uses a porter for `charges`. Call this only once. If a call is still
+  // blocked after a tenth of a second, other calls get a new porter, and:
+  // - A close is left to finish by itself.
+  // - A read or a write says "not yet". It has to be repeated, with the same bytes first, and
+  //   `Events.wait` says when.
+  // - But a count, or a read or a write of an end once `command` has ended, gets two seconds and
+  //   then fails with `jammed`.
+  entrust(charges: [Charge], command: Pid) fails Errno
+    require not charges.is_empty()
 
   porters() -> List<Pid>
 
-  // Closes the ends that are still open.
+  // Closes the ends and the sources that are still open.
   dismiss()
 }
 

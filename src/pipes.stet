@@ -3,7 +3,7 @@
 
 import ./failure { Failure, about }
 import ./files { OpenFile }
-import ./kernel { Pid, Porters, Streams }
+import ./kernel { Charge, Pid, Porters, Streams }
 import ./layout { Fd, Opening }
 import ./relay { Relay, pump }
 import ./report { CaptureUse, FeedUse, Usage }
@@ -147,11 +147,20 @@ pub fn Pipes.command_end(self, opening: Opening) -> Fd? {
 
 // A capture would never end while the launcher could write to it. A feed's end is kept, to count
 // what the command leaves unread.
-pub fn Pipes.hand_over(self, command: Pid) {
-  var kept = List<Fd>()
-  for _, pipe in @by_number {
-    kept.push(pipe.own_end)
-    if pipe.is_feed { kept.push(pipe.command_end) } else { Streams.close(pipe.command_end) }
+pub fn Pipes.hand_over(self, opened: [OpenFile], command: Pid) {
+  var kept = List<Charge>()
+  for file in opened {
+    pipe = @by_number.get(file.opening.first_number()) else continue
+    kept.push(Charge { fd: pipe.own_end, role: :end })
+    if pipe.is_feed {
+      kept.push(Charge { fd: pipe.command_end, role: :end })
+    } else {
+      Streams.close(pipe.command_end)
+    }
+
+    if file.facts.file_type == :stream {
+      kept.push(Charge { fd: file.fd, role: if pipe.is_feed { :source } else { :sink } })
+    }
   }
 
   if not kept.is_empty() { Porters.entrust(kept, command) }

@@ -46,6 +46,28 @@ class Jams(Case):
         os.kill(pid, signal.SIGKILL)
         self.assertEqual((launcher.stdout.read(), launcher.wait(PATIENCE)), ("late", 0))
 
+    def test_nor_can_a_jam_that_lets_a_trickle_through(self):
+        script = """if True:
+            near, far = socket.socketpair()
+            if not (pid := os.fork()):
+                far.close()
+                while os.splice(near.fileno(), 3, 100): pass
+            elif not os.fork():
+                near.close()
+                for _ in range(200): far.send(b"."); time.sleep(0.3)
+            else:
+                write("pid", str(pid))
+                time.sleep(1)"""
+        runs = []
+        for folder in "abcd":
+            os.mkdir(folder)
+            runs.append((folder, self.start("--grace 0s 3=capture:out", python(script), cwd=folder)))
+            self.pid_in(f"{folder}/pid")
+        for folder, launcher in runs:
+            report = launcher.communicate(timeout=PATIENCE)[1]
+            self.assertEqual(launcher.returncode, 125 if "jammed" in report else 0)
+            self.assertRegex(rows(report)[0], rf"wrote (at least )?{len(read(f'{folder}/out'))} byte")
+
     def test_a_feed_still_ends(self):
         Path("in").write_bytes(bytes(300000))
         script = ("pid = jam('/dev/fd/3', lambda: os.write(3, b'x')); "
