@@ -47,6 +47,15 @@ pub fn run(declared: Layout, command: Program, options: Options) -> u8 {
     Child.pid returned pid and are_the_sources(wanted, declared)
   }
 
+  // It runs the program that the outputs were compared with, and the report says what its check
+  // found.
+  claim before Child.prepare(path, arguments) {
+    path == command.path and arguments == command.arguments
+  }
+
+  claim before Report.text(told) { verify.check returned told.verified }
+  claim before Report.json(told) { verify.check returned told.verified }
+
   // Nothing is truncated or run until the locks are held, the outputs are approved and the child is
   // known to have the right descriptors.
   claim before Approval.truncate(_) {
@@ -193,7 +202,7 @@ fn watch(
 ) -> Report {
   proved require handout.pipes.are_for(handout.opened) and handout.pipes.are_open()
   claim handout.opened == old handout.opened and handout.pipes.are_for(handout.opened)
-  claim if succeeds { owns_up(result, old handout) }
+  claim if succeeds { owns_up(result, old handout) and result.verified == verified }
   claim if succeeds and (relay.has_a_call_failed() or handout.pipes.have_an_error()) {
     any row in result.rows { shows_an_error(row.usage) }
   }
