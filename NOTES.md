@@ -1,5 +1,23 @@
 # Notes
 
+## Open questions about the spec
+- **Should the report give up on a standard error that a descendant has filled or jammed?** It waits,
+  so a caller that only reads after exactfd has exited waits for ever, against rule 5. `--report FILE`
+  avoids that. A time limit would lose the report whenever a pager or another reader was that slow.
+- **Is a run whose exec fails a refused one, under rule 4?** Taken as no, as in a shell: a script with
+  no `#!` or a missing interpreter leaves the outputs empty. Checking `#!` first would catch most.
+- **Is a script's interpreter an input?** Taken as no, so `1=write:mysh -- ./script` empties the mysh
+  that the script names. Reading `#!` would cover that, but not `env` or a shared library.
+- **Should a `write` to standard error's file be refused, as a capture is?** Taken as no. With
+  `1=write:log` and `2>log`, the report overwrites the command's output, and nothing says so.
+- **May a signal to the whole process group reach the command twice?** It does, since it looks like
+  one for exactfd alone. A group of its own would stop that, but would take it out of the shell's job.
+- **Should inheriting a closed 0, 1 or 2 be refused, as for other numbers?** The command gets
+  /dev/null opened the wrong way, from Stet's runtime. Refusing that would refuse `nohup`'s input too.
+- **Should the command's soft limit on open files be lowered?** It's the hard limit, since the runtime
+  raises it and doesn't say what it was. A fixed 1024 would suit `select`, and fail callers who chose
+  more. To choose it, begin the command with `prlimit --nofile=1024:`.
+
 ## Rules that must always hold
 1. My command starts with exactly the descriptors that I declared, each leading where I said.
 2. No planned move overwrites a source that's still needed.
@@ -9,23 +27,20 @@
 6. Nothing that my command wrote to a pipe is lost without my being told.
 
 ## Other rules
-- **Limit:** the command's soft limit on open files is the hard limit, since Stet's runtime raises it
-  and doesn't say what it was. To choose it, begin the command with `prlimit --nofile=1024:`.
-- **Limit:** a process that's blocked in `splice` on a feed or a capture jams that pipe for everyone.
+- A process that's blocked in `splice` on a feed or a capture jams that pipe for everyone.
   The other pipes and passed-on signals wait a tenth of a second for it. Once the command has ended,
   each pipe in turn is given up on if it stays jammed for 2 to 4 s. The report then says so, and the
   exit code is 125. A jammed pipe that a feed comes from, or a capture leads to, only counts as slow.
 - Standard input, output and error are closed unless they're declared, as `--stdio` does in one word.
-- The inputs are every file that the layout reads, any inherited descriptor that can be read, the
-  layout file and the command's own file. A lock's file isn't one, so a run may lock the file that it
-  rewrites. Files that the command's arguments name are unknown to the layout.
+- The inputs are every file that the layout reads, any descriptor that it inherits and that can be
+  read, the layout file and the command's own file. A lock's file isn't one, so a run may lock the
+  file that it rewrites. Files that the command's arguments name are unknown to the layout.
 - A lingering descendant is named and not killed, and it doesn't change the exit code.
 - After the command ends, the report waits for the grace period at most, plus up to 5 s to search for
   holders. It comes sooner if nobody holds anything, or if a signal arrives.
-- A descendant that shares standard error can fill it, and if nobody reads it the report waits there.
-  `--report FILE` avoids that.
 - Holders are a snapshot of the command's descendants. The report says if one couldn't be looked
   inside, if the search was cut short, or if a capture is held by a process that it didn't find.
+- A descendant that has only opened a pipe's other end, as through /dev/fd, isn't a holder of it.
 - Children that exactfd already had when it started aren't descendants, but orphans that they leave
   during the run are taken to be.
 - When the grace ends, what's already in a capture is still saved, and a later write to it gets
@@ -36,22 +51,24 @@
   feeds and captures count bytes.
 - A lock lasts until exactfd and every holder have ended or closed it, or until one unlocks it. Two
   locks on one file in one layout are refused, unless both are shared.
-- A lock doesn't create a missing file that the layout also reads by the same name.
-- A refused run may leave new, empty files, and leaves an old `--report` file as it was. If the exec
-  itself fails, as for a script with no `#!`, the outputs have already been truncated.
+- "Locked to the end" only says that the opening was locked at the end, in either kind.
+- No file is created while an input is missing. Such a run is refused, once it has waited for the
+  locks whose files exist, since their holders may leave the input.
+- A layout is refused unless it leaves exactfd four descriptors under the limit on open files.
+- A refused run may leave new, empty files, and leaves an old `--report` file as it was.
 - An output that's sealed against shrinking is refused. If truncating fails for another reason, the
   command isn't started and the exit code is 125, but outputs with lower numbers are already empty.
-- The report's file can't be any file that the layout uses.
+- The report's file can't be any regular file that the layout uses.
 - If a layout would both truncate an input and share a capture's file, the refusal names the input.
   Of several clashes with captures, it names the lowest number that clashes with a file's first
   capture, and standard error last.
 - Standard error clashes with a capture even if it was opened only to read. Any other inherited
   descriptor only clashes if it's declared.
-- Writers of a file that no capture leads to aren't compared. So with `1=write:log` and `2>log`, the
-  report overwrites the command's output.
+- Writers of a file that no capture leads to aren't compared.
 - Paths are opened by exactfd, so /dev/fd/N and /dev/stdout name its descriptors and not the
-  command's. As in a shell, opening a named pipe waits for its other end.
-- If exactfd is started with 0, 1 or 2 closed, inheriting that gives /dev/null, opened the wrong way.
+  command's. As in a shell, opening a named pipe waits for its other end, even if it's to be locked.
+- Spaces around a layout file's line are dropped, so a name there can't end with one.
+- A byte of a file's name that isn't UTF-8 is printed as U+10FE00 plus the byte.
 - SIGHUP, SIGINT, SIGQUIT, SIGTERM, SIGUSR1 and SIGUSR2 are passed on to the command, unless they were
   typed at the terminal, which has already sent them to it. The command starts with none blocked.
 - If exactfd is killed outright, the command runs on, and its feeds and captures are closed.
