@@ -45,6 +45,11 @@ def write(name, text):
     Path(name).write_text(text)
 
 
+def write_program(name, text):
+    write(name, text)
+    os.chmod(name, 0o755)
+
+
 def state_of(pid):
     return read(f"/proc/{pid}/stat").rpartition(")")[2].split()[0]
 

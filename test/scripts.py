@@ -1,0 +1,71 @@
+#!/usr/bin/env python3
+"""A script that can't start costs no output."""
+import os
+import shutil
+import unittest
+from support import Case, read, run, write, write_program
+
+
+class ScriptCase(Case):
+    def setUp(self):
+        super().setUp()
+        shutil.copy(shutil.which("sh"), "mysh")
+        write("out", "old\n")
+
+
+class Broken(ScriptCase):
+    def assertCannotStart(self, text, reason):
+        write_program("job", text)
+        for output in ["1=write:out", "1=capture:out", "--report out"]:
+            result = run(output, ["./job"])
+            self.assertEqual(read("out"), "old\n")
+            self.assertRefused(result, f"./job: {reason}", 126)
+
+    def test_a_missing_interpreter(self):
+        self.assertCannotStart("#!./venv/python\nprint(1)\n", "interpreter ./venv/python: no such file or directory")
+
+    def test_dos_line_ends(self):
+        self.assertCannotStart("#!./mysh\r\necho hi\r\n", r"interpreter ./mysh\r: no such file or directory")
+
+    def test_no_first_line(self):
+        for text in ["echo hi\n", "", "#", " #!./mysh\n", "x" * 256 + "\0"]:
+            self.assertCannotStart(text, "it has no #! line")
+
+    def test_no_name(self):
+        for text in ["#!", "#!\n./mysh\n", "#! \t\n", "#!\0./mysh\n", "#!" + " " * 254 + "./mysh\n"]:
+            self.assertCannotStart(text, "its #! line names no interpreter")
+
+    def test_a_name_that_linux_would_cut_short(self):
+        name = "." + "/" * 249 + "mysh"
+        self.assertCannotStart(f"#!{name}\n", f"its #! line is too long for Linux, which only reads {name}")
+
+    def test_an_interpreter_that_may_not_be_run(self):
+        write("plain", "#!./mysh\n")
+        os.mkfifo("pipe", 0o755)
+        for name in ["plain", "pipe", "."]:
+            self.assertCannotStart(f"#!{name}\n", f"interpreter {name}: it isn't a program that you may run")
+
+    def test_an_interpreter_that_is_a_broken_script(self):
+        write_program("inner", "#!gone\n")
+        self.assertCannotStart("#!inner\n", "interpreter inner: interpreter gone: no such file or directory")
+        write_program("inner", "")
+        self.assertCannotStart("#!inner\n", "interpreter inner: it has no #! line")
+
+    def test_interpreters_in_a_circle(self):
+        self.assertCannotStart("#!job\n", "interpreter job: " * 6 + "the chain is circular, or too long for Linux")
+
+
+class Sound(ScriptCase):
+    def test_a_chain_with_blanks_and_an_argument(self):
+        write_program("inner", "#! \t./mysh -e\ncat\n")
+        write_program("job", "#!./inner\n")
+        result = run("0=read:out 1=inherit", ["./job"])
+        self.assertEqual((result.returncode, result.stdout), (0, "old\n"))
+
+    def test_a_relative_name_starts_from_the_current_folder(self):
+        os.mkdir("jobs")
+        write_program("jobs/job", "#!mysh\nexit 7\n")
+        self.assertEqual(run("", ["job"], env={"PATH": os.path.abspath("jobs")}).returncode, 7)
+
+
+unittest.main(failfast=True)
