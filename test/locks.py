@@ -4,7 +4,7 @@ import fcntl
 import itertools
 import os
 import unittest
-from support import PATIENCE, Case, read, rows, run, wait_for, write
+from support import PATIENCE, Case, read, rows, run, wait_for, write, write_program
 
 
 def has_open(pid, name):
@@ -145,6 +145,18 @@ class Locks(Case):
                 launcher = self.start_waiting(f"--layout layout 1=write:{output}", "true", "lock")
                 os.rename("layout", "renamed")
             self.assertEqual((launcher.wait(PATIENCE), read("renamed")), (code, "9=lock:lock\n"))
+
+    def test_a_script_is_judged_as_the_last_holder_left_it(self):
+        sound, broken = "#!/bin/sh\necho new\n", "#!gone\n"
+        for name, (before, after, expected) in itertools.product(
+                ["job", "inner"], [(sound, broken, (126, "old\n")), (broken, sound, (0, "new\n"))]):
+            write("out", "old\n")
+            write_program("job", "#!inner\n")
+            write_program(name, before)
+            with self.hold("lock"):
+                launcher = self.start_waiting("1=write:out 9=lock:lock", ["./job"], "lock")
+                write(name, after)
+            self.assertEqual((launcher.wait(PATIENCE), read("out")), expected)
 
 
 unittest.main(failfast=True)

@@ -1,7 +1,9 @@
 #!/usr/bin/env python3
 """A script that can't start costs no output."""
 import os
+import random
 import shutil
+import subprocess
 import unittest
 from support import Case, read, run, write, write_program
 
@@ -66,6 +68,40 @@ class Sound(ScriptCase):
         os.mkdir("jobs")
         write_program("jobs/job", "#!mysh\nexit 7\n")
         self.assertEqual(run("", ["job"], env={"PATH": os.path.abspath("jobs")}).returncode, 7)
+
+
+def draw_script(rng, interpreter):
+    """A script that's likely to name `interpreter`, often with a name that ends near byte 256."""
+    def mostly(usual, *others):
+        return usual if rng.random() < 0.93 else rng.choice(others)
+
+    front = mostly("#!", "", "#", " #!", "\n#!", "\ufeff#!") + rng.choice(["", "", " ", "\t", " \t "])
+    name = mostly(interpreter, "", "gone", "out", ".", "job", f"{interpreter}/", "true")
+    if rng.random() < 0.2:
+        room = rng.randrange(252, 258) - len(front + name)
+        name = rng.choice([" " * room, "." + "/" * (room - 1)]) + name
+    ends = ["", "\n", "\nmore\n", " \n", "\t-e\n", " -e\r\n", " " + "x" * 300] + ["\0x\n"] * front.startswith("#!")
+    return front + name + mostly(rng.choice(ends), "\r\n", "\v\n", "\f\n")
+
+
+class Drawn(ScriptCase):
+    def test_a_script_runs_if_linux_can_start_it_and_otherwise_empties_nothing(self):
+        os.symlink(shutil.which("echo"), "echo")
+        codes = [self.check_against_linux(random.Random(seed)) for seed in range(1000)]
+        self.assertGreater(min(codes.count(0), codes.count(126)), 200)
+
+    def check_against_linux(self, rng):
+        names = ["job", *"abcdef"[:rng.randrange(7)], "echo"]
+        texts = {name: draw_script(rng, interpreter) for name, interpreter in zip(names, names[1:])}
+        for name, text in texts.items():
+            write_program(name, text)
+        write("out", "old\n")
+        try:
+            expected = (0, subprocess.check_output(["./job"], text=True))
+        except OSError:
+            expected = (126, "old\n")
+        self.assertEqual((run("1=write:out", ["./job"]).returncode, read("out")), expected, texts)
+        return expected[0]
 
 
 unittest.main(failfast=True)
