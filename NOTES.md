@@ -4,8 +4,6 @@
 - **Should the report give up on a standard error that a descendant has filled or jammed?** It waits,
   so a caller that only reads after exactfd has exited waits for ever, against rule 5. `--report FILE`
   avoids that. A time limit would lose the report whenever a pager or another reader was that slow.
-- **Is a run whose exec fails a refused one, under rule 4?** Taken as no, as in a shell: a script with
-  no `#!` or a missing interpreter leaves the outputs empty. Checking `#!` first would catch most.
 - **Is a script's interpreter an input?** Taken as no, so `1=write:mysh -- ./script` empties the mysh
   that the script names. Reading `#!` would cover that, but not `env` or a shared library.
 - **Should a `write` to standard error's file be refused, as a capture is?** Taken as no. With
@@ -22,7 +20,8 @@
 1. My command starts with exactly the descriptors that I declared, each leading where I said.
 2. No planned move overwrites a source that's still needed.
 3. A layout never truncates one of its own inputs, whatever links lead to it.
-4. A run that's refused, or that can't get its locks, empties none of my files and starts nothing.
+4. A run that's refused, as for its script or for want of its locks, empties none of my files and
+   starts nothing.
 5. A lingering grandchild can't delay my report indefinitely, and the report names it.
 6. Nothing that my command wrote to a pipe is lost without my being told.
 
@@ -55,6 +54,7 @@
 - No file is created while an input is missing. Such a run is refused, once it has waited for the
   locks whose files exist, since their holders may leave the input.
 - A layout is refused unless it leaves exactfd four descriptors under the limit on open files.
+- A broken script is only reported if the layout isn't refused as well.
 - A refused run may leave new, empty files, and leaves an old `--report` file as it was.
 - An output that's sealed against shrinking is refused. If truncating fails for another reason, the
   command isn't started and the exit code is 125, but outputs with lower numbers are already empty.

@@ -85,6 +85,27 @@ static StetOutcome kernel_identify(Bytes path, StetOutcome ok(FileId)) {
   return ok((FileId){.device = status.st_dev, .inode = status.st_ino});
 }
 
+static StetOutcome kernel_may_run(Bytes path, StetOutcome ok(bool)) {
+  struct stat status;
+  if (stat(c_string(path), &status) < 0) return fail_with_errno();
+  if (!S_ISREG(status.st_mode)) return ok(false);
+
+  // Some sandboxes refuse the question itself, with another error.
+  return ok(faccessat(AT_FDCWD, c_string(path), X_OK, AT_EACCESS) == 0 || errno != EACCES);
+}
+
+static StetOutcome kernel_read_head(Bytes path, int64_t size, StetOutcome ok(BytesOrNone)) {
+  int fd = TEMP_FAILURE_RETRY(open(c_string(path), O_RDONLY | O_CLOEXEC | O_NOCTTY));
+  if (fd < 0) return errno == EACCES || errno == EPERM ? ok((BytesOrNone){0}) : fail_with_errno();
+
+  uint8_t *head = stet_allocate(size);
+  ssize_t done = 0, last = 0;
+  while (done < size && (last = TEMP_FAILURE_RETRY(read(fd, head + done, size - done))) > 0) done += last;
+  Errno error = {.number = errno};
+  close(fd);
+  return last < 0 ? fail_with_Errno(error) : ok((BytesOrNone){.is_some = true, .value = {head, done}});
+}
+
 static StetOutcome kernel_truncate(int64_t fd, StetOutcome ok(void)) {
   return TEMP_FAILURE_RETRY(ftruncate(fd, 0)) < 0 ? fail_with_errno() : ok();
 }

@@ -47,6 +47,14 @@ pub port Descriptors {
   identify(path: [u8]) -> FileId fails Errno
     require not path.has(0)
 
+  // Whether it's a regular file that this user may exec.
+  may_run(path: [u8]) -> Bool fails Errno
+    require not path.has(0)
+
+  // A file's first `size` bytes, or all of a shorter one. It's none if this user may not read it.
+  read_head(path: [u8], size: Size) -> List<u8>? fails Errno
+    require not path.has(0)
+
   truncate(fd: Fd) fails Errno
 
   // Fails as `truncate` would for a sealed file. The kernel can't be asked about other refusals.

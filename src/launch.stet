@@ -19,6 +19,7 @@ import ./plan { Plan }
 import ./program { Program }
 import ./relay
 import ./report { Report, shows_an_error }
+import ./script
 import ./supervise
 import ./truncation { Approval, Input }
 import ./verify { Verified }
@@ -74,6 +75,13 @@ pub fn run(declared: Layout, command: Program, options: Options) -> u8 {
       and files.captures_are_sole_writers(opened, standard_error.file)
   }
 
+  // Nor if the command's #! lines, as they are once every file is open, don't lead to a program.
+  claim before Approval.truncate(_) {
+    last script.follow returned chain and chain.can_start(command.path)
+  }
+
+  claim before Descriptors.open(_) { script.follow never called }
+
   // No input is truncated. Every output is, before the command starts, and nothing else but the
   // report.
   claim before Descriptors.truncate(fd) { is_no_input(fd, declared, command, options) }
@@ -114,6 +122,7 @@ pub fn run(declared: Layout, command: Program, options: Options) -> u8 {
   check_numbers(declared)
   as_opened = files.open_all(declared, options.lock_wait)
   sink = destination.open(options.report_path)
+  chain = script.follow(command)
   (opened, approval, report_approval) = compare_files(as_opened, sink, command, options)
 
   // This comes after the approvals, since a danger to an input is the one to report first.
@@ -135,6 +144,8 @@ pub fn run(declared: Layout, command: Program, options: Options) -> u8 {
     Events.catch_signals()
     check_room()
   })
+
+  chain.check()
 
   approval.truncate()
   report_approval.truncate()

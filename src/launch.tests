@@ -28,6 +28,9 @@ FakeOverlay is Descriptors {
     FileId { device: 1, inode: @inodes[path.utf8_lossy()] }
   }
 
+  fn may_run(self, _path: [u8]) -> Bool fails Errno { true }
+  fn read_head(self, _path: [u8], _size: Size) -> List<u8>? fails Errno { [0] }
+
   forward truncate, check_seals, try_lock
 }
 

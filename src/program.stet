@@ -7,7 +7,7 @@ import ./kernel { Errno, Descriptors }
 import ./truncation { Input }
 
 // These are a shell's codes.
-const not_runnable: u8 = 126
+pub const not_runnable: u8 = 126
 const not_found: u8 = 127
 
 pub data Program { name: Text, path: List<u8>, arguments: List<List<u8>> }

@@ -114,6 +114,8 @@ class Layouts(Case):
         write("text", "not a program")
         self.assertRefused(run("", ["./text"]), "./text: it isn't a program that you may run", 126)
         os.chmod("text", 0o755)
+        self.assertRefused(run("", ["./text"]), "./text: it has no #! line", 126)
+        write("text", "x" * 255 + "\0")
         self.assertRefused(run("", ["./text"]), "./text: exec format error", 126)
 
     def test_the_launchers_own_descriptors_cannot_be_inherited(self):

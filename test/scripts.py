@@ -1,5 +1,6 @@
 #!/usr/bin/env python3
 """A script that can't start costs no output."""
+import ctypes
 import os
 import random
 import shutil
@@ -68,6 +69,19 @@ class Sound(ScriptCase):
         os.mkdir("jobs")
         write_program("jobs/job", "#!mysh\nexit 7\n")
         self.assertEqual(run("", ["job"], env={"PATH": os.path.abspath("jobs")}).returncode, 7)
+
+    def test_a_file_that_may_be_run_but_not_read_is_left_to_linux(self):
+        def obey_permissions():
+            drop_from_bounding_set, dac_override, dac_read_search = 24, 1, 2
+            for capability in [dac_override, dac_read_search]:  # Only root has these to give up.
+                ctypes.CDLL(None).prctl(drop_from_bounding_set, capability, 0, 0, 0)
+
+        write_program("job", "#!./mysh\nexit 7\n")
+        write_program("bare", "exit 7\n")
+        for name in ["mysh", "bare"]:
+            os.chmod(name, 0o111)
+        self.assertEqual(run("", ["./job"], preexec_fn=obey_permissions).returncode, 7)
+        self.assertRefused(run("", ["./bare"], preexec_fn=obey_permissions), "./bare: exec format error", 126)
 
 
 def draw_script(rng, interpreter):
