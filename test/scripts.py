@@ -1,5 +1,5 @@
 #!/usr/bin/env python3
-"""A script that can't start costs no output."""
+"""A script that can't start costs no output, and no layout empties a script's interpreter."""
 import ctypes
 import os
 import random
@@ -82,6 +82,17 @@ class Sound(ScriptCase):
             os.chmod(name, 0o111)
         self.assertEqual(run("", ["./job"], preexec_fn=obey_permissions).returncode, 7)
         self.assertRefused(run("", ["./bare"], preexec_fn=obey_permissions), "./bare: exec format error", 126)
+
+
+class Interpreters(ScriptCase):
+    def test_an_interpreter_is_an_input(self):
+        size = os.path.getsize("mysh")
+        write_program("inner", "#! \t./mysh -e\ncat\n")
+        for text in ["#!./mysh\n", "#!./inner\n"]:
+            write_program("job", text)
+            result = run("1=write:out 3=write:mysh", ["./job"])
+            self.assertEqual((os.path.getsize("mysh"), read("out")), (size, "old\n"))
+            self.assertRefused(result, "3=write:mysh would truncate the same file as the interpreter ./mysh")
 
 
 def draw_script(rng, interpreter):
