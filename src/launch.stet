@@ -19,7 +19,7 @@ import ./plan { Plan }
 import ./program { Program }
 import ./relay
 import ./report { Report, shows_an_error }
-import ./script
+import ./script { Chain }
 import ./supervise
 import ./truncation { Approval, Input }
 import ./verify { Verified }
@@ -85,6 +85,7 @@ pub fn run(declared: Layout, command: Program, options: Options) -> u8 {
   // No input is truncated. Every output is, before the command starts, and nothing else but the
   // report.
   claim before Descriptors.truncate(fd) { is_no_input(fd, declared, command, options) }
+  claim before Descriptors.truncate(fd) { is_no_interpreter(fd) }
   claim before Descriptors.truncate(fd) { is_output_or_report(fd, options) }
   claim before Child.release(_) { has_truncated_outputs() }
 

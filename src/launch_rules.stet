@@ -79,6 +79,19 @@ spec fn is_apart_from_inputs(
     }
 }
 
+// Whether `fd` leads to none of the interpreters that the command was found to have.
+spec fn is_no_interpreter(fd: Fd) -> Bool {
+  last script.follow returned chain and leads_to_no_interpreter(fd, chain)
+}
+
+spec fn leads_to_no_interpreter(fd: Fd, chain: Chain) -> Bool {
+  any Descriptors.describe(described) returned target {
+    described == fd and every interpreter in chain.interpreters {
+      any Descriptors.identify(path) returned found { path == interpreter and found != target.file }
+    }
+  }
+}
+
 // The report only counts if its file is none of the layout's.
 spec fn is_output_or_report(fd: Fd, options: Options) -> Bool {
   last files.describe_again returned opened

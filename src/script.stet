@@ -17,7 +17,7 @@ type Fault = unreachable(Errno) | forbidden | no_line | no_name | cut_short(List
 type Format = binary | script(interpreter: List<u8>) | broken(Fault)
 
 // The command's interpreter, that one's interpreter and so on, as far as they could be followed.
-pub type Chain { label: Text, interpreters: List<List<u8>> = [], fault: Fault? = none }
+pub type Chain { label: Text, pub readonly interpreters: List<List<u8>> = [], fault: Fault? = none }
 
 // Whether each file from `command` on may be run and names the next, and the last is a binary or
 // can't be read.

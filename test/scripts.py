@@ -1,6 +1,7 @@
 #!/usr/bin/env python3
 """A script that can't start costs no output, and no layout empties a script's interpreter."""
 import ctypes
+import itertools
 import os
 import random
 import shutil
@@ -93,6 +94,22 @@ class Interpreters(ScriptCase):
             result = run("1=write:out 3=write:mysh", ["./job"])
             self.assertEqual((os.path.getsize("mysh"), read("out")), (size, "old\n"))
             self.assertRefused(result, "3=write:mysh would truncate the same file as the interpreter ./mysh")
+
+    def test_each_one_in_the_longest_chain_is_by_any_name_and_for_any_output(self):
+        chain = ["job", *"abcd", "mysh"]
+        for name, interpreter in zip(chain, chain[1:]):
+            write_program(name, f"#!{interpreter}-named\n")
+        for interpreter in chain[1:]:
+            os.symlink(interpreter, f"{interpreter}-named")
+            os.symlink(interpreter, f"{interpreter}-soft")
+            os.link(interpreter, f"{interpreter}-hard")
+        sizes = [os.path.getsize(name) for name in chain]
+        for kind, name, link in itertools.product(["1=write:", "1=capture:", "--report "], chain[1:],
+                                                  ["", "-named", "-soft", "-hard"]):
+            self.assertRefused(run(kind + name + link, ["./job"]),
+                               f"{kind}{name}{link} would truncate the same file as the interpreter {name}-named")
+        self.assertEqual([os.path.getsize(name) for name in chain], sizes)
+        self.assertEqual(run("0=read:a 1=write:out 9=lock:mysh", ["./job"]).returncode, 0)
 
 
 def draw_script(rng, interpreter):
