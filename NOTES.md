@@ -4,8 +4,6 @@
 - **Should the report give up on a standard error that a descendant has filled or jammed?** It waits,
   so a caller that only reads after exactfd has exited waits for ever, against rule 5. `--report FILE`
   avoids that. A time limit would lose the report whenever a pager or another reader was that slow.
-- **Is a script's interpreter an input?** Taken as no, so `1=write:mysh -- ./script` empties the mysh
-  that the script names. Reading `#!` would cover that, but not `env` or a shared library.
 - **Should a `write` to standard error's file be refused, as a capture is?** Taken as no. With
   `1=write:log` and `2>log`, the report overwrites the command's output, and nothing says so.
 - **May a signal to the whole process group reach the command twice?** It does, since it looks like
@@ -19,7 +17,8 @@
 ## Rules that must always hold
 1. My command starts with exactly the descriptors that I declared, each leading where I said.
 2. No planned move overwrites a source that's still needed.
-3. A layout never truncates one of its own inputs, whatever links lead to it.
+3. A layout never truncates one of its own inputs, or an interpreter that was found for my script,
+   whatever links lead to it.
 4. A run that's refused, as for its script or for want of its locks, empties none of my files and
    starts nothing.
 5. A lingering grandchild can't delay my report indefinitely, and the report names it.
@@ -32,8 +31,8 @@
   exit code is 125. A jammed pipe that a feed comes from, or a capture leads to, only counts as slow.
 - Standard input, output and error are closed unless they're declared, as `--stdio` does in one word.
 - The inputs are every file that the layout reads, any descriptor that it inherits and that can be
-  read, the layout file and the command's own file. A lock's file isn't one, so a run may lock the
-  file that it rewrites. Files that the command's arguments name are unknown to the layout.
+  read, the layout file, the command's own file and its interpreters. A lock's file isn't one, so a run
+  may lock the file that it rewrites. Files that the command's arguments name are unknown to the layout.
 - A lingering descendant is named and not killed, and it doesn't change the exit code.
 - After the command ends, the report waits for the grace period at most, plus up to 5 s to search for
   holders. It comes sooner if nobody holds anything, or if a signal arrives.
@@ -54,7 +53,7 @@
 - No file is created while an input is missing. Such a run is refused, once it has waited for the
   locks whose files exist, since their holders may leave the input.
 - A layout is refused unless it leaves exactfd four descriptors under the limit on open files.
-- A broken script is only reported if the layout isn't refused as well.
+- If a script is broken, a layout that would be refused whatever its #! line said is reported instead.
 - A refused run may leave new, empty files, and leaves an old `--report` file as it was.
 - An output that's sealed against shrinking is refused. If truncating fails for another reason, the
   command isn't started and the exit code is 125, but outputs with lower numbers are already empty.

@@ -124,7 +124,7 @@ pub fn run(declared: Layout, command: Program, options: Options) -> u8 {
   as_opened = files.open_all(declared, options.lock_wait)
   sink = destination.open(options.report_path)
   chain = script.follow(command)
-  (opened, approval, report_approval) = compare_files(as_opened, sink, command, options)
+  (opened, approval, report_approval) = compare_files(as_opened, sink, command, chain, options)
 
   // This comes after the approvals, since a danger to an input is the one to report first.
   standard_error = about("standard error", () => Descriptors.describe(2))
@@ -163,6 +163,7 @@ fn compare_files(
   as_opened: [OpenFile],
   sink: Destination,
   command: Program,
+  chain: Chain,
   options: Options,
 ) -> (List<OpenFile>, Approval, Approval) {
   claim if succeeds {
@@ -173,8 +174,16 @@ fn compare_files(
     every output in result.2.outputs { leads_to_no_input(output.fd, result.0, command, options) }
   }
 
+  claim if succeeds and chain.fault is none {
+    every output in result.1.outputs { leads_to_no_interpreter(output.fd, chain) }
+  }
+
+  claim if succeeds and chain.fault is none {
+    every output in result.2.outputs { leads_to_no_interpreter(output.fd, chain) }
+  }
+
   opened = files.describe_again(as_opened)
-  other_inputs = find_other_inputs(command, options.layout_files)
+  other_inputs = find_other_inputs(command, chain, options.layout_files)
   approval = files.approve_outputs(opened, other_inputs)
   report_approval = sink.approve(opened, other_inputs)
   prove every file in opened {
@@ -186,15 +195,18 @@ fn compare_files(
   (opened, approval, report_approval)
 }
 
-fn find_other_inputs(command: Program, layout_files: [LayoutFile]) -> List<Input> {
+fn find_other_inputs(command: Program, chain: Chain, layout_files: [LayoutFile]) -> List<Input> {
   claim if succeeds {
     result.first() is some(first)
       and Descriptors.identify(command.path) returned first.file
+      and chain.is_among(result)
       and every file in layout_files { file.is_among(result) }
   }
 
   var inputs: List<Input> = [command.as_input()]
+  inputs.append(chain.as_inputs())
   for at, file in layout_files {
+    invariant chain.is_among(inputs)
     invariant every done in layout_files[..at] { done.is_among(inputs) }
 
     inputs.append(file.as_inputs())

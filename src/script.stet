@@ -5,19 +5,24 @@ import system
 import ./failure { Failure, about }
 import ./kernel { Descriptors, Errno }
 import ./program { Program, not_runnable }
+import ./truncation { Input }
 
 // These are Linux's limits.
 const head_size = 256
 const max_interpreters = 5
 
 // Why the last file of a chain can't be run.
-type Fault = unreachable(Errno) | forbidden | no_line | no_name | cut_short(List<u8>) | too_deep
+pub type Fault = unreachable(Errno) | forbidden | no_line | no_name | cut_short(List<u8>) | too_deep
 
 // What a file's first bytes make it.
 type Format = binary | script(interpreter: List<u8>) | broken(Fault)
 
 // The command's interpreter, that one's interpreter and so on, as far as they could be followed.
-pub type Chain { label: Text, pub readonly interpreters: List<List<u8>> = [], fault: Fault? = none }
+pub type Chain {
+  label: Text,
+  pub readonly interpreters: List<List<u8>> = [],
+  pub readonly fault: Fault? = none,
+}
 
 // Whether each file from `command` on may be run and names the next, and the last is a binary or
 // can't be read.
@@ -90,6 +95,31 @@ fn format_of(head: [u8]) -> Format {
     some(end) => :script(rest[..end])
     none => if head.size < head_size { :script(rest) } else { :broken(:cut_short(rest)) }
   }
+}
+
+// Whether `inputs` has each interpreter's file, if the command can be started.
+pub spec fn Chain.is_among(self, inputs: [Input]) -> Bool {
+  @fault is not none or every interpreter in @interpreters {
+    any input in inputs { Descriptors.identify(interpreter) returned input.file }
+  }
+}
+
+// A broken chain has none, since `check` refuses it whatever the layout is.
+pub fn Chain.as_inputs(self) -> List<Input> {
+  claim if succeeds { @is_among(result) }
+
+  if @fault is not none { return [] }
+  var inputs = List<Input>()
+  for at, path in @interpreters {
+    invariant every done in @interpreters[..at] {
+      any input in inputs { Descriptors.identify(done) returned input.file }
+    }
+
+    label = "the interpreter {shown(path)}"
+    inputs.push(Input { file: about(label, () => Descriptors.identify(path)), label })
+  }
+
+  inputs
 }
 
 // Refuses a command that Linux couldn't start.
