@@ -63,4 +63,38 @@ class Reports(Case):
         self.assertEqual(launcher.wait(PATIENCE), 0)
 
 
+class SharedWithStandardError(Case):
+    def run_with_log(self, layout, command, flags):
+        """Runs with standard output and error as one opening of log."""
+        write("log", "old\n")
+        write("out", "old\n")
+        log = os.open("log", flags)
+        try:
+            return run(layout, command, stdout=log, stderr=log).returncode
+        finally:
+            os.close(log)
+
+    def test_a_report_that_would_overwrite_an_output_is_refused(self):
+        for kind in ["write", "append", "update"]:
+            code = self.run_with_log(f"7=append:./log 1={kind}:log 3=write:out", "touch ran; seq 100",
+                                     os.O_WRONLY | os.O_TRUNC)
+            self.assertEqual((code, read("log")),
+                             (125, f"exactfd: 1={kind}:log would write the same file as standard error\n"))
+            self.assertEqual((read("out"), os.path.exists("ran")), ("old\n", False))
+
+    def test_other_refusals_come_first(self):
+        for mistake, message in [
+            ("3=read:log", "1=write:log would truncate the same file as 3=read:log"),
+            ("3=capture:log", "3=capture:log would write the same file as 1=write:log"),
+            ("3=feed:.", "3=feed:.: is a directory"),
+        ]:
+            code = self.run_with_log(f"1=write:log {mistake}", "true", os.O_WRONLY)
+            self.assertEqual((code, read("log")), (125, f"exactfd: {message}\n"))
+
+    def test_a_report_that_comes_after_the_output_is_allowed(self):
+        for layout, flags, old in [("1=append:log", os.O_APPEND, "old\n"), ("--stdio", os.O_TRUNC, "")]:
+            self.assertEqual(self.run_with_log(layout, ["seq", "2"], os.O_WRONLY | flags), 0)
+            self.assertRegex(read("log"), rf"\A{old}1\n2\nexactfd: seq \(pid \d+\) exited with 0\n")
+
+
 unittest.main(failfast=True)
