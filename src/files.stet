@@ -257,6 +257,18 @@ pub fn check_captures(files: [OpenFile], standard_error: FileId) {
   }
 }
 
+// Whether writing to `standard_error` can't overwrite the file of a write, an append or an update.
+pub spec fn are_safe_from(files: [OpenFile], standard_error: Facts) -> Bool {
+  standard_error.file_type != :regular
+    or standard_error.access is :read | :neither
+    or standard_error.is_appending
+    or every file in files {
+      if file.opening.origin is :file(:write | :append | :update, _) {
+        file.facts.file != standard_error.file
+      }
+    }
+}
+
 fn OpenFile.is_regular_capture(self) -> Bool {
   @opening.origin is :file(:capture, _) and @facts.file_type == :regular
 }

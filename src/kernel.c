@@ -74,6 +74,7 @@ static StetOutcome kernel_describe(int64_t fd, StetOutcome ok(Facts)) {
       .file = {.device = status.st_dev, .inode = status.st_ino},
       .file_type = type_of(status.st_mode),
       .access = access_of(flags),
+      .is_appending = flags & O_APPEND,
       .size = status.st_size,
       .position = {.is_some = position >= 0, .value = position},
   });

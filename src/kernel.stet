@@ -24,8 +24,16 @@ pub data FileId { device: u64, inode: u64 }
 // A stream is a pipe or a socket.
 pub type FileType = regular | folder | stream | other
 
-// An open descriptor. Only a regular file has a position.
-pub data Facts { file: FileId, file_type: FileType, access: Access, size: Int, position: Int? }
+// An open descriptor. Only a regular file has a position. One whose access is `read_write` may be
+// appending too.
+pub data Facts {
+  file: FileId,
+  file_type: FileType,
+  access: Access,
+  is_appending: Bool = false,
+  size: Int,
+  position: Int?,
+}
 
 pub type Pid = Int where 0 < it <= 0x7fff_ffff
 pub type Signal = Int where 1 <= it <= 127

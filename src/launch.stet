@@ -75,6 +75,14 @@ pub fn run(declared: Layout, command: Program, options: Options) -> u8 {
       and files.captures_are_sole_writers(opened, standard_error.file)
   }
 
+  // Nor if the report could overwrite a file that the command writes.
+  claim before Approval.truncate(_) {
+    options.report_path is not none
+      or (last files.describe_again returned opened
+        and last Descriptors.describe(2) returned standard_error
+        and files.are_safe_from(opened, standard_error))
+  }
+
   // Nor if the command's #! lines, as they are once every file is open, don't lead to a program.
   claim before Approval.truncate(_) {
     last script.follow returned chain and chain.can_start(command.path)

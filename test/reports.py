@@ -1,8 +1,10 @@
 #!/usr/bin/env python3
 """The report can go to a file, and be read by a program."""
+import itertools
 import json
 import os
 import subprocess
+import sys
 import unittest
 from support import PATIENCE, Case, read, run, write
 
@@ -95,6 +97,26 @@ class SharedWithStandardError(Case):
         for layout, flags, old in [("1=append:log", os.O_APPEND, "old\n"), ("--stdio", os.O_TRUNC, "")]:
             self.assertEqual(self.run_with_log(layout, ["seq", "2"], os.O_WRONLY | flags), 0)
             self.assertRegex(read("log"), rf"\A{old}1\n2\nexactfd: seq \(pid \d+\) exited with 0\n")
+
+    def test_output_survives_or_the_run_is_refused_however_the_file_is_opened(self):
+        write("log", "")
+        os.link("log", "hard")
+        os.symlink("log", "soft")
+        overwriting = [os.O_WRONLY, os.O_RDWR]
+        for kind, name, flags, options in itertools.product(
+                ["write", "append", "update"], ["log", "hard", "soft", "/dev/stderr", "out"],
+                overwriting + [flags | os.O_APPEND for flags in overwriting], ["", "--json", "--report report"]):
+            code = self.run_with_log(f"{options} 4={kind}:{name} 1=same:4", ["echo", "result"], flags)
+            if flags in overwriting and name != "out" and "report" not in options:
+                expected = (125, f"exactfd: 1,4={kind}:{name} would write the same file as standard error")
+            else:
+                expected = (0, "result")
+            self.assertEqual((code, read(name).removeprefix("old\n").splitlines()[0]), expected, (flags, options))
+
+    def test_or_if_the_command_stops_standard_error_from_appending(self):
+        script = "import fcntl; fcntl.fcntl(2, fcntl.F_SETFL, 0); print('result')"
+        code = self.run_with_log("1=write:log 2=inherit", [sys.executable, "-c", script], os.O_WRONLY | os.O_APPEND)
+        self.assertEqual((code, read("log")[:15]), (0, "result\nexactfd:"))
 
 
 unittest.main(failfast=True)
