@@ -4,8 +4,6 @@
 - **Should the report give up on a standard error that a descendant has filled or jammed?** It waits,
   so a caller that only reads after exactfd has exited waits for ever, against rule 5. `--report FILE`
   avoids that. A time limit would lose the report whenever a pager or another reader was that slow.
-- **Should a `write` to standard error's file be refused, as a capture is?** Taken as no. With
-  `1=write:log` and `2>log`, the report overwrites the command's output, and nothing says so.
 - **May a signal to the whole process group reach the command twice?** It does, since it looks like
   one for exactfd alone. A group of its own would stop that, but would take it out of the shell's job.
 - **Should inheriting a closed 0, 1 or 2 be refused, as for other numbers?** The command gets
@@ -23,6 +21,7 @@
    starts nothing.
 5. A lingering grandchild can't delay my report indefinitely, and the report names it.
 6. Nothing that my command wrote to a pipe is lost without my being told.
+7. The report never overwrites the file of a write, an append or an update.
 
 ## Other rules
 - A process that's blocked in `splice` on a feed or a capture jams that pipe for everyone.
@@ -63,7 +62,11 @@
   capture, and standard error last.
 - Standard error clashes with a capture even if it was opened only to read. Any other inherited
   descriptor only clashes if it's declared.
-- Writers of a file that no capture leads to aren't compared.
+- Writers of a file that no capture leads to aren't compared with each other.
+- If the command stops standard error from appending, so that the report would break rule 7, exactfd
+  makes it append again.
+- A refusal's message is written wherever standard error stands, so with `2<>log` it overwrites the
+  start of log.
 - Paths are opened by exactfd, so /dev/fd/N and /dev/stdout name its descriptors and not the
   command's. As in a shell, opening a named pipe waits for its other end, even if it's to be locked.
 - Spaces around a layout file's line are dropped, so a name there can't end with one.

@@ -3,7 +3,7 @@
 import system
 import ./failure { about }
 import ./files { OpenFile }
-import ./kernel { Descriptors, Events, FileId, Streams, Watch }
+import ./kernel { Descriptors, Events, Facts, FileId, Streams, Watch }
 import ./layout { Fd }
 import ./relay
 import ./truncation { Approval, Input, Output }
@@ -64,16 +64,35 @@ pub fn Destination.approve(self, opened: [OpenFile], other_inputs: [Input]) -> A
   truncation.approve(opened.map(file => file.as_input()) + other_inputs, outputs)
 }
 
+// Refuses a report to a standard error that would overwrite one of `opened`.
+pub fn Destination.check_writers(self, opened: [OpenFile], standard_error: Facts) {
+  claim succeeds == (@is_named or files.are_safe_from(opened, standard_error))
+
+  if not @is_named and files.first_overwritten(opened, standard_error) is some(file) {
+    fail file.clash_with("standard error")
+  }
+}
+
+// Standard error may have passed `check_writers` by appending, which the command can turn off.
+fn Destination.keep_appending(self, opened: [OpenFile]) {
+  if files.first_overwritten(opened, Descriptors.describe(@fd)) is not none {
+    Descriptors.make_appending(@fd)
+  }
+}
+
 // The command may share standard error, and may have left it non-blocking.
-pub fn Destination.write(self, report: Str) {
+pub fn Destination.write(self, report: Str, opened: [OpenFile]) {
   claim before Streams.write(fd, _) { fd == @fd }
   claim if succeeds { relay.bytes_written(Streams.write.calls) == report.bytes }
+
+  lost = "the report was lost: {@label}"
+  about(lost, () => @keep_appending(opened))
 
   var done = 0
   while done < report.size {
     invariant relay.bytes_written(Streams.write.calls) == report.bytes[..done]
 
-    done += about("the report was lost: {@label}", () => {
+    done += about(lost, () => {
       size = Streams.write(@fd, report.bytes[done..])
       if size == 0 {
         _ = Events.wait([Watch { fd: @fd, is_for_writing: true }], none)

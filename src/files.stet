@@ -269,11 +269,25 @@ pub spec fn are_safe_from(files: [OpenFile], standard_error: Facts) -> Bool {
     }
 }
 
+// The first of `files` that writing to `standard_error` would overwrite.
+pub fn first_overwritten(files: [OpenFile], standard_error: Facts) -> OpenFile? {
+  claim (result is none) == are_safe_from(files, standard_error)
+
+  overwrites = standard_error.file_type == :regular
+    and standard_error.access.can_write
+    and not standard_error.is_appending
+  if not overwrites { return none }
+  copy files.first_where(file => {
+    file.opening.origin is :file(:write | :append | :update, _)
+      and file.facts.file == standard_error.file
+  })
+}
+
 fn OpenFile.is_regular_capture(self) -> Bool {
   @opening.origin is :file(:capture, _) and @facts.file_type == :regular
 }
 
-fn OpenFile.clash_with(self, writer: Str) -> Failure {
+pub fn OpenFile.clash_with(self, writer: Str) -> Failure {
   Failure { message: "{@opening.label()} would write the same file as {writer}" }
 }
 

@@ -38,7 +38,7 @@ FakeFiles is Descriptors {
     FileId { device: 1, inode }
   }
 
-  forward may_run, read_head, check_seals, try_lock
+  forward may_run, read_head, make_appending, check_seals, try_lock
 }
 
 with Descriptors = FakeFiles {}

@@ -107,6 +107,15 @@ static StetOutcome kernel_read_head(Bytes path, int64_t size, StetOutcome ok(Byt
   return last < 0 ? fail_with_Errno(error) : ok((BytesOrNone){.is_some = true, .value = {head, done}});
 }
 
+static StetOutcome add_flag(int fd, int flag, StetOutcome ok(void)) {
+  int flags = fcntl(fd, F_GETFL);
+  return flags < 0 || fcntl(fd, F_SETFL, flags | flag) < 0 ? fail_with_errno() : ok();
+}
+
+static StetOutcome kernel_make_appending(int64_t fd, StetOutcome ok(void)) {
+  return add_flag(fd, O_APPEND, ok);
+}
+
 static StetOutcome kernel_truncate(int64_t fd, StetOutcome ok(void)) {
   return TEMP_FAILURE_RETRY(ftruncate(fd, 0)) < 0 ? fail_with_errno() : ok();
 }
@@ -362,8 +371,7 @@ static StetOutcome kernel_make_pipe(StetOutcome ok(IntIntTuple)) {
 }
 
 static StetOutcome kernel_make_nonblocking(int64_t fd, StetOutcome ok(void)) {
-  int flags = fcntl(fd, F_GETFL);
-  return flags < 0 || fcntl(fd, F_SETFL, flags | O_NONBLOCK) < 0 ? fail_with_errno() : ok();
+  return add_flag(fd, O_NONBLOCK, ok);
 }
 
 static StetOutcome kernel_read(int64_t fd, StetOutcome ok(Chunk)) {

@@ -63,6 +63,7 @@ pub port Descriptors {
   read_head(path: [u8], size: Size) -> List<u8>? fails Errno
     require not path.has(0)
 
+  make_appending(fd: Fd) fails Errno
   truncate(fd: Fd) fails Errno
 
   // Fails as `truncate` would for a sealed file. The kernel can't be asked about other refusals.

@@ -154,7 +154,9 @@ pub fn run(declared: Layout, command: Program, options: Options) -> u8 {
     check_room()
   })
 
+  // These come last, so that a fault in the layout itself is the one that's reported.
   chain.check()
+  sink.check_writers(handout.opened, standard_error)
 
   approval.truncate()
   report_approval.truncate()
@@ -287,7 +289,8 @@ fn conclude(report: Report, sink: Destination, is_json: Bool, edit handout: Hand
   }
 
   var losses = List<Text>()
-  sink.write(if is_json { report.json() } else { report.text() }) catch e { losses.push(e.message) }
+  text = if is_json { report.json() } else { report.text() }
+  sink.write(text, handout.opened) catch e { losses.push(e.message) }
   losses.append(handout.pipes.finish())
   if not losses.is_empty() { fail failure.several(losses) }
   report.exit_code()

@@ -111,7 +111,8 @@ class SharedWithStandardError(Case):
                 expected = (125, f"exactfd: 1,4={kind}:{name} would write the same file as standard error")
             else:
                 expected = (0, "result")
-            self.assertEqual((code, read(name).removeprefix("old\n").splitlines()[0]), expected, (flags, options))
+            written = read("out" if name == "out" else "log").removeprefix("old\n")
+            self.assertEqual((code, written.splitlines()[0]), expected, (flags, options))
 
     def test_or_if_the_command_stops_standard_error_from_appending(self):
         script = "import fcntl; fcntl.fcntl(2, fcntl.F_SETFL, 0); print('result')"
