@@ -1,9 +1,12 @@
-"""What the commands in jams.py use to jam a pipe. A splice that waits on a socket keeps its lock."""
+"""What the commands in tests use to jam or fill a pipe. A splice that waits on a socket keeps its lock."""
 import contextlib
+import ctypes
 import os
 import random
 import signal
 import socket
+import threading
+import time
 from support import state_of, wait_for
 
 
@@ -26,6 +29,45 @@ def jam(path, make_work=lambda: None):
     wait_for(lambda: state_of(pid) == "S")
     os.kill(launcher, signal.SIGCONT)
     return pid
+
+
+def fill(fd):
+    """Leaves no room in a pipe or a socket, and leaves it non-blocking."""
+    os.set_blocking(fd, False)
+    with contextlib.suppress(BlockingIOError):
+        while True:
+            os.write(fd, bytes(4096))
+
+
+def leave_descendant(habit):
+    """Blocks descriptor 3, and leaves a descendant that stays for as long as the file stay does."""
+    def stay(meanwhile=lambda: None):
+        deadline = time.monotonic() + 100
+        while os.path.exists("stay") and time.monotonic() < deadline:
+            time.sleep(0.02)
+            meanwhile()
+        os._exit(0)
+
+    if habit == "jams":
+        near, far = socket.socketpair()
+        if not (pid := os.fork()):
+            far.close()
+            near.send(b".")
+            os._exit(os.splice(near.fileno(), 3, 1))
+        far.recv(1)
+        wait_for(lambda: state_of(pid) == "S")
+    else:
+        fill(3)
+        os.set_blocking(3, habit != "unblocks")
+
+    if habit == "leaves" or os.fork():
+        return
+    if habit == "lets go":
+        os.close(3)
+    if habit == "ends its first thread":
+        threading.Thread(target=stay).start()
+        ctypes.CDLL(None).pthread_exit(0)
+    stay(lambda: habit == "keeps forking" and os.fork() and os._exit(0))
 
 
 class Lane:

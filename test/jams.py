@@ -4,18 +4,9 @@ import os
 import random
 import signal
 import subprocess
-import sys
 import unittest
 from pathlib import Path
-from support import PATIENCE, Case, read, rows, wait_for
-
-HERE = os.path.dirname(os.path.abspath(__file__))
-
-
-def python(script):
-    imports = f"import os, sys, time; sys.path.append({HERE!r}); from jamming import *; from support import write"
-    return [sys.executable, "-B", "-c", f"{imports}\n{script}"]
-
+from support import PATIENCE, Case, python, read, rows, wait_for
 
 JAM_3 = "write('pid', str(jam('/dev/fd/3', lambda: os.write(3, b'x'))))"
 

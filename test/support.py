@@ -4,12 +4,14 @@ import os
 import platform
 import signal
 import subprocess
+import sys
 import tempfile
 import time
 import unittest
 from pathlib import Path
 
 PROGRAM = os.environ["PROGRAM"]
+HERE = os.path.dirname(os.path.abspath(__file__))
 PATIENCE = 30  # Seconds after which something that should be quick has hung.
 
 
@@ -22,6 +24,12 @@ def run(layout, command, **options):
     """Runs a command, which is a line for bash or a list of words."""
     streams = dict(stdin=subprocess.DEVNULL, stdout=subprocess.PIPE, stderr=subprocess.PIPE)
     return subprocess.run(command_line(layout, command), text=True, timeout=PATIENCE, **streams | options)
+
+
+def python(script):
+    """A command whose script can use all of jamming.py."""
+    imports = f"import os, sys, time; sys.path.append({HERE!r}); from jamming import *; from support import write"
+    return [sys.executable, "-B", "-c", f"{imports}\n{script}"]
 
 
 def rows(report):
