@@ -1,9 +1,6 @@
 # Notes
 
 ## Open questions about the spec
-- **Should the report give up on a standard error that a descendant has filled or jammed?** It waits,
-  so a caller that only reads after exactfd has exited waits for ever, against rule 5. `--report FILE`
-  avoids that. A time limit would lose the report whenever a pager or another reader was that slow.
 - **May a signal to the whole process group reach the command twice?** It does, since it looks like
   one for exactfd alone. A group of its own would stop that, but would take it out of the shell's job.
 - **Should inheriting a closed 0, 1 or 2 be refused, as for other numbers?** The command gets
@@ -19,7 +16,8 @@
    whatever links lead to it.
 4. A run that's refused, as for its script or for want of its locks, empties none of my files and
    starts nothing.
-5. A lingering grandchild can't delay my report indefinitely, and the report names it.
+5. A lingering grandchild can't delay my report indefinitely, or make exactfd wait without limit to
+   write it, and the report names it.
 6. Nothing that my command wrote to a pipe is lost without my being told.
 7. The report never overwrites the file of a write, an append or an update.
 
@@ -44,6 +42,10 @@
   SIGPIPE. A feed ends there too, even if its file hasn't.
 - If a capture's file is a slow pipe, the report comes first, and exactfd stays to deliver the rest,
   even if the report couldn't be written. Then it names each thing that was lost, and exits with 125.
+- A report that's given up may have been partly written. The messages after it are dropped if standard
+  error is a pipe or a socket that doesn't take them in a tenth of a second.
+- While a descendant is alive, a report to a pipe or a socket needs one more process. It's lost if none
+  can be started.
 - A file's use is its position and size, before and after, so `pread` and `mmap` don't show. Only
   feeds and captures count bytes.
 - A lock lasts until exactfd and every holder have ended or closed it, or until one unlocks it. Two

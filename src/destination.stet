@@ -1,12 +1,18 @@
 // Where the report goes: standard error, or a file that the layout doesn't use.
 
+import io
+import printf
 import system
-import ./failure { about }
+import ./failure { Failure, about }
+import ./family { Family }
 import ./files { OpenFile }
-import ./kernel { Descriptors, Events, Facts, FileId, Streams, Watch }
+import ./kernel { Charge, Descriptors, Events, Facts, FileId, Porters, Streams, Watch }
 import ./layout { Fd }
+import ./proc
 import ./relay
 import ./truncation { Approval, Input, Output }
+
+const patience = 10s
 
 pub type Destination { label: Text, pub readonly fd: Fd, pub readonly is_named: Bool }
 
@@ -73,32 +79,118 @@ pub fn Destination.check_writers(self, opened: [OpenFile], standard_error: Facts
   }
 }
 
-// Standard error may have passed `check_writers` by appending, which the command can turn off.
-fn Destination.keep_appending(self, opened: [OpenFile]) {
-  if files.first_overwritten(opened, Descriptors.describe(@fd)) is not none {
-    Descriptors.make_appending(@fd)
-  }
-}
-
-// The command may share standard error, and may have left it non-blocking.
-pub fn Destination.write(self, report: Str, opened: [OpenFile]) {
+// Gives up on a pipe or a socket if the report is unfinished after `patience`, and a descendant is
+// still alive.
+pub fn Destination.write(self, report: Str, opened: [OpenFile], descendants: Family) {
   claim before Streams.write(fd, _) { fd == @fd }
   claim if succeeds { relay.bytes_written(Streams.write.calls) == report.bytes }
 
-  lost = "the report was lost: {@label}"
-  about(lost, () => @keep_appending(opened))
+  // While a descendant may be alive, a pipe or a socket is only written by a porter, and only
+  // waited for with a time limit.
+  claim before Streams.write(_, _) {
+    is_beyond_descendants(@fd)
+      or any Porters.entrust(charges) returned _ { charges.has(Charge { fd: @fd, role: :sink }) }
+  }
+
+  claim before Events.wait(_, timeout) { timeout is not none or is_beyond_descendants(@fd) }
+
+  facts = about(@loss(), () => Descriptors.describe(@fd))
+
+  // Standard error may have passed `check_writers` by appending, which the command can turn off.
+  if files.first_overwritten(opened, facts) is not none {
+    about(@loss(), () => Descriptors.make_appending(@fd))
+  }
+
+  if facts.file_type != :stream or not descendants.has_survivors() {
+    _ = about(@loss(), () => @send(report.bytes, deadline: none))
+    return
+  }
+
+  deadline = Clock.monotonic() + patience
+  done = {
+    Porters.entrust([Charge { fd: @fd, role: :sink }], command: none)
+    @send(report.bytes, deadline)
+  } catch errno {
+    fail @give_up(errno.message())
+  }
+
+  if done < report.size {
+    if descendants.has_survivors() {
+      fail @give_up("it was unfinished after {patience}, and a descendant is still alive")
+    }
+
+    _ = about(@loss(), () => @send(report.bytes[done..], deadline: none))
+  }
+
+  Porters.dismiss()
+}
+
+// Whether `fd` is no pipe or socket, or else no descendant was left to block it.
+spec fn is_beyond_descendants(fd: Fd) -> Bool {
+  Family.has_survivors returned false
+    or any Descriptors.describe(described) returned facts {
+      described == fd and facts.file_type != :stream
+    }
+}
+
+// Returns how many bytes were written in time. The command may share standard error, and may have
+// left it non-blocking.
+fn Destination.send(self, bytes: [u8], deadline: MonotonicTime?) -> Size {
+  claim if succeeds {
+    result <= bytes.size and relay.bytes_written(Streams.write.calls) == bytes[..result]
+  }
+
+  claim if succeeds and deadline is none { result == bytes.size }
 
   var done = 0
-  while done < report.size {
-    invariant relay.bytes_written(Streams.write.calls) == report.bytes[..done]
+  while done < bytes.size {
+    invariant relay.bytes_written(Streams.write.calls) == bytes[..done]
 
-    done += about(lost, () => {
-      size = Streams.write(@fd, report.bytes[done..])
-      if size == 0 {
-        _ = Events.wait([Watch { fd: @fd, is_for_writing: true }], none)
-      }
+    size = Streams.write(@fd, bytes[done..])
+    done += size
 
-      size
-    })
+    timeout = deadline.map(limit => limit - Clock.monotonic())
+    if timeout is some(left) and left <= 0s { break }
+    if size == 0 {
+      _ = Events.wait([Watch { fd: @fd, is_for_writing: true }], timeout)
+      if deadline is some(limit) { _ = family.reap_orphans(limit) }
+    }
   }
+
+  done
+}
+
+fn Destination.loss(self) -> Text { "the report was lost: {@label}" }
+
+fn Destination.give_up(self, reason: Str) -> Failure {
+  Porters.abandon(@fd)
+  if @is_named {
+    Streams.close(@fd) catch _ {}  // See `sign_off`.
+  }
+
+  Failure { message: "{@loss()}: {reason}", may_wait: false }
+}
+
+// Call this last, once a report has been given up. A pipe or a socket only gets as much of
+// `message` as it takes at once. Even exiting would wait to close a jammed pipe, so porters close
+// them all.
+pub fn sign_off(message: Str) {
+  // There's nowhere left to tell of a failure.
+  {
+    streams = proc.own_descriptors().filter(fd => {
+      Descriptors.is_inherited(fd) and Descriptors.describe(fd).file_type == :stream
+    })
+
+    if not streams.has(2) { io.print_error(message) }
+    if streams.is_empty() { return }
+
+    Porters.entrust(streams.map(fd => Charge { fd, role: :sink }), command: none)
+    if streams.has(2) {
+      lines = message.lines().map(line => "{printf.replace_control_chars(line)}\n")
+      _ = Streams.write(2, lines.join(""))
+    }
+
+    for fd in streams { Streams.close(fd) }
+    Porters.dismiss()
+  } catch _ {}
 }

@@ -5,7 +5,8 @@ import ./kernel { Errno }
 // As with env and timeout, this sets the launcher's own failures apart from the command's.
 pub const launcher_failed: u8 = 125
 
-pub data Failure { message: Text, exit_code: u8 = launcher_failed }
+// `may_wait` is false if the launcher has to exit even though its pipes are full or jammed.
+pub data Failure { message: Text, exit_code: u8 = launcher_failed, may_wait: Bool = true }
 
 // Each message gets a line, which begins as main begins the first.
 pub fn several(messages: [Text]) -> Failure { Failure { message: messages.join("\nexactfd: ") } }

@@ -3,8 +3,11 @@
 
 import unix
 import ./failure { Failure, about }
-import ./kernel { Events, Pid }
+import ./kernel { Events, Pid, Porters }
 import ./proc { Status }
+
+// Descendants may end as fast as they're reaped.
+const reaping_limit = 1s
 
 // `strangers` has the ID and start time of each process that was below the launcher before the
 // command was. A shell leaves those when it execs the launcher, as for a >(command).
@@ -22,6 +25,30 @@ pub fn begin() -> Family {
   table = proc.processes() catch e { fail Failure { message: "can't list the processes: {e}" } }
   earlier = everyone.members(table).map(process => (process.pid, process.start_time))
   Family { ..everyone, strangers: Set.of(earlier) }
+}
+
+// Returns whether the launcher may still have children.
+pub fn reap_orphans(deadline: MonotonicTime) -> Bool {
+  loop {
+    match Events.reap() {
+      :ended(_, _) => if Clock.monotonic() >= deadline { return true }
+      :all_running => return true
+      :no_children => return false
+    }
+  }
+}
+
+// Whether a descendant is still alive. If that can't be found out, it says that one is.
+pub fn Family.has_survivors(self) -> Bool {
+  porters = Porters.porters()
+  {
+    // Nothing is reaped during the listing, so even a descendant that keeps forking and ending
+    // shows up in it, if only as a zombie.
+    reap_orphans(Clock.monotonic() + reaping_limit)
+      and @members(proc.processes()).any(process => not porters.has(process.pid))
+  } catch _ {
+    true
+  }
 }
 
 // The table isn't read in an instant, so a reused ID can make a circle in it.

@@ -329,17 +329,34 @@ static ssize_t run_errand(Errand errand, int fd, void *data, size_t size) {
   return result;
 }
 
-static StetOutcome kernel_entrust(ChargeList charges, int64_t command, StetOutcome ok(void)) {
+// A porter that's jammed can't die, so it isn't waited for long.
+static void kill_porter(Desk **post) {
+  pid_t pid = (*post)->porter;
+  if (!has_ended(pid)) kill(pid, SIGKILL);
+  for (int tries = 0; tries < 1000 && waitpid(pid, NULL, WNOHANG) == 0; tries++) usleep(200);
+  munmap(*post, sizeof **post);
+  *post = NULL;
+}
+
+static StetOutcome kernel_entrust(ChargeList charges, IntOrNone command, StetOutcome ok(void)) {
+  int count = slot_count;
   for (size_t i = 0; i < charges.size; i++) {
-    if (charges.data[i].fd >= slot_count) slot_count = charges.data[i].fd + 1;
+    if (charges.data[i].fd >= count) count = charges.data[i].fd + 1;
   }
-  slots = calloc(slot_count, sizeof *slots);
+  slots = realloc(slots, count * sizeof *slots);
   if (!slots) abort();
+  while (slot_count < count) slots[slot_count++] = (Slot){0};
   for (size_t i = 0; i < charges.size; i++) {
     slots[charges.data[i].fd] = (Slot){.is_entrusted = true, .role = charges.data[i].role};
   }
-  command_pid = command;
+  if (command.is_some) command_pid = command.value;
+
+  if (desk) kill_porter(&desk);  // It has no copies of the new charges.
   return hire_porter() ? ok() : fail_with_errno();
+}
+
+static void kernel_abandon(int64_t fd) {
+  if (is_stalled(fd)) kill_porter(&slots[fd].stalled);
 }
 
 static IntList kernel_porters(void) {
@@ -355,12 +372,7 @@ static void kernel_dismiss(void) {
   for (int fd = 0; fd < slot_count; fd++) {
     if (slots[fd].is_entrusted && slots[fd].role != Role_sink) close_own_copy(fd);
   }
-
-  // It may jam as it closes the ends, so it isn't waited for long.
-  pid_t pid = desk->porter;
-  if (!has_ended(pid)) kill(pid, SIGKILL);
-  for (int tries = 0; tries < 1000 && waitpid(pid, NULL, WNOHANG) == 0; tries++) usleep(200);
-  desk = NULL;
+  kill_porter(&desk);
 }
 
 // Streams

@@ -90,7 +90,8 @@ pub port Streams {
   close(fd: Fd) fails Errno
 }
 
-// An end of one of the command's pipes, or a pipe that's a feed's source or a capture's sink.
+// An end of one of the command's pipes, or a pipe that's a feed's source, or the sink of a capture
+// or the report.
 pub type Role = end | source | sink
 pub data Charge { fd: Fd, role: Role }
 
@@ -99,15 +100,18 @@ pub data Charge { fd: Fd, role: Role }
 // launcher's calls on the pipes that it relays are made by a *porter*, a process that it can leave
 // behind.
 pub port Porters {
-  // From now on, `Streams` uses a porter for `charges`. Call this only once. If a call is still
-  // blocked after a tenth of a second, other calls get a new porter, and:
+  // From now on, `Streams` uses a porter for `charges`. If a call is still blocked after a tenth of
+  // a second, other calls get a new porter, and:
   // - A close is left to finish by itself.
   // - A read or a write says "not yet". It has to be repeated, with the same bytes first, and
   //   `Events.wait` says when.
   // - But a count, or a read or a write of an end once `command` has ended, gets two seconds and
   //   then fails with `jammed`.
-  entrust(charges: [Charge], command: Pid) fails Errno
+  entrust(charges: [Charge], command: Pid?) fails Errno
     require not charges.is_empty()
+
+  // Gives up on a read or a write that said "not yet", so that it needn't be repeated.
+  abandon(fd: Fd)
 
   porters() -> List<Pid>
 

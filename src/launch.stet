@@ -6,7 +6,7 @@ import system
 import unix
 import ./destination { Destination }
 import ./failure { Failure, about }
-import ./family
+import ./family { Family }
 import ./files { OpenFile }
 import ./handout { Handout }
 import ./holders { Search }
@@ -141,7 +141,8 @@ pub fn run(declared: Layout, command: Program, options: Options) -> u8 {
   report_approval.check_seals()
 
   var handout = Handout.new(opened)
-  search = Search.new(family.begin(), handout.targets())
+  descendants = family.begin()
+  search = Search.new(descendants, handout.targets())
   wanted = handout.sources()
   var child = about("can't arrange the descriptors", () => {
     Child.prepare(command.path, command.arguments, plan.make(wanted), wanted.keys())
@@ -164,7 +165,7 @@ pub fn run(declared: Layout, command: Program, options: Options) -> u8 {
   child.release()
 
   report = watch(command, child, verified, search, options.grace, edit handout)
-  conclude(report, sink, options.is_json, edit handout)
+  conclude(report, sink, descendants, options.is_json, edit handout)
 }
 
 // Call this once every file is open. Returns the layout's files as they are now, and the approvals
@@ -276,7 +277,13 @@ fn watch(
 
 // Writes the report, delivers the rest of the captures even if that failed, and returns the exit
 // code.
-fn conclude(report: Report, sink: Destination, is_json: Bool, edit handout: Handout) -> u8 {
+fn conclude(
+  report: Report,
+  sink: Destination,
+  descendants: Family,
+  is_json: Bool,
+  edit handout: Handout,
+) -> u8 {
   proved require handout.pipes.are_for(handout.opened)
   claim if succeeds {
     result == report.exit_code() and not relay.has_a_call_failed()
@@ -288,11 +295,15 @@ fn conclude(report: Report, sink: Destination, is_json: Bool, edit handout: Hand
     has_saved_captures(old handout.opened)
   }
 
-  var losses = List<Text>()
+  var losses = List<Text>(), may_wait = true
   text = if is_json { report.json() } else { report.text() }
-  sink.write(text, handout.opened) catch e { losses.push(e.message) }
+  sink.write(text, handout.opened, descendants) catch e {
+    losses.push(e.message)
+    may_wait = e.may_wait
+  }
+
   losses.append(handout.pipes.finish())
-  if not losses.is_empty() { fail failure.several(losses) }
+  if not losses.is_empty() { fail Failure { ..failure.several(losses), may_wait } }
   report.exit_code()
 }
 

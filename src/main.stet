@@ -1,6 +1,7 @@
 import cli
 import io
 import system
+import ./destination
 import ./failure { Failure, launcher_failed }
 import ./kernel { Child, Descriptors }
 import ./launch
@@ -62,7 +63,8 @@ fn main() -> u8 {
 }
 
 fn report_failure(failure: Failure) -> u8 {
-  io.print_error("exactfd: {failure.message}")
+  message = "exactfd: {failure.message}"
+  if failure.may_wait { io.print_error(message) } else { destination.sign_off(message) }
   failure.exit_code
 }
 

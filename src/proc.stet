@@ -24,8 +24,12 @@ pub fn holds_own_lock(fd: Fd) -> Bool {
     .any(line => line.starts_with("lock:") and line.contains("FLOCK"))
 }
 
-pub fn descriptors(pid: Pid) -> List<Fd> {
-  io.list_names("/proc/{pid}/fdinfo").filter_map(name => Fd.of(try name.to_int())).sorted()
+pub fn own_descriptors() -> List<Fd> { list_descriptors("/proc/self/fdinfo") }
+
+pub fn descriptors(pid: Pid) -> List<Fd> { list_descriptors("/proc/{pid}/fdinfo") }
+
+fn list_descriptors(folder: Path) -> List<Fd> {
+  io.list_names(folder).filter_map(name => Fd.of(try name.to_int())).sorted()
 }
 
 fn read_entry(path: Path) -> Entry {

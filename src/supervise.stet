@@ -1,6 +1,7 @@
 // Looks after the command while it runs.
 
 import io
+import ./family
 import ./holders { Findings, Search }
 import ./kernel { Ending, Events, Pid }
 import ./pipes { Pipes }
@@ -28,7 +29,7 @@ pub fn linger(grace: Duration, search: Search, edit pipes: Pipes) -> Findings {
 
   deadline = Clock.monotonic() + grace
   loop {
-    has_children = reap_orphans(deadline)
+    has_children = family.reap_orphans(deadline)
     is_over = Clock.monotonic() >= deadline or not Events.take_signals().is_empty()
     if is_over or not pipes.is_capturing() {
       findings = if has_children { search.run() } else { Findings {} }
@@ -36,17 +37,6 @@ pub fn linger(grace: Duration, search: Search, edit pipes: Pipes) -> Findings {
     }
 
     pump_until(min(deadline, Clock.monotonic() + search_interval), edit pipes)
-  }
-}
-
-// Returns whether the launcher may still have children.
-fn reap_orphans(deadline: MonotonicTime) -> Bool {
-  loop {
-    match Events.reap() {
-      :ended(_, _) => if Clock.monotonic() >= deadline { return true }
-      :all_running => return true
-      :no_children => return false
-    }
   }
 }
 

@@ -1,7 +1,6 @@
 import clock { FakeClock }
 import system { FakeDisk }
 import unix
-import ./family
 import ./files { OpenFile }
 import ./holders { Descendant, Holder, Target }
 import ./kernel {
@@ -45,7 +44,7 @@ EndlessPipe is Streams {
 EndlessPipe is Porters {
   fn porters(self) -> List<Pid> { [] }
 
-  forward entrust, dismiss
+  forward entrust, abandon, dismiss
 }
 
 // Time passes each time that it's read.
