@@ -84,6 +84,7 @@ pub fn Destination.check_writers(self, opened: [OpenFile], standard_error: Facts
 pub fn Destination.write(self, report: Str, opened: [OpenFile], descendants: Family) {
   claim before Streams.write(fd, _) { fd == @fd }
   claim if succeeds { relay.bytes_written(Streams.write.calls) == report.bytes }
+  claim if succeeds { not relay.has_a_call_failed() } else { fails Failure { exit_code: 125, .. } }
 
   // While a descendant may be alive, a pipe or a socket is only written by a porter, and only
   // waited for with a time limit.

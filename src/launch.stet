@@ -90,10 +90,16 @@ pub fn run(declared: Layout, command: Program, options: Options) -> u8 {
 
   claim before Descriptors.open(_) { script.follow never called }
 
-  // No input is truncated. Every output is, before the command starts, and nothing else but the
-  // report.
-  claim before Descriptors.truncate(fd) { is_no_input(fd, declared, command, options) }
+  // What's truncated was opened by this run, and is no input of the declared layout or the command.
+  claim before Descriptors.truncate(fd) { Descriptors.open returned fd }
+  claim before Descriptors.truncate(_) {
+    last files.describe_again returned opened and are_as_declared(opened, declared)
+  }
+
+  claim before Descriptors.truncate(fd) { is_no_input(fd, command, options) }
   claim before Descriptors.truncate(fd) { is_no_interpreter(fd) }
+
+  // Every output is truncated before the command starts, and nothing else but the report.
   claim before Descriptors.truncate(fd) { is_output_or_report(fd, options) }
   claim before Child.release(_) { has_truncated_outputs() }
 
@@ -133,6 +139,8 @@ pub fn run(declared: Layout, command: Program, options: Options) -> u8 {
   sink = destination.open(options.report_path)
   chain = script.follow(command)
   (opened, approval, report_approval) = compare_files(as_opened, sink, command, chain, options)
+  prove are_as_declared(opened, declared)
+  prove has_every_lock(declared)
 
   // This comes after the approvals, since a danger to an input is the one to report first.
   standard_error = about("standard error", () => Descriptors.describe(2))
@@ -158,6 +166,8 @@ pub fn run(declared: Layout, command: Program, options: Options) -> u8 {
   // These come last, so that a fault in the layout itself is the one that's reported.
   chain.check()
   sink.check_writers(handout.opened, standard_error)
+  prove every output in approval.outputs { is_no_interpreter(output.fd) }
+  prove every output in report_approval.outputs { is_no_interpreter(output.fd) }
 
   approval.truncate()
   report_approval.truncate()

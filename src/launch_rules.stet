@@ -47,10 +47,8 @@ spec fn has_every_lock(declared: Layout) -> Bool {
 
 // Whether `fd` leads to none of the files that the layout reads, the command or the layout files.
 // An open may wait for long, or give a file a new inode, so only answers since the last one count.
-spec fn is_no_input(fd: Fd, declared: Layout, command: Program, options: Options) -> Bool {
+spec fn is_no_input(fd: Fd, command: Program, options: Options) -> Bool {
   last files.describe_again returned opened
-    and is_permutation(opened.map(file => file.opening), declared.openings)
-    and Descriptors.open returned fd
     and after Descriptors.open(_) returned _ { leads_to_no_input(fd, opened, command, options) }
 }
 
