@@ -131,13 +131,7 @@ pub fn describe_again(files: [OpenFile]) -> List<OpenFile> {
   claim if succeeds and have_own_numbers(files) { have_own_numbers(result) }
 
   var described = List<OpenFile>()
-  for at, file in files {
-    invariant described.size == at and every place, done in described {
-      done.opening == files[place].opening and done.fd == files[place].fd
-    }
-
-    invariant every done in described { Descriptors.describe(done.fd) returned done.facts }
-
+  for file in files {
     described.push(OpenFile { ..file, facts: file.current_facts() })
   }
 

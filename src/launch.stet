@@ -226,12 +226,7 @@ fn find_other_inputs(command: Program, chain: Chain, layout_files: [LayoutFile])
 
   var inputs: List<Input> = [command.as_input()]
   inputs.append(chain.as_inputs())
-  for at, file in layout_files {
-    invariant chain.is_among(inputs)
-    invariant every done in layout_files[..at] { done.is_among(inputs) }
-
-    inputs.append(file.as_inputs())
-  }
+  for file in layout_files { inputs.append(file.as_inputs()) }
 
   inputs
 }

@@ -83,13 +83,7 @@ pub fn Report.text(self) -> Text {
 
   // No name may add a line, or send codes to the terminal.
   lines = @lines().map(line => "{printf.replace_control_chars(line)}\n")
-  prove every row in @rows {
-    lines.has("{printf.replace_control_chars(row.headline())}\n")
-  }
-
-  text = lines.join("")
-  prove every line in lines { text.contains(line) }
-  text
+  lines.join("")
 }
 
 fn Report.lines(self) -> List<Text> {

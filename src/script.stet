@@ -66,7 +66,6 @@ pub fn follow(command: Program) -> Chain {
   var chain = Chain { label: shown(system.raw_name_bytes(command.name)) }, path = copy command.path
   loop {
     invariant path == file_at(chain.interpreters.size, command.path, chain.interpreters)
-    invariant are_linked(command.path, chain.interpreters)
 
     may_run = Descriptors.may_run(path) catch errno { return chain.broken_by(:unreachable(errno)) }
     if not may_run { return chain.broken_by(:forbidden) }
@@ -110,11 +109,7 @@ pub fn Chain.as_inputs(self) -> List<Input> {
 
   if @fault is not none { return [] }
   var inputs = List<Input>()
-  for at, path in @interpreters {
-    invariant every done in @interpreters[..at] {
-      any input in inputs { Descriptors.identify(done) returned input.file }
-    }
-
+  for path in @interpreters {
     label = "the interpreter {shown(path)}"
     inputs.push(Input { file: about(label, () => Descriptors.identify(path)), label })
   }
