@@ -1,13 +1,15 @@
 # Notes
 
 ## Open questions about the spec
-- **May a signal to the whole process group reach the command twice?** It does, since it looks like
-  one for exactfd alone. A group of its own would stop that, but would take it out of the shell's job.
-- **Should inheriting a closed 0, 1 or 2 be refused, as for other numbers?** The command gets
-  /dev/null opened the wrong way, from Stet's runtime. Refusing that would refuse `nohup`'s input too.
-- **Should the command's soft limit on open files be lowered?** It's the hard limit, since the runtime
-  raises it and doesn't say what it was. A fixed 1024 would suit `select`, and fail callers who chose
-  more. To choose it, begin the command with `prlimit --nofile=1024:`.
+- **Should a report to a terminal be given up too?** Only a pipe or a socket is. So a descendant that
+  fills a terminal that nobody reads makes exactfd wait, against rule 5. With a time limit, a long
+  Ctrl-S would lose the report whenever a descendant was alive.
+- **Should other waits on a pipe that a descendant has blocked be limited?** They aren't. A capture
+  waits for its reader, even on the pipe whose report was given up. Unless a report was given up, so
+  does the message that a capture was lost, or that a signal couldn't be passed on, and the latter
+  holds up the report. A limit would lose those to any slow reader.
+- **Should `#!/dev/fd/3` mean the command's 3?** It does to Linux, but it's checked as exactfd's own,
+  like any path. So it works with `3=inherit`, and is refused with `3=read:mysh`.
 
 ## Rules that must always hold
 1. My command starts with exactly the descriptors that I declared, each leading where I said.
@@ -28,9 +30,9 @@
   exit code is 125. A jammed pipe that a feed comes from, or a capture leads to, only counts as slow.
 - Standard input, output and error are closed unless they're declared, as `--stdio` does in one word.
 - The inputs are every file that the layout reads, any descriptor that it inherits and that can be
-  read, the layout file, the command's own file and its interpreters. A lock's file isn't one, so a run
-  may lock the file that it rewrites. Files that the command's arguments name are unknown to the layout.
-- A lingering descendant is named and not killed, and it doesn't change the exit code.
+  read, the layout file, the command's own file and its interpreters. A lock's file isn't one, so a
+  run may lock the file that it rewrites. Files that the command's arguments name are unknown.
+- A lingering descendant is named and not killed, and by itself it doesn't change the exit code.
 - After the command ends, the report waits for the grace period at most, plus up to 5 s to search for
   holders. It comes sooner if nobody holds anything, or if a signal arrives.
 - Holders are a snapshot of the command's descendants. The report says if one couldn't be looked
@@ -45,7 +47,7 @@
 - A report that's given up may have been partly written. The messages after it are dropped if standard
   error is a pipe or a socket that doesn't take them in a tenth of a second.
 - While a descendant is alive, a report to a pipe or a socket needs one more process. It's lost if none
-  can be started.
+  can be started. A descendant that /proc hides from this user isn't known to be alive.
 - A file's use is its position and size, before and after, so `pread` and `mmap` don't show. Only
   feeds and captures count bytes.
 - A lock lasts until exactfd and every holder have ended or closed it, or until one unlocks it. Two
@@ -54,7 +56,8 @@
 - No file is created while an input is missing. Such a run is refused, once it has waited for the
   locks whose files exist, since their holders may leave the input.
 - A layout is refused unless it leaves exactfd four descriptors under the limit on open files.
-- If a script is broken, a layout that would be refused whatever its #! line said is reported instead.
+- A broken script's 126 comes after the layout's refusals, except those for truncating an interpreter
+  and for a report that would overwrite a file.
 - A refused run may leave new, empty files, and leaves an old `--report` file as it was.
 - An output that's sealed against shrinking is refused. If truncating fails for another reason, the
   command isn't started and the exit code is 125, but outputs with lower numbers are already empty.
@@ -63,7 +66,7 @@
   Of several clashes with captures, it names the lowest number that clashes with a file's first
   capture, and standard error last.
 - Standard error clashes with a capture even if it was opened only to read. Any other inherited
-  descriptor only clashes if it's declared.
+  descriptor only clashes if it's declared. Captures may share a block device.
 - Writers of a file that no capture leads to aren't compared with each other.
 - If the command stops standard error from appending, so that the report would break rule 7, exactfd
   makes it append again.
