@@ -1,15 +1,12 @@
 # Notes
 
 ## Open questions about the spec
-- **Should a report to a terminal be given up too?** Only a pipe or a socket is. So a descendant that
-  fills a terminal that nobody reads makes exactfd wait, against rule 5. With a time limit, a long
-  Ctrl-S would lose the report whenever a descendant was alive.
-- **Should other waits on a pipe that a descendant has blocked be limited?** They aren't. A capture
-  waits for its reader, even on the pipe whose report was given up. Unless a report was given up, so
-  does the message that a capture was lost, or that a signal couldn't be passed on, and the latter
-  holds up the report. A limit would lose those to any slow reader.
-- **Should `#!/dev/fd/3` mean the command's 3?** It does to Linux, but it's checked as exactfd's own,
-  like any path. So it works with `3=inherit`, and is refused with `3=read:mysh`.
+- **When should a process that's forked during `--kill-after` get its SIGTERM?** It may be a trap's
+  `rm` or `tar`, so it's left alone while any process that has had SIGTERM remains. If one remains to
+  the end, the newcomer gets SIGTERM and SIGKILL together, with no time to act.
+- **Should stopping spare the orphans of exactfd's earlier children?** One that's forked and orphaned
+  during the run counts as a descendant, as it always has, so it's stopped like one. Linux doesn't say
+  whose it was. Telling would take another process between exactfd and the command.
 
 ## Rules that must always hold
 1. My command starts with exactly the descriptors that I declared, each leading where I said.
@@ -22,17 +19,33 @@
    write it, and the report names it.
 6. Nothing that my command wrote to a pipe is lost without my being told.
 7. The report never overwrites the file of a write, an append or an update.
+8. Stopping never signals anyone but my command and its descendants: not a process that shares their
+   files, has reused a descendant's pid, or was exactfd's child beforehand.
+9. With `--holders fail` or `stop`, an exit code of 0 means that a complete, final search found no
+   holder, and every capture was saved to its end.
+10. A slow reader, a full or jammed pipe, or a message that can't be written never postpones stopping
+    by more than a second.
 
 ## Other rules
 - A process that's blocked in `splice` on a feed or a capture jams that pipe for everyone.
   The other pipes and passed-on signals wait a tenth of a second for it. Once the command has ended,
   each pipe in turn is given up on if it stays jammed for 2 to 4 s. The report then says so, and the
   exit code is 125. A jammed pipe that a feed comes from, or a capture leads to, only counts as slow.
+  With `--holders stop`, or once the time limit has run out, none is given up on until stopping is over.
 - Standard input, output and error are closed unless they're declared, as `--stdio` does in one word.
 - The inputs are every file that the layout reads, any descriptor that it inherits and that can be
   read, the layout file, the command's own file and its interpreters. A lock's file isn't one, so a
   run may lock the file that it rewrites. Files that the command's arguments name are unknown.
-- A lingering descendant is named and not killed, and by itself it doesn't change the exit code.
+- "Which held" gives every declared number of each opening that the process had when it was signalled,
+  so with `2=same:1` it's 1,2 even if it had closed one of them.
+- A signal that comes during `--kill-after`, even a typed one, brings SIGKILL forward and isn't passed
+  on. One during the 5 s of killing does nothing.
+- A signal that was refused doesn't count as sent, so it gets no "sent" line.
+- After the time limit, `--holders stop` doesn't try the survivors again.
+- Stopping goes on while a search is cut short, or a descendant is part-way through exiting. If it ends
+  with descendants that change their pids too fast to be named, the search is said to be cut short.
+- The message that a signal couldn't be passed on needs one more process. It's lost if none can be
+  started, if an earlier one is still waiting, or if standard error hasn't taken it when exactfd exits.
 - After the command ends, the report waits for the grace period at most, plus up to 5 s to search for
   holders. It comes sooner if nobody holds anything, or if a signal arrives.
 - Holders are a snapshot of the command's descendants. The report says if one couldn't be looked
@@ -55,7 +68,8 @@
 - "Locked to the end" only says that the opening was locked at the end, in either kind.
 - No file is created while an input is missing. Such a run is refused, once it has waited for the
   locks whose files exist, since their holders may leave the input.
-- A layout is refused unless it leaves exactfd four descriptors under the limit on open files.
+- A layout is refused unless it leaves exactfd four descriptors under the limit on open files, or six
+  with `--time-limit` or `--holders stop`.
 - A broken script's 126 comes after the layout's refusals, except those for truncating an interpreter
   and for a report that would overwrite a file.
 - A refused run may leave new, empty files, and leaves an old `--report` file as it was.
@@ -80,4 +94,4 @@
   typed at the terminal, which has already sent them to it. The command starts with none blocked.
 - If exactfd is killed outright, the command runs on, and its feeds and captures are closed.
 - Where the kernel refuses `kcmp`, sharing isn't verified and the report says so. A descendant that
-  has the same file open by itself is then named as a holder too.
+  has the same file open by itself is then named as a holder too, and `--holders` treats it as one.
