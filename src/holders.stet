@@ -30,6 +30,9 @@ pub spec fn Findings.holders_of(self, numbers: [Fd]) -> List<Holder> {
   @holders.get(first) else []
 }
 
+// What's done about those that remain when the grace ends.
+pub type Policy = name | fail
+
 // Descendants can multiply faster than they're searched, so these bound a search.
 const time_limit = 5s
 const max_passes = 4

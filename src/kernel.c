@@ -163,6 +163,7 @@ static size_t porter_count;
 static Slot *slots;  // It has one for each number below slot_count.
 static int slot_count;
 static pid_t command_pid;
+static pid_t messenger;  // This is the porter that's writing a message, or 0.
 
 static ssize_t perform(Errand errand, int fd, void *data, size_t size) {
   int count;
@@ -193,8 +194,7 @@ static void *let_go_when_relieved(void *argument) {
   return NULL;
 }
 
-static _Noreturn void become_porter(Desk *own, pid_t launcher) {
-  die_with(launcher);
+static _Noreturn void become_porter(Desk *own) {
   for (int fd = 0; fd < slot_count; fd++) {
     if (!slots[fd].is_entrusted) close(fd);
   }
@@ -219,29 +219,41 @@ static void forget_ended_porters(void) {
   for (size_t i = porter_count; i-- > 0;) {
     if (has_ended(porters[i])) porters[i] = porters[--porter_count];
   }
+  if (messenger && has_ended(messenger)) messenger = 0;
+}
+
+// The porter keeps every signal blocked, so that it outlasts a Ctrl-C as the launcher does.
+static pid_t fork_porter(void) {
+  forget_ended_porters();
+  pid_t *grown = realloc(porters, (porter_count + 1) * sizeof *porters);
+  if (!grown) return -1;
+  porters = grown;
+
+  sigset_t all, former;
+  sigfillset(&all);
+  pthread_sigmask(SIG_SETMASK, &all, &former);
+  pid_t launcher = getpid(), pid = fork();
+  if (pid == 0) {
+    die_with(launcher);
+    return 0;
+  }
+  pthread_sigmask(SIG_SETMASK, &former, NULL);
+  if (pid > 0) porters[porter_count++] = pid;
+  return pid;
 }
 
 static bool hire_porter(void) {
-  forget_ended_porters();
-  pid_t *grown = realloc(porters, (porter_count + 1) * sizeof *porters);
-  if (!grown) return false;
-  porters = grown;
   Desk *fresh = mmap(NULL, sizeof *fresh, PROT_READ | PROT_WRITE, MAP_SHARED | MAP_ANONYMOUS, -1, 0);
   if (fresh == MAP_FAILED) return false;
   sem_init(&fresh->asked, true, 0);
   sem_init(&fresh->answered, true, 0);
   sem_init(&fresh->relieved, true, 0);
 
-  // The porter keeps every signal blocked, so that it outlasts a Ctrl-C as the launcher does.
-  sigset_t all, former;
-  sigfillset(&all);
-  pthread_sigmask(SIG_SETMASK, &all, &former);
-  pid_t launcher = getpid(), pid = fork();
-  if (pid == 0) become_porter(fresh, launcher);
-  pthread_sigmask(SIG_SETMASK, &former, NULL);
+  pid_t pid = fork_porter();
+  if (pid == 0) become_porter(fresh);
   if (pid < 0) return false;
 
-  porters[porter_count++] = fresh->porter = pid;
+  fresh->porter = pid;
   desk = fresh;
   return true;
 }
@@ -357,6 +369,29 @@ static StetOutcome kernel_entrust(ChargeList charges, IntOrNone command, StetOut
 
 static void kernel_abandon(int64_t fd) {
   if (is_stalled(fd)) kill_porter(&slots[fd].stalled);
+}
+
+static void kernel_tell(Bytes message) {
+  forget_ended_porters();
+  if (messenger) return;
+
+  pid_t pid = fork_porter();
+  if (pid < 0) return;
+  if (pid == 0) {
+    syscall(SYS_close_range, 0, 1, 0);
+    syscall(SYS_close_range, 3, ~0u, 0);
+    struct pollfd room = {.fd = 2, .events = POLLOUT};
+    for (size_t done = 0; done < message.size;) {
+      ssize_t size = write(2, message.data + done, message.size - done);
+      if (size >= 0) done += size;
+      else if (errno == EAGAIN) poll(&room, 1, -1);
+      else break;
+    }
+    _exit(0);
+  }
+
+  messenger = pid;
+  for (int tries = 0; tries < 100 && !has_ended(pid); tries++) usleep(1000);
 }
 
 static IntList kernel_porters(void) {
@@ -596,6 +631,7 @@ static StetOutcome kernel_reap(StetOutcome ok(Reaped)) {
   pid_t pid = waitpid(-1, &status, WNOHANG | __WALL);
   if (pid < 0) return errno == ECHILD ? ok((Reaped){.kind = Reaped_no_children}) : fail_with_errno();
   if (pid == 0) return ok((Reaped){.kind = Reaped_all_running});
+  forget_ended_porters();
   return ok((Reaped){.kind = Reaped_ended, .ended = {pid, ending_of(status)}});
 }
 

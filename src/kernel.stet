@@ -113,6 +113,10 @@ pub port Porters {
   // Gives up on a read or a write that said "not yet", so that it needn't be repeated.
   abandon(fd: Fd)
 
+  // Has a porter write `message` to standard error, and waits a tenth of a second at most. The
+  // message is lost if an earlier one is still waiting, or if the launcher exits first.
+  tell(message: [u8])
+
   porters() -> List<Pid>
 
   // Closes the ends and the sources that are still open.

@@ -9,7 +9,7 @@ import ./failure { Failure, about }
 import ./family { Family }
 import ./files { OpenFile }
 import ./handout { Handout }
-import ./holders { Search }
+import ./holders { Policy, Search }
 import ./kernel { Child, Descriptors, Events, FileId, Streams }
 import ./layout { Fd, Layout }
 import ./layout_file { LayoutFile }
@@ -20,14 +20,14 @@ import ./program { Program }
 import ./relay
 import ./report { Report, shows_an_error }
 import ./script { Chain }
-import ./supervise
+import ./supervise { Terms }
 import ./truncation { Approval, Input }
 import ./verify { Verified }
 
 pub data Options {
   layout_files: List<LayoutFile>,
   lock_wait: Duration,
-  grace: Duration,
+  terms: Terms,
   report_path: Text?,
   is_json: Bool,
 }
@@ -174,8 +174,8 @@ pub fn run(declared: Layout, command: Program, options: Options) -> u8 {
   handout.start_measuring()
   child.release()
 
-  report = watch(command, child, verified, search, options.grace, edit handout)
-  conclude(report, sink, descendants, options.is_json, edit handout)
+  report = watch(command, child, verified, search, options.terms, edit handout)
+  conclude(report, sink, descendants, options.is_json, options.terms.holders, edit handout)
 }
 
 // Call this once every file is open. Returns the layout's files as they are now, and the approvals
@@ -237,7 +237,7 @@ fn watch(
   child: Child,
   verified: Verified,
   search: Search,
-  grace: Duration,
+  terms: Terms,
   edit handout: Handout,
 ) -> Report {
   proved require handout.pipes.are_for(handout.opened) and handout.pipes.are_open()
@@ -260,7 +260,7 @@ fn watch(
   // The search comes before the pipes are stopped, since that may kill a holder with SIGPIPE.
   (ending, findings) = about("can't watch the command", () => {
     ended = supervise.until_end(child.pid(), edit handout.pipes)
-    (ended, supervise.linger(grace, search, edit handout.pipes))
+    (ended, supervise.linger(terms.grace, search, edit handout.pipes))
   })
 
   prove handout.pipes.follow(old handout.pipes)
@@ -287,11 +287,12 @@ fn conclude(
   sink: Destination,
   descendants: Family,
   is_json: Bool,
+  policy: Policy,
   edit handout: Handout,
 ) -> u8 {
   proved require handout.pipes.are_for(handout.opened)
   claim if succeeds {
-    result == report.exit_code() and not relay.has_a_call_failed()
+    result == report.exit_code(policy) and not relay.has_a_call_failed()
   } else {
     fails Failure { exit_code: 125, .. }
   }
@@ -309,7 +310,7 @@ fn conclude(
 
   losses.append(handout.pipes.finish())
   if not losses.is_empty() { fail Failure { ..failure.several(losses), may_wait } }
-  report.exit_code()
+  report.exit_code(policy)
 }
 
 fn check_numbers(declared: Layout) {

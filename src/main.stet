@@ -3,12 +3,14 @@ import io
 import system
 import ./destination
 import ./failure { Failure, launcher_failed }
+import ./holders { Policy }
 import ./kernel { Child, Descriptors }
 import ./launch
 import ./layout { Layout }
 import ./layout_file
 import ./plan
 import ./program
+import ./supervise { Terms }
 
 // Starts a command with exactly the descriptors that you declare.
 type Action =
@@ -25,6 +27,7 @@ data RunOptions {
   json: Bool,                // write the report as JSON
   lock_wait: Duration = 0s,  // how long to wait for locks that others hold
   grace: Duration = 1s,      // how long descendants get to let go, once the command has ended
+  holders: Policy = :name,   // what to do about those that haven't let go by then
 }
 
 type Word =
@@ -40,6 +43,7 @@ data PlanOptions {
 }
 
 Action is cli.Cli
+RunOptions is cli.Cli { holders as "--holders WORD" }
 Word is cli.Cli { word as "WORD", dashes as "--" }
 PlanOptions is cli.Cli { declarations as "DECLARATION" }
 
@@ -106,7 +110,7 @@ fn run(options: RunOptions) -> u8 {
   launch.run(declared, program.find(command_line), launch.Options {
     layout_files,
     lock_wait: options.lock_wait,
-    grace: options.grace,
+    terms: Terms { grace: options.grace, holders: options.holders },
     report_path: options.report?.text(),
     is_json: options.json,
   })

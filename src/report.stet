@@ -4,10 +4,12 @@ import json { Json }
 import printf
 import unix
 import ./failure { launcher_failed }
-import ./holders { Descendant, Holder }
+import ./holders { Descendant, Holder, Policy }
 import ./kernel { Ending, Pid }
 import ./layout { Fd }
 import ./verify { Verified }
+
+const still_held: u8 = 123
 
 pub data Report {
   command: Text,
@@ -53,11 +55,27 @@ fn Usage.has_failed(self) -> Bool {
   }
 }
 
-pub fn Report.exit_code(self) -> u8 {
+// Whether it shows that nothing is still held, and leaves no doubt of that.
+pub spec fn Report.is_all_clear(self) -> Bool {
+  @was_search_complete and @hidden.is_empty() and every row in @rows {
+    row.holders.is_empty() and if row.usage is :capture(capture) { not capture.was_cut_off }
+  }
+}
+
+fn Report.may_have_holders(self) -> Bool {
+  @rows.any(row => not row.holders.is_empty() or row.was_cut_off())
+    or not @hidden.is_empty()
+    or not @was_search_complete
+}
+
+fn Row.was_cut_off(self) -> Bool { @usage is :capture(capture) and capture.was_cut_off }
+
+pub fn Report.exit_code(self, policy: Policy) -> u8 {
   claim if any row in @rows { shows_an_error(row.usage) } {
     result == 125
   } else {
     match @ending {
+      :exited(0) => result == if policy == :name or @is_all_clear() { 0 } else { 123 }
       :exited(code) => result == code
       :killed(signal) => result == 128 + signal
     }
@@ -65,6 +83,7 @@ pub fn Report.exit_code(self) -> u8 {
 
   if @rows.any(row => row.usage.has_failed()) { return launcher_failed }
   match @ending {
+    :exited(0) if policy != :name and @may_have_holders() => still_held
     :exited(code) => code
     :killed(signal) => u8(128 + signal)
   }
@@ -133,7 +152,7 @@ fn Row.lines(self) -> List<Text> {
     lines.push("    still held by {holder.name} (pid {holder.pid}) as {numbers}")
   }
 
-  if @holders.is_empty() and @usage is :capture(capture) and capture.was_cut_off {
+  if @holders.is_empty() and @was_cut_off() {
     lines.push("    still held by a process that wasn't found among the descendants")
   }
 

@@ -29,7 +29,7 @@ test "each opening has a line" {
 test "a signal is named, and gives a shell's exit code" {
   killed = Report { ..report_of([]), ending: :killed(15) }
   expect killed.text().starts_with("exactfd: job (pid 7) was killed by SIGTERM\n")
-  expect killed.exit_code() == 143
+  expect killed.exit_code(each(Policy.all)) == 143
 }
 
 test "a pipe's error gives 125, however the command ended" {
@@ -48,7 +48,7 @@ test "a pipe's error gives 125, however the command ended" {
     ending,
   }
 
-  expect report.exit_code() == 125 and report.text().ends_with(": full\n")
+  expect report.exit_code(each(Policy.all)) == 125 and report.text().ends_with(": full\n")
 }
 
 test "a name can't forge a line" {
@@ -69,4 +69,21 @@ test "it admits what the search couldn't see" {
       "exactfd: agent (pid 9) lingers, and can't be looked inside",
       "exactfd: the search for holders was cut short",
     ]
+}
+
+test "any sign of a holder turns 0 into 123 and changes no other code, unless they're only named" {
+  capture = CaptureUse { bytes_written: 1, bytes_saved: 1, was_cut_off: false, error: none }
+  saved = row(["3=capture:out"], :capture(capture))
+  clear = report_of([saved])
+  held = each(
+    report_of([Row { ..saved, holders: [Holder { pid: 9, name: "agent", descriptors: [3] }] }]),
+    report_of([Row { ..saved, usage: :capture(CaptureUse { ..capture, was_cut_off: true }) }]),
+    Report { ..clear, hidden: [Descendant { pid: 9, name: "agent" }] },
+    Report { ..clear, was_search_complete: false },
+  )
+  policy = each(Policy.all)
+  expect clear.exit_code(policy) == 0
+  expect held.exit_code(policy) == if policy == :name { 0 } else { 123 }
+  expect Report { ..held, ending: :exited(3) }.exit_code(policy) == 3
+  expect Report { ..held, ending: :killed(9) }.exit_code(policy) == 137
 }

@@ -1,12 +1,14 @@
 // Looks after the command while it runs.
 
-import io
 import ./family
-import ./holders { Findings, Search }
-import ./kernel { Ending, Events, Pid }
+import ./holders { Findings, Policy, Search }
+import ./kernel { Ending, Events, Pid, Porters }
 import ./pipes { Pipes }
 
 const search_interval = 25ms
+
+// How long the command and its descendants get, and what happens to them then.
+pub data Terms { grace: Duration, holders: Policy }
 
 pub fn until_end(command: Pid, edit pipes: Pipes) -> Ending {
   claim pipes.follow(old pipes)
@@ -57,7 +59,7 @@ fn pass_on_signals(command: Pid) {
   for caught in Events.take_signals() {
     if caught.is_from_keyboard { continue }
     Events.send_signal(command, caught.signal) catch errno {
-      io.print_error("exactfd: can't pass on signal {caught.signal}: {errno.message()}")
+      Porters.tell("exactfd: can't pass on signal {caught.signal}: {errno.message()}\n")
     }
   }
 }

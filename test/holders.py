@@ -26,6 +26,18 @@ class Holders(Case):
         ]))
         self.assertIn(state_of(pid), "RS")
 
+    def test_fail_gives_123_for_a_holder_and_signals_nobody(self):
+        for redirections, code in [("", 123), ("9<&-", 0)]:
+            result = run(f"--grace 100ms --holders fail 9=lock:{code}", leave_sleeping(redirections))
+            self.assertIn(state_of(self.pid_in("pid")), "RS")
+            self.assertEqual((result.returncode, "still held by" in result.stderr), (code, code == 123))
+            os.remove("pid")
+
+    def test_an_unknown_policy_is_refused_before_any_file_is_opened(self):
+        result = run("--holders kill --layout missing 1=write:out", "true")
+        self.assertEqual((result.returncode, os.listdir()), (125, []))
+        self.assertIn("--holders", result.stderr.splitlines()[0])
+
     def test_every_holder_is_named(self):
         result = run("--grace 0s 3=capture:status", f"{leave_sleeping()}; mv pid first; {leave_sleeping('4>&3')}")
         holders = sorted([(self.pid_in("first"), "3"), (self.pid_in("pid"), "3,4")])

@@ -5,8 +5,10 @@ import pty
 import random
 import signal
 import sys
+import termios
+import time
 import unittest
-from support import PATIENCE, Case, command_line, read, run, wait_for
+from support import PATIENCE, Case, command_line, python, read, refuse_signals, run, wait_for, write
 
 SLEEP = "ulimit -c 0; echo $$ > pid; exec sleep 60"
 PASSED_ON = [signal.SIGTERM, signal.SIGINT, signal.SIGHUP, signal.SIGQUIT, signal.SIGUSR1, signal.SIGUSR2]
@@ -32,6 +34,35 @@ class Signals(Case):
             launcher.send_signal(number)
             self.assertEqual(launcher.wait(PATIENCE), 128 + number)
             self.assertIn(f"was killed by {number.name}\n", launcher.stderr.read())
+
+    def test_one_that_cannot_be_passed_on_is_told_at_once(self):
+        launcher = self.start("", SLEEP, preexec_fn=lambda: refuse_signals(signal.SIGUSR1))
+        self.pid_in("pid")
+        launcher.send_signal(signal.SIGUSR1)
+        self.assertEqual(launcher.stderr.readline(), "exactfd: can't pass on signal 10: operation not permitted\n")
+        launcher.send_signal(signal.SIGTERM)
+        self.assertEqual(launcher.wait(PATIENCE), 128 + signal.SIGTERM)
+
+    def test_that_message_cannot_hold_up_the_report(self):
+        _, terminal = [self.enterContext(open(fd)) for fd in pty.openpty()]
+        termios.tcflow(terminal, termios.TCOOFF)
+        for block, options in [("leave_descendant('fills')", {}), ("leave_descendant('unblocks')", {}),
+                               ("leave_descendant('jams')", {}), ("", dict(stderr=terminal))]:
+            write("stay", "")
+            launcher = self.start("--grace 0s --report report 3=inherit:2",
+                                  python(f"{block}\nwrite('pid', str(os.getpid())); time.sleep(60)"),
+                                  preexec_fn=lambda: refuse_signals(signal.SIGUSR1), **options)
+            self.pid_in("pid")
+            os.remove("pid")
+            try:
+                for number in [signal.SIGUSR1, signal.SIGUSR1, signal.SIGTERM]:
+                    launcher.send_signal(number)
+                    time.sleep(0.2)
+                self.assertEqual(launcher.wait(PATIENCE), 128 + signal.SIGTERM, block)
+            finally:
+                os.remove("stay")
+            self.assertIn("was killed by SIGTERM\n", read("report"))
+            self.assertNotIn(f"held by {os.path.basename(launcher.args[0])}", read("report"))
 
     def test_ctrl_c_is_not_sent_again(self):
         # This command leaves the terminal's group, so only the launcher could send it a SIGINT.

@@ -3,6 +3,7 @@ import ctypes
 import os
 import platform
 import signal
+import struct
 import subprocess
 import sys
 import tempfile
@@ -67,6 +68,24 @@ def share_a_position(pid, first, second):
     order = ctypes.CDLL(None).syscall(kcmp, pid, pid, 0, first, second)
     assert order >= 0
     return order == 0
+
+
+def refuse_signals(*numbers):
+    """Makes this process and its descendants get EPERM when they send one of these signals."""
+    kill, pidfd_send_signal = {"x86_64": 62, "aarch64": 129}[platform.machine()], 424
+    load, jump_if_equal, answer, allow, refuse = 0x20, 0x15, 0x06, 0x7fff0000, 0x50001
+    call, second_argument = 0, 24
+    steps = [(load, 0, 0, call),
+             (jump_if_equal, 1, 0, kill),
+             (jump_if_equal, 0, len(numbers) + 1, pidfd_send_signal),
+             (load, 0, 0, second_argument),
+             *((jump_if_equal, len(numbers) - at, 0, number) for at, number in enumerate(numbers)),
+             (answer, 0, 0, allow),
+             (answer, 0, 0, refuse)]
+    code = ctypes.create_string_buffer(b"".join(struct.pack("HBBI", *step) for step in steps))
+    prctl, set_no_new_privs, set_seccomp, by_filter = ctypes.CDLL(None).prctl, 38, 22, 2
+    assert prctl(set_no_new_privs, 1, 0, 0, 0) == 0
+    assert prctl(set_seccomp, by_filter, struct.pack("HP", len(steps), ctypes.addressof(code))) == 0
 
 
 class Case(unittest.TestCase):
