@@ -51,14 +51,16 @@ pub fn Family.has_survivors(self) -> Bool {
   }
 }
 
-// The table isn't read in an instant, so a reused ID can make a circle in it.
+// The table isn't read in an instant, so a reused ID can make a circle in it, or give a process a
+// parent that's younger than itself.
 pub fn Family.members(self, table: [Status]) -> List<Status> {
   var children = table.group_by(process => process.parent)
-  var found = List<Status>(), parents: List<Int> = [@launcher]
-  while parents.pop() is some(parent) {
+  var found = List<Status>(), parents: List<(Int, u64)> = [(@launcher, 0)]
+  while parents.pop() is some((parent, start_time)) {
     for child in children.swap_remove(parent) else [] {
       if child.pid == @launcher or @strangers.has((child.pid, child.start_time)) { continue }
-      parents.push(child.pid)
+      if child.start_time < start_time { continue }
+      parents.push((child.pid, child.start_time))
       found.push(child)
     }
   }

@@ -18,3 +18,9 @@ test "an earlier child and its children are strangers, until its ID is reused" {
 test "a circle doesn't trap the search" {
   expect members_of([(10, 11), (11, 10), (30, 31), (31, 30)]) == [11]
 }
+
+test "a process isn't taken for a descendant because one has reused its parent's ID" {
+  outsider = Status { pid: 5, name: "", parent: 11, start_time: 100, is_zombie: false }
+  descendant = Status { ..outsider, pid: 11, parent: 10, start_time: 101 }
+  expect Family { launcher: 10 }.members([outsider, descendant]) == [descendant]
+}

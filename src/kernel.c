@@ -556,6 +556,19 @@ static Sharing kernel_compare(int64_t ours, int64_t pid, int64_t theirs) {
   return order == 0 ? Sharing_shared : Sharing_separate;
 }
 
+// Pins
+
+static StetOutcome kernel_pin(int64_t pid, StetOutcome ok(int64_t)) {
+  int pin = syscall(SYS_pidfd_open, pid, 0);
+  return pin < 0 ? fail_with_errno() : ok(pin);
+}
+
+static StetOutcome kernel_signal(int64_t pin, int64_t number, StetOutcome ok(void)) {
+  return syscall(SYS_pidfd_send_signal, pin, number, NULL, 0) < 0 ? fail_with_errno() : ok();
+}
+
+static void kernel_unpin(int64_t pin) { close(pin); }
+
 // Events
 
 static const int passed_on[] = {SIGHUP, SIGINT, SIGQUIT, SIGTERM, SIGUSR1, SIGUSR2};

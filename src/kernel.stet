@@ -8,6 +8,7 @@ import ./plan { Plan }
 pub data Errno { number: Int }
 
 pub const no_such_file = Errno { number: 2 }
+pub const no_such_process = Errno { number: 3 }
 const jammed = Errno { number: 35 }  // EDEADLK, which none of these calls gives by itself.
 
 pub fn Errno.message(self) -> Text {
@@ -140,6 +141,14 @@ pub type Sharing = shared | separate | unknown
 
 pub port Comparison {
   compare(ours: Fd, pid: Pid, theirs: Fd) -> Sharing
+}
+
+// A pin is a pidfd. It leads to the process that had the ID when it was made, and never to a later
+// one.
+pub port Pins {
+  pin(pid: Pid) -> Fd fails Errno
+  signal(pin: Fd, signal: Signal) fails Errno
+  unpin(pin: Fd)
 }
 
 pub data Caught { signal: Signal, is_from_keyboard: Bool }

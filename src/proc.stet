@@ -60,19 +60,16 @@ fn field(text: Str, name: Str) -> Text? {
 pub data Status { pid: Pid, name: Text, parent: Int, start_time: u64, is_zombie: Bool }
 
 // Leaves out those that end meanwhile, and those that the system hides from this user.
-pub fn processes() -> List<Status> {
-  var found = List<Status>()
-  for pid in list_pids("/proc") {
-    path: Path = "/proc/{pid}/stat"
-    bytes = io.read(path) catch e {
-      if e.reason is :denied or is_gone(pid, e) { continue }
-      fail e
-    }
+pub fn processes() -> List<Status> { list_pids("/proc").filter_map(pid => status(pid)) }
 
-    found.push(parse_status(pid, bytes.utf8_lossy()) else fail io.error(path, :invalid))
+pub fn status(pid: Pid) -> Status? {
+  path: Path = "/proc/{pid}/stat"
+  bytes = io.read(path) catch e {
+    if e.reason is :denied or is_gone(pid, e) { return none }
+    fail e
   }
 
-  found
+  parse_status(pid, bytes.utf8_lossy()) else fail io.error(path, :invalid)
 }
 
 // Whether a failure to read about a process only means that it, or its descriptor, has gone.
