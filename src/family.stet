@@ -40,15 +40,19 @@ pub fn reap_orphans(deadline: MonotonicTime) -> Bool {
 
 // Whether a descendant is still alive. If that can't be found out, it says that one is.
 pub fn Family.has_survivors(self) -> Bool {
-  porters = Porters.porters()
   {
     // Nothing is reaped during the listing, so even a descendant that keeps forking and ending
     // shows up in it, if only as a zombie.
-    reap_orphans(Clock.monotonic() + reaping_limit)
-      and @members(proc.processes()).any(process => not porters.has(process.pid))
+    reap_orphans(Clock.monotonic() + reaping_limit) and not @descendants().is_empty()
   } catch _ {
     true
   }
+}
+
+// This includes the command, and those that have ended but haven't been reaped.
+pub fn Family.descendants(self) -> List<Status> {
+  porters = Porters.porters()
+  @members(proc.processes()).filter(process => not porters.has(process.pid))
 }
 
 // The table isn't read in an instant, so a reused ID can make a circle in it, or give a process a

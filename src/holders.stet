@@ -38,7 +38,7 @@ const time_limit = 5s
 const max_passes = 4
 
 pub type Search {
-  family: Family,
+  pub readonly family: Family,
   by_number: Map<Fd, Frozen<Target>>,
   by_node: Map<Node, List<Frozen<Target>>>,
 }

@@ -10,6 +10,7 @@ import ./family { Family }
 import ./files { OpenFile }
 import ./handout { Handout }
 import ./holders { Policy, Search }
+import ./job { Job }
 import ./kernel { Child, Descriptors, Events, FileId, Streams }
 import ./layout { Fd, Layout }
 import ./layout_file { LayoutFile }
@@ -20,7 +21,7 @@ import ./program { Program }
 import ./relay
 import ./report { Report, shows_an_error }
 import ./script { Chain }
-import ./supervise { Terms }
+import ./supervise { Aftermath, Terms }
 import ./truncation { Approval, Input }
 import ./verify { Verified }
 
@@ -160,7 +161,7 @@ pub fn run(declared: Layout, command: Program, options: Options) -> u8 {
   about("can't get ready to watch the command", () => {
     handout.hand_over(child.pid())
     Events.catch_signals()
-    check_room()
+    check_room(options.terms.may_stop())
   })
 
   // These come last, so that a fault in the layout itself is the one that's reported.
@@ -231,7 +232,8 @@ fn find_other_inputs(command: Program, chain: Chain, layout_files: [LayoutFile])
   inputs
 }
 
-// Looks after the command until it has ended, and its descendants have had their grace.
+// Looks after the command and its descendants until they've had their time, and any stopping is
+// over.
 fn watch(
   command: Program,
   child: Child,
@@ -251,16 +253,15 @@ fn watch(
 
   // The report has all that the search found, and admits what it missed.
   claim if succeeds {
-    last supervise.linger returned found
-      and result.hidden == found.hidden
-      and result.was_search_complete == found.is_complete
-      and every row in result.rows { row.holders == found.holders_of(row.numbers) }
+    last supervise.see_through returned seen
+      and result.hidden == seen.findings.hidden
+      and result.was_search_complete == seen.findings.is_complete
+      and every row in result.rows { row.holders == seen.findings.holders_of(row.numbers) }
   }
 
   // The search comes before the pipes are stopped, since that may kill a holder with SIGPIPE.
-  (ending, findings) = about("can't watch the command", () => {
-    ended = supervise.until_end(child.pid(), edit handout.pipes)
-    (ended, supervise.linger(terms.grace, search, edit handout.pipes))
+  Aftermath { ending, timed_out, stopping, findings } = about("can't watch the command", () => {
+    supervise.see_through(Job.new(child.pid(), command.name), terms, search, edit handout.pipes)
   })
 
   prove handout.pipes.follow(old handout.pipes)
@@ -277,6 +278,9 @@ fn watch(
     rows,
     hidden: findings.hidden,
     was_search_complete: findings.is_complete,
+    timed_out: if terms.may_stop() { timed_out } else { none },
+    stopped: if terms.may_stop() { stopping.stopped } else { none },
+    survivors: if stopping.survivors.is_empty() { none } else { stopping.survivors },
   }
 }
 
@@ -327,9 +331,10 @@ fn check_numbers(declared: Layout) {
 }
 
 // Fails unless four more descriptors can be opened. The report needs two to read /proc, and one of
-// the runtime's threads may not have opened its two yet.
-fn check_room() {
-  pairs = [Streams.make_pipe(), Streams.make_pipe()]
+// the runtime's threads may not have opened its two yet. Stopping needs a pin as well.
+fn check_room(may_stop: Bool) {
+  var pairs: List<(Fd, Fd)> = [Streams.make_pipe(), Streams.make_pipe()]
+  if may_stop { pairs.push(Streams.make_pipe()) }
   for (read_end, write_end) in pairs {
     Streams.close(read_end)
     Streams.close(write_end)

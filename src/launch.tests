@@ -39,7 +39,7 @@ with Descriptors = FakeOverlay {}
 fn refusal(declarations: [Text], report_path: Text? = none) -> Text {
   Process.resource_limit.answer_next(:ok(1024, 1024))
   command = Program { name: "job", path: copy "job".bytes, arguments: [] }
-  terms = Terms { grace: 0s, holders: :name }
+  terms = Terms { time_limit: none, grace: 0s, holders: :name, kill_after: 0s }
   options = Options { layout_files: [], lock_wait: 0s, terms, report_path, is_json: false }
   _ = run(layout.parse(declarations), command, options) catch Failure(e) { return e.message }
   "it ran"

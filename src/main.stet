@@ -21,14 +21,18 @@ type Action =
 
 data RunOptions {
   words: List<Word>,
-  layout: List<cli.File>,    // read more declarations from this file, one on each line
-  stdio: Bool,               // inherit any of 0, 1 and 2 that isn't declared
-  report: cli.File?,         // write the report here, and not to standard error
-  json: Bool,                // write the report as JSON
-  lock_wait: Duration = 0s,  // how long to wait for locks that others hold
-  grace: Duration = 1s,      // how long descendants get to let go, once the command has ended
-  holders: Policy = :name,   // what to do about those that haven't let go by then
+  layout: List<cli.File>,     // read more declarations from this file, one on each line
+  stdio: Bool,                // inherit any of 0, 1 and 2 that isn't declared
+  report: cli.File?,          // write the report here, and not to standard error
+  json: Bool,                 // write the report as JSON
+  lock_wait: Duration = 0s,   // how long to wait for locks that others hold
+  grace: Duration = 1s,       // how long descendants get to let go, once the command has ended
+  holders: Policy = :name,    // what to do about those that haven't let go by then
+  time_limit: TimeLimit?,     // stop the command and every descendant if it runs for this long
+  kill_after: Duration = 2s,  // how long those that are stopped get between SIGTERM and SIGKILL
 }
+
+type TimeLimit = Duration where it > 0s, "has to be more than zero"
 
 type Word =
   // declarations, then --, then the command. A declaration is N=inherit, N=inherit:M, N=same:M or
@@ -110,7 +114,12 @@ fn run(options: RunOptions) -> u8 {
   launch.run(declared, program.find(command_line), launch.Options {
     layout_files,
     lock_wait: options.lock_wait,
-    terms: Terms { grace: options.grace, holders: options.holders },
+    terms: Terms {
+      time_limit: options.time_limit,
+      grace: options.grace,
+      holders: options.holders,
+      kill_after: options.kill_after,
+    },
     report_path: options.report?.text(),
     is_json: options.json,
   })

@@ -172,6 +172,18 @@ pub fn Pipes.pump(edit self, timeout: Duration?) {
   pump(edit @relays, timeout)
 }
 
+// Returns early if the last capture ends.
+pub fn Pipes.pump_until(edit self, until: MonotonicTime) {
+  claim @follow(old self)
+
+  was_capturing = @is_capturing()
+  while @is_capturing() == was_capturing {
+    left = until - Clock.monotonic()
+    if left <= 0s { return }
+    @pump(left)
+  }
+}
+
 pub fn Pipes.is_capturing(self) -> Bool {
   @by_number.any((_, pipe) => @is_unfinished_capture(pipe))
 }

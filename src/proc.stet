@@ -77,6 +77,10 @@ pub fn is_gone(pid: Pid, error: io.Error) -> Bool {
   error.reason is :missing or not (io.exists("/proc/{pid}/stat") catch _ { true })
 }
 
+pub fn is_alive(process: Status) -> Bool {
+  (live_thread(process) catch _ { none }) is not none
+}
+
 // A thread that has the process's descriptors. The first one loses them if it ends before the rest.
 pub fn live_thread(process: Status) -> Pid? {
   if not process.is_zombie { return process.pid }

@@ -5,20 +5,27 @@ import printf
 import unix
 import ./failure { launcher_failed }
 import ./holders { Descendant, Holder, Policy }
-import ./kernel { Ending, Pid }
+import ./kernel { Ending, Pid, Signal }
 import ./layout { Fd }
+import ./signalling { Stopped, Survivor }
 import ./verify { Verified }
 
 const still_held: u8 = 123
+const out_of_time: u8 = 124
 
+// A command that survived being stopped has no `ending`. `timed_out` and `stopped` are none unless
+// an option allowed stopping, and `survivors` unless there are some, so that JSON leaves them out.
 pub data Report {
   command: Text,
   pid: Pid,
-  ending: Ending,
+  ending: Ending?,
   verified: Verified,
   rows: List<Row>,
   hidden: List<Descendant> = [],
   was_search_complete: Bool = true,
+  timed_out: Bool? = none,
+  stopped: List<Stopped>? = none,
+  survivors: List<Survivor>? = none,
 }
 
 Report is Json { rows as "openings" }
@@ -73,8 +80,10 @@ fn Row.was_cut_off(self) -> Bool { @usage is :capture(capture) and capture.was_c
 pub fn Report.exit_code(self, policy: Policy) -> u8 {
   claim if any row in @rows { shows_an_error(row.usage) } {
     result == 125
+  } else if @timed_out == true or @ending is none {
+    result == 124
   } else {
-    match @ending {
+    @ending is some(ending) and match ending {
       :exited(0) => result == if policy == :name or @is_all_clear() { 0 } else { 123 }
       :exited(code) => result == code
       :killed(signal) => result == 128 + signal
@@ -82,7 +91,9 @@ pub fn Report.exit_code(self, policy: Policy) -> u8 {
   }
 
   if @rows.any(row => row.usage.has_failed()) { return launcher_failed }
-  match @ending {
+  if @timed_out == true { return out_of_time }
+  ending = @ending else return out_of_time
+  match ending {
     :exited(0) if policy != :name and @may_have_holders() => still_held
     :exited(code) => code
     :killed(signal) => u8(128 + signal)
@@ -121,6 +132,10 @@ fn Report.lines(self) -> List<Text> {
     lines.append(row.lines())
   }
 
+  if @timed_out == true { lines.push("exactfd: the time limit ran out") }
+  if @stopped is some(stopped) { lines.append(stopped.map(stopped_line)) }
+  if @survivors is some(survivors) { lines.append(survivors.map(survivor_line)) }
+
   for process in @hidden {
     lines.push("exactfd: {process.name} (pid {process.pid}) lingers, and can't be looked inside")
   }
@@ -148,7 +163,7 @@ fn Row.lines(self) -> List<Text> {
 
   var lines: List<Text> = [@headline()]
   for holder in @holders {
-    numbers = holder.descriptors.map(fd => "{fd}").join(",")
+    numbers = with_commas(holder.descriptors)
     lines.push("    still held by {holder.name} (pid {holder.pid}) as {numbers}")
   }
 
@@ -159,14 +174,29 @@ fn Row.lines(self) -> List<Text> {
   lines
 }
 
-fn describe(ending: Ending) -> Text {
+fn stopped_line(process: Stopped) -> Text {
+  line = "exactfd: sent {signal_name(process.signal)} to {process.name} (pid {process.pid})"
+  if process.held.is_empty() { line } else { "{line}, which held {with_commas(process.held)}" }
+}
+
+fn survivor_line(process: Survivor) -> Text {
+  line = "exactfd: {process.name} (pid {process.pid}) survived"
+  if process.refusal is some(reason) { "{line}, and a signal was refused: {reason}" } else { line }
+}
+
+fn with_commas(numbers: [Fd]) -> Text { numbers.map(fd => "{fd}").join(",") }
+
+fn describe(ending: Ending?) -> Text {
   match ending {
-    :exited(code) => "exited with {code}"
-    :killed(signal) => {
-      kind = unix.SignalKind.of_number(signal) else return "was killed by signal {signal}"
-      "was killed by SIG{kind.name.upper_ascii()}"
-    }
+    some(:exited(code)) => "exited with {code}"
+    some(:killed(signal)) => "was killed by {signal_name(signal)}"
+    none => "is still running"
   }
+}
+
+fn signal_name(signal: Signal) -> Text {
+  kind = unix.SignalKind.of_number(signal) else return "signal {signal}"
+  "SIG{kind.name.upper_ascii()}"
 }
 
 fn Usage.text(self) -> Text {

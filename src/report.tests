@@ -87,3 +87,25 @@ test "any sign of a holder turns 0 into 123 and changes no other code, unless th
   expect Report { ..held, ending: :exited(3) }.exit_code(policy) == 3
   expect Report { ..held, ending: :killed(9) }.exit_code(policy) == 137
 }
+
+test "the time limit gives 124, however the command ended and whatever is still held" {
+  ending = each(some(Ending.exited(0)), some(:exited(3)), some(:killed(9)), none)
+  report = Report { ..report_of([]), ending, timed_out: true, was_search_complete: false }
+  expect report.exit_code(each(Policy.all)) == 124
+}
+
+test "it says who was signalled, and who survived" {
+  expect Report {
+    ..report_of([]),
+    stopped: [
+      Stopped { pid: 8, name: "sleep", signal: 15, held: [3, 9] },
+      Stopped { pid: 9, name: "stuck", signal: 9, held: [] },
+    ],
+    survivors: [Survivor { pid: 9, name: "stuck", refusal: none }],
+  }.text().lines()[2..]
+    == [
+      "exactfd: sent SIGTERM to sleep (pid 8), which held 3,9",
+      "exactfd: sent SIGKILL to stuck (pid 9)",
+      "exactfd: stuck (pid 9) survived",
+    ]
+}

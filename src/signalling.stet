@@ -3,7 +3,7 @@
 import io
 import ./kernel { Errno, Events, Pid, Pins, Signal, no_such_process }
 import ./layout { Fd }
-import ./proc
+import ./proc { Status }
 
 const sigkill: Signal = 9
 const sigterm: Signal = 15
@@ -21,6 +21,10 @@ pub fn Identity.pid(self) -> Pid {
 
 // A process that's to be stopped. `held` has the declared numbers that it's stopped for holding.
 pub data Suspect { identity: Identity, name: Text, held: List<Fd> = [] }
+
+pub fn Suspect.new(process: Status, held: [Fd]) -> Suspect {
+  Suspect { identity: :descendant(process.pid, process.start_time), name: process.name, held }
+}
 
 pub data Stopped { pid: Pid, name: Text, signal: Signal, held: List<Fd> }
 pub data Survivor { pid: Pid, name: Text, refusal: Text? }

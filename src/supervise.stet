@@ -2,30 +2,54 @@
 
 import ./family
 import ./holders { Findings, Policy, Search }
+import ./job { Job }
 import ./kernel { Ending, Events, Pid, Porters }
 import ./pipes { Pipes }
+import ./stopping { Outcome }
 
 const search_interval = 25ms
 
 // How long the command and its descendants get, and what happens to them then.
-pub data Terms { grace: Duration, holders: Policy }
+pub data Terms { time_limit: Duration?, grace: Duration, holders: Policy, kill_after: Duration }
 
-pub fn until_end(command: Pid, edit pipes: Pipes) -> Ending {
+pub fn Terms.may_stop(self) -> Bool { @time_limit is not none }
+
+// `findings` are from after any stopping.
+pub data Aftermath { ending: Ending?, timed_out: Bool, stopping: Outcome, findings: Findings }
+
+// Call this as soon as the command has started.
+pub fn see_through(take job: Job, terms: Terms, search: Search, edit pipes: Pipes) -> Aftermath {
   claim pipes.follow(old pipes)
 
+  until_end(edit job, terms.time_limit, edit pipes)
+  timed_out = job.ending is none
+  var outcome = Outcome {}
+  if timed_out {
+    outcome = stopping.stop_everyone(edit job, search.family, terms.kill_after, edit pipes)
+  }
+
+  var findings = if timed_out { search.run() } else { linger(terms.grace, search, edit pipes) }
+  if outcome.has_lost_track { findings.is_complete = false }
+  Aftermath { ending: job.ending, timed_out, stopping: outcome, findings }
+}
+
+// Returns once the command has ended, or has been seen running after its time limit.
+fn until_end(edit job: Job, time_limit: Duration?, edit pipes: Pipes) {
+  claim pipes.follow(old pipes)
+
+  deadline = time_limit.map(limit => Clock.monotonic() + limit)
   loop {
-    pass_on_signals(command)
-    match Events.reap() {
-      :ended(pid, ending) => if pid == command { return ending }
-      :all_running => pipes.pump(none)
-      :no_children => panic("the command is a child until it's reaped")
-    }
+    pass_on_signals(job.pid)
+    timeout = deadline.map(end => end - Clock.monotonic())
+    has_caught_up = job.reap()
+    if job.ending is not none or (timeout is some(left) and left <= 0s) { return }
+    if has_caught_up { pipes.pump(timeout) }
   }
 }
 
 // Gives whatever the command left behind until `grace` is over to let go, and returns who hasn't.
 // A signal ends the grace at once.
-pub fn linger(grace: Duration, search: Search, edit pipes: Pipes) -> Findings {
+fn linger(grace: Duration, search: Search, edit pipes: Pipes) -> Findings {
   claim before Events.wait(_, timeout) { timeout is not none }
   claim pipes.follow(old pipes)
 
@@ -38,19 +62,7 @@ pub fn linger(grace: Duration, search: Search, edit pipes: Pipes) -> Findings {
       if is_over or findings.is_clear() or Clock.monotonic() >= deadline { return findings }
     }
 
-    pump_until(min(deadline, Clock.monotonic() + search_interval), edit pipes)
-  }
-}
-
-// Returns early if the last capture ends.
-fn pump_until(until: MonotonicTime, edit pipes: Pipes) {
-  claim pipes.follow(old pipes)
-
-  was_capturing = pipes.is_capturing()
-  while pipes.is_capturing() == was_capturing {
-    left = until - Clock.monotonic()
-    if left <= 0s { return }
-    pipes.pump(left)
+    pipes.pump_until(min(deadline, Clock.monotonic() + search_interval))
   }
 }
 

@@ -2,6 +2,7 @@
 import ctypes
 import os
 import platform
+import re
 import signal
 import struct
 import subprocess
@@ -38,6 +39,11 @@ def rows(report):
     return [line[2:] for line in report.splitlines() if line.startswith("  ")]
 
 
+def stops(report):
+    """The report's lines about signals that were sent, sorted and without their process IDs."""
+    return sorted(map("".join, re.findall(r"^exactfd: sent (.*) \(pid \d+\)(.*)", report, re.M)))
+
+
 def wait_for(condition):
     deadline = time.monotonic() + PATIENCE
     while not (result := condition()):
@@ -61,6 +67,10 @@ def write_program(name, text):
 
 def state_of(pid):
     return read(f"/proc/{pid}/stat").rpartition(")")[2].split()[0]
+
+
+def is_running(pid):
+    return os.path.exists(f"/proc/{pid}") and state_of(pid) != "Z"
 
 
 def share_a_position(pid, first, second):

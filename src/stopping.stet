@@ -1,0 +1,95 @@
+// Decides whom to stop, and paces their signals.
+
+import ./family { Family }
+import ./job { Job }
+import ./kernel { Errno, Events }
+import ./pipes { Pipes }
+import ./proc
+import ./signalling { Ledger, Stopped, Survivor, Suspect }
+
+const look_interval = 25ms
+const killing_limit = 5s
+
+// `has_lost_track` is true if some may remain, though none could be named.
+pub data Outcome {
+  stopped: List<Stopped> = [],
+  survivors: List<Survivor> = [],
+  has_lost_track: Bool = false,
+}
+
+// It's only clear if it's sure that none remains. The oldest suspect is first, so that a shell has
+// its signal before it can see its child end and go on to its next line.
+data Sighting { suspects: List<Suspect>, is_clear: Bool }
+
+pub fn stop_everyone(
+  edit job: Job,
+  family: Family,
+  kill_after: Duration,
+  edit pipes: Pipes,
+) -> Outcome {
+  claim pipes.follow(old pipes)
+
+  first = sight_everyone(edit job, family)
+  stop(first, kill_after, edit pipes, () => sight_everyone(edit job, family))
+}
+
+// The command is a suspect even if /proc doesn't show it.
+fn sight_everyone(edit job: Job, family: Family) -> Sighting {
+  _ = job.reap()
+  is_running = job.ending is none
+  var suspects = List<Suspect>()
+  if is_running {
+    suspects.push(Suspect { identity: :command(job.pid), name: job.name })
+  }
+
+  listed = family.descendants() catch _ { return Sighting { suspects, is_clear: false } }
+  for process in listed.sorted_by(each => each.start_time) {
+    if is_running and process.pid == job.pid {
+      suspects[0].name = process.name
+    } else if proc.is_alive(process) {
+      suspects.push(Suspect.new(process, held: []))
+    }
+  }
+
+  // One that has only just ended may have left a child that the listing missed.
+  Sighting { suspects, is_clear: listed.is_empty() and not is_running }
+}
+
+fn stop(
+  take first: Sighting,
+  kill_after: Duration,
+  edit pipes: Pipes,
+  look: fn() -> Sighting fails Errno,
+) -> Outcome {
+  _ = Events.take_signals()  // Only one that comes during the wait cuts it short.
+  var ledger = Ledger.new(), sighting = first
+  terminate(sighting.suspects, edit ledger)
+
+  kill_at = Clock.monotonic() + kill_after
+  var is_waiting = kill_after > 0s
+  while is_waiting and not sighting.is_clear {
+    pipes.pump_until(min(kill_at, Clock.monotonic() + look_interval))
+    is_waiting = Clock.monotonic() < kill_at and Events.take_signals().is_empty()
+    sighting = look()
+    terminate(sighting.suspects, edit ledger)
+  }
+
+  give_up_at = Clock.monotonic() + killing_limit
+  while not sighting.is_clear and Clock.monotonic() < give_up_at {
+    for suspect in sighting.suspects { ledger.signal(suspect, kills: true) }
+    pipes.pump_until(min(give_up_at, Clock.monotonic() + look_interval))
+    sighting = look()
+  }
+
+  Outcome {
+    stopped: ledger.stopped(),
+    survivors: sighting.suspects.map(suspect => ledger.as_survivor(suspect)),
+    has_lost_track: sighting.suspects.is_empty() and not sighting.is_clear,
+  }
+}
+
+// A newcomer may be cleaning up for one that has had SIGTERM, so it's left until those have gone.
+fn terminate(suspects: [Suspect], edit ledger: Ledger) {
+  if suspects.any(suspect => ledger.has_signalled(suspect)) { return }
+  for suspect in suspects { ledger.signal(suspect, kills: false) }
+}
