@@ -5,6 +5,7 @@ import ./family { Family }
 import ./kernel { Comparison, Pid, Porters }
 import ./layout { Fd, Opening }
 import ./proc { Entry, Node, Status }
+import ./signalling { Suspect }
 
 // An opening to look for. A pipe or a socket is known by its inode, even if it was opened again
 // through /dev/fd. Anything else is compared with `own_copy`, since others may open the same file.
@@ -14,11 +15,12 @@ pub data Descendant { pid: Pid, name: Text }
 pub data Holder { pid: Pid, name: Text, descriptors: List<Fd> }
 
 // `holders` is kept by the openings' first numbers. `hidden` has the descendants that this user may
-// not look inside.
+// not look inside. `suspects` has each holder once.
 pub data Findings {
   holders: Map<Fd, List<Holder>> = Map(),
   hidden: List<Descendant> = [],
   is_complete: Bool = true,
+  suspects: List<Suspect> = [],
 }
 
 pub fn Findings.is_clear(self) -> Bool {
@@ -31,7 +33,7 @@ pub spec fn Findings.holders_of(self, numbers: [Fd]) -> List<Holder> {
 }
 
 // What's done about those that remain when the grace ends.
-pub type Policy = name | fail
+pub type Policy = name | fail | stop
 
 // Descendants can multiply faster than they're searched, so these bound a search.
 const time_limit = 5s
@@ -107,6 +109,11 @@ fn Search.inspect(self, process: Status, deadline: MonotonicTime, edit findings:
   for first, descriptors in held {
     holder = Holder { pid: process.pid, name: process.name, descriptors }
     findings.holders.get_or_insert(first, []).push(holder)
+  }
+
+  numbers = held.keys().flat_map(first => @by_number[first].opening.numbers)
+  if not numbers.is_empty() {
+    findings.suspects.push(Suspect.new(process, numbers.sorted()))
   }
 }
 

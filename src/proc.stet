@@ -13,6 +13,7 @@ pub data Entry { node: Node, can_read: Bool, can_write: Bool, closes_on_exec: Bo
 
 const access_mask = 0o3
 const close_on_exec_flag = 0o2000000
+const exiting_flag = 4  // PF_EXITING
 
 pub fn own_entry(fd: Fd) -> Entry { read_entry("/proc/self/fdinfo/{fd}") }
 
@@ -57,7 +58,14 @@ fn field(text: Str, name: Str) -> Text? {
 }
 
 // A process, as /proc/PID/stat describes it. Its ID may be reused, but not with its `start_time`.
-pub data Status { pid: Pid, name: Text, parent: Int, start_time: u64, is_zombie: Bool }
+pub data Status {
+  pid: Pid,
+  name: Text,
+  parent: Int,
+  start_time: u64,
+  is_zombie: Bool,
+  is_exiting: Bool = false,
+}
 
 // Leaves out those that end meanwhile, and those that the system hides from this user.
 pub fn processes() -> List<Status> { list_pids("/proc").filter_map(pid => status(pid)) }
@@ -81,6 +89,17 @@ pub fn is_alive(process: Status) -> Bool {
   (live_thread(process) catch _ { none }) is not none
 }
 
+// Part-way through exiting, a process shows no descriptors, but may not have closed them yet.
+pub fn is_closing_down(process: Status) -> Bool {
+  if not process.is_zombie { return process.is_exiting }
+  {
+    thread = live_thread(process) else return false
+    status(thread)?.is_exiting else true
+  } catch e {
+    not is_gone(process.pid, e)
+  }
+}
+
 // A thread that has the process's descriptors. The first one loses them if it ends before the rest.
 pub fn live_thread(process: Status) -> Pid? {
   if not process.is_zombie { return process.pid }
@@ -101,5 +120,6 @@ fn parse_status(pid: Pid, text: Str) -> Status? {
     parent: try (try fields.get(1)).to_int(),
     start_time: try (try fields.get(19)).to_u64(),
     is_zombie: (try fields.first()) is "Z" | "X",
+    is_exiting: ((try (try fields.get(6)).to_u64()) & exiting_flag) != 0,
   }
 }

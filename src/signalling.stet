@@ -19,6 +19,14 @@ pub fn Identity.pid(self) -> Pid {
   }
 }
 
+// The command is older than any of its descendants.
+pub fn Identity.birth_order(self) -> u64 {
+  match self {
+    :command(_) => 0
+    :descendant(_, start_time) => start_time
+  }
+}
+
 // A process that's to be stopped. `held` has the declared numbers that it's stopped for holding.
 pub data Suspect { identity: Identity, name: Text, held: List<Fd> = [] }
 

@@ -1,6 +1,7 @@
 // Decides whom to stop, and paces their signals.
 
-import ./family { Family }
+import ./family { Family, reap_orphans }
+import ./holders { Findings, Search }
 import ./job { Job }
 import ./kernel { Errno, Events }
 import ./pipes { Pipes }
@@ -17,8 +18,7 @@ pub data Outcome {
   has_lost_track: Bool = false,
 }
 
-// It's only clear if it's sure that none remains. The oldest suspect is first, so that a shell has
-// its signal before it can see its child end and go on to its next line.
+// It's only clear if it's sure that none remains.
 data Sighting { suspects: List<Suspect>, is_clear: Bool }
 
 pub fn stop_everyone(
@@ -43,7 +43,7 @@ fn sight_everyone(edit job: Job, family: Family) -> Sighting {
   }
 
   listed = family.descendants() catch _ { return Sighting { suspects, is_clear: false } }
-  for process in listed.sorted_by(each => each.start_time) {
+  for process in listed {
     if is_running and process.pid == job.pid {
       suspects[0].name = process.name
     } else if proc.is_alive(process) {
@@ -53,6 +53,36 @@ fn sight_everyone(edit job: Job, family: Family) -> Sighting {
 
   // One that has only just ended may have left a child that the listing missed.
   Sighting { suspects, is_clear: listed.is_empty() and not is_running }
+}
+
+// `findings` are those of the latest search, both before and after.
+pub fn stop_holders(
+  edit findings: Findings,
+  search: Search,
+  kill_after: Duration,
+  edit pipes: Pipes,
+) -> Outcome {
+  claim pipes.follow(old pipes)
+
+  first = sight_holders(findings, search.family)
+  stop(first, kill_after, edit pipes, () => {
+    _ = reap_orphans(Clock.monotonic() + look_interval)
+    findings = search.run()
+    sight_holders(findings, search.family)
+  })
+}
+
+fn sight_holders(findings: Findings, family: Family) -> Sighting {
+  is_clear = findings.suspects.is_empty() and findings.is_complete and has_settled(findings, family)
+  Sighting { suspects: findings.suspects, is_clear }
+}
+
+// One that was exiting during the search may still have a capture or a lock open, or may have been
+// taken for hidden.
+fn has_settled(findings: Findings, family: Family) -> Bool {
+  listed = family.descendants() catch _ { return false }
+  alive = Set.of(listed.filter(proc.is_alive).map(process => process.pid))
+  not listed.any(proc.is_closing_down) and findings.hidden.all(process => alive.has(process.pid))
 }
 
 fn stop(
@@ -76,7 +106,7 @@ fn stop(
 
   give_up_at = Clock.monotonic() + killing_limit
   while not sighting.is_clear and Clock.monotonic() < give_up_at {
-    for suspect in sighting.suspects { ledger.signal(suspect, kills: true) }
+    signal_all(sighting.suspects, edit ledger, kills: true)
     pipes.pump_until(min(give_up_at, Clock.monotonic() + look_interval))
     sighting = look()
   }
@@ -91,5 +121,13 @@ fn stop(
 // A newcomer may be cleaning up for one that has had SIGTERM, so it's left until those have gone.
 fn terminate(suspects: [Suspect], edit ledger: Ledger) {
   if suspects.any(suspect => ledger.has_signalled(suspect)) { return }
-  for suspect in suspects { ledger.signal(suspect, kills: false) }
+  signal_all(suspects, edit ledger, kills: false)
+}
+
+// The oldest is first, so that a shell has its signal before it can see its child end and go on to
+// its next line.
+fn signal_all(suspects: [Suspect], edit ledger: Ledger, kills: Bool) {
+  for suspect in suspects.sorted_by(each => each.identity.birth_order()) {
+    ledger.signal(suspect, kills)
+  }
 }

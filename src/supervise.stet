@@ -12,7 +12,7 @@ const search_interval = 25ms
 // How long the command and its descendants get, and what happens to them then.
 pub data Terms { time_limit: Duration?, grace: Duration, holders: Policy, kill_after: Duration }
 
-pub fn Terms.may_stop(self) -> Bool { @time_limit is not none }
+pub fn Terms.may_stop(self) -> Bool { @time_limit is not none or @holders == :stop }
 
 // `findings` are from after any stopping.
 pub data Aftermath { ending: Ending?, timed_out: Bool, stopping: Outcome, findings: Findings }
@@ -23,12 +23,17 @@ pub fn see_through(take job: Job, terms: Terms, search: Search, edit pipes: Pipe
 
   until_end(edit job, terms.time_limit, edit pipes)
   timed_out = job.ending is none
-  var outcome = Outcome {}
+  var outcome = Outcome {}, findings = Findings {}
   if timed_out {
     outcome = stopping.stop_everyone(edit job, search.family, terms.kill_after, edit pipes)
+    findings = search.run()
+  } else {
+    findings = linger(terms.grace, search, edit pipes)
+    if terms.holders == :stop {
+      outcome = stopping.stop_holders(edit findings, search, terms.kill_after, edit pipes)
+    }
   }
 
-  var findings = if timed_out { search.run() } else { linger(terms.grace, search, edit pipes) }
   if outcome.has_lost_track { findings.is_complete = false }
   Aftermath { ending: job.ending, timed_out, stopping: outcome, findings }
 }

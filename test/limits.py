@@ -6,11 +6,10 @@ import signal
 import subprocess
 import time
 import unittest
-from support import (PATIENCE, Case, command_line, is_running, python, read, refuse_signals, rows, run, state_of,
-                     stops, wait_for, write)
+from support import (IDLE, PATIENCE, Case, command_line, is_running, python, read, refuse_signals, rows, run,
+                     state_of, stops, wait_for, write)
 
 TIMED_OUT = "exactfd: the time limit ran out"
-IDLE = "mkfifo idle; exec 8<>idle; while :; do read -t 0.05 -u 8; ((SECONDS < 60)) || exit; done"  # It forks nothing.
 
 
 class Limits(Case):

@@ -15,6 +15,7 @@ from pathlib import Path
 PROGRAM = os.environ["PROGRAM"]
 HERE = os.path.dirname(os.path.abspath(__file__))
 PATIENCE = 30  # Seconds after which something that should be quick has hung.
+IDLE = "exec 8<> <(:); while ((SECONDS < 60)); do read -t 0.05 -u 8; done"  # bash waits, with no child.
 
 
 def command_line(layout, command):
