@@ -163,6 +163,7 @@ static size_t porter_count;
 static Slot *slots;  // It has one for each number below slot_count.
 static int slot_count;
 static pid_t command_pid;
+static bool is_in_a_hurry;
 static pid_t messenger;  // This is the porter that's writing a message, or 0.
 
 static ssize_t perform(Errand errand, int fd, void *data, size_t size) {
@@ -311,6 +312,10 @@ static Desk *ask_porter(Errand errand, int fd, const void *data, size_t size) {
   return desk;
 }
 
+static bool may_stall(Slot *slot) {
+  return slot->role != Role_end || is_in_a_hurry || !has_ended(command_pid);
+}
+
 // Stands in for `perform`, as kernel.stet says of Porters.entrust.
 static ssize_t run_errand(Errand errand, int fd, void *data, size_t size) {
   if (fd >= slot_count || !slots[fd].is_entrusted) return perform(errand, fd, data, size);
@@ -322,7 +327,7 @@ static ssize_t run_errand(Errand errand, int fd, void *data, size_t size) {
 
   int error = wait_for_answer(asked, 1);
   if (error != 0 && asked == desk) relieve_porter();
-  if (error == EDEADLK && moves_bytes && (slot->role != Role_end || !has_ended(command_pid))) {
+  if (error == EDEADLK && moves_bytes && may_stall(slot)) {
     slot->stalled = asked;
     errno = EAGAIN;
     return -1;
@@ -366,6 +371,8 @@ static StetOutcome kernel_entrust(ChargeList charges, IntOrNone command, StetOut
   if (desk) kill_porter(&desk);  // It has no copies of the new charges.
   return hire_porter() ? ok() : fail_with_errno();
 }
+
+static void kernel_set_hurry(bool hurries) { is_in_a_hurry = hurries; }
 
 static void kernel_abandon(int64_t fd) {
   if (is_stalled(fd)) kill_porter(&slots[fd].stalled);

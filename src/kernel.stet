@@ -111,6 +111,10 @@ pub port Porters {
   entrust(charges: [Charge], command: Pid?) fails Errno
     require not charges.is_empty()
 
+  // While the launcher is in a hurry, a read or a write says "not yet" even if the command has
+  // ended.
+  set_hurry(is_in_a_hurry: Bool)
+
   // Gives up on a read or a write that said "not yet", so that it needn't be repeated.
   abandon(fd: Fd)
 

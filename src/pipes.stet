@@ -11,8 +11,8 @@ import ./report { CaptureUse, FeedUse, Usage }
 // `relay` is a place in `Pipes.relays`.
 data Pipe { opening: Opening, is_feed: Bool, command_end: Fd, own_end: Fd, relay: Size }
 
-// The pipes are kept by their openings' first numbers.
-pub type Pipes { by_number: Map<Fd, Pipe> = Map(), relays: List<Relay> = [] }
+// The pipes are kept by their openings' first numbers. `next_turn` is a place in `relays`.
+pub type Pipes { by_number: Map<Fd, Pipe> = Map(), relays: List<Relay> = [], next_turn: Size = 0 }
   claim every _, pipe in @by_number { pipe.relay < @relays.size }
   // Each relay is that of exactly one pipe.
   claim every place in 0..@relays.size {
@@ -169,7 +169,7 @@ pub fn Pipes.hand_over(self, opened: [OpenFile], command: Pid) {
 pub fn Pipes.pump(edit self, timeout: Duration?) {
   claim @follow(old self)
 
-  pump(edit @relays, timeout)
+  @next_turn = pump(edit @relays, timeout, first: @next_turn)
 }
 
 // Returns early if the last capture ends.
@@ -267,7 +267,7 @@ pub fn Pipes.finish(edit self) -> List<Text> {
       any each in relays { each.error is not none }
     }
 
-    about("can't wait for a capture's reader", () => pump(edit relays, none))
+    _ = about("can't wait for a capture's reader", () => pump(edit relays, none))
   }
 
   var losses = List<Text>()

@@ -3,6 +3,9 @@
 import ./kernel { Errno, Events, Streams, Watch }
 import ./layout { Fd }
 
+// Each relay may wait a tenth of a second for a jam, and the caller has deadlines to keep.
+const round_limit = 50ms
+
 // Whether there may be more to read. A relay that's `cut_off` was stopped before the end.
 pub type Supply = open | ended | cut_off
 
@@ -147,6 +150,7 @@ fn Relay.deliver(edit self) {
     if size == 0 { return }
     @held.remove_range(0, size)
     @delivered += size
+    if @supply == :open { return }  // Each write to a slow reader may take a tenth of a second.
   }
 
   if @supply != :open {
@@ -169,8 +173,9 @@ fn Relay.give_up(edit self, errno: Errno) {
   @is_finished = true
 }
 
-// Waits as `Events.wait` does, and advances the relays that are ready.
-pub fn pump(edit relays: [Relay], timeout: Duration?) {
+// Waits as `Events.wait` does, and advances the relays that are ready, from the place `first` on.
+// Returns where the next call should begin, if this one reached `round_limit`, and otherwise 0.
+pub fn pump(edit relays: [Relay], timeout: Duration?, first: Size = 0) -> Size {
   claim every at, relay in relays { relay.follows((old relays)[at]) }
   claim if has_a_call_failed() {
     any relay in relays { relay.error is not none }
@@ -184,7 +189,14 @@ pub fn pump(edit relays: [Relay], timeout: Duration?) {
     }
   }
 
-  for at, is_ready in Events.wait(watches, timeout) {
-    if is_ready { relays[places[at]].advance() }
+  ready = Events.wait(watches, timeout)
+  deadline = Clock.monotonic() + round_limit
+  for at, is_ready in ready {
+    place = places[at]
+    if not is_ready or place < first { continue }
+    relays[place].advance()
+    if Clock.monotonic() >= deadline { return place + 1 }
   }
+
+  0
 }

@@ -1,3 +1,4 @@
+import clock { FakeClock }
 import ./kernel { Chunk }
 
 // Descriptor 3 gives `chunks`, where an empty one is a pause, and then ends unless `is_endless`.
@@ -80,4 +81,14 @@ test "a full disk is reported, and the pipe is closed so that its writer finds o
   relay.run_to_end()
   expect relay.error == Errno { number: 28 } and relay.taken == 3 and relay.delivered == 2
   expect Streams.closed == [3, 4]
+}
+
+test "relays take turns when there's only time for one" with Clock = FakeClock { step: 100 } {
+  Streams.is_endless = true
+  var relays = [Relay.new(3, 4), Relay.new(5, 6), Relay.new(7, 8)], first: Size = 0
+  for expected in [[1, 0, 0], [1, 1, 0], [1, 1, 1], [1, 1, 1], [2, 1, 1]] {
+    Events.wait.answer_next([true, true, true])
+    first = pump(edit relays, none, first)
+    expect relays.map(relay => relay.delivered) == expected
+  }
 }

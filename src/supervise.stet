@@ -21,10 +21,13 @@ pub data Aftermath { ending: Ending?, timed_out: Bool, stopping: Outcome, findin
 pub fn see_through(take job: Job, terms: Terms, search: Search, edit pipes: Pipes) -> Aftermath {
   claim pipes.follow(old pipes)
 
+  // Stopping can't wait for a jam, and is likely to end it.
+  Porters.set_hurry(terms.holders == :stop)
   until_end(edit job, terms.time_limit, edit pipes)
   timed_out = job.ending is none
   var outcome = Outcome {}, findings = Findings {}
   if timed_out {
+    Porters.set_hurry(true)
     outcome = stopping.stop_everyone(edit job, search.family, terms.kill_after, edit pipes)
     findings = search.run()
   } else {
@@ -34,6 +37,7 @@ pub fn see_through(take job: Job, terms: Terms, search: Search, edit pipes: Pipe
     }
   }
 
+  Porters.set_hurry(false)
   if outcome.has_lost_track { findings.is_complete = false }
   Aftermath { ending: job.ending, timed_out, stopping: outcome, findings }
 }

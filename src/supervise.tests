@@ -44,7 +44,7 @@ EndlessPipe is Streams {
 EndlessPipe is Porters {
   fn porters(self) -> List<Pid> { [] }
 
-  forward entrust, abandon, tell, dismiss
+  forward entrust, set_hurry, abandon, tell, dismiss
 }
 
 // Time passes each time that it's read.

@@ -15,10 +15,27 @@ def jam(path, make_work=lambda: None):
 
     The launcher is stopped meanwhile, so that it comes to `make_work`'s bytes with the jam in place.
     """
-    launcher = os.getppid()
-    os.kill(launcher, signal.SIGSTOP)
-    wait_for(lambda: state_of(launcher) == "T")
+    suspend_launcher()
     make_work()
+    pid = start_jammer(path)
+    os.kill(os.getppid(), signal.SIGCONT)
+    return pid
+
+
+def jam_all(fds):
+    """Puts a byte in each pipe and jams it, and leaves the launcher suspended."""
+    suspend_launcher()
+    for fd in fds:
+        os.write(fd, b"x")
+        start_jammer(f"/dev/fd/{fd}")
+
+
+def suspend_launcher():
+    os.kill(os.getppid(), signal.SIGSTOP)
+    wait_for(lambda: state_of(os.getppid()) == "T")
+
+
+def start_jammer(path):
     near, far = socket.socketpair()
     if not (pid := os.fork()):
         signal.alarm(100)
@@ -27,7 +44,6 @@ def jam(path, make_work=lambda: None):
         os.splice(near.fileno(), pipe, 1)
     far.recv(1)
     wait_for(lambda: state_of(pid) == "S")
-    os.kill(launcher, signal.SIGCONT)
     return pid
 
 

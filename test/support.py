@@ -71,7 +71,10 @@ def state_of(pid):
 
 
 def is_running(pid):
-    return os.path.exists(f"/proc/{pid}") and state_of(pid) != "Z"
+    try:
+        return state_of(pid) not in "ZX"
+    except (FileNotFoundError, ProcessLookupError):
+        return False
 
 
 def share_a_position(pid, first, second):
