@@ -11,6 +11,9 @@ import ./signalling { Ledger, Stopped, Survivor, Suspect }
 const look_interval = 25ms
 const killing_limit = 5s
 
+// One that keeps forking and ending is only caught by looking often.
+const killing_interval = 1ms
+
 // `has_lost_track` is true if some may remain, though none could be named.
 pub data Outcome {
   stopped: List<Stopped> = [],
@@ -107,7 +110,7 @@ fn stop(
   give_up_at = Clock.monotonic() + killing_limit
   while not sighting.is_clear and Clock.monotonic() < give_up_at {
     signal_all(sighting.suspects, edit ledger, kills: true)
-    pipes.pump_until(min(give_up_at, Clock.monotonic() + look_interval))
+    pipes.pump_until(Clock.monotonic() + killing_interval)
     sighting = look()
   }
 

@@ -4,7 +4,7 @@ import unix
 import ./files { OpenFile }
 import ./holders { Descendant, Holder, Target }
 import ./kernel {
-  Caught, Chunk, Comparison, Errno, Facts, FileId, Porters, Reaped, Sharing, Streams, Watch,
+  Caught, Chunk, Comparison, Errno, Facts, FileId, Porters, Reaped, Sharing, Signal, Streams, Watch,
 }
 import ./layout { Fd }
 import ./proc
@@ -17,6 +17,7 @@ type FakeEvents { habit: Habit = :idle }
 FakeEvents is Events {
   fn adopt_orphans(self) fails Errno {}
   fn take_signals(self) -> List<Caught> { [] }
+  fn send_signal(self, _pid: Pid, _signal: Signal) fails Errno {}
 
   fn reap(self) -> Reaped fails Errno {
     if @habit == :orphaning { :ended(99, :exited(0)) } else { :all_running }
@@ -26,7 +27,7 @@ FakeEvents is Events {
     watches.map(_ => @habit == :flooding)
   }
 
-  forward catch_signals, restore_signals, send_signal
+  forward catch_signals, restore_signals
 }
 
 // A pipe that always has more to read.
@@ -43,8 +44,9 @@ EndlessPipe is Streams {
 
 EndlessPipe is Porters {
   fn porters(self) -> List<Pid> { [] }
+  fn set_hurry(self, _is_in_a_hurry: Bool) {}
 
-  forward entrust, set_hurry, abandon, tell, dismiss
+  forward entrust, abandon, tell, dismiss
 }
 
 // Time passes each time that it's read.
@@ -127,4 +129,28 @@ test "a file's holder is named unless the kernel says that its opening is anothe
   put_holder(11, [7])
   Comparison.compare.answer_next(sharing)
   expect linger_for(0s, own_copy: 4).0.holders.has(3) == (sharing != :separate)
+}
+
+// The command is process 11, and never ends. Also returns how long it was looked after.
+fn overrun(kill_after: Duration) -> (Aftermath, Duration) {
+  Process.pid.answer_next(10)
+  Events.reap.answer_next(:no_children)
+  search = Search.new(family.begin(), [])
+  terms = Terms { time_limit: 1s, grace: 1h, holders: :stop, kill_after }
+  var no_pipes = pipes.open_all([])
+
+  start = Clock.monotonic()
+  aftermath = see_through(Job.new(11, "job"), terms, search, edit no_pipes)
+  (aftermath, Clock.monotonic() - start)
+}
+
+test "a command that /proc doesn't show is signalled, and given up after 5 s of SIGKILL" {
+  Events.habit = each(Habit.all)
+  if each(true, false) { Fs.folders["/proc"] = true }
+  kill_after = each(0s, 3s)
+  (aftermath, delay) = overrun(kill_after)
+  expect 6s + kill_after <= delay <= 7s + kill_after
+  signals = Events.send_signal.calls.map(call => call.args.signal)
+  expect signals[..3] == [15, 18, 9] and signals[3..].all(signal => signal == 9)
+  expect aftermath.ending is none and aftermath.stopping.survivors.map(each => each.pid) == [11]
 }

@@ -6,7 +6,7 @@ import os
 import resource
 import sys
 import unittest
-from support import Case, read, run, write
+from support import Case, read, run, stops, write
 
 LIMIT = min(resource.getrlimit(resource.RLIMIT_NOFILE)[1], 20_000)
 ROOM = LIMIT - 100
@@ -75,6 +75,20 @@ class Large(Case):
                 self.assertEqual(result.returncode, 0, (first, second, result.stderr))
                 self.assertRegex(result.stderr, rf"size 0 -> 4\n    still held by \w+ \(pid {pid}\) as 1\n")
                 self.assertNotIn("cut short", result.stderr)
+
+    def test_near_the_limit_a_run_is_refused_or_its_holder_is_stopped(self):
+        outcomes = set()
+        for count in range(40, 64):
+            layout = ["--grace=0s", "--holders=stop", *(f"{fd}=read:/dev/null" for fd in range(4, count))]
+            result = run(layout, ["sh", "-c", "sleep 100 &"],
+                         preexec_fn=lambda: resource.setrlimit(resource.RLIMIT_NOFILE, (64, 64)))
+            outcomes.add((result.returncode, "exited with 0" in result.stderr, len(stops(result.stderr))))
+        self.assertEqual(outcomes, {(0, True, 1), (125, False, 0)})
+
+    def test_more_holders_are_stopped_than_files_can_be_opened(self):
+        result = run("--holders stop --grace 0s 3=capture:out", "for n in {1..500}; do sleep 100 & done",
+                     preexec_fn=lambda: resource.setrlimit(resource.RLIMIT_NOFILE, (64, 64)))
+        self.assertEqual((result.returncode, len(stops(result.stderr))), (0, 500))
 
     def test_many_pipes(self):
         fds = range(3, ROOM // 3)
