@@ -254,18 +254,18 @@ fn watch(
   // The report has all that the search found, and admits what it missed.
   claim if succeeds {
     last supervise.see_through returned seen
-      and result.hidden == seen.findings.hidden
-      and result.was_search_complete == seen.findings.is_complete
-      and every row in result.rows { row.holders == seen.findings.holders_of(row.numbers) }
+      and result.hidden == seen.outcome.findings.hidden
+      and result.was_search_complete == seen.outcome.findings.is_complete
+      and every row in result.rows { row.holders == seen.outcome.findings.holders_of(row.numbers) }
   }
 
   // The search comes before the pipes are stopped, since that may kill a holder with SIGPIPE.
-  Aftermath { ending, timed_out, stopping, findings } = about("can't watch the command", () => {
+  Aftermath { ending, timed_out, outcome } = about("can't watch the command", () => {
     supervise.see_through(Job.new(child.pid(), command.name), terms, search, edit handout.pipes)
   })
 
   prove handout.pipes.follow(old handout.pipes)
-  rows = handout.stop(findings)
+  rows = handout.stop(outcome.findings)
   prove handout.pipes.follow(old handout.pipes)
   Events.restore_signals()
   if child.exec_error() is some(errno) { fail command.exec_failure(errno) }
@@ -276,11 +276,11 @@ fn watch(
     ending,
     verified,
     rows,
-    hidden: findings.hidden,
-    was_search_complete: findings.is_complete,
+    hidden: outcome.findings.hidden,
+    was_search_complete: outcome.findings.is_complete,
     timed_out: if terms.may_stop() { timed_out } else { none },
-    stopped: if terms.may_stop() { stopping.stopped } else { none },
-    survivors: if stopping.survivors.is_empty() { none } else { stopping.survivors },
+    stopped: if terms.may_stop() { outcome.stopped } else { none },
+    survivors: if outcome.survivors.is_empty() { none } else { outcome.survivors },
   }
 }
 

@@ -1,9 +1,9 @@
 // Decides whom to stop, and paces their signals.
 
-import ./family { Family, reap_orphans }
+import ./family { Family }
 import ./holders { Findings, Search }
 import ./job { Job }
-import ./kernel { Errno, Events }
+import ./kernel { Events }
 import ./pipes { Pipes }
 import ./proc
 import ./signalling { Ledger, Stopped, Survivor, Suspect }
@@ -14,31 +14,99 @@ const killing_limit = 5s
 // One that keeps forking and ending is only caught by looking often.
 const killing_interval = 1ms
 
-// `has_lost_track` is true if some may remain, though none could be named.
-pub data Outcome {
-  stopped: List<Stopped> = [],
-  survivors: List<Survivor> = [],
-  has_lost_track: Bool = false,
-}
+// `findings` are from a search after the last signal.
+pub data Outcome { findings: Findings, stopped: List<Stopped> = [], survivors: List<Survivor> = [] }
 
-// It's only clear if it's sure that none remains.
-data Sighting { suspects: List<Suspect>, is_clear: Bool }
+type Quarry = everyone | holders
+
+// It's only clear if it's sure that none remains. It has `findings` if it was made by a search.
+data Sighting { suspects: List<Suspect>, is_clear: Bool, findings: Findings? = none }
 
 pub fn stop_everyone(
   edit job: Job,
-  family: Family,
+  search: Search,
+  kill_after: Duration,
+  edit pipes: Pipes,
+) -> Outcome {
+  first = look(:everyone, edit job, search)
+  stop(:everyone, first, edit job, search, kill_after, edit pipes)
+}
+
+pub fn stop_holders(
+  latest: Findings,
+  edit job: Job,
+  search: Search,
+  kill_after: Duration,
+  edit pipes: Pipes,
+) -> Outcome {
+  stop(:holders, sight_holders(latest, search.family), edit job, search, kill_after, edit pipes)
+}
+
+fn stop(
+  quarry: Quarry,
+  take first: Sighting,
+  edit job: Job,
+  search: Search,
   kill_after: Duration,
   edit pipes: Pipes,
 ) -> Outcome {
   claim pipes.follow(old pipes)
 
-  first = sight_everyone(edit job, family)
-  stop(first, kill_after, edit pipes, () => sight_everyone(edit job, family))
+  _ = Events.take_signals()  // Only one that comes during the wait cuts it short.
+  var ledger = Ledger.new(), sighting = first
+  terminate(sighting.suspects, edit ledger)
+
+  kill_at = Clock.monotonic() + kill_after
+  var is_waiting = kill_after > 0s
+  while is_waiting and not sighting.is_clear {
+    pipes.pump_until(min(kill_at, Clock.monotonic() + look_interval))
+    is_waiting = Clock.monotonic() < kill_at and Events.take_signals().is_empty()
+    sighting = look(quarry, edit job, search)
+    terminate(sighting.suspects, edit ledger)
+  }
+
+  give_up_at = Clock.monotonic() + killing_limit
+  while not sighting.is_clear and Clock.monotonic() < give_up_at {
+    signal_all(sighting.suspects, edit ledger, kills: true)
+    pipes.pump_until(Clock.monotonic() + killing_interval)
+    sighting = look(quarry, edit job, search)
+  }
+
+  var findings = sighting.findings else search.run()
+
+  // Some may remain, though none could be named.
+  if sighting.suspects.is_empty() and not sighting.is_clear { findings.is_complete = false }
+  Outcome {
+    findings,
+    stopped: ledger.stopped(),
+    survivors: sighting.suspects.map(suspect => ledger.as_survivor(suspect)),
+  }
+}
+
+// A newcomer may be cleaning up for one that has had SIGTERM, so it's left until those have gone.
+fn terminate(suspects: [Suspect], edit ledger: Ledger) {
+  if suspects.any(suspect => ledger.has_signalled(suspect)) { return }
+  signal_all(suspects, edit ledger, kills: false)
+}
+
+// The oldest is first, so that a shell has its signal before it can see its child end and go on to
+// its next line.
+fn signal_all(suspects: [Suspect], edit ledger: Ledger, kills: Bool) {
+  for suspect in suspects.sorted_by(each => each.identity.birth_order()) {
+    ledger.signal(suspect, kills)
+  }
+}
+
+fn look(quarry: Quarry, edit job: Job, search: Search) -> Sighting {
+  _ = job.reap()
+  match quarry {
+    :everyone => sight_everyone(job, search.family)
+    :holders => sight_holders(search.run(), search.family)
+  }
 }
 
 // The command is a suspect even if /proc doesn't show it.
-fn sight_everyone(edit job: Job, family: Family) -> Sighting {
-  _ = job.reap()
+fn sight_everyone(job: Job, family: Family) -> Sighting {
   is_running = job.ending is none
   var suspects = List<Suspect>()
   if is_running {
@@ -58,26 +126,9 @@ fn sight_everyone(edit job: Job, family: Family) -> Sighting {
   Sighting { suspects, is_clear: listed.is_empty() and not is_running }
 }
 
-// `findings` are those of the latest search, both before and after.
-pub fn stop_holders(
-  edit findings: Findings,
-  search: Search,
-  kill_after: Duration,
-  edit pipes: Pipes,
-) -> Outcome {
-  claim pipes.follow(old pipes)
-
-  first = sight_holders(findings, search.family)
-  stop(first, kill_after, edit pipes, () => {
-    _ = reap_orphans(Clock.monotonic() + look_interval)
-    findings = search.run()
-    sight_holders(findings, search.family)
-  })
-}
-
 fn sight_holders(findings: Findings, family: Family) -> Sighting {
   is_clear = findings.suspects.is_empty() and findings.is_complete and has_settled(findings, family)
-  Sighting { suspects: findings.suspects, is_clear }
+  Sighting { suspects: findings.suspects, is_clear, findings }
 }
 
 // One that was exiting during the search may still have a capture or a lock open, or may have been
@@ -86,51 +137,4 @@ fn has_settled(findings: Findings, family: Family) -> Bool {
   listed = family.descendants() catch _ { return false }
   alive = Set.of(listed.filter(proc.is_alive).map(process => process.pid))
   not listed.any(proc.is_closing_down) and findings.hidden.all(process => alive.has(process.pid))
-}
-
-fn stop(
-  take first: Sighting,
-  kill_after: Duration,
-  edit pipes: Pipes,
-  look: fn() -> Sighting fails Errno,
-) -> Outcome {
-  _ = Events.take_signals()  // Only one that comes during the wait cuts it short.
-  var ledger = Ledger.new(), sighting = first
-  terminate(sighting.suspects, edit ledger)
-
-  kill_at = Clock.monotonic() + kill_after
-  var is_waiting = kill_after > 0s
-  while is_waiting and not sighting.is_clear {
-    pipes.pump_until(min(kill_at, Clock.monotonic() + look_interval))
-    is_waiting = Clock.monotonic() < kill_at and Events.take_signals().is_empty()
-    sighting = look()
-    terminate(sighting.suspects, edit ledger)
-  }
-
-  give_up_at = Clock.monotonic() + killing_limit
-  while not sighting.is_clear and Clock.monotonic() < give_up_at {
-    signal_all(sighting.suspects, edit ledger, kills: true)
-    pipes.pump_until(Clock.monotonic() + killing_interval)
-    sighting = look()
-  }
-
-  Outcome {
-    stopped: ledger.stopped(),
-    survivors: sighting.suspects.map(suspect => ledger.as_survivor(suspect)),
-    has_lost_track: sighting.suspects.is_empty() and not sighting.is_clear,
-  }
-}
-
-// A newcomer may be cleaning up for one that has had SIGTERM, so it's left until those have gone.
-fn terminate(suspects: [Suspect], edit ledger: Ledger) {
-  if suspects.any(suspect => ledger.has_signalled(suspect)) { return }
-  signal_all(suspects, edit ledger, kills: false)
-}
-
-// The oldest is first, so that a shell has its signal before it can see its child end and go on to
-// its next line.
-fn signal_all(suspects: [Suspect], edit ledger: Ledger, kills: Bool) {
-  for suspect in suspects.sorted_by(each => each.identity.birth_order()) {
-    ledger.signal(suspect, kills)
-  }
 }

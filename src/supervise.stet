@@ -14,8 +14,7 @@ pub data Terms { time_limit: Duration?, grace: Duration, holders: Policy, kill_a
 
 pub fn Terms.may_stop(self) -> Bool { @time_limit is not none or @holders == :stop }
 
-// `findings` are from after any stopping.
-pub data Aftermath { ending: Ending?, timed_out: Bool, stopping: Outcome, findings: Findings }
+pub data Aftermath { ending: Ending?, timed_out: Bool, outcome: Outcome }
 
 // Call this as soon as the command has started.
 pub fn see_through(take job: Job, terms: Terms, search: Search, edit pipes: Pipes) -> Aftermath {
@@ -25,21 +24,19 @@ pub fn see_through(take job: Job, terms: Terms, search: Search, edit pipes: Pipe
   Porters.set_hurry(terms.holders == :stop)
   until_end(edit job, terms.time_limit, edit pipes)
   timed_out = job.ending is none
-  var outcome = Outcome {}, findings = Findings {}
-  if timed_out {
+  outcome = if timed_out {
     Porters.set_hurry(true)
-    outcome = stopping.stop_everyone(edit job, search.family, terms.kill_after, edit pipes)
-    findings = search.run()
+    stopping.stop_everyone(edit job, search, terms.kill_after, edit pipes)
   } else {
     findings = linger(terms.grace, search, edit pipes)
-    if terms.holders == :stop {
-      outcome = stopping.stop_holders(edit findings, search, terms.kill_after, edit pipes)
+    match terms.holders {
+      :name | :fail => Outcome { findings }
+      :stop => stopping.stop_holders(findings, edit job, search, terms.kill_after, edit pipes)
     }
   }
 
   Porters.set_hurry(false)
-  if outcome.has_lost_track { findings.is_complete = false }
-  Aftermath { ending: job.ending, timed_out, stopping: outcome, findings }
+  Aftermath { ending: job.ending, timed_out, outcome }
 }
 
 // Returns once the command has ended, or has been seen running after its time limit.

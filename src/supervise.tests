@@ -152,5 +152,5 @@ test "a command that /proc doesn't show is signalled, and given up after 5 s of 
   expect 6s + kill_after <= delay <= 7s + kill_after
   signals = Events.send_signal.calls.map(call => call.args.signal)
   expect signals[..3] == [15, 18, 9] and signals[3..].all(signal => signal == 9)
-  expect aftermath.ending is none and aftermath.stopping.survivors.map(each => each.pid) == [11]
+  expect aftermath.ending is none and aftermath.outcome.survivors.map(each => each.pid) == [11]
 }
