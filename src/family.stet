@@ -49,8 +49,19 @@ pub fn Family.has_survivors(self) -> Bool {
   }
 }
 
+// Whether this process has been found among the descendants.
+pub spec fn was_listed(pid: Pid, start_time: u64) -> Bool {
+  any Family.members returned members {
+    any member in members { member.pid == pid and member.start_time == start_time }
+  }
+}
+
 // This includes the command, and those that have ended but haven't been reaped.
 pub fn Family.descendants(self) -> List<Status> {
+  claim if succeeds {
+    every process in result { was_listed(process.pid, process.start_time) }
+  }
+
   porters = Porters.porters()
   @members(proc.processes()).filter(process => not porters.has(process.pid))
 }
@@ -58,10 +69,28 @@ pub fn Family.descendants(self) -> List<Status> {
 // The table isn't read in an instant, so a reused ID can make a circle in it, or give a process a
 // parent that's younger than itself.
 pub fn Family.members(self, table: [Status]) -> List<Status> {
+  // Each is a child of the launcher or of another, and none is the launcher or a stranger.
+  claim every member in result {
+    member.pid != @launcher and not @strangers.has((member.pid, member.start_time))
+  }
+
+  claim every member in result { @is_launcher_or_in(member.parent, result) }
+
   var children = table.group_by(process => process.parent)
   var found = List<Status>(), parents: List<(Int, u64)> = [(@launcher, 0)]
   while parents.pop() is some((parent, start_time)) {
+    invariant every id, group in children {
+      every child in group { child.parent == id }
+    }
+
+    invariant every next in parents { @is_launcher_or_in(next.0, found) }
+    invariant every member in found { @is_launcher_or_in(member.parent, found) }
+
     for child in children.swap_remove(parent) else [] {
+      invariant @is_launcher_or_in(parent, found)
+      invariant every next in parents { @is_launcher_or_in(next.0, found) }
+      invariant every member in found { @is_launcher_or_in(member.parent, found) }
+
       if child.pid == @launcher or @strangers.has((child.pid, child.start_time)) { continue }
       if child.start_time < start_time { continue }
       parents.push((child.pid, child.start_time))
@@ -70,4 +99,8 @@ pub fn Family.members(self, table: [Status]) -> List<Status> {
   }
 
   found.sorted_by(process => process.pid)
+}
+
+spec fn Family.is_launcher_or_in(self, pid: Int, processes: [Status]) -> Bool {
+  pid == @launcher or any process in processes { process.pid == pid }
 }

@@ -64,6 +64,8 @@ pub fn Search.run(self) -> Findings {
     last Family.members returned members and every member in members { was_looked_at(member.pid) }
   }
 
+  claim every suspect in result.suspects { suspect.is_a_holder() }
+
   deadline = Clock.monotonic() + time_limit
   var findings = Findings {}, seen = Set.of(Porters.porters())
   for _ in 0..max_passes {
@@ -94,6 +96,12 @@ spec fn was_looked_at(pid: Pid) -> Bool {
 }
 
 fn Search.inspect(self, process: Status, deadline: MonotonicTime, edit findings: Findings) {
+  claim every suspect in findings.suspects {
+    (old findings.suspects).has(suspect)
+      or (suspect.identity == :descendant(process.pid, process.start_time)
+        and suspect.held.size > 0)
+  }
+
   thread = proc.live_thread(process) else return
   var held = Map<Fd, List<Fd>>()
   for fd in proc.descriptors(thread) {

@@ -119,6 +119,11 @@ pub fn run(declared: Layout, command: Program, options: Options) -> u8 {
     last files.describe_again returned opened and has_saved_captures(opened)
   }
 
+  // Unless holders are only to be named, 0 means that nothing is still held.
+  claim if succeeds and result == 0 and options.terms.holders != :name {
+    last Handout.new returned handout and is_all_let_go(handout)
+  }
+
   // The report is written. It says that a capture failed or was cut off, unless it was read to its
   // end.
   claim if succeeds { Destination.write returned _ }
@@ -153,6 +158,7 @@ pub fn run(declared: Layout, command: Program, options: Options) -> u8 {
   descendants = family.begin()
   search = Search.new(descendants, handout.targets())
   wanted = handout.sources()
+  proof has_the_declared_numbers(wanted, handout.opened, declared)
   var child = about("can't arrange the descriptors", () => {
     Child.prepare(command.path, command.arguments, plan.make(wanted), wanted.keys())
   })
@@ -251,12 +257,20 @@ fn watch(
 
   claim succeeds or fails Failure { exit_code: 125, .. } or Child.exec_error returned some(_)
 
+  claim before Events.wait(_, timeout) {
+    timeout is not none or supervise.until_end never returned _
+  }
+
   // The report has all that the search found, and admits what it missed.
   claim if succeeds {
     last supervise.see_through returned seen
       and result.hidden == seen.outcome.findings.hidden
       and result.was_search_complete == seen.outcome.findings.is_complete
       and every row in result.rows { row.holders == seen.outcome.findings.holders_of(row.numbers) }
+  }
+
+  claim if succeeds and result.is_all_clear() {
+    is_all_let_go(old handout) or any row in result.rows { shows_an_error(row.usage) }
   }
 
   // The search comes before the pipes are stopped, since that may kill a holder with SIGPIPE.
@@ -301,6 +315,11 @@ fn conclude(
     fails Failure { exit_code: 125, .. }
   }
 
+  claim if succeeds and result != 125 {
+    every row in report.rows { not shows_an_error(row.usage) }
+  }
+
+  claim if succeeds and result == 0 and policy != :name { report.is_all_clear() }
   claim if succeeds and not (old handout.pipes).have_an_error() {
     has_saved_captures(old handout.opened)
   }

@@ -39,6 +39,21 @@ spec fn are_the_sources(wanted: Map<Fd, Fd>, declared: Layout) -> Bool {
     }
 }
 
+proof fn has_the_declared_numbers(wanted: Map<Fd, Fd>, opened: [OpenFile], declared: Layout) {
+  require is_permutation(opened.map(file => file.opening), declared.openings)
+  require every file in opened {
+    every number in file.opening.numbers { wanted.has(number) }
+  }
+
+  require every number, _ in wanted {
+    any file in opened { file.opening.numbers.has(number) }
+  }
+
+  claim every number: Fd {
+    wanted.has(number) == any opening in declared.openings { opening.numbers.has(number) }
+  }
+}
+
 spec fn has_every_lock(declared: Layout) -> Bool {
   last files.describe_again returned opened and every opening in declared.openings {
     any file in opened { file.opening == opening and locks.has_its_lock(file) }
@@ -127,4 +142,17 @@ spec fn owns_up(told: Report, handout: Handout) -> Bool {
           or handout.pipes.have_drained(file.opening))
     }
   }
+}
+
+// Whether the findings are complete and show no holder, and each capture was read to its end.
+spec fn is_all_let_go(handout: Handout) -> Bool {
+  last supervise.see_through returned seen
+    and seen.outcome.findings.is_complete
+    and seen.outcome.findings.hidden.is_empty()
+    and every file in handout.opened {
+      seen.outcome.findings.holders_of(file.opening.numbers).size == 0
+        and if file.opening.origin is :file(:capture, _) {
+          handout.pipes.have_drained(file.opening)
+        }
+    }
 }

@@ -87,7 +87,9 @@ pub spec fn Pipes.bear_out(self, number: Fd, usage: Usage) -> Bool {
 
 // Whether a read has found this opening's pipe empty, and with no writer left.
 pub spec fn Pipes.have_drained(self, opening: Opening) -> Bool {
-  @pipe_for(opening) is some(pipe) and Streams.read(@relays[pipe.relay].from) returned :end
+  @pipe_for(opening) is some(pipe)
+    and @relays.get(pipe.relay) is some(copier)
+    and Streams.read(copier.from) returned :end
 }
 
 // Whether all that was taken from this opening's pipe has been written to its file.

@@ -1,6 +1,7 @@
 // Sends the signals that stop processes, and keeps track of what each has had.
 
 import io
+import ./family
 import ./kernel { Errno, Events, Pid, Pins, Signal, no_such_process }
 import ./layout { Fd }
 import ./proc { Status }
@@ -34,6 +35,12 @@ pub fn Suspect.new(process: Status, held: [Fd]) -> Suspect {
   Suspect { identity: :descendant(process.pid, process.start_time), name: process.name, held }
 }
 
+pub spec fn Suspect.is_a_descendant(self) -> Bool {
+  @identity is :descendant(pid, start_time) and family.was_listed(pid, start_time)
+}
+
+pub spec fn Suspect.is_a_holder(self) -> Bool { @is_a_descendant() and @held.size > 0 }
+
 pub data Stopped { pid: Pid, name: Text, signal: Signal, held: List<Fd> }
 pub data Survivor { pid: Pid, name: Text, refusal: Text? }
 
@@ -52,6 +59,17 @@ pub fn Ledger.as_survivor(self, suspect: Suspect) -> Survivor {
 
 // Sends SIGTERM and SIGCONT, unless it has had them, and then SIGKILL if `kills`.
 pub fn Ledger.signal(edit self, suspect: Suspect, kills: Bool) {
+  // Only the command is signalled by its ID. Any other was pinned, and then seen to be the same.
+  claim before Events.send_signal(pid, _) { suspect.identity == :command(pid) }
+  claim before Pins.signal(pin, _) {
+    suspect.identity is :descendant(pid, start_time)
+      and last Pins.pin(pid) returned pin
+      and Pins.unpin never called
+      and after Pins.pin(_) returned _ {
+        any proc.status(asked) returned some(now) { asked == pid and now.start_time == start_time }
+      }
+  }
+
   {
     match suspect.identity {
       :command(_) => @send_all(suspect, none, kills)

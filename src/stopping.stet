@@ -3,7 +3,7 @@
 import ./family { Family }
 import ./holders { Findings, Search }
 import ./job { Job }
-import ./kernel { Events }
+import ./kernel { Events, Pid }
 import ./pipes { Pipes }
 import ./proc
 import ./signalling { Ledger, Stopped, Survivor, Suspect }
@@ -17,10 +17,28 @@ const killing_interval = 1ms
 // `findings` are from a search after the last signal.
 pub data Outcome { findings: Findings, stopped: List<Stopped> = [], survivors: List<Survivor> = [] }
 
+pub spec fn has_searched_since_signalling() -> Bool {
+  after Ledger.signal(_, _, _) returned _ { Search.run called }
+}
+
 type Quarry = everyone | holders
+
+spec fn Quarry.includes(self, suspect: Suspect, command: Pid) -> Bool {
+  match self {
+    :everyone => suspect.identity == :command(command) or suspect.is_a_descendant()
+    :holders => suspect.is_a_holder()
+  }
+}
 
 // It's only clear if it's sure that none remains. It has `findings` if it was made by a search.
 data Sighting { suspects: List<Suspect>, is_clear: Bool, findings: Findings? = none }
+  where not is_clear or suspects.is_empty()
+
+spec fn Sighting.is_the_latest(self) -> Bool {
+  if @findings is some(kept) and Search.run called {
+    last Search.run returned found and identical(kept, found)
+  }
+}
 
 pub fn stop_everyone(
   edit job: Job,
@@ -28,6 +46,8 @@ pub fn stop_everyone(
   kill_after: Duration,
   edit pipes: Pipes,
 ) -> Outcome {
+  claim before Events.wait(_, timeout) { timeout is not none }
+
   first = look(:everyone, edit job, search)
   stop(:everyone, first, edit job, search, kill_after, edit pipes)
 }
@@ -39,26 +59,50 @@ pub fn stop_holders(
   kill_after: Duration,
   edit pipes: Pipes,
 ) -> Outcome {
+  claim before Events.wait(_, timeout) { timeout is not none }
+
+  _ = Events.take_signals()  // One from the end of the grace mustn't cut the wait short.
   stop(:holders, sight_holders(latest, search.family), edit job, search, kill_after, edit pipes)
 }
 
 fn stop(
   quarry: Quarry,
-  take first: Sighting,
+  first: Sighting,
   edit job: Job,
   search: Search,
   kill_after: Duration,
   edit pipes: Pipes,
 ) -> Outcome {
+  claim before Ledger.signal(_, suspect, _) {
+    first.suspects.has(suspect) or quarry.includes(suspect, old job.pid)
+  }
+
+  claim before Events.wait(_, timeout) { timeout is not none }
+  claim if succeeds { has_searched_since_signalling() }
+  claim if succeeds and Search.run called {
+    last Search.run returned found
+      and identical(result.findings.holders, found.holders)
+      and result.findings.hidden == found.hidden
+      and (found.is_complete or not result.findings.is_complete)
+  }
+
   claim pipes.follow(old pipes)
 
-  _ = Events.take_signals()  // Only one that comes during the wait cuts it short.
   var ledger = Ledger.new(), sighting = first
   terminate(sighting.suspects, edit ledger)
 
   kill_at = Clock.monotonic() + kill_after
   var is_waiting = kill_after > 0s
   while is_waiting and not sighting.is_clear {
+    invariant pipes.follow(old pipes) and job.pid == old job.pid and sighting.is_the_latest()
+    invariant every suspect in sighting.suspects {
+      first.suspects.has(suspect) or quarry.includes(suspect, job.pid)
+    }
+
+    invariant if sighting.is_clear and sighting.findings is not none {
+      has_searched_since_signalling()
+    }
+
     pipes.pump_until(min(kill_at, Clock.monotonic() + look_interval))
     is_waiting = Clock.monotonic() < kill_at and Events.take_signals().is_empty()
     sighting = look(quarry, edit job, search)
@@ -66,10 +110,21 @@ fn stop(
   }
 
   give_up_at = Clock.monotonic() + killing_limit
-  while not sighting.is_clear and Clock.monotonic() < give_up_at {
+  var is_killing = true
+  while is_killing and not sighting.is_clear {
+    invariant pipes.follow(old pipes) and job.pid == old job.pid and sighting.is_the_latest()
+    invariant every suspect in sighting.suspects {
+      first.suspects.has(suspect) or quarry.includes(suspect, job.pid)
+    }
+
+    invariant if (sighting.is_clear or not is_killing) and sighting.findings is not none {
+      has_searched_since_signalling()
+    }
+
     signal_all(sighting.suspects, edit ledger, kills: true)
     pipes.pump_until(Clock.monotonic() + killing_interval)
     sighting = look(quarry, edit job, search)
+    is_killing = Clock.monotonic() < give_up_at
   }
 
   var findings = sighting.findings else search.run()
@@ -85,6 +140,8 @@ fn stop(
 
 // A newcomer may be cleaning up for one that has had SIGTERM, so it's left until those have gone.
 fn terminate(suspects: [Suspect], edit ledger: Ledger) {
+  claim before Ledger.signal(_, suspect, _) { suspects.has(suspect) }
+
   if suspects.any(suspect => ledger.has_signalled(suspect)) { return }
   signal_all(suspects, edit ledger, kills: false)
 }
@@ -92,12 +149,19 @@ fn terminate(suspects: [Suspect], edit ledger: Ledger) {
 // The oldest is first, so that a shell has its signal before it can see its child end and go on to
 // its next line.
 fn signal_all(suspects: [Suspect], edit ledger: Ledger, kills: Bool) {
+  claim before Ledger.signal(_, suspect, _) { suspects.has(suspect) }
+
   for suspect in suspects.sorted_by(each => each.identity.birth_order()) {
     ledger.signal(suspect, kills)
   }
 }
 
 fn look(quarry: Quarry, edit job: Job, search: Search) -> Sighting {
+  claim job.pid == old job.pid
+  claim if succeeds {
+    every suspect in result.suspects { quarry.includes(suspect, job.pid) }
+  }
+
   _ = job.reap()
   match quarry {
     :everyone => sight_everyone(job, search.family)

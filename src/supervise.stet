@@ -3,8 +3,9 @@
 import ./family
 import ./holders { Findings, Policy, Search }
 import ./job { Job }
-import ./kernel { Ending, Events, Pid, Porters }
+import ./kernel { Ending, Events, Pid, Pins, Porters }
 import ./pipes { Pipes }
+import ./signalling { Ledger }
 import ./stopping { Outcome }
 
 const search_interval = 25ms
@@ -19,6 +20,21 @@ pub data Aftermath { ending: Ending?, timed_out: Bool, outcome: Outcome }
 // Call this as soon as the command has started.
 pub fn see_through(take job: Job, terms: Terms, search: Search, edit pipes: Pipes) -> Aftermath {
   claim pipes.follow(old pipes)
+  claim before Events.wait(_, timeout) { timeout is not none or until_end never returned _ }
+
+  // Nobody is stopped but the command and its descendants. With no time limit it's only holders,
+  // and only if that was asked for.
+  claim before Ledger.signal(_, suspect, _) {
+    if terms.time_limit is none {
+      terms.holders == :stop and suspect.is_a_holder()
+    } else {
+      suspect.identity == :command(old job.pid) or suspect.is_a_descendant()
+    }
+  }
+
+  claim if succeeds { stopping.has_searched_since_signalling() }
+  claim never uses Pins.signal except [Ledger.signal]
+  claim never uses Events.send_signal except [Ledger.signal, pass_on_signals]
 
   // Stopping can't wait for a jam, and is likely to end it.
   Porters.set_hurry(terms.holders == :stop)
@@ -41,6 +57,8 @@ pub fn see_through(take job: Job, terms: Terms, search: Search, edit pipes: Pipe
 
 // Returns once the command has ended, or has been seen running after its time limit.
 fn until_end(edit job: Job, time_limit: Duration?, edit pipes: Pipes) {
+  claim job.pid == old job.pid
+  claim if succeeds and time_limit is none { job.ending is not none }
   claim pipes.follow(old pipes)
 
   deadline = time_limit.map(limit => Clock.monotonic() + limit)
@@ -56,6 +74,10 @@ fn until_end(edit job: Job, time_limit: Duration?, edit pipes: Pipes) {
 // Gives whatever the command left behind until `grace` is over to let go, and returns who hasn't.
 // A signal ends the grace at once.
 fn linger(grace: Duration, search: Search, edit pipes: Pipes) -> Findings {
+  claim if succeeds {
+    every suspect in result.suspects { suspect.is_a_holder() }
+  }
+
   claim before Events.wait(_, timeout) { timeout is not none }
   claim pipes.follow(old pipes)
 
