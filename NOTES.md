@@ -16,7 +16,7 @@
 4. A run that's refused, as for its script or for want of its locks, empties none of my files and
    starts nothing.
 5. A lingering grandchild can't delay my report indefinitely, or make exactfd wait without limit to
-   write it, and the report names it.
+   write it, and the report names it. Only a terminal is waited for regardless.
 6. Nothing that my command wrote to a pipe is lost without my being told.
 7. The report never overwrites the file of a write, an append or an update.
 8. Stopping never signals anyone but my command and its descendants: not a process that shares their
@@ -42,17 +42,15 @@
   on. One during the 5 s of killing does nothing.
 - A signal that was refused doesn't count as sent, so it gets no "sent" line.
 - After the time limit, `--holders stop` doesn't try the survivors again.
-- Stopping goes on while a search is cut short, or a descendant is part-way through exiting. If it ends
-  with descendants that change their pids too fast to be named, the search is said to be cut short.
+- Stopping goes on while a search is cut short, or a descendant is part-way through exiting. If its time
+  runs out with nobody to name, as when pids change too fast, the search is said to be cut short.
 - The message that a signal couldn't be passed on needs one more process. It's lost if none can be
   started, if an earlier one is still waiting, or if standard error hasn't taken it when exactfd exits.
 - After the command ends, the report waits for the grace period at most, plus up to 5 s to search for
-  holders. It comes sooner if nobody holds anything, or if a signal arrives.
+  holders, plus any stopping. It comes sooner if nobody holds anything, or if a signal arrives.
 - Holders are a snapshot of the command's descendants. The report says if one couldn't be looked
   inside, if the search was cut short, or if a capture is held by a process that it didn't find.
 - A descendant that has only opened a pipe's other end, as through /dev/fd, isn't a holder of it.
-- Children that exactfd already had when it started aren't descendants, but orphans that they leave
-  during the run are taken to be.
 - When the grace ends, what's already in a capture is still saved, and a later write to it gets
   SIGPIPE. A feed ends there too, even if its file hasn't.
 - If a capture's file is a slow pipe, the report comes first, and exactfd stays to deliver the rest,

@@ -32,6 +32,17 @@ pub spec fn Findings.holders_of(self, numbers: [Fd]) -> List<Holder> {
   @holders.get(first) else []
 }
 
+// Whether these have all that `found` does, and are no surer.
+pub spec fn Findings.own_up_to(self, found: Findings) -> Bool {
+  identical(@holders, found.holders)
+    and @hidden == found.hidden
+    and (found.is_complete or not @is_complete)
+}
+
+pub spec fn Findings.are_the_latest(self) -> Bool {
+  last Search.run returned found and @own_up_to(found)
+}
+
 // What's done about those that remain when the grace ends.
 pub type Policy = name | fail | stop
 

@@ -175,6 +175,8 @@ pub fn run(declared: Layout, command: Program, options: Options) -> u8 {
   sink.check_writers(handout.opened, standard_error)
   prove every output in approval.outputs { is_no_interpreter(output.fd) }
   prove every output in report_approval.outputs { is_no_interpreter(output.fd) }
+  prove every output in approval.outputs { is_no_input(output.fd, command, options) }
+  prove every output in report_approval.outputs { is_no_input(output.fd, command, options) }
 
   approval.truncate()
   report_approval.truncate()
@@ -279,6 +281,7 @@ fn watch(
   })
 
   prove handout.pipes.follow(old handout.pipes)
+  prove handout.pipes.are_for(handout.opened)
   rows = handout.stop(outcome.findings)
   prove handout.pipes.follow(old handout.pipes)
   Events.restore_signals()

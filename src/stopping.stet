@@ -34,9 +34,13 @@ spec fn Quarry.includes(self, suspect: Suspect, command: Pid) -> Bool {
 data Sighting { suspects: List<Suspect>, is_clear: Bool, findings: Findings? = none }
   where not is_clear or suspects.is_empty()
 
-spec fn Sighting.is_the_latest(self) -> Bool {
-  if @findings is some(kept) and Search.run called {
-    last Search.run returned found and identical(kept, found)
+spec fn Sighting.is_the_latest(self, first: Sighting) -> Bool {
+  if @findings is some(kept) {
+    if Search.run called {
+      last Search.run returned found and identical(kept, found)
+    } else {
+      identical(@findings, first.findings)
+    }
   }
 }
 
@@ -47,6 +51,7 @@ pub fn stop_everyone(
   edit pipes: Pipes,
 ) -> Outcome {
   claim before Events.wait(_, timeout) { timeout is not none }
+  claim if succeeds { result.findings.are_the_latest() }
 
   first = look(:everyone, edit job, search)
   stop(:everyone, first, edit job, search, kill_after, edit pipes)
@@ -60,6 +65,13 @@ pub fn stop_holders(
   edit pipes: Pipes,
 ) -> Outcome {
   claim before Events.wait(_, timeout) { timeout is not none }
+  claim if succeeds {
+    if Search.run called {
+      result.findings.are_the_latest()
+    } else {
+      result.findings.own_up_to(latest)
+    }
+  }
 
   _ = Events.take_signals()  // One from the end of the grace mustn't cut the wait short.
   stop(:holders, sight_holders(latest, search.family), edit job, search, kill_after, edit pipes)
@@ -79,11 +91,12 @@ fn stop(
 
   claim before Events.wait(_, timeout) { timeout is not none }
   claim if succeeds { has_searched_since_signalling() }
-  claim if succeeds and Search.run called {
-    last Search.run returned found
-      and identical(result.findings.holders, found.holders)
-      and result.findings.hidden == found.hidden
-      and (found.is_complete or not result.findings.is_complete)
+  claim if succeeds {
+    if Search.run called {
+      result.findings.are_the_latest()
+    } else {
+      first.findings is some(found) and result.findings.own_up_to(found)
+    }
   }
 
   claim pipes.follow(old pipes)
@@ -94,7 +107,7 @@ fn stop(
   kill_at = Clock.monotonic() + kill_after
   var is_waiting = kill_after > 0s
   while is_waiting and not sighting.is_clear {
-    invariant pipes.follow(old pipes) and job.pid == old job.pid and sighting.is_the_latest()
+    invariant pipes.follow(old pipes) and job.pid == old job.pid and sighting.is_the_latest(first)
     invariant every suspect in sighting.suspects {
       first.suspects.has(suspect) or quarry.includes(suspect, job.pid)
     }
@@ -112,7 +125,7 @@ fn stop(
   give_up_at = Clock.monotonic() + killing_limit
   var is_killing = true
   while is_killing and not sighting.is_clear {
-    invariant pipes.follow(old pipes) and job.pid == old job.pid and sighting.is_the_latest()
+    invariant pipes.follow(old pipes) and job.pid == old job.pid and sighting.is_the_latest(first)
     invariant every suspect in sighting.suspects {
       first.suspects.has(suspect) or quarry.includes(suspect, job.pid)
     }

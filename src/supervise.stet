@@ -32,9 +32,14 @@ pub fn see_through(take job: Job, terms: Terms, search: Search, edit pipes: Pipe
     }
   }
 
-  claim if succeeds { stopping.has_searched_since_signalling() }
   claim never uses Pins.signal except [Ledger.signal]
   claim never uses Events.send_signal except [Ledger.signal, pass_on_signals]
+
+  // The findings are the last search's, unless no child was left to search.
+  claim if succeeds { stopping.has_searched_since_signalling() }
+  claim if succeeds {
+    result.outcome.findings.are_the_latest() or Events.reap returned :no_children
+  }
 
   // Stopping can't wait for a jam, and is likely to end it.
   Porters.set_hurry(terms.holders == :stop)
@@ -74,6 +79,8 @@ fn until_end(edit job: Job, time_limit: Duration?, edit pipes: Pipes) {
 // Gives whatever the command left behind until `grace` is over to let go, and returns who hasn't.
 // A signal ends the grace at once.
 fn linger(grace: Duration, search: Search, edit pipes: Pipes) -> Findings {
+  claim if succeeds { result.are_the_latest() or Events.reap returned :no_children }
+
   claim if succeeds {
     every suspect in result.suspects { suspect.is_a_holder() }
   }
