@@ -1,12 +1,9 @@
 # Notes
 
 ## Open questions about the spec
-- **When should a process that's forked during `--kill-after` get its SIGTERM?** It may be a trap's
-  `rm` or `tar`, so it's left alone while any process that has had SIGTERM remains. If one remains to
-  the end, the newcomer gets SIGTERM and SIGKILL together, with no time to act.
-- **Should stopping spare the orphans of exactfd's earlier children?** One that's forked and orphaned
-  during the run counts as a descendant, as it always has, so it's stopped like one. Linux doesn't say
-  whose it was. Telling would take another process between exactfd and the command.
+- **Should a run be able to lock its own pid file?** It's refused, as is any other file that the layout
+  uses. Removing the file when the command ends would let the next run lock a new one, while this run's
+  holders still had the old.
 
 ## Rules that must always hold
 1. My command starts with exactly the descriptors that I declared, each leading where I said.
@@ -25,6 +22,8 @@
    holder, and every capture was saved to its end.
 10. A slow reader, a full or jammed pipe, or a message that can't be written never postpones stopping
     by more than a second.
+11. With `--pid-file`, my command never starts before the file holds its whole pid.
+12. Without `--pid-file`, no pid file is written or removed, and the report says nothing of one.
 
 ## Other rules
 - A process that's blocked in `splice` on a feed or a capture jams that pipe for everyone.
@@ -74,6 +73,21 @@
 - An output that's sealed against shrinking is refused. If truncating fails for another reason, the
   command isn't started and the exit code is 125, but outputs with lower numbers are already empty.
 - The report's file can't be any regular file that the layout uses.
+- The pid file can't be an input, any other file that the layout uses, the report's file or standard
+  error, by any name. Replacing or removing it would lose what they hold (rules 3, 6 and 7).
+- The pid is written after every other refusal, and before any output is truncated. So a refused run
+  leaves an old pid file as it was, and no new one, and one that can't write it empties nothing (rule 4).
+- An old pid file is rewritten in place, so it keeps its owner and mode, and its other hard links change
+  too. Only the last part of its name mustn't be a symbolic link.
+- The pid file is removed before the command's pid is given up, or if the start fails once it's written.
+  Any regular file of that name with just that line is removed, even one that replaced the first.
+- A pid file that can't be read back is left, and counts as one that can't be removed. If the command
+  didn't start there's no report, so the reason follows the failure's message.
+- A jam that's first met as the command ends can delay the removal by 4 s. The pid isn't reused meanwhile.
+- If exactfd can no longer watch the command, and exits with 125 while it runs on, the pid file stays.
+- A pid file isn't a lock. A later run replaces an earlier one's pid, and is refused if another process
+  makes or replaces the file while it's getting ready. Checking and removing are two steps, so a pid
+  that's written between them is removed too. Runs that share a `lock` take turns.
 - If a layout would both truncate an input and share a capture's file, the refusal names the input.
   Of several clashes with captures, it names the lowest number that clashes with a file's first
   capture, and standard error last.
