@@ -5,5 +5,6 @@ limits src/main.stet
   may read anything
   may run nothing
   only src/truncation may use src/kernel.Descriptors.truncate
+  only src/pid_file may use src/kernel.PidFiles
 
 foreign src/kernel trusted

@@ -15,6 +15,7 @@
 #include <sys/ioctl.h>
 #include <sys/mman.h>
 #include <sys/prctl.h>
+#include <sys/resource.h>
 #include <sys/stat.h>
 #include <sys/syscall.h>
 #include <sys/wait.h>
@@ -131,6 +132,53 @@ static StetOutcome kernel_check_seals(int64_t fd, StetOutcome ok(void)) {
 static StetOutcome kernel_try_lock(int64_t fd, bool is_exclusive, StetOutcome ok(bool)) {
   if (flock(fd, (is_exclusive ? LOCK_EX : LOCK_SH) | LOCK_NB) == 0) return ok(true);
   return errno == EWOULDBLOCK ? ok(false) : fail_with_errno();
+}
+
+// Pid files
+
+static bool is_missing(int error) { return error == ENOENT || error == ENOTDIR; }
+
+static StetOutcome kernel_type_at(Bytes path, StetOutcome ok(FileTypeOrNone)) {
+  struct stat status;
+  if (lstat(c_string(path), &status) < 0) {
+    return is_missing(errno) ? ok((FileTypeOrNone){0}) : fail_with_errno();
+  }
+  return ok((FileTypeOrNone){.is_some = true, .value = type_of(status.st_mode)});
+}
+
+// Linux only refuses a stranger's file in a sticky folder, as it does for a write, with O_CREAT.
+static StetOutcome kernel_open_to_write(Bytes path, bool is_new, StetOutcome ok(int64_t)) {
+  int flags = O_WRONLY | O_CREAT | O_NOFOLLOW | O_NONBLOCK | O_CLOEXEC | O_NOCTTY;
+  int fd = TEMP_FAILURE_RETRY(open(c_string(path), flags | (is_new ? O_EXCL : 0), 0666));
+  return fd < 0 ? fail_with_errno() : ok(fd);
+}
+
+static StetOutcome kernel_put_line(int64_t fd, Bytes line, StetOutcome ok(void)) {
+  struct stat status;
+  struct rlimit limit;
+  if (fstat(fd, &status) < 0 || getrlimit(RLIMIT_FSIZE, &limit) < 0) return fail_with_errno();
+
+  // Under that limit a write would stop part-way, and leave someone else's pid.
+  if (limit.rlim_cur < line.size) return fail_with_Errno((Errno){.number = EFBIG});
+
+  // Truncating to the same size finds out whether it's allowed.
+  bool shrinks = (size_t)status.st_size > line.size;
+  if (shrinks && TEMP_FAILURE_RETRY(ftruncate(fd, status.st_size)) < 0) return fail_with_errno();
+
+  // Until the file is shortened, the end of a longer pid would read as a second one. So it's blanked.
+  size_t size = line.size + (shrinks ? sizeof "4194304" : 0);
+  uint8_t *padded = memset(stet_allocate(size), '\n', size);
+  ssize_t written = TEMP_FAILURE_RETRY(pwrite(fd, memcpy(padded, line.data, line.size), size, 0));
+  if (written < 0) return fail_with_errno();
+  if ((size_t)written < line.size) return fail_with_Errno((Errno){.number = ENOSPC});
+  return shrinks && TEMP_FAILURE_RETRY(ftruncate(fd, line.size)) < 0 ? fail_with_errno() : ok();
+}
+
+static StetOutcome kernel_has_name(int64_t fd, Bytes path, StetOutcome ok(bool)) {
+  struct stat held, named;
+  if (fstat(fd, &held) < 0) return fail_with_errno();
+  if (lstat(c_string(path), &named) < 0) return is_missing(errno) ? ok(false) : fail_with_errno();
+  return ok(held.st_dev == named.st_dev && held.st_ino == named.st_ino);
 }
 
 // The porter

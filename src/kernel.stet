@@ -74,6 +74,25 @@ pub port Descriptors {
   try_lock(fd: Fd, is_exclusive: Bool) -> Bool fails Errno
 }
 
+// None of these follows a symbolic link that has the name itself, or waits for a pipe or a lease.
+pub port PidFiles {
+  // It's none if nothing has that name.
+  type_at(path: [u8]) -> FileType? fails Errno
+    require not path.has(0)
+
+  // Never truncates. With `is_new`, it fails if something has that name.
+  open_to_write(path: [u8], is_new: Bool) -> Fd fails Errno
+    require not path.has(0)
+
+  // Makes `line` all that a regular file holds. The file is left as it was if there's no room for
+  // the line, or if it may not be shortened.
+  put_line(fd: Fd, line: [u8]) fails Errno
+
+  // Whether `path` still leads to this descriptor's file.
+  has_name(fd: Fd, path: [u8]) -> Bool fails Errno
+    require not path.has(0)
+}
+
 pub type Chunk = bytes(List<u8>) | not_yet | end
 
 pub port Streams {

@@ -15,6 +15,7 @@ import ./kernel { Child, Descriptors, Events, FileId, Streams }
 import ./layout { Fd, Layout }
 import ./layout_file { LayoutFile }
 import ./locks
+import ./pid_file { Place }
 import ./pipes { Pipes }
 import ./plan { Plan }
 import ./program { Program }
@@ -31,6 +32,7 @@ pub data Options {
   terms: Terms,
   report_path: Text?,
   is_json: Bool,
+  pid_path: Text? = none,
 }
 
 // Returns the launcher's exit code.
@@ -143,8 +145,10 @@ pub fn run(declared: Layout, command: Program, options: Options) -> u8 {
   check_numbers(declared)
   as_opened = files.open_all(declared, options.lock_wait)
   sink = destination.open(options.report_path)
+  pid_place = options.pid_path.map(path => pid_file.find(path))
   chain = script.follow(command)
   (opened, approval, report_approval) = compare_files(as_opened, sink, command, chain, options)
+  if pid_place is some(place) { check_pid_file(place, opened, sink, command, chain, options) }
   prove are_as_declared(opened, declared)
   prove has_every_lock(declared)
 
@@ -178,6 +182,8 @@ pub fn run(declared: Layout, command: Program, options: Options) -> u8 {
   prove every output in approval.outputs { is_no_input(output.fd, command, options) }
   prove every output in report_approval.outputs { is_no_input(output.fd, command, options) }
 
+  // This can still be refused, so it comes before anything is truncated.
+  if pid_place is some(place) { place.write(child.pid()) }
   approval.truncate()
   report_approval.truncate()
   handout.start_measuring()
@@ -223,6 +229,20 @@ fn compare_files(
   }
 
   (opened, approval, report_approval)
+}
+
+// The pid file can't be any other file of the run.
+fn check_pid_file(
+  place: Place,
+  opened: [OpenFile],
+  sink: Destination,
+  command: Program,
+  chain: Chain,
+  options: Options,
+) {
+  other_inputs = find_other_inputs(command, chain, options.layout_files)
+  own_outputs: List<Input> = [destination.open(none).as_input(), sink.as_input()]
+  place.check(own_outputs + opened.map(file => file.as_input()) + other_inputs)
 }
 
 fn find_other_inputs(command: Program, chain: Chain, layout_files: [LayoutFile]) -> List<Input> {

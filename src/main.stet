@@ -25,6 +25,7 @@ data RunOptions {
   stdio: Bool,                // inherit any of 0, 1 and 2 that isn't declared
   report: cli.File?,          // write the report here, and not to standard error
   json: Bool,                 // write the report as JSON
+  pid_file: cli.File?,        // keep the command's pid in this file while it runs
   lock_wait: Duration = 0s,   // how long to wait for locks that others hold
   grace: Duration = 1s,       // how long descendants get to let go, once the command has ended
   holders: Policy = :name,    // what to do about those that haven't let go by then
@@ -122,6 +123,7 @@ fn run(options: RunOptions) -> u8 {
     },
     report_path: options.report?.text(),
     is_json: options.json,
+    pid_path: options.pid_file?.text(),
   })
 }
 

@@ -84,10 +84,12 @@ def share_a_position(pid, first, second):
     return order == 0
 
 
+load, jump_if_equal, answer, allow, refuse = 0x20, 0x15, 0x06, 0x7fff0000, 0x50001  # seccomp's codes
+
+
 def refuse_signals(*numbers):
     """Makes this process and its descendants get EPERM when they send one of these signals."""
     kill, pidfd_send_signal = {"x86_64": 62, "aarch64": 129}[platform.machine()], 424
-    load, jump_if_equal, answer, allow, refuse = 0x20, 0x15, 0x06, 0x7fff0000, 0x50001
     call, second_argument = 0, 24
     steps = [(load, 0, 0, call),
              (jump_if_equal, 1, 0, kill),
@@ -96,6 +98,21 @@ def refuse_signals(*numbers):
              *((jump_if_equal, len(numbers) - at, 0, number) for at, number in enumerate(numbers)),
              (answer, 0, 0, allow),
              (answer, 0, 0, refuse)]
+    add_filter(steps)
+
+
+def refuse_calls(*names):
+    """Makes this process and its descendants get EPERM from these system calls."""
+    known = {"x86_64": dict(pwrite=[18], ftruncate=[77], unlink=[87, 263]),
+             "aarch64": dict(pwrite=[68], ftruncate=[46], unlink=[35])}[platform.machine()]
+    numbers = [number for name in names for number in known[name]]
+    add_filter([(load, 0, 0, 0),
+                *((jump_if_equal, len(numbers) - at, 0, number) for at, number in enumerate(numbers)),
+                (answer, 0, 0, allow),
+                (answer, 0, 0, refuse)])
+
+
+def add_filter(steps):
     code = ctypes.create_string_buffer(b"".join(struct.pack("HBBI", *step) for step in steps))
     prctl, set_no_new_privs, set_seccomp, by_filter = ctypes.CDLL(None).prctl, 38, 22, 2
     assert prctl(set_no_new_privs, 1, 0, 0, 0) == 0

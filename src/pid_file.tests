@@ -1,0 +1,58 @@
+import ./kernel { Errno, FileType }
+
+// A folder with one name, which leads to one of `files`. A descriptor is a place in that list.
+type FakeFolder { files: List<List<u8>> = [], named: Fd? = none }
+
+FakeFolder is PidFiles {
+  fn type_at(self, _path: [u8]) -> FileType? fails Errno { @named.map(_ => FileType.regular) }
+
+  fn open_to_write(edit self, _path: [u8], is_new: Bool) -> Fd fails Errno {
+    fd = @named else return @replace_with("")
+    if is_new { fail Errno { number: 17 } }
+    fd
+  }
+
+  fn put_line(edit self, fd: Fd, line: [u8]) fails Errno { @files[fd] = line }
+  fn has_name(self, fd: Fd, _path: [u8]) -> Bool fails Errno { @named == fd }
+}
+
+FakeFolder is Streams {
+  fn close(self, _fd: Fd) fails Errno {}
+
+  forward make_pipe, make_nonblocking, read, write, count_unread
+}
+
+fn FakeFolder.replace_with(edit self, text: Str) -> Fd {
+  fd = Fd(@files.size)
+  @files.push(text.bytes)
+  @named = fd
+  fd
+}
+
+fn FakeFolder.text(self) -> Text? { @files[try @named].utf8_lossy() }
+
+with PidFiles, Streams = FakeFolder {}
+
+test "a file that's removed while the run gets ready is made again" {
+  _ = PidFiles.replace_with("7\n")
+  place = find("job.pid")
+  PidFiles.named = none
+  place.write(42)
+  expect PidFiles.text() == "42\n"
+}
+
+test "one that's made or replaced meanwhile wasn't compared with the inputs, so it's refused" {
+  if each(true, false) { _ = PidFiles.replace_with("7\n") }
+  place = find("job.pid")
+  _ = PidFiles.replace_with("precious")
+  expect place.write(42) fails Failure { message: "--pid-file job.pid: file exists", .. }
+  expect PidFiles.text() == "precious"
+}
+
+test "so is a new one that loses its name" {
+  PidFiles.has_name.answer_next(false)
+  expect find("job.pid").write(42) fails Failure {
+    message: "--pid-file job.pid: it was replaced while being written",
+    ..,
+  }
+}
