@@ -8,6 +8,7 @@
 #include <semaphore.h>
 #include <signal.h>
 #include <stdatomic.h>
+#include <stdio.h>
 #include <stdlib.h>
 #include <string.h>
 #include <sys/eventfd.h>
@@ -96,16 +97,19 @@ static StetOutcome kernel_may_run(Bytes path, StetOutcome ok(bool)) {
   return ok(faccessat(AT_FDCWD, c_string(path), X_OK, AT_EACCESS) == 0 || errno != EACCES);
 }
 
-static StetOutcome kernel_read_head(Bytes path, int64_t size, StetOutcome ok(BytesOrNone)) {
-  int fd = TEMP_FAILURE_RETRY(open(c_string(path), O_RDONLY | O_CLOEXEC | O_NOCTTY));
-  if (fd < 0) return errno == EACCES || errno == EPERM ? ok((BytesOrNone){0}) : fail_with_errno();
-
+static StetOutcome read_and_close(int fd, int64_t size, StetOutcome ok(BytesOrNone)) {
   uint8_t *head = stet_allocate(size);
   ssize_t done = 0, last = 0;
   while (done < size && (last = TEMP_FAILURE_RETRY(read(fd, head + done, size - done))) > 0) done += last;
   Errno error = {.number = errno};
   close(fd);
   return last < 0 ? fail_with_Errno(error) : ok((BytesOrNone){.is_some = true, .value = {head, done}});
+}
+
+static StetOutcome kernel_read_head(Bytes path, int64_t size, StetOutcome ok(BytesOrNone)) {
+  int fd = TEMP_FAILURE_RETRY(open(c_string(path), O_RDONLY | O_CLOEXEC | O_NOCTTY));
+  if (fd < 0) return errno == EACCES || errno == EPERM ? ok((BytesOrNone){0}) : fail_with_errno();
+  return read_and_close(fd, size, ok);
 }
 
 static StetOutcome add_flag(int fd, int flag, StetOutcome ok(void)) {
@@ -179,6 +183,26 @@ static StetOutcome kernel_has_name(int64_t fd, Bytes path, StetOutcome ok(bool))
   if (fstat(fd, &held) < 0) return fail_with_errno();
   if (lstat(c_string(path), &named) < 0) return is_missing(errno) ? ok(false) : fail_with_errno();
   return ok(held.st_dev == named.st_dev && held.st_ino == named.st_ino);
+}
+
+// Opening a jammed pipe would block, so the file is only opened once it's held and known to be regular.
+static StetOutcome kernel_read_regular(Bytes path, int64_t size, StetOutcome ok(BytesOrNone)) {
+  int held = TEMP_FAILURE_RETRY(open(c_string(path), O_PATH | O_NOFOLLOW | O_CLOEXEC));
+  if (held < 0) return is_missing(errno) ? ok((BytesOrNone){0}) : fail_with_errno();
+
+  struct stat status;
+  char link[32];
+  snprintf(link, sizeof link, "/proc/self/fd/%d", held);
+  bool is_known = fstat(held, &status) == 0, is_regular = is_known && S_ISREG(status.st_mode);
+  int fd = is_regular ? TEMP_FAILURE_RETRY(open(link, O_RDONLY | O_NONBLOCK | O_CLOEXEC)) : -1;
+  Errno error = {.number = errno};
+  close(held);
+  if (is_known && !is_regular) return ok((BytesOrNone){0});
+  return fd < 0 ? fail_with_Errno(error) : read_and_close(fd, size, ok);
+}
+
+static StetOutcome kernel_unlink(Bytes path, StetOutcome ok(void)) {
+  return unlink(c_string(path)) < 0 && !is_missing(errno) ? fail_with_errno() : ok();
 }
 
 // The porter
@@ -694,13 +718,27 @@ static Ending ending_of(int status) {
   return (Ending){.kind = Ending_killed, .killed = WTERMSIG(status)};
 }
 
-static StetOutcome kernel_reap(StetOutcome ok(Reaped)) {
+static StetOutcome collect(pid_t wanted, StetOutcome ok(Reaped)) {
   int status;
-  pid_t pid = waitpid(-1, &status, WNOHANG | __WALL);
+  pid_t pid = waitpid(wanted, &status, WNOHANG | __WALL);
   if (pid < 0) return errno == ECHILD ? ok((Reaped){.kind = Reaped_no_children}) : fail_with_errno();
   if (pid == 0) return ok((Reaped){.kind = Reaped_all_running});
   forget_ended_porters();
   return ok((Reaped){.kind = Reaped_ended, .ended = {pid, ending_of(status)}});
+}
+
+static StetOutcome kernel_reap(StetOutcome ok(Reaped)) { return collect(-1, ok); }
+
+static StetOutcome kernel_reap_sparing(int64_t spared, StetOutcome ok(Reaped)) {
+  siginfo_t next = {0};
+  if (waitid(P_ALL, 0, &next, WEXITED | WNOHANG | WNOWAIT | __WALL) < 0) {
+    return errno == ECHILD ? ok((Reaped){.kind = Reaped_no_children}) : fail_with_errno();
+  }
+  if (next.si_pid == 0) return ok((Reaped){.kind = Reaped_all_running});
+  if (next.si_pid != spared) return collect(next.si_pid, ok);
+
+  int status = next.si_code == CLD_EXITED ? W_EXITCODE(next.si_status, 0) : W_EXITCODE(0, next.si_status);
+  return ok((Reaped){.kind = Reaped_ended, .ended = {spared, ending_of(status)}});
 }
 
 static StetOutcome kernel_wait(WatchList watches, DurationOrNone timeout, StetOutcome ok(BoolList)) {

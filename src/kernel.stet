@@ -91,6 +91,15 @@ pub port PidFiles {
   // Whether `path` still leads to this descriptor's file.
   has_name(fd: Fd, path: [u8]) -> Bool fails Errno
     require not path.has(0)
+
+  // A file's first `size` bytes, or all of a shorter one. It's none if no regular file has that
+  // name.
+  read_regular(path: [u8], size: Size) -> List<u8>? fails Errno
+    require not path.has(0)
+
+  // It succeeds if nothing has that name.
+  unlink(path: [u8]) fails Errno
+    require not path.has(0)
 }
 
 pub type Chunk = bytes(List<u8>) | not_yet | end
@@ -191,6 +200,9 @@ pub port Events {
 
   // Collects one child that has ended, without waiting.
   reap() -> Reaped fails Errno
+
+  // The same, but if that child is `spared` it's left as a zombie, so its ID can't be reused yet.
+  reap_sparing(spared: Pid) -> Reaped fails Errno
 
   // Returns which of `watches` are ready, once any is or the time is up. It also returns if a
   // signal has come or a child has ended since the last call.

@@ -15,7 +15,7 @@ import ./kernel { Child, Descriptors, Events, FileId, Streams }
 import ./layout { Fd, Layout }
 import ./layout_file { LayoutFile }
 import ./locks
-import ./pid_file { Place }
+import ./pid_file { PidFile, Place }
 import ./pipes { Pipes }
 import ./plan { Plan }
 import ./program { Program }
@@ -183,13 +183,18 @@ pub fn run(declared: Layout, command: Program, options: Options) -> u8 {
   prove every output in report_approval.outputs { is_no_input(output.fd, command, options) }
 
   // This can still be refused, so it comes before anything is truncated.
-  if pid_place is some(place) { place.write(child.pid()) }
-  approval.truncate()
-  report_approval.truncate()
-  handout.start_measuring()
+  written = pid_place.map(place => place.write(child.pid()))
+  {
+    approval.truncate()
+    report_approval.truncate()
+    handout.start_measuring()
+  } catch e {
+    fail if written is some(file) { file.withdraw(e) } else { e }
+  }
+
   child.release()
 
-  report = watch(command, child, verified, search, options.terms, edit handout)
+  report = watch(command, child, written, verified, search, options.terms, edit handout)
   conclude(report, sink, descendants, options.is_json, options.terms.holders, edit handout)
 }
 
@@ -265,6 +270,7 @@ fn find_other_inputs(command: Program, chain: Chain, layout_files: [LayoutFile])
 fn watch(
   command: Program,
   child: Child,
+  written: PidFile?,
   verified: Verified,
   search: Search,
   terms: Terms,
@@ -296,16 +302,22 @@ fn watch(
   }
 
   // The search comes before the pipes are stopped, since that may kill a holder with SIGPIPE.
-  Aftermath { ending, timed_out, outcome } = about("can't watch the command", () => {
-    supervise.see_through(Job.new(child.pid(), command.name), terms, search, edit handout.pipes)
-  })
+  Aftermath { ending, timed_out, outcome, pid_file_error } = about(
+    "can't watch the command",
+    () => {
+      job = Job.new(child.pid(), command.name, written)
+      supervise.see_through(job, terms, search, edit handout.pipes)
+    },
+  )
 
   prove handout.pipes.follow(old handout.pipes)
   prove handout.pipes.are_for(handout.opened)
   rows = handout.stop(outcome.findings)
   prove handout.pipes.follow(old handout.pipes)
   Events.restore_signals()
-  if child.exec_error() is some(errno) { fail command.exec_failure(errno) }
+  if child.exec_error() is some(errno) {
+    fail pid_file.with_error(command.exec_failure(errno), pid_file_error)
+  }
 
   Report {
     command: command.name,
@@ -318,6 +330,7 @@ fn watch(
     timed_out: if terms.may_stop() { timed_out } else { none },
     stopped: if terms.may_stop() { outcome.stopped } else { none },
     survivors: if outcome.survivors.is_empty() { none } else { outcome.survivors },
+    pid_file_error,
   }
 }
 

@@ -14,6 +14,12 @@ FakeFolder is PidFiles {
 
   fn put_line(edit self, fd: Fd, line: [u8]) fails Errno { @files[fd] = line }
   fn has_name(self, fd: Fd, _path: [u8]) -> Bool fails Errno { @named == fd }
+
+  fn read_regular(self, _path: [u8], size: Size) -> List<u8>? fails Errno {
+    copy @files[try @named].first_items(size)
+  }
+
+  fn unlink(edit self, _path: [u8]) fails Errno { @named = none }
 }
 
 FakeFolder is Streams {
@@ -37,7 +43,7 @@ test "a file that's removed while the run gets ready is made again" {
   _ = PidFiles.replace_with("7\n")
   place = find("job.pid")
   PidFiles.named = none
-  place.write(42)
+  _ = place.write(42)
   expect PidFiles.text() == "42\n"
 }
 
@@ -55,4 +61,22 @@ test "so is a new one that loses its name" {
     message: "--pid-file job.pid: it was replaced while being written",
     ..,
   }
+}
+
+test "a file whose close fails doesn't keep the pid of a command that never starts" {
+  if each(true, false) { _ = PidFiles.replace_with("7\n") }
+  Streams.close.answer_next(Errno { number: 28 })
+  expect find("job.pid").write(42) fails Failure {
+    message: "--pid-file job.pid: no space left on device",
+    ..,
+  }
+
+  expect PidFiles.text() is none
+}
+
+test "it's only removed if it holds just the line" {
+  file = find("job.pid").write(42)
+  text = each("42\n", "", "4", "42", "42\n\n", "42\n43\n", "421\n", "142\n", "43\n", "42\r\n")
+  _ = PidFiles.replace_with(text)
+  expect file.remove() is none and (PidFiles.text() is none) == (text == "42\n")
 }

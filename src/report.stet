@@ -7,6 +7,7 @@ import ./failure { launcher_failed }
 import ./holders { Descendant, Holder, Policy }
 import ./kernel { Ending, Pid, Signal }
 import ./layout { Fd }
+import ./pid_file
 import ./signalling { Stopped, Survivor }
 import ./verify { Verified }
 
@@ -26,6 +27,7 @@ pub data Report {
   timed_out: Bool? = none,
   stopped: List<Stopped>? = none,
   survivors: List<Survivor>? = none,
+  pid_file_error: Text? = none,
 }
 
 Report is Json { rows as "openings" }
@@ -141,6 +143,7 @@ fn Report.lines(self) -> List<Text> {
   }
 
   if not @was_search_complete { lines.push("exactfd: the search for holders was cut short") }
+  if @pid_file_error is some(reason) { lines.push(pid_file.complaint(reason)) }
 
   lines
 }

@@ -15,7 +15,7 @@ pub data Terms { time_limit: Duration?, grace: Duration, holders: Policy, kill_a
 
 pub fn Terms.may_stop(self) -> Bool { @time_limit is not none or @holders == :stop }
 
-pub data Aftermath { ending: Ending?, timed_out: Bool, outcome: Outcome }
+pub data Aftermath { ending: Ending?, timed_out: Bool, outcome: Outcome, pid_file_error: Text? }
 
 // Call this as soon as the command has started.
 pub fn see_through(take job: Job, terms: Terms, search: Search, edit pipes: Pipes) -> Aftermath {
@@ -57,7 +57,7 @@ pub fn see_through(take job: Job, terms: Terms, search: Search, edit pipes: Pipe
   }
 
   Porters.set_hurry(false)
-  Aftermath { ending: job.ending, timed_out, outcome }
+  Aftermath { ending: job.ending, timed_out, outcome, pid_file_error: job.pid_file_error }
 }
 
 // Returns once the command has ended, or has been seen running after its time limit.

@@ -27,7 +27,7 @@ FakeEvents is Events {
     watches.map(_ => @habit == :flooding)
   }
 
-  forward catch_signals, restore_signals
+  forward catch_signals, restore_signals, reap_sparing
 }
 
 // A pipe that always has more to read.

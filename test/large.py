@@ -67,6 +67,10 @@ class Large(Case):
         for result, _ in self.runs_near_the_limit(["3=shared-lock:lock"]):
             self.assertIn("3=shared-lock:lock: locked to the end\n", result.stderr)
 
+    def test_the_largest_layout_with_a_pid_file_has_it_removed(self):
+        for result, _ in self.runs_near_the_limit(["--pid-file=job.pid", "3=capture:/dev/null"]):
+            self.assertEqual((result.returncode, os.path.exists("job.pid")), (0, False))
+
     def test_near_the_limit_a_run_is_refused_or_fully_reported(self):
         write("in", "text")
         kinds = ["read:in", "inherit:1", "feed:in", "capture:/dev/stdout", "shared-lock:lock"]

@@ -3,10 +3,12 @@
 import json
 import os
 import resource
+import signal
 import socket
 import stat
 import unittest
-from support import Case, read, refuse_calls, run, write, write_program
+from support import (IDLE, PATIENCE, Case, is_running, python, read, refuse_calls, refuse_signals, run, wait_for,
+                     write, write_program)
 
 MINE = "echo $$ | cmp - job.pid && echo mine"
 OLD = "99999999\nleft by a crash\n"
@@ -23,6 +25,7 @@ class Writing(Case):
                 write("job.pid", old)
             result = run("--stdio --pid-file job.pid", ["sh", "-c", f"{MINE}; exit 3"])
             self.assertEqual((result.returncode, result.stdout), (3, "mine\n"))
+            self.assertFalse(os.path.exists("job.pid"))
 
     def test_it_is_the_pid_in_the_report_and_is_not_one_of_the_descriptors(self):
         result = run("1=inherit --json --pid-file job.pid", "cat job.pid; ls /proc/$$/fd; true")
@@ -72,6 +75,10 @@ class Refusals(Case):
             self.assertNothingHappens("--pid-file job.pid", f"--pid-file job.pid: {reason}", preexec_fn=hinder)
             self.assertEqual(read("job.pid"), OLD)
 
+    def test_and_a_new_one_is_not_left_behind(self):
+        self.assertNothingHappens("--pid-file job.pid", "--pid-file job.pid: file too large", preexec_fn=limit_size(1))
+        self.assertFalse(os.path.exists("job.pid"))
+
     def test_it_cannot_be_a_file_of_the_layout_or_the_report(self):
         write("data", "precious")
         os.link("data", "link")
@@ -117,6 +124,107 @@ class Refusals(Case):
             for name in ["job.pid", "new.pid"]:
                 self.assertEqual(run(f"--pid-file {name} {layout}", [command]).returncode, code)
             self.assertEqual((read("job.pid"), os.path.exists("new.pid")), (f"{pid}\n", False))
+
+
+class Removal(Case):
+    def test_the_pid_can_be_signalled_and_the_file_goes_however_the_command_ends(self):
+        for number in [signal.SIGTERM, signal.SIGKILL, signal.SIGSEGV]:
+            launcher = self.start("--pid-file job.pid", "ulimit -c 0; exec sleep 60")
+            pid = self.pid_in("job.pid")
+            wait_for(lambda: read(f"/proc/{pid}/comm") == "sleep\n")
+            os.kill(pid, number)
+            self.assertEqual((launcher.wait(PATIENCE), os.listdir()), (128 + number, []))
+            self.assertIn(f"(pid {pid}) was killed by {number.name}\n", launcher.stderr.read())
+
+    def test_it_stays_while_orphans_end(self):
+        result = run("1=inherit --pid-file job.pid", f"(sleep 0.05 &); (exit 4 &); sleep 0.3; {MINE}")
+        self.assertEqual((result.returncode, result.stdout), (0, "mine\n"))
+
+    def test_it_goes_before_the_pid_is_free(self):
+        for _ in range(30):
+            launcher = self.start("--pid-file job.pid", ["sleep", "60"])
+            pid = self.pid_in("job.pid")
+            os.kill(pid, signal.SIGKILL)
+            while os.path.exists(f"/proc/{pid}"):
+                pass
+            self.assertFalse(os.path.exists("job.pid"))
+            self.assertEqual(launcher.wait(PATIENCE), 137)
+
+    def test_that_waits_neither_for_the_grace_nor_for_stopping_the_others(self):
+        job = "test -s job.pid || exit 9; trap '' TERM; (while test -e job.pid; do sleep 0.05; done; echo gone) &"
+        for options, rest, code in [("--grace 1h --holders fail", "", 0),
+                                    ("--grace 0s --holders stop --kill-after 1h", "", 0),
+                                    ("--time-limit 1s --kill-after 1h", "trap - TERM; exec sleep 60", 124)]:
+            result = run(f"--stdio --pid-file job.pid {options}", f"{job} {rest}")
+            self.assertEqual((result.returncode, result.stdout), (code, "gone\n"))
+
+    def test_it_stays_while_the_command_is_being_stopped(self):
+        result = run("1=inherit --pid-file job.pid --time-limit 1s --kill-after 1h",
+                     f"trap 'sleep 0.3; {MINE}; exit' TERM; {IDLE}")
+        self.assertEqual((result.returncode, result.stdout, os.listdir()), (124, "mine\n", []))
+
+    def test_and_if_it_survives_or_the_launcher_is_killed(self):
+        survived = self.start("--pid-file a --time-limit 1s --kill-after 0s", ["sleep", "60"],
+                              preexec_fn=lambda: refuse_signals(signal.SIGTERM))
+        killed = self.start("--pid-file b", "kill -KILL $PPID; exec sleep 60")
+        pids = [self.pid_in(name) for name in "ab"]
+        self.assertEqual((survived.wait(PATIENCE), killed.wait(PATIENCE)), (124, -signal.SIGKILL))
+        self.assertEqual([read(name) for name in "ab"], [f"{pid}\n" for pid in pids if is_running(pid)])
+
+    def test_it_goes_if_the_exec_or_the_truncating_fails(self):
+        write_program("damaged", "\0")
+        self.assertRefused(run("--pid-file job.pid", ["./damaged"]), "./damaged: exec format error", 126)
+        self.assertEqual(os.listdir(), ["damaged"])
+        result = run("--pid-file job.pid 1=write:damaged", "true", preexec_fn=lambda: refuse_calls("ftruncate"))
+        self.assertRefused(result, "1=write:damaged: operation not permitted")
+        self.assertEqual(os.listdir(), ["damaged"])
+
+    def test_whatever_else_has_the_name_is_left_alone_and_is_no_error(self):
+        for number, (change, stays) in enumerate([
+                ("echo 99999999 > $f", True), ("echo 7 >> $f", True), (": > $f", True), ("printf $$ > $f", True),
+                ("truncate -s 100G $f", True), ("mv $f other; ln -s other $f", True), ("rm $f; mkfifo $f", True),
+                ("rm $f; mkdir $f", True), ("rm $f", False), ("echo $$ > new; mv new $f", False)]):
+            name = f"{number}.pid"
+            result = run(f"--json --pid-file {name}", f"set -e; f={name}; test -s $f; {change}")
+            self.assertEqual((result.returncode, "pid_file_error" in json.loads(result.stderr), os.path.lexists(name)),
+                             (0, False, stays), change)
+
+    def test_nor_is_a_folder_that_has_gone(self):
+        for change in ["rm -r run", "rm -r run; touch run"]:
+            os.mkdir("run")
+            self.assertNotIn("pid_file_error", json.loads(run("--json --pid-file run/job.pid", change).stderr))
+
+    def test_a_descendant_cannot_use_the_name_to_hold_up_the_report(self):
+        result = run("--pid-file job.pid --grace 0s --report report", python(
+            "os.remove('job.pid'); os.mkfifo('job.pid'); os.open('job.pid', os.O_RDWR)\n"
+            "write('holder', str(start_jammer('job.pid')))"), stdout=None, stderr=None)
+        self.pid_in("holder")
+        self.assertEqual(result.returncode, 0)
+
+    def test_if_it_cannot_be_removed_the_reason_is_given_and_the_exit_code_is_unchanged(self):
+        line = "the --pid-file couldn't be removed: operation not permitted"
+        cannot_remove = dict(preexec_fn=lambda: refuse_calls("unlink"))
+        result = run("--pid-file job.pid --holders fail", "true", **cannot_remove)
+        self.assertEqual((result.returncode, result.stderr.splitlines()[2:]), (0, [f"exactfd: {line}"]))
+        result = run("--pid-file job.pid --json", "exit 3", **cannot_remove)
+        self.assertEqual((result.returncode, json.loads(result.stderr)["pid_file_error"]),
+                         (3, "operation not permitted"))
+        write_program("damaged", "\0")
+        self.assertRefused(run("--pid-file job.pid", ["./damaged"], **cannot_remove),
+                           f"./damaged: exec format error\nexactfd: {line}", 126)
+
+    def test_a_run_that_ends_leaves_the_pid_of_a_later_one(self):
+        earlier = self.start("--pid-file job.pid", ["sleep", "60"])
+        first = self.pid_in("job.pid")
+        self.start("--pid-file job.pid", "echo $$ > second; exec sleep 60")
+        second = self.pid_in("second")
+        os.kill(first, signal.SIGKILL)
+        self.assertEqual((earlier.wait(PATIENCE), read("job.pid")), (137, f"{second}\n"))
+
+    def test_runs_that_share_a_lock_each_find_their_own_pid(self):
+        launchers = [self.start("--stdio --pid-file job.pid 9=lock:lock --lock-wait 20s", f"sleep 0.02; {MINE}")
+                     for _ in range(12)]
+        self.assertEqual(([each.wait(PATIENCE) for each in launchers], os.listdir()), ([0] * 12, ["lock"]))
 
 
 unittest.main(failfast=True)
