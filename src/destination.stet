@@ -70,10 +70,6 @@ pub fn Destination.approve(self, opened: [OpenFile], other_inputs: [Input]) -> A
   truncation.approve(opened.map(file => file.as_input()) + other_inputs, outputs)
 }
 
-pub fn Destination.as_input(self) -> Input {
-  Input { label: @label, file: about(@label, () => Descriptors.describe(@fd)).file }
-}
-
 // Refuses a report to a standard error that would overwrite one of `opened`.
 pub fn Destination.check_writers(self, opened: [OpenFile], standard_error: Facts) {
   claim succeeds == (@is_named or files.are_safe_from(opened, standard_error))

@@ -15,6 +15,7 @@ pub type Job {
   pub readonly pid_file: PidFile?,
   pub readonly pid_file_error: Text? = none,
 }
+  claim @ending is none or @pid_file is none
 
 pub fn Job.new(pid: Pid, name: Str, pid_file: PidFile? = none) -> Job {
   Job { pid, name, pid_file }
@@ -23,8 +24,31 @@ pub fn Job.new(pid: Pid, name: Str, pid_file: PidFile? = none) -> Job {
 // Collects the launcher's children that have ended, and keeps the command's ending. Returns false
 // if it ran out of time.
 pub fn Job.reap(edit self) -> Bool {
+  // The file is removed when the command is found to have ended, and before it's collected.
+  claim before PidFile.remove(file) {
+    (old @pid_file) == file
+      and last Events.reap_sparing(old @pid) returned :ended(pid, _)
+      and pid == old @pid
+  }
+
+  claim before Events.reap { (old @pid_file) is none or PidFile.remove returned _ }
+  claim if (old @pid_file) is some(file) and @ending is not none {
+    last PidFile.remove(file) returned error and error == @pid_file_error
+  }
+
   deadline = Clock.monotonic() + reaping_limit
-  while @reap_one() is :ended(pid, ending) {
+  loop {
+    invariant @pid == old @pid
+      and if @ending is none {
+        @pid_file == old @pid_file
+      } else {
+        @pid_file is none
+          and if (old @pid_file) is some(file) {
+            last PidFile.remove(file) returned error and error == @pid_file_error
+          }
+      }
+
+    :ended(pid, ending) = @reap_one() else return true
     if pid == @pid and @ending is none {
       @ending = ending
       if @pid_file.take() is some(file) { @pid_file_error = file.remove() }
@@ -32,8 +56,6 @@ pub fn Job.reap(edit self) -> Bool {
 
     if Clock.monotonic() >= deadline { return false }
   }
-
-  true
 }
 
 // The command's ID mustn't be free for another process while the file still gives it.

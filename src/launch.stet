@@ -11,7 +11,7 @@ import ./files { OpenFile }
 import ./handout { Handout }
 import ./holders { Policy, Search }
 import ./job { Job }
-import ./kernel { Child, Descriptors, Events, FileId, Streams }
+import ./kernel { Child, Descriptors, Events, FileId, PidFiles, Streams }
 import ./layout { Fd, Layout }
 import ./layout_file { LayoutFile }
 import ./locks
@@ -99,12 +99,40 @@ pub fn run(declared: Layout, command: Program, options: Options) -> u8 {
     last files.describe_again returned opened and are_as_declared(opened, declared)
   }
 
-  claim before Descriptors.truncate(fd) { is_no_input(fd, command, options) }
+  claim before Descriptors.truncate(fd) { has_passed_comparison(fd, command, options) }
   claim before Descriptors.truncate(fd) { is_no_interpreter(fd) }
+
+  // An open may wait for long, or give a file a new inode, so none follows the comparison.
+  claim before compare_files(_) { script.follow returned _ }
 
   // Every output is truncated before the command starts, and nothing else but the report.
   claim before Descriptors.truncate(fd) { is_output_or_report(fd, options) }
   claim before Child.release(_) { has_truncated_outputs() }
+
+  // The pid file holds the child's whole pid before anything is truncated or run.
+  claim before Approval.truncate(_) { has_any_pid_file(options) }
+  claim before Child.release(_) { has_any_pid_file(options) }
+  claim if options.pid_path is none {
+    PidFiles.open_to_write never called and PidFiles.put_line never called
+  }
+
+  // It's only written once every other refusal has been passed, and is new or else no other file of
+  // the run.
+  claim before PidFiles.put_line(_, _) {
+    has_every_lock(declared)
+      and verify.check returned _
+      and files.check_captures returned _
+      and Chain.check returned _
+      and Destination.check_writers returned _
+  }
+
+  claim before PidFiles.put_line(fd, _) {
+    PidFiles.open_to_write(is_new: true) returned fd or is_only_the_pid_file(fd)
+  }
+
+  claim before pid_file.find(_) {
+    files.describe_again never called and script.follow never called
+  }
 
   // There's no refusal once truncating has begun. Only a failed system call can stop the start.
   claim after Approval.truncate(_) returned _ {
@@ -148,7 +176,6 @@ pub fn run(declared: Layout, command: Program, options: Options) -> u8 {
   pid_place = options.pid_path.map(path => pid_file.find(path))
   chain = script.follow(command)
   (opened, approval, report_approval) = compare_files(as_opened, sink, command, chain, options)
-  if pid_place is some(place) { check_pid_file(place, opened, sink, command, chain, options) }
   prove are_as_declared(opened, declared)
   prove has_every_lock(declared)
 
@@ -157,6 +184,7 @@ pub fn run(declared: Layout, command: Program, options: Options) -> u8 {
   files.check_captures(opened, standard_error.file)
   approval.check_seals()
   report_approval.check_seals()
+  check_pid_file(pid_place, opened, approval, report_approval, standard_error.file)
 
   var handout = Handout.new(opened)
   descendants = family.begin()
@@ -177,13 +205,11 @@ pub fn run(declared: Layout, command: Program, options: Options) -> u8 {
   // These come last, so that a fault in the layout itself is the one that's reported.
   chain.check()
   sink.check_writers(handout.opened, standard_error)
-  prove every output in approval.outputs { is_no_interpreter(output.fd) }
-  prove every output in report_approval.outputs { is_no_interpreter(output.fd) }
-  prove every output in approval.outputs { is_no_input(output.fd, command, options) }
-  prove every output in report_approval.outputs { is_no_input(output.fd, command, options) }
 
   // This can still be refused, so it comes before anything is truncated.
   written = pid_place.map(place => place.write(child.pid()))
+  prove every output in approval.outputs { is_no_interpreter(output.fd) }
+  prove every output in report_approval.outputs { is_no_interpreter(output.fd) }
   {
     approval.truncate()
     report_approval.truncate()
@@ -207,6 +233,10 @@ fn compare_files(
   chain: Chain,
   options: Options,
 ) -> (List<OpenFile>, Approval, Approval) {
+  claim if succeeds {
+    last files.describe_again returned opened and opened == result.0
+  }
+
   claim if succeeds {
     every output in result.1.outputs { leads_to_no_input(output.fd, result.0, command, options) }
   }
@@ -238,16 +268,29 @@ fn compare_files(
 
 // The pid file can't be any other file of the run.
 fn check_pid_file(
-  place: Place,
+  pid_place: Place?,
   opened: [OpenFile],
-  sink: Destination,
-  command: Program,
-  chain: Chain,
-  options: Options,
+  approval: Approval,
+  report_approval: Approval,
+  standard_error: FileId,
 ) {
-  other_inputs = find_other_inputs(command, chain, options.layout_files)
-  own_outputs: List<Input> = [destination.open(none).as_input(), sink.as_input()]
-  place.check(own_outputs + opened.map(file => file.as_input()) + other_inputs)
+  claim succeeds
+    == if pid_place?.existing is some(held) {
+      held.file != standard_error
+        and every file in opened { file.facts.file != held.file }
+        and every input in approval.inputs { input.file != held.file }
+        and every output in report_approval.outputs { output.file != held.file }
+    }
+
+  held = pid_place?.existing else return
+  var used: List<Input> = [Input { label: "standard error", file: standard_error }]
+  used.append(report_approval.outputs.map(output => Input {
+    label: output.label,
+    file: output.file,
+  }))
+
+  used.append(opened.map(file => file.as_input()))
+  _ = truncation.approve(used + approval.inputs, [held])
 }
 
 fn find_other_inputs(command: Program, chain: Chain, layout_files: [LayoutFile]) -> List<Input> {
@@ -359,6 +402,9 @@ fn conclude(
   claim if succeeds and not (old handout.pipes).have_an_error() {
     has_saved_captures(old handout.opened)
   }
+
+  claim if succeeds { Destination.write returned _ }
+  claim before Events.wait(_, _) { Report.text called or Report.json called }
 
   var losses = List<Text>(), may_wait = true
   text = if is_json { report.json() } else { report.text() }

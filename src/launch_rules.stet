@@ -60,13 +60,17 @@ spec fn has_every_lock(declared: Layout) -> Bool {
   }
 }
 
-// Whether `fd` leads to none of the files that the layout reads, the command or the layout files.
-// An open may wait for long, or give a file a new inode, so only answers since the last one count.
-spec fn is_no_input(fd: Fd, command: Program, options: Options) -> Bool {
-  last files.describe_again returned opened
-    and after Descriptors.open(_) returned _ { leads_to_no_input(fd, opened, command, options) }
+// Whether `compare_files` approved `fd`, so that its claims hold of it.
+spec fn has_passed_comparison(fd: Fd, command: Program, options: Options) -> Bool {
+  any compare_files(_, _, compared, _, given) returned found {
+    compared == command
+      and given.layout_files == options.layout_files
+      and (any output in found.1.outputs { output.fd == fd }
+        or any output in found.2.outputs { output.fd == fd })
+  }
 }
 
+// Whether `fd` leads to none of the files that the layout reads, the command or the layout files.
 spec fn leads_to_no_input(fd: Fd, opened: [OpenFile], command: Program, options: Options) -> Bool {
   any Descriptors.describe(described) returned target {
     described == fd and is_apart_from_inputs(target.file, opened, command, options)
@@ -114,6 +118,28 @@ spec fn is_output_or_report(fd: Fd, options: Options) -> Bool {
         and any Descriptors.describe(described) returned target {
           described == fd and every file in opened { file.facts.file != target.file }
         }))
+}
+
+spec fn has_any_pid_file(options: Options) -> Bool {
+  if options.pid_path is some(name) {
+    any Child.pid returned pid { pid_file.holds_pid(system.raw_name_bytes(name), pid) }
+  }
+}
+
+// Whether `fd` leads to none of the layout's files, the other inputs, the report's file or standard
+// error.
+spec fn is_only_the_pid_file(fd: Fd) -> Bool {
+  last pid_file.find returned place
+    and place.existing is some(held)
+    and held.fd == fd
+    and last files.describe_again returned opened
+    and every file in opened { file.facts.file != held.file }
+    and last find_other_inputs returned inputs
+    and every input in inputs { input.file != held.file }
+    and last Destination.approve returned report
+    and every output in report.outputs { output.file != held.file }
+    and last Descriptors.describe(2) returned standard_error
+    and standard_error.file != held.file
 }
 
 spec fn has_truncated_outputs() -> Bool {

@@ -87,6 +87,8 @@ fn run(options: RunOptions) -> u8 {
     }
   }
 
+  claim before launch.run(_, _, given) { given.pid_path == options.pid_file?.text() }
+
   // That layout is read from those files, and from exactly the words before the dashes.
   claim before read_layout(files, texts, _) {
     identical(files, options.layout[..])

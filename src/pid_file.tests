@@ -1,4 +1,4 @@
-import ./kernel { Errno, FileType }
+import ./kernel { Errno, Facts, FileId, FileType }
 
 // A folder with one name, which leads to one of `files`. A descriptor is a place in that list.
 type FakeFolder { files: List<List<u8>> = [], named: Fd? = none }
@@ -28,6 +28,23 @@ FakeFolder is Streams {
   forward make_pipe, make_nonblocking, read, write, count_unread
 }
 
+FakeFolder is Descriptors {
+  fn describe(self, fd: Fd) -> Facts fails Errno {
+    file = FileId { device: 1, inode: u64(fd) }
+    Facts { file, file_type: :regular, access: :write, size: @files[fd].size, position: 0 }
+  }
+
+  forward open,
+    is_inherited,
+    identify,
+    may_run,
+    read_head,
+    make_appending,
+    truncate,
+    check_seals,
+    try_lock
+}
+
 fn FakeFolder.replace_with(edit self, text: Str) -> Fd {
   fd = Fd(@files.size)
   @files.push(text.bytes)
@@ -37,7 +54,7 @@ fn FakeFolder.replace_with(edit self, text: Str) -> Fd {
 
 fn FakeFolder.text(self) -> Text? { @files[try @named].utf8_lossy() }
 
-with PidFiles, Streams = FakeFolder {}
+with PidFiles, Descriptors, Streams = FakeFolder {}
 
 test "a file that's removed while the run gets ready is made again" {
   _ = PidFiles.replace_with("7\n")
