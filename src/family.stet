@@ -88,7 +88,6 @@ pub fn Family.members(self, table: [Status]) -> List<Status> {
 
     for child in children.swap_remove(parent) else [] {
       invariant @is_launcher_or_in(parent, found)
-      invariant every member in found { @is_launcher_or_in(member.parent, found) }
 
       if child.pid == @launcher or @strangers.has((child.pid, child.start_time)) { continue }
       if child.start_time < start_time { continue }

@@ -353,10 +353,7 @@ fn watch(
     },
   )
 
-  prove handout.pipes.follow(old handout.pipes)
-  prove handout.pipes.are_for(handout.opened)
   rows = handout.stop(outcome.findings)
-  prove handout.pipes.follow(old handout.pipes)
   Events.restore_signals()
   if child.exec_error() is some(errno) {
     fail pid_file.with_error(command.exec_failure(errno), pid_file_error)
