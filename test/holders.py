@@ -6,7 +6,7 @@ import socket
 import subprocess
 import sys
 import unittest
-from support import PATIENCE, Case, command_line, read, rows, run, state_of, wait_for, write
+from support import PATIENCE, Case, command_line, read, rows, run, state_of, stops, wait_for, write
 
 UNTIL_SLEEPING = 'until test -s pid && test "$(cat /proc/$(cat pid)/comm)" = sleep; do sleep 0.01; done'
 
@@ -144,6 +144,20 @@ class Holders(Case):
             self.pid_in("pid")
             near.settimeout(PATIENCE)
             self.assertEqual((near.recv(1), launcher.poll()), (b"", None))
+
+
+class BusyHolders(Case):
+    def test_a_shell_loop_that_redirects_a_builtin_is_named_or_stopped(self):
+        loop = "i=0; while [ $i -lt 5000000 ]; do i=$((i+1)); echo $i >>/dev/null; done & echo $! > pid"
+        for policy, code in [("name", 0), ("fail", 123)]:
+            result = run(f"1=write:log --holders {policy}", ["sh", "-c", loop])
+            self.assertEqual(result.returncode, code)
+            pid = self.pid_in("pid")
+            self.assertIn(f"still held by sh (pid {pid})", result.stderr)
+            self.assertIn(state_of(pid), "RS")
+            os.kill(pid, signal.SIGKILL)
+        result = run("1=inherit --holders stop", ["sh", "-c", loop])  # This waits for the pipe to end.
+        self.assertEqual((result.returncode, stops(result.stderr)), (0, ["SIGTERM to sh, which held 1"]))
 
 
 unittest.main(failfast=True)
