@@ -1,6 +1,9 @@
 #!/usr/bin/env python3
 """Lingering descendants are named, and can't hold up the report."""
+import json
 import os
+import random
+import shlex
 import signal
 import socket
 import subprocess
@@ -146,6 +149,38 @@ class Holders(Case):
             self.assertEqual((near.recv(1), launcher.poll()), (b"", None))
 
 
+def shell_loop(shell, body):
+    return lambda name: [shell, "-c", f"echo $$ > {name}; while test -e {name}; do {body}; done"]
+
+
+def python_loop(start):
+    script = """if True:
+        import os, sys, threading, time
+        def move(pause=0):
+            places = [fd for fd in range(3, 7) if os.path.exists(f"/dev/fd/{fd}")]
+            with open(sys.argv[1], "w") as file: print(os.getpid(), file=file)
+            while os.path.exists(sys.argv[1]):
+                for _ in range(21):
+                    for at, fd in enumerate(places):
+                        places[at] = os.dup2(fd, (fd + 10) %% 30)
+                        os.close(fd)
+                if pause: time.sleep(pause)
+        %s"""
+    return lambda name: [sys.executable, "-c", script % start, name]
+
+
+# Commands that write their ID in a file, and then keep moving 3 to 6 about for as long as it's there.
+AWAY = "3>/dev/null 4>&3 5>&3 6>&3"
+MOVERS = {
+    "sh": shell_loop("sh", f"echo {AWAY}"),
+    "bash": shell_loop("bash", f"true {AWAY}"),
+    "sh, mostly away": shell_loop("sh", f"for n in 1 2 3 4 5; do :; done {AWAY}"),
+    "by three numbers": python_loop("move()"),
+    "between naps": python_loop("move(0.0001)"),
+    "in a second thread": python_loop("threading.Thread(target=move).start()"),
+}
+
+
 class BusyHolders(Case):
     def test_a_shell_loop_that_redirects_a_builtin_is_named_or_stopped(self):
         loop = "i=0; while [ $i -lt 5000000 ]; do i=$((i+1)); echo $i >>/dev/null; done & echo $! > pid"
@@ -158,6 +193,27 @@ class BusyHolders(Case):
             os.kill(pid, signal.SIGKILL)
         result = run("1=inherit --holders stop", ["sh", "-c", loop])  # This waits for the pipe to end.
         self.assertEqual((result.returncode, stops(result.stderr)), (0, ["SIGTERM to sh, which held 1"]))
+
+    def test_drawn_busy_descendants_are_named_for_just_what_they_hold(self):
+        for seed in range(40):
+            rng = random.Random(seed)
+            drawn = [(rng.choice(list(MOVERS)), sorted(rng.sample(range(3, 7), rng.randrange(4)))) for _ in range(2)]
+            os.mkdir(folder := str(seed))
+            lines = []
+            for index, (mover, held) in enumerate(drawn):
+                closes = " ".join(f"{fd}>&-" for fd in range(3, 7) if fd not in held)
+                lines.append(f"{shlex.join(MOVERS[mover](f'pid{index}'))} {closes} &")
+            lines.append("until test -s pid0 -a -s pid1; do sleep 0.01; done")
+            result = run("--json --grace 0s --holders fail 3=write:log 4=feed:/dev/zero 5=capture:out 6=lock:lock",
+                         "\n".join(lines), cwd=folder)
+            pids = [self.pid_in(f"{folder}/pid{index}") for index in range(2)]
+            for pid in pids:
+                self.assertIn(state_of(pid), "RSD")
+                os.kill(pid, signal.SIGKILL)
+            found = {(holder["pid"], row["numbers"][0])
+                     for row in json.loads(result.stderr)["openings"] for holder in row["holders"]}
+            expected = {(pid, fd) for pid, (_, held) in zip(pids, drawn) for fd in held}
+            self.assertEqual((found, result.returncode), (expected, 123 if expected else 0), (seed, drawn))
 
 
 unittest.main(failfast=True)
