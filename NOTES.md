@@ -49,6 +49,9 @@
   holders, plus any stopping. It comes sooner if nobody holds anything, or if a signal arrives.
 - Holders are a snapshot of the command's descendants. The report says if one couldn't be looked
   inside, if the search was cut short, or if a capture is held by a process that it didn't find.
+- A descendant that's running, or has several threads, gets up to 64 looks, or fewer if it has over 60
+  descriptors. Each opening is given at the numbers where it was first seen. Half a second into a search,
+  the first look that finds anything is the last. Hundreds of busy descendants can cut a search short.
 - A descendant that has only opened a pipe's other end, as through /dev/fd, isn't a holder of it.
 - When the grace ends, what's already in a capture is still saved, and a later write to it gets
   SIGPIPE. A feed ends there too, even if its file hasn't.

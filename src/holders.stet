@@ -50,6 +50,13 @@ pub type Policy = name | fail | stop
 const time_limit = 5s
 const max_passes = 4
 
+// These bound the looks at one process that's running, and the descriptors that they try in all.
+const max_looks = 64
+const max_tries = 4000
+
+// After this much of a search, one that's been seen to hold something gets no more looks.
+const time_for_details = 500ms
+
 pub type Search {
   pub readonly family: Family,
   by_number: Map<Fd, Frozen<Target>>,
@@ -77,7 +84,7 @@ pub fn Search.run(self) -> Findings {
 
   claim every suspect in result.suspects { suspect.is_a_holder() }
 
-  deadline = Clock.monotonic() + time_limit
+  start = Clock.monotonic()
   var findings = Findings {}, seen = Set.of(Porters.porters())
   for _ in 0..max_passes {
     invariant every pid in seen { was_looked_at(pid) }
@@ -87,9 +94,9 @@ pub fn Search.run(self) -> Findings {
     if unseen.is_empty() { return findings }
 
     for process in unseen {
-      if Clock.monotonic() > deadline { return Findings { ..findings, is_complete: false } }
+      if is_overdue(start) { return Findings { ..findings, is_complete: false } }
       seen.add(process.pid)
-      @inspect(process, deadline, edit findings) catch e {
+      @inspect(process, start, edit findings) catch e {
         if proc.is_gone(process.pid, e) { continue }
         findings.hidden.push(Descendant { pid: process.pid, name: process.name })
       }
@@ -99,6 +106,8 @@ pub fn Search.run(self) -> Findings {
   Findings { ..findings, is_complete: false }
 }
 
+fn is_overdue(start: MonotonicTime) -> Bool { Clock.monotonic() - start > time_limit }
+
 // A porter is the launcher's own, so it needs no look.
 spec fn was_looked_at(pid: Pid) -> Bool {
   any Porters.porters returned porters { porters.has(pid) }
@@ -106,7 +115,7 @@ spec fn was_looked_at(pid: Pid) -> Bool {
     or any Search.inspect(_, process) failed _ { process.pid == pid }
 }
 
-fn Search.inspect(self, process: Status, deadline: MonotonicTime, edit findings: Findings) {
+fn Search.inspect(self, process: Status, start: MonotonicTime, edit findings: Findings) {
   claim every suspect in findings.suspects {
     (old findings.suspects).has(suspect)
       or (suspect.identity == :descendant(process.pid, process.start_time)
@@ -114,26 +123,73 @@ fn Search.inspect(self, process: Status, deadline: MonotonicTime, edit findings:
   }
 
   thread = proc.live_thread(process) else return
-  var held = Map<Fd, List<Fd>>()
-  for fd in proc.descriptors(thread) {
-    if Clock.monotonic() > deadline {
-      findings.is_complete = false
-      break
-    }
-
-    entry = proc.entry(thread, fd) catch io.Error { reason: :missing, .. } { continue }
-    if @opening_of(thread, fd, entry) is some(first) { held.get_or_insert(first, []).push(fd) }
-  }
-
-  for first, descriptors in held {
+  var trail = Trail {}
+  if not @follow(thread, start, edit trail) { findings.is_complete = false }
+  for first, descriptors in trail.held {
     holder = Holder { pid: process.pid, name: process.name, descriptors }
     findings.holders.get_or_insert(first, []).push(holder)
   }
 
-  numbers = held.keys().flat_map(first => @by_number[first].opening.numbers)
+  numbers = trail.held.keys().flat_map(first => @by_number[first].opening.numbers)
   if not numbers.is_empty() {
     findings.suspects.push(Suspect.new(process, numbers.sorted()))
   }
+}
+
+// What the looks at one process have seen. `held` has where each opening was first found.
+// `lookalikes` had a target's file, but weren't its opening by the time that they were compared.
+data Trail {
+  numbers: Set<Fd> = Set(),
+  held: Map<Fd, List<Fd>> = Map(),
+  lookalikes: Map<Fd, Entry> = Map(),
+}
+
+// Descriptors are read one at a time, so a process that's running can move one past a look, as a
+// shell does for each redirection. Such a process is looked at again, at every number that it has
+// had. Returns false if it ran out of time.
+fn Search.follow(self, thread: Pid, start: MonotonicTime, edit trail: Trail) -> Bool {
+  var tries = 0
+  for look in 0..max_looks {
+    was_at_rest = {
+      before = proc.switches_at_rest(thread)
+      if not @look(thread, start, edit trail) { return false }
+      before is not none and proc.switches_at_rest(thread) == before
+    } catch e {
+      // One that has begun to exit can no longer be looked inside.
+      if look == 0 { fail e }
+      break
+    }
+
+    tries += trail.numbers.size
+    if was_at_rest or tries >= max_tries { break }
+    if not trail.held.is_empty() and Clock.monotonic() - start > time_for_details { break }
+  }
+
+  true
+}
+
+// Returns false if it ran out of time.
+fn Search.look(self, thread: Pid, start: MonotonicTime, edit trail: Trail) -> Bool {
+  known = Set.of(trail.held.keys())
+  trail.numbers.extend(proc.descriptors(thread))
+  for fd in trail.numbers.keys().sorted() {
+    if is_overdue(start) { return false }
+
+    // A descriptor may never stay for long enough to be both read and compared.
+    var found: Fd? = none
+    if trail.lookalikes.get(fd) is some(earlier) { found = @opening_of(thread, fd, earlier) }
+    if found is none {
+      entry = proc.entry(thread, fd) catch io.Error { reason: :missing, .. } { continue }
+      found = @opening_of(thread, fd, entry)
+      if found is none and @by_node.has(entry.node) { trail.lookalikes[fd] = entry }
+    }
+
+    if found is some(first) and not known.has(first) {
+      trail.held.get_or_insert(first, []).push(fd)
+    }
+  }
+
+  true
 }
 
 // Several openings may fit, as when 0, 1 and 2 are one terminal, so the one that was declared at

@@ -80,6 +80,19 @@ pub fn status(pid: Pid) -> Status? {
   parse_status(pid, bytes.utf8_lossy()) else fail io.error(path, :invalid)
 }
 
+// How often a process has left a processor. It's none if it may be running now, or has other
+// threads. So a process that has the same count twice hasn't run in between.
+pub fn switches_at_rest(pid: Pid) -> u64? {
+  parse_switches(io.read("/proc/{pid}/status").utf8_lossy())
+}
+
+fn parse_switches(text: Str) -> u64? {
+  if (try field(text, "State:")).starts_with("R") or field(text, "Threads:") != "1" { return none }
+  voluntary = try (try field(text, "voluntary_ctxt_switches:")).to_u64()
+  forced = try (try field(text, "nonvoluntary_ctxt_switches:")).to_u64()
+  voluntary + forced
+}
+
 // Whether a failure to read about a process only means that it, or its descriptor, has gone.
 pub fn is_gone(pid: Pid, error: io.Error) -> Bool {
   error.reason is :missing or not (io.exists("/proc/{pid}/stat") catch _ { true })

@@ -18,3 +18,15 @@ test "a process can't pass for another's child by its name" {
     == Status { pid: 42, name: "a) S 1 (b\n", parent: 7, start_time: 555, is_zombie: true }
   expect parse_status(42, "42 (a) S 7") is none
 }
+
+fn switches_of(state: Str, threads: Int) -> u64? {
+  counts = "voluntary_ctxt_switches:\t40\nnonvoluntary_ctxt_switches:\t2\n"
+  parse_switches("Name:\tState: S\nState:\t{state}\nThreads:\t{threads}\n{counts}")
+}
+
+test switches_of {
+  "S (sleeping)", 1 => 42
+  "T (stopped)", 1  => 42
+  "R (running)", 1  => none
+  "S (sleeping)", 2 => none
+}

@@ -60,10 +60,16 @@ with Fs, Disk, FileInfo, FileControl = FakeDisk.new()
 fn put_holder(pid: Pid, numbers: [Fd]) {
   stat = "{pid} (daemon) S 10 1 1 0 -1 0 0 0 0 0 0 0 0 0 20 0 1 0 555 0 0\n"
   Fs.files["/proc/{pid}/stat"] = stat.into_bytes()
+  put_status(pid, "S (sleeping)")
   Fs.folders["/proc/{pid}/fdinfo"] = true
   for number in numbers {
     Fs.files["/proc/{pid}/fdinfo/{number}"] = copy "flags:\t01\nmnt_id:\t1\nino:\t50\n".bytes
   }
+}
+
+fn put_status(pid: Pid, state: Str) {
+  switches = "voluntary_ctxt_switches:\t4\nnonvoluntary_ctxt_switches:\t1\n"
+  Fs.files["/proc/{pid}/status"] = "State:\t{state}\nThreads:\t1\n{switches}".into_bytes()
 }
 
 // Lingers after a run of 3=capture:out, and also returns how long that took.
@@ -129,6 +135,21 @@ test "a file's holder is named unless the kernel says that its opening is anothe
   put_holder(11, [7])
   Comparison.compare.answer_next(sharing)
   expect linger_for(0s, own_copy: 4).0.holders.has(3) == (sharing != :separate)
+}
+
+test "a descendant that's running gets 64 looks, and one that's at rest gets one" {
+  is_running = each(true, false)
+  put_holder(11, [7])
+  if is_running { put_status(11, "R (running)") }
+
+  // After the first look, it's compared both before and after it's read.
+  comparisons = if is_running { 2 * 64 - 1 } else { 1 }
+  for _ in 1..comparisons { Comparison.compare.answer_next(:separate) }
+  is_held = each(true, false)
+  Comparison.compare.answer_next(if is_held { :shared } else { :separate })
+  (findings, _) = linger_for(0s, own_copy: 4)
+  expect findings.is_complete and findings.holders.has(3) == is_held
+  expect Comparison.compare.calls.size == comparisons
 }
 
 // The command is process 11, and never ends. Also returns how long it was looked after.
