@@ -111,7 +111,10 @@ class SharedWithStandardError(Case):
                 expected = (125, f"exactfd: 1,4={kind}:{name} would write the same file as standard error")
             else:
                 expected = (0, "result")
-            written = read("out" if name == "out" else "log").removeprefix("old\n")
+            written = read("out" if name == "out" else "log")
+            if name == "/dev/stderr" and flags & os.O_APPEND and kind != "update":
+                self.assertEqual(written[:4], "old\n", (kind, flags, options))
+            written = written.removeprefix("old\n")
             self.assertEqual((code, written.splitlines()[0]), expected, (flags, options))
 
     def test_or_if_the_command_stops_standard_error_from_appending(self):
