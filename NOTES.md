@@ -24,6 +24,7 @@
     by more than a second.
 11. With `--pid-file`, my command never starts before the file holds its whole pid.
 12. Without `--pid-file`, no pid file is written or removed, and the report says nothing of one.
+13. A file that I give exactfd to append to is never emptied through that descriptor's name.
 
 ## Other rules
 - A process that's blocked in `splice` on a feed or a capture jams that pipe for everyone.
@@ -103,6 +104,10 @@
   start of log.
 - Paths are opened by exactfd, so /dev/fd/N and /dev/stdout name its descriptors and not the
   command's. As in a shell, opening a named pipe waits for its other end, even if it's to be locked.
+- An output that's appended to through a descriptor's name is refused wherever one that's emptied would
+  be, and in the same words. So `1=inherit --report /dev/stdout >>log` "would truncate" log.
+- A path that only passes through a descriptor that wasn't given, as /dev/fd/5/out, is refused too.
+  Another process's descriptor, as /proc/PID/fd/N, counts as its file's own name.
 - Spaces around a layout file's line are dropped, so a name there can't end with one.
 - A byte of a file's name that isn't UTF-8 is printed as U+10FE00 plus the byte.
 - SIGHUP, SIGINT, SIGQUIT, SIGTERM, SIGUSR1 and SIGUSR2 are passed on to the command, unless they were

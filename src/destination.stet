@@ -3,6 +3,7 @@
 import io
 import printf
 import system
+import ./descriptor_name
 import ./failure { Failure, about }
 import ./family { Family }
 import ./files { OpenFile }
@@ -27,11 +28,15 @@ pub fn open(path: Str?) -> Destination {
   claim if succeeds { result.is_named == (path is not none) }
   claim if succeeds and path is some(given) {
     Descriptors.open(system.raw_name_bytes(given), :write, true) returned result.fd
+      or (descriptor_name.was_found(system.raw_name_bytes(given), appends: true)
+        and Descriptors.open(system.raw_name_bytes(given), :append, true) returned result.fd)
   }
 
   name = path else return Destination { label: "standard error", fd: 2, is_named: false }
   label = "--report {name}"
-  fd = about(label, () => Descriptors.open(system.raw_name_bytes(name), :write, creates: true))
+  raw_name = system.raw_name_bytes(name)
+  access = descriptor_name.choose_access(label, raw_name, :write)
+  fd = about(label, () => Descriptors.open(raw_name, access, creates: true))
   Destination { label, fd, is_named: true }
 }
 
@@ -45,7 +50,9 @@ pub fn Destination.approve(self, opened: [OpenFile], other_inputs: [Input]) -> A
     every output in result.outputs {
       output.fd == @fd
         and any Descriptors.describe(described) returned found {
-          described == output.fd and is_unused(found.file, opened, other_inputs)
+          described == output.fd
+            and found.is_appending == output.is_appending
+            and is_unused(found.file, opened, other_inputs)
         }
     }
   }
@@ -64,7 +71,12 @@ pub fn Destination.approve(self, opened: [OpenFile], other_inputs: [Input]) -> A
   facts = about(@label, () => Descriptors.describe(@fd))
   var outputs = List<Output>()
   if facts.file_type == :regular {
-    outputs.push(Output { label: @label, file: facts.file, fd: @fd })
+    outputs.push(Output {
+      label: @label,
+      file: facts.file,
+      fd: @fd,
+      is_appending: facts.is_appending,
+    })
   }
 
   truncation.approve(opened.map(file => file.as_input()) + other_inputs, outputs)

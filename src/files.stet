@@ -1,6 +1,7 @@
 // Opens the files of a layout, without truncating any.
 
 import system
+import ./descriptor_name
 import ./failure { Failure, about }
 import ./kernel { Facts, FileId, Descriptors }
 import ./layout { Access, Fd, Layout, Mode, Opening }
@@ -14,8 +15,13 @@ pub data OpenFile { opening: Opening, fd: Fd, facts: Facts }
 pub spec fn is_opened_as_declared(file: OpenFile) -> Bool {
   Descriptors.describe(file.fd) returned file.facts and match file.opening.origin {
     :inherited(from) => file.fd == from and Descriptors.is_inherited(from) returned true
-    :file(mode, path) =>
-      Descriptors.open(system.raw_name_bytes(path), access_for(mode)) returned file.fd
+    :file(mode, path) => Descriptors.open(
+      system.raw_name_bytes(path),
+      access_for(mode),
+    ) returned file.fd
+      or (mode is :write | :capture
+        and descriptor_name.was_found(system.raw_name_bytes(path), appends: true)
+        and Descriptors.open(system.raw_name_bytes(path), :append) returned file.fd)
   }
 }
 
@@ -101,14 +107,15 @@ fn open(opening: Opening) -> OpenFile {
   fd = match opening.origin {
     :inherited(from) if Descriptors.is_inherited(from) => from
     :inherited(from) => fail Failure { message: "{label}: descriptor {from} isn't open" }
-    :file(mode, path) => about(label, () => open_path(path, mode))
+    :file(mode, path) => open_path(label, system.raw_name_bytes(path), mode)
   }
 
   OpenFile { opening, fd, facts: about(label, () => Descriptors.describe(fd)) }
 }
 
-fn open_path(path: Str, mode: Mode) -> Fd {
-  Descriptors.open(system.raw_name_bytes(path), mode.access, creates: not mode.is_input)
+fn open_path(label: Str, path: [u8], mode: Mode) -> Fd {
+  access = descriptor_name.choose_access(label, path, mode.access)
+  about(label, () => Descriptors.open(path, access, creates: not mode.is_input))
 }
 
 // Opening a file can change the inode of one that's already open, as when overlayfs copies it up.
@@ -157,11 +164,11 @@ fn OpenFile.is_written(self) -> Bool {
 }
 
 // Only a regular file loses anything, so /dev/null or a terminal can be both read and written.
-fn OpenFile.is_truncated(self) -> Bool {
+fn OpenFile.is_output(self) -> Bool {
   @opening.origin is :file(mode, _) and mode.truncates and @facts.file_type == :regular
 }
 
-// Whether the operator asked for this file to be emptied.
+// Whether this file is to be emptied, unless it was opened to append.
 pub spec fn is_output(file: OpenFile) -> Bool {
   file.opening.origin is :file(:write | :capture, _) and file.facts.file_type == :regular
 }
@@ -186,11 +193,13 @@ pub spec fn outputs_spare_inputs(files: [OpenFile], other_inputs: [Input]) -> Bo
 pub fn approve_outputs(files: [OpenFile], other_inputs: [Input]) -> Approval {
   claim succeeds == outputs_spare_inputs(files, other_inputs)
 
-  // Every output is approved to be truncated.
+  // Every output is approved, and is to be truncated unless it appends.
   claim if succeeds {
     every file in files {
       if is_output(file) {
-        any output in result.outputs { output.fd == file.fd }
+        any output in result.outputs {
+          output.fd == file.fd and output.is_appending == file.facts.is_appending
+        }
       }
     }
   }
@@ -198,12 +207,14 @@ pub fn approve_outputs(files: [OpenFile], other_inputs: [Input]) -> Approval {
   // Nothing else is approved to be truncated.
   claim if succeeds {
     every output in result.outputs {
-      any file in files { file.fd == output.fd and is_output(file) }
+      any file in files {
+        file.fd == output.fd and is_output(file) and file.facts.is_appending == output.is_appending
+      }
     }
   }
 
   inputs = files.filter(file => file.is_input()).map(file => file.as_input())
-  outputs = files.filter(file => file.is_truncated()).map(file => file.as_output())
+  outputs = files.filter(file => file.is_output()).map(file => file.as_output())
   truncation.approve(inputs + other_inputs, outputs)
 }
 
@@ -288,5 +299,5 @@ pub fn OpenFile.clash_with(self, writer: Str) -> Failure {
 pub fn OpenFile.as_input(self) -> Input { Input { label: @opening.label(), file: @facts.file } }
 
 fn OpenFile.as_output(self) -> Output {
-  Output { label: @opening.label(), file: @facts.file, fd: @fd }
+  Output { label: @opening.label(), file: @facts.file, fd: @fd, is_appending: @facts.is_appending }
 }

@@ -38,7 +38,9 @@ FakeFiles is Descriptors {
     FileId { device: 1, inode }
   }
 
-  forward may_run, read_head, make_appending, check_seals, try_lock
+  fn read_link(self, _path: [u8]) -> List<u8>? fails Errno { none }
+
+  forward is_own_table, may_run, read_head, make_appending, check_seals, try_lock
 }
 
 with Descriptors = FakeFiles {}

@@ -2,7 +2,9 @@
 #include "stet.h"
 #include <errno.h>
 #include <fcntl.h>
+#include <limits.h>
 #include <linux/kcmp.h>
+#include <linux/magic.h>
 #include <poll.h>
 #include <pthread.h>
 #include <semaphore.h>
@@ -18,6 +20,7 @@
 #include <sys/prctl.h>
 #include <sys/resource.h>
 #include <sys/stat.h>
+#include <sys/statfs.h>
 #include <sys/syscall.h>
 #include <sys/wait.h>
 #include <time.h>
@@ -86,6 +89,29 @@ static StetOutcome kernel_identify(Bytes path, StetOutcome ok(FileId)) {
   struct stat status;
   if (stat(c_string(path), &status) < 0) return fail_with_errno();
   return ok((FileId){.device = status.st_dev, .inode = status.st_ino});
+}
+
+static StetOutcome kernel_read_link(Bytes path, StetOutcome ok(BytesOrNone)) {
+  static char target[PATH_MAX];
+  ssize_t size = readlink(c_string(path), target, sizeof target);
+  if (size < 0) return errno == ENAMETOOLONG ? fail_with_errno() : ok((BytesOrNone){0});
+  return ok((BytesOrNone){.is_some = true, .value = {(uint8_t *)target, size}});
+}
+
+// The table has many names, as for each thread. Under any of them it lists its own opening.
+static StetOutcome kernel_is_own_table(Bytes folder, StetOutcome ok(bool)) {
+  struct statfs system;
+  if (statfs(c_string(folder), &system) < 0 || system.f_type != PROC_SUPER_MAGIC) return ok(false);
+  int held = open(c_string(folder), O_PATH | O_CLOEXEC);
+  if (held < 0) return fail_with_errno();
+
+  char number[16];
+  snprintf(number, sizeof number, "%d", held);
+  struct stat itself, listed;
+  bool is_own = fstat(held, &itself) == 0 && fstatat(held, number, &listed, 0) == 0 &&
+                itself.st_dev == listed.st_dev && itself.st_ino == listed.st_ino;
+  close(held);
+  return ok(is_own);
 }
 
 static StetOutcome kernel_may_run(Bytes path, StetOutcome ok(bool)) {

@@ -56,6 +56,14 @@ pub port Descriptors {
   identify(path: [u8]) -> FileId fails Errno
     require not path.has(0)
 
+  // It's none unless `path` is seen to be a symbolic link. It fails if `path` is too long to ask.
+  read_link(path: [u8]) -> List<u8>? fails Errno
+    require not path.has(0)
+
+  // Whether it's a folder in /proc that lists the launcher's own descriptors.
+  is_own_table(folder: [u8]) -> Bool fails Errno
+    require not folder.has(0)
+
   // Whether it's a regular file that this user may exec.
   may_run(path: [u8]) -> Bool fails Errno
     require not path.has(0)

@@ -4,6 +4,7 @@ part launch_rules
 
 import system
 import unix
+import ./descriptor_name
 import ./destination { Destination }
 import ./failure { Failure, about }
 import ./family { Family }
@@ -105,7 +106,16 @@ pub fn run(declared: Layout, command: Program, options: Options) -> u8 {
   // An open may wait for long, or give a file a new inode, so none follows the comparison.
   claim before compare_files(_) { script.follow returned _ }
 
-  // Every output is truncated before the command starts, and nothing else but the report.
+  // No path is opened until it's known to lead through none of the launcher's private descriptors.
+  // If it names one that appends, it isn't opened to overwrite, and what appends isn't truncated.
+  claim before Descriptors.open(path, _) { descriptor_name.find(_, path) returned _ }
+  claim before Descriptors.open(path, access) {
+    access != :write or descriptor_name.was_found(path, appends: false)
+  }
+
+  claim before Descriptors.truncate(fd) { is_known_not_to_append(fd) }
+
+  // Every other output is truncated before the command starts, and nothing else but the report.
   claim before Descriptors.truncate(fd) { is_output_or_report(fd, options) }
   claim before Child.release(_) { has_truncated_outputs() }
 

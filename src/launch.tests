@@ -31,7 +31,9 @@ FakeOverlay is Descriptors {
   fn may_run(self, _path: [u8]) -> Bool fails Errno { true }
   fn read_head(self, _path: [u8], _size: Size) -> List<u8>? fails Errno { [0] }
 
-  forward make_appending, truncate, check_seals, try_lock
+  fn read_link(self, _path: [u8]) -> List<u8>? fails Errno { none }
+
+  forward is_own_table, make_appending, truncate, check_seals, try_lock
 }
 
 with Descriptors = FakeOverlay {}

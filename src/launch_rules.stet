@@ -120,6 +120,10 @@ spec fn is_output_or_report(fd: Fd, options: Options) -> Bool {
         }))
 }
 
+spec fn is_known_not_to_append(fd: Fd) -> Bool {
+  any Descriptors.describe(described) returned facts { described == fd and not facts.is_appending }
+}
+
 spec fn has_any_pid_file(options: Options) -> Bool {
   if options.pid_path is some(name) {
     any Child.pid returned pid { pid_file.holds_pid(system.raw_name_bytes(name), pid) }
@@ -144,7 +148,9 @@ spec fn is_only_the_pid_file(fd: Fd) -> Bool {
 
 spec fn has_truncated_outputs() -> Bool {
   last files.describe_again returned opened and every file in opened {
-    if files.is_output(file) { Descriptors.truncate(file.fd) returned _ }
+    if files.is_output(file) and not file.facts.is_appending {
+      Descriptors.truncate(file.fd) returned _
+    }
   }
 }
 

@@ -2,6 +2,7 @@
 // them.
 
 import system
+import ./descriptor_name
 import ./failure { Failure, about }
 import ./files { OpenFile }
 import ./kernel { Descriptors, Events, FileId, Streams, no_such_file }
@@ -119,6 +120,7 @@ fn open_all(declared: Layout, may_create: Bool) -> List<Lock> {
   for opening in declared.openings {
     if opening.origin is :file(mode, name) and opening.is_lock() {
       path = system.raw_name_bytes(name)
+      _ = descriptor_name.find(opening.label(), path)
 
       // An input that was just found may have been removed since, by whoever has it locked.
       fd = open(path, may_create: may_create and not inputs.has(name)) catch errno {

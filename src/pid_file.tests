@@ -34,7 +34,9 @@ FakeFolder is Descriptors {
     Facts { file, file_type: :regular, access: :write, size: @files[fd].size, position: 0 }
   }
 
-  forward open,
+  forward read_link,
+    is_own_table,
+    open,
     is_inherited,
     identify,
     may_run,

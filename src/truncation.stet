@@ -6,7 +6,9 @@ import ./kernel { FileId, Descriptors }
 import ./layout { Fd }
 
 pub data Input { label: Text, file: FileId }
-pub data Output { label: Text, file: FileId, fd: Fd }
+
+// One that appends is refused as any other is, but is never truncated.
+pub data Output { label: Text, file: FileId, fd: Fd, is_appending: Bool = false }
 
 // Outputs that are safe to truncate.
 pub type Approval { pub readonly inputs: List<Input>, pub readonly outputs: List<Output> }
@@ -42,15 +44,21 @@ pub fn Approval.check_seals(self) {
 pub fn Approval.truncate(self) {
   claim before Descriptors.truncate(fd) {
     any output in @outputs {
-      output.fd == fd and every input in @inputs { input.file != output.file }
+      output.fd == fd
+        and not output.is_appending
+        and every input in @inputs { input.file != output.file }
     }
   }
 
   claim if succeeds {
-    every output in @outputs { Descriptors.truncate(output.fd) returned _ }
+    every output in @outputs {
+      output.is_appending or Descriptors.truncate(output.fd) returned _
+    }
   }
 
   claim if fails { Descriptors.truncate failed _ }
 
-  for output in @outputs { about(output.label, () => Descriptors.truncate(output.fd)) }
+  for output in @outputs {
+    if not output.is_appending { about(output.label, () => Descriptors.truncate(output.fd)) }
+  }
 }
