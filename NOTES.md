@@ -25,6 +25,7 @@
 11. With `--pid-file`, my command never starts before the file holds its whole pid.
 12. Without `--pid-file`, no pid file is written or removed, and the report says nothing of one.
 13. A file that I give exactfd to append to is never emptied through that descriptor's name.
+14. A command or descendant that reads, writes or sets the terminal never postpones the time limit.
 
 ## Other rules
 - A process that's blocked in `splice` on a feed or a capture jams that pipe for everyone.
@@ -112,6 +113,12 @@
 - A byte of a file's name that isn't UTF-8 is printed as U+10FE00 plus the byte.
 - SIGHUP, SIGINT, SIGQUIT, SIGTERM, SIGUSR1 and SIGUSR2 are passed on to the command, unless they were
   typed at the terminal, which has already sent them to it. The command starts with none blocked.
+- SIGTTIN and SIGTTOU only suspend exactfd if there's no time limit and the command is suspended too.
+  Otherwise exactfd sends its process group SIGCONT on finding that it has been brought to the foreground,
+  within a tenth of a second, unless it has begun stopping or reporting.
+- In the background, a feed from the terminal prompts as a command would, and waits for `fg`. A capture to
+  the terminal prompts too under `stty tostop`, but is written regardless.
+- `tostop` doesn't hold the report back with `--time-limit` or `--holders stop`, or if a descendant is alive.
 - If exactfd is killed outright, the command runs on, and its feeds and captures are closed.
 - Where the kernel refuses `kcmp`, sharing isn't verified and the report says so. A descendant that
   has the same file open by itself is then named as a holder too, and `--holders` treats it as one.

@@ -526,9 +526,17 @@ static StetOutcome kernel_make_nonblocking(int64_t fd, StetOutcome ok(void)) {
   return add_flag(fd, O_NONBLOCK, ok);
 }
 
+static atomic_int prompt;  // This is the signal of a prompt that has been caught, or 0.
+
 static StetOutcome kernel_read(int64_t fd, StetOutcome ok(Chunk)) {
   static uint8_t buffer[chunk_size];
   ssize_t size = run_errand(Errand_read, fd, buffer, sizeof buffer);
+
+  // The terminal goes on looking ready until the foreground takes its input, so this pauses.
+  if (size < 0 && errno == EIO && prompt && isatty(fd)) {
+    usleep(10000);
+    errno = EAGAIN;
+  }
   if (size < 0) return errno == EAGAIN ? ok((Chunk){.kind = Chunk_not_yet}) : fail_with_errno();
   if (size == 0) return ok((Chunk){.kind = Chunk_end});
   return ok((Chunk){.kind = Chunk_bytes, .bytes = {buffer, size}});
@@ -693,8 +701,8 @@ static void note_signal(int number, siginfo_t *info, void *context) {
 }
 
 // The launcher inherits its caller's mask, so the signal may have been blocked.
-static void catch_signal(int number) {
-  struct sigaction action = {.sa_sigaction = note_signal, .sa_flags = SA_SIGINFO | SA_RESTART};
+static void catch_signal(int number, void handler(int, siginfo_t *, void *)) {
+  struct sigaction action = {.sa_sigaction = handler, .sa_flags = SA_SIGINFO | SA_RESTART};
   sigaction(number, &action, NULL);
 
   sigset_t only;
@@ -707,10 +715,10 @@ static StetOutcome kernel_catch_signals(StetOutcome ok(void)) {
   wakeup = eventfd(0, EFD_CLOEXEC | EFD_NONBLOCK);
   if (wakeup < 0) return fail_with_errno();
 
-  catch_signal(SIGCHLD);
+  catch_signal(SIGCHLD, note_signal);
   for (int i = 0; i < passed_on_count; i++) {
     sigaction(passed_on[i], NULL, &former_actions[i]);
-    if (former_actions[i].sa_handler != SIG_IGN) catch_signal(passed_on[i]);
+    if (former_actions[i].sa_handler != SIG_IGN) catch_signal(passed_on[i], note_signal);
   }
   return ok();
 }
@@ -790,4 +798,70 @@ static StetOutcome kernel_wait(WatchList watches, DurationOrNone timeout, StetOu
     stet_push(&ready, polled[i].revents != 0 || has_late_answer(watches.data[i].fd));
   }
   return ok(ready);
+}
+
+// Job control
+
+static const int prompts[] = {SIGTTIN, SIGTTOU};
+enum { prompt_count = sizeof prompts / sizeof *prompts };
+
+static struct sigaction former_prompt_actions[prompt_count];
+
+static void kernel_ignore_prompts(void) {
+  for (int i = 0; i < prompt_count; i++) signal(prompts[i], SIG_IGN);
+}
+
+// A call that prompts is restarted, and would prompt again without end. So only the first is caught.
+static void note_prompt(int number, siginfo_t *info, void *context) {
+  prompt = number;
+  kernel_ignore_prompts();
+  note_signal(number, info, context);
+}
+
+static void await_prompt(void) {
+  prompt = 0;
+  for (int i = 0; i < prompt_count; i++) {
+    if (former_prompt_actions[i].sa_handler != SIG_IGN) catch_signal(prompts[i], note_prompt);
+  }
+}
+
+static void kernel_catch_prompts(void) {
+  for (int i = 0; i < prompt_count; i++) sigaction(prompts[i], NULL, &former_prompt_actions[i]);
+  await_prompt();
+}
+
+static bool kernel_has_prompt(void) { return prompt != 0; }
+
+static void kernel_restore_prompts(void) {
+  for (int i = 0; i < prompt_count; i++) sigaction(prompts[i], &former_prompt_actions[i], NULL);
+}
+
+// The signal is raised while it's blocked. So if another prompt gets in first, one SIGCONT ends both.
+static void kernel_suspend(void) {
+  sigset_t only, former;
+  sigemptyset(&only);
+  sigaddset(&only, prompt);
+  pthread_sigmask(SIG_BLOCK, &only, &former);
+  raise(prompt);
+  kernel_restore_prompts();
+  pthread_sigmask(SIG_SETMASK, &former, NULL);
+  await_prompt();
+}
+
+static void kernel_resume_group(void) {
+  await_prompt();
+  kill(0, SIGCONT);
+}
+
+static bool kernel_is_in_foreground(void) {
+  int terminal = open("/dev/tty", O_RDONLY | O_NONBLOCK | O_CLOEXEC);
+  if (terminal < 0) return false;
+  bool is_ours = tcgetpgrp(terminal) == getpgrp();
+  close(terminal);
+  return is_ours;
+}
+
+static bool kernel_is_suspended(int64_t child) {
+  siginfo_t stopped = {0};
+  return waitid(P_PID, child, &stopped, WSTOPPED | WNOHANG | WNOWAIT) == 0 && stopped.si_pid != 0;
 }

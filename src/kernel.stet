@@ -191,6 +191,30 @@ pub port Pins {
   unpin(pin: Fd)
 }
 
+// When a background process uses the terminal, Linux suspends its whole process group by SIGTTIN or
+// SIGTTOU. That's called a *prompt* here, and the command starts in the launcher's group.
+pub port JobControl {
+  // From now on, a prompt doesn't suspend the launcher, and only ends `Events.wait`. Reading the
+  // terminal from the background makes one, and says "not yet".
+  catch_prompts()
+  has_prompt() -> Bool
+
+  // From now on, a prompt does nothing, and the launcher may write to the terminal despite tostop.
+  ignore_prompts()
+
+  // Undoes both of those.
+  restore_prompts()
+
+  // Suspends the launcher as the prompt would have, and forgets the prompt.
+  suspend()
+
+  // Continues the launcher's process group as `fg` would, and forgets the prompt.
+  resume_group()
+
+  is_in_foreground() -> Bool
+  is_suspended(child: Pid) -> Bool
+}
+
 pub data Caught { signal: Signal, is_from_keyboard: Bool }
 pub data Watch { fd: Fd, is_for_writing: Bool }
 pub type Reaped = ended(Pid, Ending) | all_running | no_children

@@ -12,7 +12,7 @@ import ./files { OpenFile }
 import ./handout { Handout }
 import ./holders { Policy, Search }
 import ./job { Job }
-import ./kernel { Child, Descriptors, Events, FileId, PidFiles, Streams }
+import ./kernel { Child, Descriptors, Events, FileId, JobControl, PidFiles, Streams }
 import ./layout { Fd, Layout }
 import ./layout_file { LayoutFile }
 import ./locks
@@ -180,6 +180,17 @@ pub fn run(declared: Layout, command: Program, options: Options) -> u8 {
       or Report.json called
   }
 
+  // A prompt only suspends the launcher along with a command that has no time limit, or else once
+  // no descendant is left.
+  claim before Child.release(_) { JobControl.catch_prompts called }
+  claim before JobControl.suspend {
+    options.terms.time_limit is none and last JobControl.is_suspended(_) returned true
+  }
+
+  claim before JobControl.restore_prompts {
+    options.terms.time_limit is none and last Family.has_survivors returned false
+  }
+
   check_numbers(declared)
   as_opened = files.open_all(declared, options.lock_wait)
   sink = destination.open(options.report_path)
@@ -228,6 +239,7 @@ pub fn run(declared: Layout, command: Program, options: Options) -> u8 {
     fail if written is some(file) { file.withdraw(e) } else { e }
   }
 
+  JobControl.catch_prompts()
   child.release()
 
   report = watch(command, child, written, verified, search, options.terms, edit handout)
@@ -365,6 +377,14 @@ fn watch(
 
   rows = handout.stop(outcome.findings)
   Events.restore_signals()
+
+  // A report that's kept from the terminal until `fg` keeps the locks held too.
+  if terms.may_stop() or search.family.has_survivors() {
+    JobControl.ignore_prompts()
+  } else {
+    JobControl.restore_prompts()
+  }
+
   if child.exec_error() is some(errno) {
     fail pid_file.with_error(command.exec_failure(errno), pid_file_error)
   }

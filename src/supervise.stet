@@ -3,12 +3,13 @@
 import ./family
 import ./holders { Findings, Policy, Search }
 import ./job { Job }
-import ./kernel { Ending, Events, Pid, Pins, Porters }
+import ./kernel { Ending, Events, JobControl, Pid, Pins, Porters }
 import ./pipes { Pipes }
 import ./signalling { Ledger }
 import ./stopping { Outcome }
 
 const search_interval = 25ms
+const prompt_interval = 100ms
 
 // How long the command and its descendants get, and what happens to them then.
 pub data Terms { time_limit: Duration?, grace: Duration, holders: Policy, kill_after: Duration }
@@ -69,9 +70,16 @@ fn until_end(edit job: Job, time_limit: Duration?, edit pipes: Pipes) {
   deadline = time_limit.map(limit => Clock.monotonic() + limit)
   loop {
     pass_on_signals(job.pid)
-    timeout = deadline.map(end => end - Clock.monotonic())
+    var timeout = deadline.map(end => end - Clock.monotonic())
     has_caught_up = job.reap()
     if job.ending is not none or (timeout is some(left) and left <= 0s) { return }
+    if JobControl.has_prompt() and time_limit is none and JobControl.is_suspended(job.pid) {
+      JobControl.suspend()
+      continue
+    }
+
+    resume_after_fg()
+    if JobControl.has_prompt() { timeout = min(timeout else prompt_interval, prompt_interval) }
     if has_caught_up { pipes.pump(timeout) }
   }
 }
@@ -97,8 +105,14 @@ fn linger(grace: Duration, search: Search, edit pipes: Pipes) -> Findings {
       if is_over or findings.is_clear() or Clock.monotonic() >= deadline { return findings }
     }
 
+    resume_after_fg()
     pipes.pump_until(min(deadline, Clock.monotonic() + search_interval))
   }
+}
+
+// A shell sends no SIGCONT to a job that it takes to be running, and nothing announces an `fg`.
+fn resume_after_fg() {
+  if JobControl.has_prompt() and JobControl.is_in_foreground() { JobControl.resume_group() }
 }
 
 // The command is in the launcher's process group, so it has already had what was typed.

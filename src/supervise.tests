@@ -49,11 +49,25 @@ EndlessPipe is Porters {
   forward entrust, abandon, tell, dismiss
 }
 
+type NoTerminal {}
+
+NoTerminal is JobControl {
+  fn has_prompt(self) -> Bool { false }
+
+  forward catch_prompts,
+    ignore_prompts,
+    restore_prompts,
+    suspend,
+    resume_group,
+    is_in_foreground,
+    is_suspended
+}
+
 // Time passes each time that it's read.
 const tick = 10ms
 
 with Clock = FakeClock { step: tick.ms() }, Events = FakeEvents {}
-with Streams, Porters = EndlessPipe {}
+with Streams, Porters = EndlessPipe {}, JobControl = NoTerminal {}
 with Fs, Disk, FileInfo, FileControl = FakeDisk.new()
 
 // The launcher is process 10. This adds a child of it, which has the capture at each of `numbers`.
