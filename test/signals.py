@@ -4,7 +4,6 @@ import os
 import pty
 import random
 import signal
-import sys
 import termios
 import time
 import unittest
@@ -22,6 +21,10 @@ def ignore_some():
 def restore_all():
     for number in [signal.SIGHUP, signal.SIGINT, signal.SIGQUIT]:
         signal.signal(number, signal.SIG_DFL)
+
+
+def exit_code_of(pid):
+    return os.waitstatus_to_exitcode(os.waitpid(pid, 0)[1])
 
 
 class Signals(Case):
@@ -64,21 +67,21 @@ class Signals(Case):
             self.assertIn("was killed by SIGTERM\n", read("report"))
             self.assertNotIn(f"held by {os.path.basename(launcher.args[0])}", read("report"))
 
-    def test_ctrl_c_is_not_sent_again(self):
-        # This command leaves the terminal's group, so only the launcher could send it a SIGINT.
-        script = ("import os, time; os.setpgid(0, 0); print(os.getpid(), file=open('pid', 'w'), flush=True); "
-                  "time.sleep(60)")
+    def start_at_terminal(self, layout, command):
         launcher, terminal = pty.fork()
         if launcher == 0:
             restore_all()
-            line = command_line("--stdio", [sys.executable, "-c", script])
+            line = command_line(layout, command)
             os.execv(line[0], line)
         self.addCleanup(os.close, terminal)
-        self.pid_in("pid")
+        return launcher, terminal
+
+    def test_ctrl_c_reaches_a_command_that_has_made_its_own_group(self):
+        launcher, terminal = self.start_at_terminal("--stdio", ["timeout", "8", "sh", "-c", "echo $$ > pid; exec sleep 6"])
+        pid = self.pid_in("pid")
+        wait_for(lambda: read(f"/proc/{pid}/comm") == "sleep\n")
         os.write(terminal, b"\x03")
-        self.assertEqual(os.read(terminal, 2), b"^C")
-        os.kill(launcher, signal.SIGTERM)
-        self.assertEqual(os.waitstatus_to_exitcode(os.waitpid(launcher, 0)[1]), 128 + signal.SIGTERM)
+        self.assertEqual(exit_code_of(launcher), 128 + signal.SIGINT)
 
     def test_the_command_ignores_what_its_caller_did_and_blocks_nothing(self):
         result = run("--stdio", ["cat", "/proc/self/status"], preexec_fn=ignore_some)
