@@ -1,5 +1,6 @@
 #!/usr/bin/env python3
 """Signals reach the command once, and the launcher lives to report."""
+import itertools
 import os
 import pty
 import random
@@ -7,7 +8,7 @@ import signal
 import termios
 import time
 import unittest
-from support import PATIENCE, Case, command_line, python, read, refuse_signals, run, wait_for, write
+from support import PATIENCE, Case, command_line, is_running, python, read, refuse_signals, run, state_of, wait_for, write
 
 SLEEP = "ulimit -c 0; echo $$ > pid; exec sleep 60"
 PASSED_ON = [signal.SIGTERM, signal.SIGINT, signal.SIGHUP, signal.SIGQUIT, signal.SIGUSR1, signal.SIGUSR2]
@@ -80,6 +81,54 @@ class Signals(Case):
         launcher, terminal = self.start_at_terminal("--stdio", ["timeout", "8", "sh", "-c", "echo $$ > pid; exec sleep 6"])
         pid = self.pid_in("pid")
         wait_for(lambda: read(f"/proc/{pid}/comm") == "sleep\n")
+        os.write(terminal, b"\x03")
+        self.assertEqual(exit_code_of(launcher), 128 + signal.SIGINT)
+
+    def test_a_typed_signal_comes_once_whatever_group_the_command_is_in(self):
+        # Each lists who sent it what, up to a SIGUSR1. The terminal counts as 0.
+        script = """if True:
+            wanted = {signal.SIGINT, signal.SIGQUIT, signal.SIGUSR1}
+            signal.pthread_sigmask(signal.SIG_BLOCK, wanted)
+            def join_another():
+                if not (other := os.fork()): os._exit(0)  # A zombie keeps its group.
+                os.setpgid(other, other)
+                os.setpgid(0, other)
+            def take_terminal():
+                signal.signal(signal.SIGTTOU, signal.SIG_IGN)
+                os.setpgid(0, 0)
+                os.tcsetpgrp(0, os.getpid())
+            %s
+            name = "command" if os.fork() else "child"
+            write(f"{name}.pid", str(os.getpid()))
+            while (got := signal.sigwaitinfo(wanted)).si_signo != signal.SIGUSR1:
+                with open(name, "a") as file: print(got.si_signo, got.si_pid, file=file)
+            if name == "command": os.wait()"""
+        moves = {"pass": "terminal", "take_terminal()": "terminal", "os.setpgid(0, 0)": "launcher",
+                 "os.setsid()": "launcher", "join_another()": "launcher"}
+        for (move, sender), (key, number) in itertools.product(moves.items(), [(b"\x03", 2), (b"\x1c", 3)]):
+            launcher, terminal = self.start_at_terminal("--stdio --grace 0s", python(script % move))
+            pid, child = self.pid_in("command.pid"), self.pid_in("child.pid")
+            os.write(terminal, key)
+            wait_for(lambda: os.path.exists("command"))
+            time.sleep(0.1)
+            for each in [child, pid]:
+                os.kill(each, signal.SIGUSR1)
+            self.assertEqual(exit_code_of(launcher), 0)
+            wait_for(lambda: not is_running(child))
+
+            # A group that the command has only joined may be anyone's.
+            once = f"{number} {launcher if sender == 'launcher' else 0}\n"
+            self.assertEqual({name: read(name) for name in os.listdir() if "." not in name},
+                             {"command": once} | ({} if "join" in move else {"child": once}), move)
+            for name in os.listdir():
+                os.remove(name)
+
+    def test_ctrl_c_ends_a_command_that_is_suspended_for_prompting_from_its_own_group(self):
+        script = ("signal.signal(2, signal.SIG_DFL); signal.signal(signal.SIGTTIN, signal.SIG_DFL); os.setpgid(0, 0); "
+                  "write('pid', str(os.getpid())); input()")
+        launcher, terminal = self.start_at_terminal("--stdio --time-limit 10s", python(script))
+        pid = self.pid_in("pid")
+        wait_for(lambda: state_of(pid) == "T")
         os.write(terminal, b"\x03")
         self.assertEqual(exit_code_of(launcher), 128 + signal.SIGINT)
 
