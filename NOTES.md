@@ -111,8 +111,9 @@
   Another process's descriptor, as /proc/PID/fd/N, counts as its file's own name.
 - Spaces around a layout file's line are dropped, so a name there can't end with one.
 - A byte of a file's name that isn't UTF-8 is printed as U+10FE00 plus the byte.
-- SIGHUP, SIGINT, SIGQUIT, SIGTERM, SIGUSR1 and SIGUSR2 are passed on to the command, unless they were
-  typed at the terminal, which has already sent them to it. The command starts with none blocked.
+- SIGHUP, SIGINT, SIGQUIT, SIGTERM, SIGUSR1 and SIGUSR2 are passed on to the command, which starts with
+  none blocked. One that was typed is only passed on if the command has left exactfd's process group. It
+  then goes to the whole of a group that the command made, and SIGCONT follows if the command is suspended.
 - SIGTTIN and SIGTTOU only suspend exactfd if there's no time limit and the command is suspended too.
   Otherwise exactfd sends its process group SIGCONT on finding that it has been brought to the foreground,
   within a tenth of a second, unless it has begun stopping or reporting.

@@ -865,3 +865,13 @@ static bool kernel_is_suspended(int64_t child) {
   siginfo_t stopped = {0};
   return waitid(P_PID, child, &stopped, WSTOPPED | WNOHANG | WNOWAIT) == 0 && stopped.si_pid != 0;
 }
+
+static Group kernel_group_of(int64_t child) {
+  pid_t group = getpgid(child);
+  if (group == getpgrp()) return Group_launchers;
+  return group == child ? Group_own : Group_other;
+}
+
+static StetOutcome kernel_signal_group(int64_t leader, int64_t number, StetOutcome ok(void)) {
+  return killpg(leader, number) < 0 ? fail_with_errno() : ok();
+}

@@ -213,7 +213,12 @@ pub port JobControl {
 
   is_in_foreground() -> Bool
   is_suspended(child: Pid) -> Bool
+  group_of(child: Pid) -> Group
+  signal_group(leader: Pid, signal: Signal) fails Errno
 }
+
+// A child's process group: the launcher's, one that the child made, or any other.
+pub type Group = launchers | own | other
 
 pub data Caught { signal: Signal, is_from_keyboard: Bool }
 pub data Watch { fd: Fd, is_for_writing: Bool }

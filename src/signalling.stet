@@ -8,7 +8,7 @@ import ./proc { Status }
 
 const sigkill: Signal = 9
 const sigterm: Signal = 15
-const sigcont: Signal = 18
+pub const sigcont: Signal = 18
 
 // The command is a child that hasn't been reaped, so its ID can't have been reused. Any other
 // process is known by its start time too.

@@ -3,9 +3,9 @@
 import ./family
 import ./holders { Findings, Policy, Search }
 import ./job { Job }
-import ./kernel { Ending, Events, JobControl, Pid, Pins, Porters }
+import ./kernel { Ending, Events, JobControl, Pid, Pins, Porters, Signal }
 import ./pipes { Pipes }
-import ./signalling { Ledger }
+import ./signalling { Ledger, sigcont }
 import ./stopping { Outcome }
 
 const search_interval = 25ms
@@ -35,6 +35,7 @@ pub fn see_through(take job: Job, terms: Terms, search: Search, edit pipes: Pipe
 
   claim never uses Pins.signal except [Ledger.signal]
   claim never uses Events.send_signal except [Ledger.signal, pass_on_signals]
+  claim never uses JobControl.signal_group except [pass_on_signals]
 
   // The findings are the last search's, unless no child was left to search.
   claim if succeeds { stopping.has_searched_since_signalling() }
@@ -115,12 +116,34 @@ fn resume_after_fg() {
   if JobControl.has_prompt() and JobControl.is_in_foreground() { JobControl.resume_group() }
 }
 
-// The command is in the launcher's process group, so it has already had what was typed.
 fn pass_on_signals(command: Pid) {
   for caught in Events.take_signals() {
-    if caught.is_from_keyboard { continue }
-    Events.send_signal(command, caught.signal) catch errno {
+    {
+      if caught.is_from_keyboard {
+        pass_on_typed(command, caught.signal)
+      } else {
+        Events.send_signal(command, caught.signal)
+      }
+    } catch errno {
       Porters.tell("exactfd: can't pass on signal {caught.signal}: {errno.message()}\n")
+    }
+  }
+}
+
+// The terminal has only signalled the launcher's process group. Without the launcher, it would have
+// been the command's.
+fn pass_on_typed(command: Pid, signal: Signal) {
+  group = JobControl.group_of(command)
+  if group == :launchers { return }
+
+  // No shell would learn that the command is suspended, so none would continue it.
+  var signals: List<Signal> = [signal]
+  if JobControl.is_suspended(command) { signals.push(sigcont) }
+  for each in signals {
+    if group == :own {
+      JobControl.signal_group(command, each)
+    } else {
+      Events.send_signal(command, each)
     }
   }
 }

@@ -60,7 +60,9 @@ NoTerminal is JobControl {
     suspend,
     resume_group,
     is_in_foreground,
-    is_suspended
+    is_suspended,
+    group_of,
+    signal_group
 }
 
 // Time passes each time that it's read.
