@@ -26,6 +26,7 @@
 12. Without `--pid-file`, no pid file is written or removed, and the report says nothing of one.
 13. A file that I give exactfd to append to is never emptied through that descriptor's name.
 14. A command or descendant that reads, writes or sets the terminal never postpones the time limit.
+15. A descendant that's blocked on one of my files can't delay the report indefinitely.
 
 ## Other rules
 - A process that's blocked in `splice` on a feed or a capture jams that pipe for everyone.
@@ -64,7 +65,9 @@
 - While a descendant is alive, a report to a pipe or a socket needs one more process. It's lost if none
   can be started. A descendant that /proc hides from this user isn't known to be alive.
 - A file's use is its position and size, before and after, so `pread` and `mmap` don't show. Only
-  feeds and captures count bytes.
+  feeds and captures count bytes. A read or a write that's still under way hasn't moved the position yet.
+- While a descendant is alive, measuring needs one more process, and each file gets 2 s to give its size.
+  Failing either, its use is "couldn't be measured in time", and the exit code is unchanged.
 - A lock lasts until exactfd and every holder have ended or closed it, or until one unlocks it. Two
   locks on one file in one layout are refused, unless both are shared.
 - "Locked to the end" only says that the opening was locked at the end, in either kind.

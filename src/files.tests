@@ -27,7 +27,6 @@ FakeFiles is Descriptors {
       file_type: if inode == 0 { :other } else { :regular },
       access,
       size: 0,
-      position: 0,
     }
   }
 
@@ -40,7 +39,7 @@ FakeFiles is Descriptors {
 
   fn read_link(self, _path: [u8]) -> List<u8>? fails Errno { none }
 
-  forward is_own_table, may_run, read_head, make_appending, check_seals, try_lock
+  forward position, is_own_table, may_run, read_head, make_appending, check_seals, try_lock
 }
 
 with Descriptors = FakeFiles {}

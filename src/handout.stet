@@ -4,18 +4,21 @@
 import ./failure { Failure }
 import ./files { OpenFile }
 import ./holders { Findings, Target }
-import ./kernel { Descriptors, Facts, Pid, Streams }
+import ./kernel { Charge, Descriptors, Facts, Pid, Porters, Streams, jammed }
 import ./layout { Fd }
 import ./locks
 import ./pipes { Pipes }
 import ./proc
 import ./report { Change, FileUse, Row, Usage }
 
+// A regular file that has a position, as the command first had it.
+data Start { facts: Facts, position: Int }
+
 // `at_start` is kept by the openings' first numbers.
 pub type Handout {
   pub readonly opened: List<OpenFile>,
   pub pipes: Pipes,
-  at_start: Map<Fd, Facts> = Map(),
+  at_start: Map<Fd, Start> = Map(),
 }
   claim files.have_own_numbers(@opened)
 
@@ -83,7 +86,8 @@ pub fn Handout.start_measuring(edit self) {
 
   for file in @opened {
     if @is_direct(file) and file.facts.file_type == :regular {
-      @at_start[file.opening.first_number()] = file.current_facts()
+      position = Descriptors.position(file.fd) else continue
+      @at_start[file.opening.first_number()] = Start { facts: file.current_facts(), position }
     }
   }
 }
@@ -96,7 +100,7 @@ pub spec fn Handout.is_row_for(self, row: Row, file: OpenFile) -> Bool {
 }
 
 // Stops the pipes, and says what became of each opening.
-pub fn Handout.stop(edit self, findings: Findings) -> List<Row> {
+pub fn Handout.stop(edit self, findings: Findings, has_descendants: Bool) -> List<Row> {
   proved require @pipes.are_for(@opened)
   claim @pipes.follow(old @pipes)
   claim succeeds or fails Failure { exit_code: 125, .. }
@@ -113,6 +117,7 @@ pub fn Handout.stop(edit self, findings: Findings) -> List<Row> {
   }
 
   pipe_usages = @pipes.stop()
+  can_measure = not has_descendants or @entrust_measuring()
   var rows = List<Row>()
   for at, file in @opened {
     invariant rows.size == at and every done in 0..at { @is_row_for(rows[done], @opened[done]) }
@@ -121,24 +126,55 @@ pub fn Handout.stop(edit self, findings: Findings) -> List<Row> {
     rows.push(Row {
       declaration: file.opening.label(),
       numbers: file.opening.numbers,
-      usage: pipe_usages.get(first) else @direct_usage(file),
+      usage: pipe_usages.get(first) else @direct_usage(file, can_measure),
       holders: findings.holders.get(first) else [],
     })
   }
 
+  if has_descendants { Porters.dismiss() }
   rows
 }
 
+// A descendant may be blocked on a file, as on a mount that has hung. Returns false if no porter
+// can be started.
+fn Handout.entrust_measuring(self) -> Bool {
+  measured = @opened.filter(
+    file => not file.opening.is_lock() and @at_start.has(file.opening.first_number())
+  )
+  if measured.is_empty() { return true }
+  Porters.entrust(
+    measured.map(file => Charge { fd: file.fd, role: :file }),
+    command: none,
+  ) catch _ {
+    return false
+  }
+
+  true
+}
+
 // The launcher's copy of a descriptor shares its position with the command's.
-fn Handout.direct_usage(self, file: OpenFile) -> Usage {
-  claim if succeeds { result is :file(_) | :lock(_) | :unmeasured }
+fn Handout.direct_usage(self, file: OpenFile, can_measure: Bool) -> Usage {
+  claim if succeeds {
+    result is :file(_) | :lock(_) | :unmeasured | :not_measured_in_time
+  }
 
   if file.opening.is_lock() { return locks.usage_of(file) }
-  before = @at_start.get(file.opening.first_number()) else return :unmeasured
-  after = file.current_facts()
-  (some(start), some(end)) = (before.position, after.position) else return :unmeasured
+  start = @at_start.get(file.opening.first_number()) else return :unmeasured
+  if not can_measure { return :not_measured_in_time }
+
+  label = file.opening.label()
+  size = Streams.file_size(file.fd) catch errno {
+    if errno == jammed { return :not_measured_in_time }
+    fail Failure { message: "{label}: {errno.message()}" }
+  }
+
+  end = proc.own_position(file.fd) catch e { fail Failure { message: "{label}: {e}" } }
   :file(FileUse {
-    position: if before.access == :append { none } else { Change { before: start, after: end } },
-    size: Change { before: before.size, after: after.size },
+    position: if start.facts.access == :append {
+      none
+    } else {
+      Change { before: start.position, after: end }
+    },
+    size: Change { before: start.facts.size, after: size },
   })
 }

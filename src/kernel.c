@@ -74,15 +74,18 @@ static StetOutcome kernel_describe(int64_t fd, StetOutcome ok(Facts)) {
   int flags = fcntl(fd, F_GETFL);
   if (flags < 0 || fstat(fd, &status) < 0) return fail_with_errno();
 
-  off_t position = S_ISREG(status.st_mode) ? lseek(fd, 0, SEEK_CUR) : -1;
   return ok((Facts){
       .file = {.device = status.st_dev, .inode = status.st_ino},
       .file_type = type_of(status.st_mode),
       .access = access_of(flags),
       .is_appending = flags & O_APPEND,
       .size = status.st_size,
-      .position = {.is_some = position >= 0, .value = position},
   });
+}
+
+static IntOrNone kernel_position(int64_t fd) {
+  off_t position = lseek(fd, 0, SEEK_CUR);
+  return (IntOrNone){.is_some = position >= 0, .value = position};
 }
 
 static StetOutcome kernel_identify(Bytes path, StetOutcome ok(FileId)) {
@@ -234,7 +237,7 @@ static StetOutcome kernel_unlink(Bytes path, StetOutcome ok(void)) {
 // The porter
 
 enum { chunk_size = 1 << 16, patience_in_tenths = 20 };
-typedef enum { Errand_read, Errand_write, Errand_count, Errand_close } Errand;
+typedef enum { Errand_read, Errand_write, Errand_count, Errand_size, Errand_close } Errand;
 
 // This is in memory that the launcher shares with the porter.
 typedef struct {
@@ -266,10 +269,12 @@ static pid_t messenger;  // This is the porter that's writing a message, or 0.
 
 static ssize_t perform(Errand errand, int fd, void *data, size_t size) {
   int count;
+  struct stat status;
   switch (errand) {
     case Errand_read: return TEMP_FAILURE_RETRY(read(fd, data, size));
     case Errand_write: return TEMP_FAILURE_RETRY(write(fd, data, size));
     case Errand_count: return ioctl(fd, FIONREAD, &count) < 0 ? -1 : count;
+    case Errand_size: return fstat(fd, &status) < 0 ? -1 : status.st_size;
     default: return close(fd) < 0 && errno != EINTR ? -1 : 0;
   }
 }
@@ -510,7 +515,8 @@ static void kernel_dismiss(void) {
   // With no porter to make the last closes, they're left for the launcher's exit.
   if (slot_count == 0 || (!desk && !hire_porter())) return;
   for (int fd = 0; fd < slot_count; fd++) {
-    if (slots[fd].is_entrusted && slots[fd].role != Role_sink) close_own_copy(fd);
+    if (!slots[fd].is_entrusted) continue;
+    if (slots[fd].role == Role_end || slots[fd].role == Role_source) close_own_copy(fd);
   }
   kill_porter(&desk);
 }
@@ -561,6 +567,11 @@ static StetOutcome kernel_count_unread(int64_t fd, StetOutcome ok(int64_t)) {
 
   ssize_t count = run_errand(Errand_count, fd, NULL, 0);
   return count < 0 ? fail_with_errno() : ok(in_hand + count);
+}
+
+static StetOutcome kernel_file_size(int64_t fd, StetOutcome ok(int64_t)) {
+  ssize_t size = run_errand(Errand_size, fd, NULL, 0);
+  return size < 0 ? fail_with_errno() : ok(size);
 }
 
 static StetOutcome kernel_close(int64_t fd, StetOutcome ok(void)) {

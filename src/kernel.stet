@@ -9,7 +9,7 @@ pub data Errno { number: Int }
 
 pub const no_such_file = Errno { number: 2 }
 pub const no_such_process = Errno { number: 3 }
-const jammed = Errno { number: 35 }  // EDEADLK, which none of these calls gives by itself.
+pub const jammed = Errno { number: 35 }  // EDEADLK, which none of these calls gives by itself.
 
 pub fn Errno.message(self) -> Text {
   if self == jammed {
@@ -25,15 +25,13 @@ pub data FileId { device: u64, inode: u64 }
 // A stream is a pipe or a socket.
 pub type FileType = regular | folder | stream | other
 
-// An open descriptor. Only a regular file has a position. One whose access is `read_write` may be
-// appending too.
+// An open descriptor. One whose access is `read_write` may be appending too.
 pub data Facts {
   file: FileId,
   file_type: FileType,
   access: Access,
   is_appending: Bool = false,
   size: Int,
-  position: Int?,
 }
 
 pub type Pid = Int where 0 < it <= 0x7fff_ffff
@@ -52,6 +50,9 @@ pub port Descriptors {
   // Whether the launcher was started with `fd`, as opposed to having opened it.
   is_inherited(fd: Fd) -> Bool
   describe(fd: Fd) -> Facts fails Errno
+
+  // This waits for as long as anyone is blocked in a read or a write of the same opening.
+  position(fd: Fd) -> Int?
 
   identify(path: [u8]) -> FileId fails Errno
     require not path.has(0)
@@ -124,26 +125,27 @@ pub port Streams {
 
   // How many bytes are waiting in a pipe, or have been read by a porter and not handed in.
   count_unread(fd: Fd) -> Size fails Errno
+  file_size(fd: Fd) -> Int fails Errno
   close(fd: Fd) fails Errno
 }
 
 // An end of one of the command's pipes, or a pipe that's a feed's source, or the sink of a capture
-// or the report.
-pub type Role = end | source | sink
+// or the report, or else a regular file.
+pub type Role = end | source | sink | file
 pub data Charge { fd: Fd, role: Role }
 
 // Linux holds a pipe's lock while a splice() waits on a socket. Anyone else who reads, writes,
 // counts or closes that pipe then blocks, even in non-blocking mode, and can't be killed. So the
 // launcher's calls on the pipes that it relays are made by a *porter*, a process that it can leave
-// behind.
+// behind. The same goes for a regular file on which a descendant may be blocked.
 pub port Porters {
   // From now on, `Streams` uses a porter for `charges`. If a call is still blocked after a tenth of
   // a second, other calls get a new porter, and:
   // - A close is left to finish by itself.
   // - A read or a write says "not yet". It has to be repeated, with the same bytes first, and
   //   `Events.wait` says when.
-  // - But a count, or a read or a write of an end once `command` has ended, gets two seconds and
-  //   then fails with `jammed`.
+  // - But a count, a size, or a read or a write of an end once `command` has ended, gets two
+  //   seconds and then fails with `jammed`.
   entrust(charges: [Charge], command: Pid?) fails Errno
     require not charges.is_empty()
 

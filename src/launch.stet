@@ -180,6 +180,9 @@ pub fn run(declared: Layout, command: Program, options: Options) -> u8 {
       or Report.json called
   }
 
+  // Once there may be descendants, no position is asked for in a way that waits for their calls.
+  claim before Descriptors.position(_) { Child.release never called }
+
   // A prompt only suspends the launcher along with a command that has no time limit, or else once
   // no descendant is left.
   claim before Child.release(_) { JobControl.catch_prompts called }
@@ -375,11 +378,12 @@ fn watch(
     },
   )
 
-  rows = handout.stop(outcome.findings)
+  has_descendants = search.family.has_survivors()
+  rows = handout.stop(outcome.findings, has_descendants)
   Events.restore_signals()
 
   // A report that's kept from the terminal until `fg` keeps the locks held too.
-  if terms.may_stop() or search.family.has_survivors() {
+  if terms.may_stop() or has_descendants {
     JobControl.ignore_prompts()
   } else {
     JobControl.restore_prompts()

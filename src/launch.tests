@@ -21,7 +21,7 @@ FakeOverlay is Descriptors {
   fn describe(self, fd: Fd) -> Facts fails Errno {
     (name, access) = @open[fd]
     file = FileId { device: 1, inode: @inodes[name] }
-    Facts { file, file_type: :regular, access, size: 0, position: 0 }
+    Facts { file, file_type: :regular, access, size: 0 }
   }
 
   fn identify(self, path: [u8]) -> FileId fails Errno {
@@ -33,7 +33,7 @@ FakeOverlay is Descriptors {
 
   fn read_link(self, _path: [u8]) -> List<u8>? fails Errno { none }
 
-  forward is_own_table, make_appending, truncate, check_seals, try_lock
+  forward position, is_own_table, make_appending, truncate, check_seals, try_lock
 }
 
 with Descriptors = FakeOverlay {}

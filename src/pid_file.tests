@@ -25,16 +25,17 @@ FakeFolder is PidFiles {
 FakeFolder is Streams {
   fn close(self, _fd: Fd) fails Errno {}
 
-  forward make_pipe, make_nonblocking, read, write, count_unread
+  forward make_pipe, make_nonblocking, read, write, count_unread, file_size
 }
 
 FakeFolder is Descriptors {
   fn describe(self, fd: Fd) -> Facts fails Errno {
     file = FileId { device: 1, inode: u64(fd) }
-    Facts { file, file_type: :regular, access: :write, size: @files[fd].size, position: 0 }
+    Facts { file, file_type: :regular, access: :write, size: @files[fd].size }
   }
 
-  forward read_link,
+  forward position,
+    read_link,
     is_own_table,
     open,
     is_inherited,

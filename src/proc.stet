@@ -25,6 +25,12 @@ pub fn holds_own_lock(fd: Fd) -> Bool {
     .any(line => line.starts_with("lock:") and line.contains("FLOCK"))
 }
 
+// Unlike `Descriptors.position`, this doesn't wait for a read or a write that's under way.
+pub fn own_position(fd: Fd) -> Int {
+  path: Path = "/proc/self/fdinfo/{fd}"
+  field(io.read(path).utf8_lossy(), "pos:")?.to_int() else fail io.error(path, :invalid)
+}
+
 pub fn own_descriptors() -> List<Fd> { list_descriptors("/proc/self/fdinfo") }
 
 pub fn descriptors(pid: Pid) -> List<Fd> { list_descriptors("/proc/{pid}/fdinfo") }

@@ -36,7 +36,7 @@ FakeStreams is Streams {
   fn count_unread(self, _fd: Fd) -> Size fails Errno { @chunks.sum(chunk => chunk.size) }
   fn close(edit self, fd: Fd) fails Errno { @closed.push(fd) }
 
-  forward make_pipe
+  forward make_pipe, file_size
 }
 
 with Streams = FakeStreams {}

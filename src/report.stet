@@ -35,7 +35,13 @@ Report is Json { rows as "openings" }
 pub data Row { declaration: Text, numbers: List<Fd>, usage: Usage, holders: List<Holder> = [] }
 
 // The kernel keeps no count for a terminal, a device or someone else's pipe.
-pub type Usage = file(FileUse) | feed(FeedUse) | capture(CaptureUse) | lock(LockUse) | unmeasured
+pub type Usage =
+  | file(FileUse)
+  | feed(FeedUse)
+  | capture(CaptureUse)
+  | lock(LockUse)
+  | unmeasured
+  | not_measured_in_time
 
 Usage is Json { tag = :member("type") }
 
@@ -60,7 +66,7 @@ fn Usage.has_failed(self) -> Bool {
   match self {
     :feed(feed) => feed.error is not none
     :capture(capture) => capture.error is not none
-    :file(_) | :lock(_) | :unmeasured => false
+    :file(_) | :lock(_) | :unmeasured | :not_measured_in_time => false
   }
 }
 
@@ -216,6 +222,7 @@ fn Usage.text(self) -> Text {
       "unlocked during the run"
     }
     :unmeasured => "not measured, since it has no position"
+    :not_measured_in_time => "couldn't be measured in time"
   }
 }
 

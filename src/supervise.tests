@@ -39,7 +39,7 @@ EndlessPipe is Streams {
   fn read(self, _fd: Fd) -> Chunk fails Errno { :bytes(['y']) }
   fn write(self, _fd: Fd, bytes: [u8]) -> Size fails Errno { bytes.size }
 
-  forward count_unread, close
+  forward count_unread, file_size, close
 }
 
 EndlessPipe is Porters {
@@ -92,7 +92,7 @@ fn put_status(pid: Pid, state: Str) {
 fn linger_for(grace: Duration, own_copy: Fd? = none) -> (Findings, Duration) {
   opening = layout.parse(["3=capture:out"]).openings[0]
   file = FileId { device: 1, inode: 2 }
-  facts = Facts { file, file_type: :regular, access: :write, size: 0, position: 0 }
+  facts = Facts { file, file_type: :regular, access: :write, size: 0 }
   var capture = pipes.open_all([OpenFile { opening, fd: 4, facts }])
 
   Process.pid.answer_next(10)

@@ -5,7 +5,7 @@ import os
 import sys
 import unittest
 from jamming import open_faults
-from support import PATIENCE, Case, is_running, python, read, rows, wait_for, write
+from support import PATIENCE, Case, hang_fstat, is_running, python, read, rows, wait_for, write
 
 if open_faults() < 0:
     write(os.environ["SKIP_FILE"], "this user may not use userfaultfd")
@@ -21,6 +21,24 @@ class Blocked(Case):
         usage, holder = rows(launcher.stderr.read())
         self.assertEqual(usage, "0=read:in: position 0 -> 4, size stayed 8")
         self.assertRegex(holder, rf"still held by .* \(pid {pid}\) as 0")
+
+    def test_a_file_that_does_not_answer_gets_no_guess_and_the_others_are_measured(self):
+        write("in", "text")
+        hung = os.dup2(self.enterContext(open("in")).fileno(), 77)
+        self.addCleanup(os.close, hung)
+        reports = []
+        for option in ["", "--json"]:
+            launcher = self.start(f"--grace 0s --report report {option} 3=inherit:77 4=read:in",
+                                  "read <&4; sleep 60 4<&- & echo $! > pid; exit 3",
+                                  pass_fds=[hung], preexec_fn=lambda: hang_fstat(hung, "pid"))
+            pid = self.pid_in("pid")
+            self.assertEqual(launcher.wait(PATIENCE), 3)
+            reports.append(read("report"))
+            self.assertIn(str(pid), reports[-1])
+            os.remove("pid")
+        self.assertEqual(rows(reports[0])[::2], ["3=inherit:77: couldn't be measured in time",
+                                                 "4=read:in: position 0 -> 4, size stayed 4"])
+        self.assertEqual(json.loads(reports[1])["openings"][0]["usage"], {"type": "not_measured_in_time"})
 
     def start_in(self, folder, layout, script, log_flags=os.O_WRONLY):
         """Standard input reads the file data, and standard error is the file log."""

@@ -1,8 +1,10 @@
 """What the scripts in this folder share. Each test runs in an empty folder of its own."""
 import ctypes
+import fcntl
 import os
 import platform
 import re
+import select
 import signal
 import struct
 import subprocess
@@ -112,11 +114,33 @@ def refuse_calls(*names):
                 (answer, 0, 0, refuse)])
 
 
-def add_filter(steps):
+def hang_fstat(fd, flag):
+    """Once the file `flag` exists, this process and its descendants hang in any fstat of `fd`, as on a dead mount."""
+    fstat, newfstatat = {"x86_64": (5, 262), "aarch64": (80, 79)}[platform.machine()]
+    first_argument, ask_listener, new_listener, receive, send, go_on = 16, 0x7fc00000, 8, 0xc0502100, 0xc0182101, 1
+    listener = add_filter([(load, 0, 0, 0), (jump_if_equal, 1, 0, fstat), (jump_if_equal, 0, 2, newfstatat),
+                           (load, 0, 0, first_argument), (jump_if_equal, 1, 0, fd),
+                           (answer, 0, 0, allow), (answer, 0, 0, ask_listener)], new_listener)
+    parent = os.getpid()
+    if not os.fork():
+        os.dup2(listener, 0)
+        os.closerange(1, 1000)
+        while os.getppid() == parent:
+            if select.select([0], [], [], 0.05)[0]:
+                call = fcntl.ioctl(0, receive, bytes(80))
+                if not os.path.exists(flag):
+                    fcntl.ioctl(0, send, call[:8] + struct.pack("qiI", 0, 0, go_on))
+        os._exit(0)
+
+
+def add_filter(steps, flags=0):
     code = ctypes.create_string_buffer(b"".join(struct.pack("HBBI", *step) for step in steps))
-    prctl, set_no_new_privs, set_seccomp, by_filter = ctypes.CDLL(None).prctl, 38, 22, 2
-    assert prctl(set_no_new_privs, 1, 0, 0, 0) == 0
-    assert prctl(set_seccomp, by_filter, struct.pack("HP", len(steps), ctypes.addressof(code))) == 0
+    libc, set_no_new_privs, set_filter = ctypes.CDLL(None), 38, 1
+    seccomp = {"x86_64": 317, "aarch64": 277}[platform.machine()]
+    assert libc.prctl(set_no_new_privs, 1, 0, 0, 0) == 0
+    result = libc.syscall(seccomp, set_filter, flags, struct.pack("HP", len(steps), ctypes.addressof(code)))
+    assert result >= 0
+    return result
 
 
 class Case(unittest.TestCase):
