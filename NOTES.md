@@ -61,9 +61,9 @@
 - If a capture's file is a slow pipe, the report comes first, and exactfd stays to deliver the rest,
   even if the report couldn't be written. Then it names each thing that was lost, and exits with 125.
 - A report that's given up may have been partly written. The messages after it are dropped if standard
-  error is a pipe or a socket that doesn't take them in a tenth of a second.
-- While a descendant is alive, a report to a pipe or a socket needs one more process. It's lost if none
-  can be started. A descendant that /proc hides from this user isn't known to be alive.
+  error is a pipe, a socket or a regular file that doesn't take them in a tenth of a second.
+- While a descendant is alive, a report to any of those needs one more process, and is written 64 KB at a
+  time. It's lost if none can be started. A descendant that /proc hides from this user isn't known to be alive.
 - A file's use is its position and size, before and after, so `pread` and `mmap` don't show. Only
   feeds and captures count bytes. A read or a write that's still under way hasn't moved the position yet.
 - While a descendant is alive, measuring needs one more process, and each file gets 2 s to give its size.

@@ -91,15 +91,15 @@ pub fn Destination.check_writers(self, opened: [OpenFile], standard_error: Facts
   }
 }
 
-// Gives up on a pipe or a socket if the report is unfinished after `patience`, and a descendant is
-// still alive.
+// Gives up on a pipe, a socket or a regular file if the report is unfinished after `patience`, and
+// a descendant is still alive.
 pub fn Destination.write(self, report: Str, opened: [OpenFile], descendants: Family) {
   claim before Streams.write(fd, _) { fd == @fd }
   claim if succeeds { relay.bytes_written(Streams.write.calls) == report.bytes }
   claim if succeeds { not relay.has_a_call_failed() } else { fails Failure { exit_code: 125, .. } }
 
-  // While a descendant may be alive, a pipe or a socket is only written by a porter, and only
-  // waited for with a time limit.
+  // While a descendant may be alive, those are only written by a porter, and only waited for with a
+  // time limit.
   claim before Streams.write(_, _) {
     is_beyond_descendants(@fd)
       or any Porters.entrust(charges) returned _ { charges.has(Charge { fd: @fd, role: :sink }) }
@@ -114,7 +114,7 @@ pub fn Destination.write(self, report: Str, opened: [OpenFile], descendants: Fam
     about(@loss(), () => Descriptors.make_appending(@fd))
   }
 
-  if facts.file_type != :stream or not descendants.has_survivors() {
+  if facts.file_type is not :stream | :regular or not descendants.has_survivors() {
     _ = about(@loss(), () => @send(report.bytes, deadline: none))
     return
   }
@@ -138,11 +138,11 @@ pub fn Destination.write(self, report: Str, opened: [OpenFile], descendants: Fam
   Porters.dismiss()
 }
 
-// Whether `fd` is no pipe or socket, or else no descendant was left to block it.
+// Whether `fd` is no pipe, socket or regular file, or else no descendant was left to block it.
 spec fn is_beyond_descendants(fd: Fd) -> Bool {
   Family.has_survivors returned false
     or any Descriptors.describe(described) returned facts {
-      described == fd and facts.file_type != :stream
+      described == fd and facts.file_type is not :stream | :regular
     }
 }
 
@@ -184,26 +184,30 @@ fn Destination.give_up(self, reason: Str) -> Failure {
   Failure { message: "{@loss()}: {reason}", may_wait: false }
 }
 
-// Call this last, once a report has been given up. A pipe or a socket only gets as much of
-// `message` as it takes at once. Even exiting would wait to close a jammed pipe, so porters close
-// them all.
+// Call this last, once a report has been given up. A pipe, a socket or a regular file only gets as
+// much of `message` as it takes at once. Even exiting would wait to close a jammed pipe, so porters
+// close them all.
 pub fn sign_off(message: Str) {
   // There's nowhere left to tell of a failure.
   {
-    streams = proc.own_descriptors().filter(fd => {
-      Descriptors.is_inherited(fd) and Descriptors.describe(fd).file_type == :stream
+    blockable = proc.own_descriptors().filter(fd => {
+      Descriptors.is_inherited(fd) and match Descriptors.describe(fd).file_type {
+        :stream => true
+        :regular => fd == 2
+        :folder | :other => false
+      }
     })
 
-    if not streams.has(2) { io.print_error(message) }
-    if streams.is_empty() { return }
+    if not blockable.has(2) { io.print_error(message) }
+    if blockable.is_empty() { return }
 
-    Porters.entrust(streams.map(fd => Charge { fd, role: :sink }), command: none)
-    if streams.has(2) {
+    Porters.entrust(blockable.map(fd => Charge { fd, role: :sink }), command: none)
+    if blockable.has(2) {
       lines = message.lines().map(line => "{printf.replace_control_chars(line)}\n")
       _ = Streams.write(2, lines.join(""))
     }
 
-    for fd in streams { Streams.close(fd) }
+    for fd in blockable { Streams.close(fd) }
     Porters.dismiss()
   } catch _ {}
 }

@@ -129,8 +129,8 @@ pub port Streams {
   close(fd: Fd) fails Errno
 }
 
-// An end of one of the command's pipes, or a pipe that's a feed's source, or the sink of a capture
-// or the report, or else a regular file.
+// An end of one of the command's pipes, a pipe that's a feed's source, a capture's pipe or the
+// report's destination as a sink, or any other regular file.
 pub type Role = end | source | sink | file
 pub data Charge { fd: Fd, role: Role }
 
