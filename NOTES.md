@@ -60,6 +60,8 @@
   SIGPIPE. A feed ends there too, even if its file hasn't.
 - If a capture's file is a slow pipe, the report comes first, and exactfd stays to deliver the rest,
   even if the report couldn't be written. Then it names each thing that was lost, and exits with 125.
+- A feed's or a capture's regular file that a descendant has blocked counts as a slow pipe, except that
+  once the command has ended, each call on it is waited for 2 s unless there's stopping to do.
 - A report that's given up may have been partly written. The messages after it are dropped if standard
   error is a pipe, a socket or a regular file that doesn't take them in a tenth of a second.
 - While a descendant is alive, a report to any of those needs one more process, and is written 64 KB at a

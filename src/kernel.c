@@ -22,6 +22,7 @@
 #include <sys/stat.h>
 #include <sys/statfs.h>
 #include <sys/syscall.h>
+#include <sys/uio.h>
 #include <sys/wait.h>
 #include <time.h>
 #include <unistd.h>
@@ -245,7 +246,7 @@ typedef struct {
   pid_t porter;
   bool has_errand;
   Errand errand;
-  int fd, error;
+  int fd, error, closing_error;
   size_t size;
   ssize_t result;
   uint8_t buffer[chunk_size];
@@ -396,15 +397,16 @@ static bool has_late_answer(int fd) {
 }
 
 // Only the last close of a pipe's end takes its lock, so call this while the porter has a copy.
-static void close_own_copy(int fd) {
+// A file system may report a failed write to any close, so this returns 0 or an errno.
+static int close_own_copy(int fd) {
   if (slots[fd].stalled) munmap(slots[fd].stalled, sizeof(Desk));
   slots[fd] = (Slot){0};
-  close(fd);
+  return perform(Errand_close, fd, NULL, 0) < 0 ? errno : 0;
 }
 
 static Desk *ask_porter(Errand errand, int fd, const void *data, size_t size) {
   if (!desk && !hire_porter()) return NULL;
-  if (errand == Errand_close) close_own_copy(fd);
+  desk->closing_error = errand == Errand_close ? close_own_copy(fd) : 0;
 
   desk->has_errand = true;
   desk->errand = errand;
@@ -415,22 +417,29 @@ static Desk *ask_porter(Errand errand, int fd, const void *data, size_t size) {
   return desk;
 }
 
-static bool may_stall(Slot *slot) {
-  return slot->role != Role_end || is_in_a_hurry || !has_ended(command_pid);
-}
+static bool is_patient(void) { return !is_in_a_hurry && has_ended(command_pid); }
 
 // Stands in for `perform`, as kernel.stet says of Porters.entrust.
 static ssize_t run_errand(Errand errand, int fd, void *data, size_t size) {
   if (fd >= slot_count || !slots[fd].is_entrusted) return perform(errand, fd, data, size);
 
+  // Asking a porter is slow, and what's cached can be read with no risk of waiting.
   Slot *slot = &slots[fd];
+  if (errand == Errand_read && slot->role == Role_file && !slot->stalled) {
+    ssize_t cached = preadv2(fd, &(struct iovec){data, size}, 1, -1, RWF_NOWAIT);
+    if (cached > 0) return cached;
+  }
+
   bool moves_bytes = errand == Errand_read || errand == Errand_write;
   Desk *asked = moves_bytes && slot->stalled ? slot->stalled : ask_porter(errand, fd, data, size);
   if (!asked) return -1;
 
   int error = wait_for_answer(asked, 1);
   if (error != 0 && asked == desk) relieve_porter();
-  if (error == EDEADLK && moves_bytes && may_stall(slot)) {
+  if (error == EDEADLK && moves_bytes && slot->role == Role_file && is_patient()) {
+    error = wait_for_answer(asked, patience_in_tenths);
+  }
+  if (error == EDEADLK && moves_bytes && (slot->role != Role_end || !is_patient())) {
     slot->stalled = asked;
     errno = EAGAIN;
     return -1;
@@ -442,6 +451,10 @@ static ssize_t run_errand(Errand errand, int fd, void *data, size_t size) {
     result = asked->result;
     error = asked->error;
     if (errand == Errand_read && result > 0) memcpy(data, asked->buffer, result);
+  }
+  if (asked->closing_error != 0) {
+    result = -1;
+    error = asked->closing_error;
   }
   if (asked == slot->stalled) slot->stalled = NULL;
   if (asked != desk) munmap(asked, sizeof *asked);

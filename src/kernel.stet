@@ -146,6 +146,8 @@ pub port Porters {
   //   `Events.wait` says when.
   // - But a count, a size, or a read or a write of an end once `command` has ended, gets two
   //   seconds and then fails with `jammed`.
+  // - And a read or a write of a file, once `command` has ended, gets two seconds before it says
+  //   "not yet".
   entrust(charges: [Charge], command: Pid?) fails Errno
     require not charges.is_empty()
 

@@ -162,6 +162,8 @@ pub fn Pipes.hand_over(self, opened: [OpenFile], command: Pid) {
 
     if file.facts.file_type == :stream {
       kept.push(Charge { fd: file.fd, role: if pipe.is_feed { :source } else { :sink } })
+    } else if file.facts.file_type == :regular {
+      kept.push(Charge { fd: file.fd, role: :file })
     }
   }
 
