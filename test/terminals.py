@@ -97,9 +97,9 @@ class Prompts(Case):
         outcomes = {"name": ("0 free", "still held by"), "fail": ("123 free", "still held by"),
                     "stop": ("0 free", "which held 3")}
         for name, touch in TOUCHES.items():
-            # The second command isn't suspended by the prompt, and ends after it.
+            # The second command isn't suspended by the prompt, and ends after it. A child of it might be.
             commands = [f"(while kill -0 $$; do sleep 0.01; done; {touch}; sleep 60) &",
-                        f"trap '' TTIN TTOU; (trap - TTIN TTOU; {touch}; sleep 60) & sleep 0.5"]
+                        f"exec 8<> <(:); trap '' TTIN TTOU; (trap - TTIN TTOU; {touch}; sleep 60) & read -t 0.5 -u 8; true"]
             sessions = [(policy, Session(self, "stty tostop; " + line(
                 f"3=capture:out --holders {policy} --kill-after 200ms", command) + THEN_WAIT))
                 for policy, command in itertools.product(outcomes, commands)]
