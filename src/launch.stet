@@ -183,16 +183,11 @@ pub fn run(declared: Layout, command: Program, options: Options) -> u8 {
   // Once there may be descendants, no position is asked for in a way that waits for their calls.
   claim before Descriptors.position(_) { Child.release never called }
 
-  // A prompt only suspends the launcher along with a command that has no time limit, or else once
-  // no descendant is left.
+  // Prompts are caught before the command can make one, and it's for `watch` to give way to them.
   claim before Child.release(_) { JobControl.catch_prompts called }
-  claim before JobControl.suspend {
-    options.terms.time_limit is none and last JobControl.is_suspended(_) returned true
-  }
-
-  claim before JobControl.restore_prompts {
-    options.terms.time_limit is none and last Family.has_survivors returned false
-  }
+  claim never uses JobControl.suspend except [watch]
+  claim never uses JobControl.restore_prompts except [watch]
+  claim before watch(_, _, _, _, _, terms) { terms == options.terms }
 
   check_numbers(declared)
   as_opened = files.open_all(declared, options.lock_wait)
@@ -355,6 +350,16 @@ fn watch(
 
   claim before Events.wait(_, timeout) {
     timeout is not none or supervise.until_end never returned _
+  }
+
+  // A prompt only suspends the launcher along with a command that has no time limit, or else once
+  // no descendant is left.
+  claim before JobControl.suspend {
+    terms.time_limit is none and last JobControl.is_suspended(_) returned true
+  }
+
+  claim before JobControl.restore_prompts {
+    terms.time_limit is none and last Family.has_survivors returned false
   }
 
   // The report has all that the search found, and admits what it missed.

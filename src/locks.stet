@@ -46,6 +46,11 @@ pub fn take_all(declared: Layout, wait: Duration) -> List<OpenFile> {
     }
   }
 
+  // Each is opened to read, by a path that has been checked.
+  claim before Descriptors.open(path, access) {
+    access == :read and descriptor_name.find(_, path) returned _
+  }
+
   // A lock's file is only created once the inputs have been found.
   claim before Descriptors.open(_, _, creates) { not creates or files.has_found_inputs(declared) }
   claim if succeeds {

@@ -70,6 +70,8 @@ fn until_end(edit job: Job, time_limit: Duration?, edit pipes: Pipes) {
 
   deadline = time_limit.map(limit => Clock.monotonic() + limit)
   loop {
+    invariant pipes.follow(old pipes)
+
     pass_on_signals(job.pid)
     var timeout = deadline.map(end => end - Clock.monotonic())
     has_caught_up = job.reap()
@@ -133,6 +135,15 @@ fn pass_on_signals(command: Pid) {
 // The terminal has only signalled the launcher's process group. Without the launcher, it would have
 // been the command's.
 fn pass_on_typed(command: Pid, signal: Signal) {
+  // Nothing is sent within the launcher's group, and nothing to a group but the command's own.
+  claim before Events.send_signal(pid, _) {
+    pid == command and JobControl.group_of(command) returned :other
+  }
+
+  claim before JobControl.signal_group(leader, _) {
+    leader == command and JobControl.group_of(command) returned :own
+  }
+
   group = JobControl.group_of(command)
   if group == :launchers { return }
 
