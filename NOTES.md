@@ -94,6 +94,8 @@
 - A pid file that can't be read back is left, and counts as one that can't be removed. If the command
   didn't start there's no report, so the reason follows the failure's message.
 - A jam that's first met as the command ends can delay the removal by 4 s. The pid isn't reused meanwhile.
+- A descendant that's blocked on the pid file or its folder delays everything by about 2 s. The file then
+  counts as one that can't be removed, though it may go once that descendant does.
 - If exactfd can no longer watch the command, and exits with 125 while it runs on, the pid file stays.
 - A pid file isn't a lock. A later run replaces an earlier one's pid, and is refused if another process
   makes or replaces the file while it's getting ready. Checking and removing are two steps, so a pid

@@ -231,10 +231,6 @@ static StetOutcome kernel_read_regular(Bytes path, int64_t size, StetOutcome ok(
   return fd < 0 ? fail_with_Errno(error) : read_and_close(fd, size, ok);
 }
 
-static StetOutcome kernel_unlink(Bytes path, StetOutcome ok(void)) {
-  return unlink(c_string(path)) < 0 && !is_missing(errno) ? fail_with_errno() : ok();
-}
-
 // The porter
 
 enum { chunk_size = 1 << 16, patience_in_tenths = 20 };
@@ -515,6 +511,31 @@ static void kernel_tell(Bytes message) {
 
   messenger = pid;
   for (int tries = 0; tries < 100 && !has_ended(pid); tries++) usleep(1000);
+}
+
+// Returns 0 or an errno.
+static int unlink_if_present(const char *path) { return unlink(path) < 0 && !is_missing(errno) ? errno : 0; }
+
+// This waits for anyone who's blocked writing the file or listing its folder, so a porter does it.
+static int unlink_in_time(const char *path) {
+  pid_t pid = fork_porter();
+  if (pid < 0) return unlink_if_present(path);
+  if (pid == 0) {
+    syscall(SYS_close_range, 0, ~0u, 0);
+    _exit(unlink_if_present(path));
+  }
+
+  for (int status, tries = 0; tries < patience_in_tenths * 500; tries++) {
+    if (waitpid(pid, &status, WNOHANG) == pid) return WIFEXITED(status) ? WEXITSTATUS(status) : EINTR;
+    usleep(200);
+  }
+  kill(pid, SIGKILL);
+  return EBUSY;
+}
+
+static StetOutcome kernel_unlink(Bytes path, StetOutcome ok(void)) {
+  int error = unlink_in_time(c_string(path));
+  return error != 0 ? fail_with_Errno((Errno){.number = error}) : ok();
 }
 
 static IntList kernel_porters(void) {

@@ -106,7 +106,8 @@ pub port PidFiles {
   read_regular(path: [u8], size: Size) -> List<u8>? fails Errno
     require not path.has(0)
 
-  // It succeeds if nothing has that name.
+  // It succeeds if nothing has that name. It gives up after about two seconds, unless no porter can
+  // be started, and the name may then still be removed.
   unlink(path: [u8]) fails Errno
     require not path.has(0)
 }

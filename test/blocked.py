@@ -90,6 +90,12 @@ class Blocked(Case):
         launcher, pid = self.start_in("run", "--time-limit 2s 3=capture:data", script)
         self.assertEqual((launcher.wait(PATIENCE), read("run/data"), is_running(pid)), (124, "late", False))
 
+    def test_a_pid_file_that_is_blocked_is_left_and_the_report_says_so(self):
+        script = "write('pid', str(block_on(os.open('job.pid', os.O_WRONLY), os.writev))); exit(3)"
+        launcher, _ = self.start_in("run", "--pid-file job.pid", script)
+        self.assertEqual(launcher.wait(PATIENCE), 3)
+        self.assertIn("the --pid-file couldn't be removed: device or resource busy\n", read("run/log"))
+
     def test_a_report_whose_own_file_is_blocked_is_given_up(self):
         runs = [self.start_in(str(index), layout, f"write('pid', str(block_on({fd}, os.writev)))", flags)
                 for index, (layout, fd, flags) in enumerate([
