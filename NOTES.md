@@ -1,9 +1,7 @@
 # Notes
 
 ## Open questions about the spec
-- **Should a run be able to lock its own pid file?** It's refused, as is any other file that the layout
-  uses. Removing the file when the command ends would let the next run lock a new one, while this run's
-  holders still had the old.
+None.
 
 ## Rules that must always hold
 1. My command starts with exactly the descriptors that I declared, each leading where I said.
@@ -49,7 +47,8 @@
 - The message that a signal couldn't be passed on needs one more process. It's lost if none can be
   started, if an earlier one is still waiting, or if standard error hasn't taken it when exactfd exits.
 - After the command ends, the report waits for the grace period at most, plus up to 5 s to search for
-  holders, plus any stopping. It comes sooner if nobody holds anything, or if a signal arrives.
+  holders, plus any stopping, plus the waits for jammed pipes and blocked files. It comes sooner if nobody
+  holds anything, or if a signal arrives.
 - Holders are a snapshot of the command's descendants. The report says if one couldn't be looked
   inside, if the search was cut short, or if a capture is held by a process that it didn't find.
 - A descendant that's running, or has several threads, gets up to 64 looks, or fewer if it has over 60
@@ -60,12 +59,13 @@
   SIGPIPE. A feed ends there too, even if its file hasn't.
 - If a capture's file is a slow pipe, the report comes first, and exactfd stays to deliver the rest,
   even if the report couldn't be written. Then it names each thing that was lost, and exits with 125.
-- A feed's or a capture's regular file that a descendant has blocked counts as a slow pipe, except that
-  once the command has ended, each call on it is waited for 2 s unless there's stopping to do.
+- A feed's or a capture's regular file that a descendant has blocked counts as a slow pipe. But once the
+  command has ended, each call on it is waited for 2 s, except where a jammed pipe wouldn't be given up on.
 - A report that's given up may have been partly written. The messages after it are dropped if standard
   error is a pipe, a socket or a regular file that doesn't take them in a tenth of a second.
-- While a descendant is alive, a report to any of those needs one more process, and is written 64 KB at a
-  time. It's lost if none can be started. A descendant that /proc hides from this user isn't known to be alive.
+- While a descendant is alive, a report to a pipe, a socket or a regular file needs one more process, and
+  is lost if none can be started. It's written 64 KB at a time. A descendant that /proc hides from this
+  user isn't known to be alive.
 - A file's use is its position and size, before and after, so `pread` and `mmap` don't show. Only
   feeds and captures count bytes. A read or a write that's still under way hasn't moved the position yet.
 - While a descendant is alive, measuring needs one more process, and each file gets 2 s to give its size.
@@ -84,7 +84,8 @@
   command isn't started and the exit code is 125, but outputs with lower numbers are already empty.
 - The report's file can't be any regular file that the layout uses.
 - The pid file can't be an input, any other file that the layout uses, the report's file or standard
-  error, by any name. Replacing or removing it would lose what they hold (rules 3, 6 and 7).
+  error, by any name. Replacing or removing it would lose what they hold (rules 3, 6 and 7). A run may
+  not lock its own pid file, since the next run could lock a new one while holders still had the old.
 - The pid is written after every other refusal, and before any output is truncated. So a refused run
   leaves an old pid file as it was, and no new one, and one that can't write it empties nothing (rule 4).
 - An old pid file is rewritten in place, so it keeps its owner and mode, and its other hard links change
