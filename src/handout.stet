@@ -138,17 +138,11 @@ pub fn Handout.stop(edit self, findings: Findings, has_descendants: Bool) -> Lis
 // A descendant may be blocked on a file, as on a mount that has hung. Returns false if no porter
 // can be started.
 fn Handout.entrust_measuring(self) -> Bool {
-  measured = @opened.filter(
-    file => not file.opening.is_lock() and @at_start.has(file.opening.first_number())
-  )
-  if measured.is_empty() { return true }
-  Porters.entrust(
-    measured.map(file => Charge { fd: file.fd, role: :file }),
-    command: none,
-  ) catch _ {
-    return false
-  }
-
+  charges = @opened
+    .filter(file => not file.opening.is_lock() and @at_start.has(file.opening.first_number()))
+    .map(file => Charge { fd: file.fd, role: :file })
+  if charges.is_empty() { return true }
+  Porters.entrust(charges, command: none) catch _ { return false }
   true
 }
 

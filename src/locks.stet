@@ -117,6 +117,8 @@ fn open_all(declared: Layout, may_create: Bool) -> List<Lock> {
     }
   }
 
+  claim succeeds or fails Failure { exit_code: 125, .. }
+
   var inputs = Set<Text>(), locks = List<Lock>()
   for opening in declared.openings {
     if opening.origin is :file(mode, path) and mode.is_input { inputs.add(path) }

@@ -3,7 +3,7 @@
 import ./family
 import ./holders { Findings, Policy, Search }
 import ./job { Job }
-import ./kernel { Ending, Events, JobControl, Pid, Pins, Porters, Signal }
+import ./kernel { Caught, Ending, Events, JobControl, Pid, Pins, Porters, Signal }
 import ./pipes { Pipes }
 import ./signalling { Ledger, sigcont }
 import ./stopping { Outcome }
@@ -119,6 +119,19 @@ fn resume_after_fg() {
 }
 
 fn pass_on_signals(command: Pid) {
+  // What was typed isn't sent again within the launcher's group, or to any group but the command's
+  // own.
+  claim before Events.send_signal(pid, signal) {
+    pid == command
+      and (JobControl.group_of(command) returned :other
+        or (last Events.take_signals returned taken
+          and taken.has(Caught { signal, is_from_keyboard: false })))
+  }
+
+  claim before JobControl.signal_group(leader, _) {
+    leader == command and JobControl.group_of(command) returned :own
+  }
+
   for caught in Events.take_signals() {
     {
       if caught.is_from_keyboard {
@@ -135,15 +148,6 @@ fn pass_on_signals(command: Pid) {
 // The terminal has only signalled the launcher's process group. Without the launcher, it would have
 // been the command's.
 fn pass_on_typed(command: Pid, signal: Signal) {
-  // Nothing is sent within the launcher's group, and nothing to a group but the command's own.
-  claim before Events.send_signal(pid, _) {
-    pid == command and JobControl.group_of(command) returned :other
-  }
-
-  claim before JobControl.signal_group(leader, _) {
-    leader == command and JobControl.group_of(command) returned :own
-  }
-
   group = JobControl.group_of(command)
   if group == :launchers { return }
 

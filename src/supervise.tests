@@ -4,7 +4,7 @@ import unix
 import ./files { OpenFile }
 import ./holders { Descendant, Holder, Target }
 import ./kernel {
-  Caught, Chunk, Comparison, Errno, Facts, FileId, Porters, Reaped, Sharing, Signal, Streams, Watch,
+  Chunk, Comparison, Errno, Facts, FileId, Porters, Reaped, Sharing, Signal, Streams, Watch,
 }
 import ./layout { Fd }
 import ./proc

@@ -56,7 +56,8 @@ class DescriptorNames(Case):
             if not os.path.exists(lookalike := f"fd/{fd}"):
                 os.symlink("../log", lookalike)
             is_own_name = rng.random() < 0.25
-            name = rng.choice(["log", lookalike, f"/proc/{os.getpid()}/fd/{log}"]) if is_own_name else draw_name(rng, fd)
+            own_names = ["log", lookalike, f"/proc/{os.getpid()}/fd/{log}"]
+            name = rng.choice(own_names) if is_own_name else draw_name(rng, fd)
             self.assertEqual(run(output.format(name), ["sh", "-c", "echo new; true"], **given).returncode, 0, seed)
             kept = "old\n" if flags & os.O_APPEND and not is_own_name else ""
             self.assertRegex(read("log"), rf"\A{kept}{'exactfd: sh' if 'report' in output else 'new'}", (seed, name))

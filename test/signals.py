@@ -8,7 +8,8 @@ import signal
 import termios
 import time
 import unittest
-from support import PATIENCE, Case, command_line, is_running, python, read, refuse_signals, run, state_of, wait_for, write
+from support import (PATIENCE, Case, command_line, is_running, python, read, refuse_signals, run, state_of, wait_for,
+                     write)
 
 SLEEP = "ulimit -c 0; echo $$ > pid; exec sleep 60"
 PASSED_ON = [signal.SIGTERM, signal.SIGINT, signal.SIGHUP, signal.SIGQUIT, signal.SIGUSR1, signal.SIGUSR2]
@@ -78,7 +79,8 @@ class Signals(Case):
         return launcher, terminal
 
     def test_ctrl_c_reaches_a_command_that_has_made_its_own_group(self):
-        launcher, terminal = self.start_at_terminal("--stdio", ["timeout", "8", "sh", "-c", "echo $$ > pid; exec sleep 6"])
+        command = ["timeout", "8", "sh", "-c", "echo $$ > pid; exec sleep 6"]
+        launcher, terminal = self.start_at_terminal("--stdio", command)
         pid = self.pid_in("pid")
         wait_for(lambda: read(f"/proc/{pid}/comm") == "sleep\n")
         os.write(terminal, b"\x03")

@@ -99,7 +99,8 @@ class Prompts(Case):
         for name, touch in TOUCHES.items():
             # The second command isn't suspended by the prompt, and ends after it. A child of it might be.
             commands = [f"(while kill -0 $$; do sleep 0.01; done; {touch}; sleep 60) &",
-                        f"exec 8<> <(:); trap '' TTIN TTOU; (trap - TTIN TTOU; {touch}; sleep 60) & read -t 0.5 -u 8; true"]
+                        f"exec 8<> <(:); trap '' TTIN TTOU; (trap - TTIN TTOU; {touch}; sleep 60) & "
+                        "read -t 0.5 -u 8; true"]
             sessions = [(policy, Session(self, "stty tostop; " + line(
                 f"3=capture:out --holders {policy} --kill-after 200ms", command) + THEN_WAIT))
                 for policy, command in itertools.product(outcomes, commands)]
@@ -120,7 +121,8 @@ class Prompts(Case):
                                       ("0=feed:/dev/tty", "read x; echo $x > answer", "149")]:
             session = Session(self, f"{line(layout, command)} & wait $!; echo $? > first; fg; echo $? > result")
             session.type("yes\n")
-            self.assertEqual([session.file(name) for name in ["first", "answer", "result"]], [code, "yes", "0"], command)
+            self.assertEqual([session.file(name) for name in ["first", "answer", "result"]],
+                             [code, "yes", "0"], command)
 
     def test_and_does_so_again_if_it_is_continued_in_the_background(self):
         # They're continued in turn, since the SIGCONT of `bg` can cancel the next prompt's signal.
