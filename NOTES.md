@@ -10,8 +10,9 @@ None.
    whatever links lead to it.
 4. A run that's refused, as for its script or for want of its locks, empties none of my files and
    starts nothing.
-5. A lingering grandchild can't delay my report indefinitely, or make exactfd wait without limit to
-   write it, and the report names it. Only a terminal is waited for regardless.
+5. A lingering descendant can't delay my report indefinitely, even if it's blocked on one of my files,
+   or make exactfd wait without limit to write it, and the report names it. Only a terminal is waited
+   for regardless.
 6. Nothing that my command wrote to a pipe is lost without my being told.
 7. The report never overwrites the file of a write, an append or an update.
 8. Stopping never signals anyone but my command and its descendants: not a process that shares their
@@ -19,12 +20,10 @@ None.
 9. With `--holders fail` or `stop`, an exit code of 0 means that a complete, final search found no
    holder, and every capture was saved to its end.
 10. A slow reader, a full or jammed pipe, or a message that can't be written never postpones stopping
-    by more than a second.
+    by more than a second. A command or descendant that reads, writes or sets the terminal never
+    postpones the time limit at all.
 11. With `--pid-file`, my command never starts before the file holds its whole pid.
-12. Without `--pid-file`, no pid file is written or removed, and the report says nothing of one.
-13. A file that I give exactfd to append to is never emptied through that descriptor's name.
-14. A command or descendant that reads, writes or sets the terminal never postpones the time limit.
-15. A descendant that's blocked on one of my files can't delay the report indefinitely.
+12. A file that I give exactfd to append to is never emptied through that descriptor's name.
 
 ## Other rules
 - A process that's blocked in `splice` on a feed or a capture jams that pipe for everyone.
@@ -73,8 +72,9 @@ None.
 - A lock lasts until exactfd and every holder have ended or closed it, or until one unlocks it. Two
   locks on one file in one layout are refused, unless both are shared.
 - "Locked to the end" only says that the opening was locked at the end, in either kind.
-- No file is created while an input is missing. Such a run is refused, once it has waited for the
-  locks whose files exist, since their holders may leave the input.
+- No file is created while a file to read, update or feed is missing. Such a run is refused, once it has
+  waited for the locks whose files exist, since their holders may leave the input. A missing interpreter
+  is found later, so it can leave new, empty outputs.
 - A layout is refused unless it leaves exactfd four descriptors under the limit on open files, or six
   with `--time-limit` or `--holders stop`.
 - A broken script's 126 comes after the layout's refusals, except those for truncating an interpreter
@@ -118,7 +118,8 @@ None.
 - A path that only passes through a descriptor that wasn't given, as /dev/fd/5/out, is refused too.
   Another process's descriptor, as /proc/PID/fd/N, counts as its file's own name.
 - Spaces around a layout file's line are dropped, so a name there can't end with one.
-- A byte of a file's name that isn't UTF-8 is printed as U+10FE00 plus the byte.
+- A byte of a file's name that isn't UTF-8 is printed as U+FFFD in the text report, as U+10FE00 plus the
+  byte in JSON and by `plan`, and like `\x{fe}` in a refusal.
 - SIGHUP, SIGINT, SIGQUIT, SIGTERM, SIGUSR1 and SIGUSR2 are passed on to the command, which starts with
   none blocked. One that was typed is only passed on if the command has left exactfd's process group. It
   then goes to the whole of a group that the command made, and SIGCONT follows if the command is suspended.
