@@ -231,9 +231,52 @@ static StetOutcome kernel_read_regular(Bytes path, int64_t size, StetOutcome ok(
   return fd < 0 ? fail_with_Errno(error) : read_and_close(fd, size, ok);
 }
 
+// Waiting for the launcher's own forks
+//
+// A wait counts its tenths of a second or its naps, and not the time that has passed, so that a
+// Ctrl-Z doesn't look like a jam.
+
+static void die_with(pid_t launcher) {
+  prctl(PR_SET_PDEATHSIG, SIGKILL);
+  if (getppid() != launcher) _exit(1);
+}
+
+static bool has_ended(pid_t child) {
+  siginfo_t ended = {0};
+  return waitid(P_PID, child, &ended, WEXITED | WNOHANG | WNOWAIT) < 0 || ended.si_pid != 0;
+}
+
+static bool wait_a_tenth(sem_t *semaphore) {
+  struct timespec deadline;
+  clock_gettime(CLOCK_MONOTONIC, &deadline);
+  long nanoseconds = deadline.tv_nsec + 100000000;
+  deadline = (struct timespec){deadline.tv_sec + nanoseconds / 1000000000, nanoseconds % 1000000000};
+  return TEMP_FAILURE_RETRY(sem_clockwait(semaphore, CLOCK_MONOTONIC, &deadline)) == 0;
+}
+
+// These are in microseconds. The short nap is for a fork that an ordinary run waits for.
+enum { tenth = 100000, short_nap = 200, long_nap = 1000 };
+
+// Returns whether `child` ended in time, and leaves it to be collected.
+static bool wait_for_end(pid_t child, int tenths, int nap) {
+  for (int naps = tenths * (tenth / nap); naps > 0; naps--) {
+    if (has_ended(child)) return true;
+    usleep(nap);
+  }
+  return false;
+}
+
 // The porter
 
-enum { chunk_size = 1 << 16, patience_in_tenths = 20 };
+// How long a porter is waited for, in tenths of a second.
+enum {
+  first_tenths = 1,  // for any errand or message, before the launcher turns to other things
+  jam_tenths = 20,   // for a call that can't be put off, before it's taken to be jammed
+  dying_tenths = 2,  // after SIGKILL, since one that's jammed can't die
+};
+
+enum { jammed = EDEADLK };  // As in kernel.stet.
+enum { chunk_size = 1 << 16 };
 typedef enum { Errand_read, Errand_write, Errand_count, Errand_size, Errand_close } Errand;
 
 // This is in memory that the launcher shares with the porter.
@@ -274,16 +317,6 @@ static ssize_t perform(Errand errand, int fd, void *data, size_t size) {
     case Errand_size: return fstat(fd, &status) < 0 ? -1 : status.st_size;
     default: return close(fd) < 0 && errno != EINTR ? -1 : 0;
   }
-}
-
-static void die_with(pid_t launcher) {
-  prctl(PR_SET_PDEATHSIG, SIGKILL);
-  if (getppid() != launcher) _exit(1);
-}
-
-static bool has_ended(pid_t child) {
-  siginfo_t ended = {0};
-  return waitid(P_PID, child, &ended, WEXITED | WNOHANG | WNOWAIT) < 0 || ended.si_pid != 0;
 }
 
 // A relieved porter's copies of the other pipes would keep them from ending.
@@ -366,21 +399,14 @@ static void relieve_porter(void) {
   desk = NULL;
 }
 
-static bool wait_a_tenth(sem_t *semaphore) {
-  struct timespec deadline;
-  clock_gettime(CLOCK_MONOTONIC, &deadline);
-  long nanoseconds = deadline.tv_nsec + 100000000;
-  deadline = (struct timespec){deadline.tv_sec + nanoseconds / 1000000000, nanoseconds % 1000000000};
-  return TEMP_FAILURE_RETRY(sem_clockwait(semaphore, CLOCK_MONOTONIC, &deadline)) == 0;
-}
+typedef enum { Reply_answered, Reply_blocked, Reply_died } Reply;
 
-// Returns 0 or an errno. It counts waits and not time, so that a Ctrl-Z doesn't look like a jam.
-static int wait_for_answer(Desk *asked, int tenths) {
+static Reply wait_for_reply(Desk *asked, int tenths) {
   while (tenths-- > 0) {
-    if (wait_a_tenth(&asked->answered)) return 0;
-    if (has_ended(asked->porter)) return sem_trywait(&asked->answered) == 0 ? 0 : ECHILD;
+    if (wait_a_tenth(&asked->answered)) return Reply_answered;
+    if (has_ended(asked->porter)) return sem_trywait(&asked->answered) == 0 ? Reply_answered : Reply_died;
   }
-  return EDEADLK;
+  return Reply_blocked;
 }
 
 static bool is_stalled(int fd) { return fd < slot_count && slots[fd].stalled; }
@@ -413,7 +439,37 @@ static Desk *ask_porter(Errand errand, int fd, const void *data, size_t size) {
   return desk;
 }
 
-static bool is_patient(void) { return !is_in_a_hurry && has_ended(command_pid); }
+// Frees the desk unless its porter is still in service, and returns as a system call does.
+static ssize_t finish_errand(Desk *asked, Slot *slot, ssize_t result, int error) {
+  if (asked->closing_error != 0) {
+    result = -1;
+    error = asked->closing_error;
+  }
+  if (asked == slot->stalled) slot->stalled = NULL;
+  if (asked != desk) munmap(asked, sizeof *asked);
+  errno = error;
+  return result;
+}
+
+static bool moves_bytes(Errand errand) { return errand == Errand_read || errand == Errand_write; }
+
+// What the caller is told of an errand that's still blocked when the waiting is over.
+typedef enum { Verdict_done, Verdict_not_yet, Verdict_jammed } Verdict;
+typedef struct {
+  int more_tenths;
+  Verdict verdict;
+} Patience;
+
+static bool has_time_to_spare(void) { return !is_in_a_hurry && has_ended(command_pid); }
+
+// Every errand gets a tenth of a second. This says how much longer a blocked one gets, and what then.
+static Patience patience_for(Errand errand, Role role) {
+  if (errand == Errand_close) return (Patience){0, Verdict_done};
+  if (!moves_bytes(errand)) return (Patience){jam_tenths, Verdict_jammed};
+  if (role == Role_end && has_time_to_spare()) return (Patience){jam_tenths, Verdict_jammed};
+  if (role == Role_file && has_time_to_spare()) return (Patience){jam_tenths, Verdict_not_yet};
+  return (Patience){0, Verdict_not_yet};
+}
 
 // Stands in for `perform`, as kernel.stet says of Porters.entrust.
 static ssize_t run_errand(Errand errand, int fd, void *data, size_t size) {
@@ -426,43 +482,37 @@ static ssize_t run_errand(Errand errand, int fd, void *data, size_t size) {
     if (cached > 0) return cached;
   }
 
-  bool moves_bytes = errand == Errand_read || errand == Errand_write;
-  Desk *asked = moves_bytes && slot->stalled ? slot->stalled : ask_porter(errand, fd, data, size);
+  Desk *asked = moves_bytes(errand) && slot->stalled ? slot->stalled : ask_porter(errand, fd, data, size);
   if (!asked) return -1;
 
-  int error = wait_for_answer(asked, 1);
-  if (error != 0 && asked == desk) relieve_porter();
-  if (error == EDEADLK && moves_bytes && slot->role == Role_file && is_patient()) {
-    error = wait_for_answer(asked, patience_in_tenths);
+  Patience patience = {0};
+  Reply reply = wait_for_reply(asked, first_tenths);
+  if (reply != Reply_answered && asked == desk) relieve_porter();
+  if (reply == Reply_blocked) {
+    patience = patience_for(errand, slot->role);
+    reply = wait_for_reply(asked, patience.more_tenths);
   }
-  if (error == EDEADLK && moves_bytes && (slot->role != Role_end || !is_patient())) {
-    slot->stalled = asked;
-    errno = EAGAIN;
-    return -1;
-  }
-  if (error == EDEADLK && errand != Errand_close) error = wait_for_answer(asked, patience_in_tenths);
 
-  ssize_t result = error == EDEADLK && errand == Errand_close ? 0 : -1;
-  if (error == 0) {
-    result = asked->result;
-    error = asked->error;
-    if (errand == Errand_read && result > 0) memcpy(data, asked->buffer, result);
+  if (reply == Reply_answered) {
+    if (errand == Errand_read && asked->result > 0) memcpy(data, asked->buffer, asked->result);
+    return finish_errand(asked, slot, asked->result, asked->error);
   }
-  if (asked->closing_error != 0) {
-    result = -1;
-    error = asked->closing_error;
+  if (reply == Reply_died) return finish_errand(asked, slot, -1, ECHILD);
+
+  switch (patience.verdict) {
+    case Verdict_done: return finish_errand(asked, slot, 0, 0);
+    case Verdict_jammed: return finish_errand(asked, slot, -1, jammed);
+    default:  // The desk is kept, for when the call is repeated.
+      slot->stalled = asked;
+      errno = EAGAIN;
+      return -1;
   }
-  if (asked == slot->stalled) slot->stalled = NULL;
-  if (asked != desk) munmap(asked, sizeof *asked);
-  errno = error;
-  return result;
 }
 
-// A porter that's jammed can't die, so it isn't waited for long.
 static void kill_porter(Desk **post) {
   pid_t pid = (*post)->porter;
   if (!has_ended(pid)) kill(pid, SIGKILL);
-  for (int tries = 0; tries < 1000 && waitpid(pid, NULL, WNOHANG) == 0; tries++) usleep(200);
+  if (wait_for_end(pid, dying_tenths, short_nap)) waitpid(pid, NULL, WNOHANG);
   munmap(*post, sizeof **post);
   *post = NULL;
 }
@@ -510,7 +560,7 @@ static void kernel_tell(Bytes message) {
   }
 
   messenger = pid;
-  for (int tries = 0; tries < 100 && !has_ended(pid); tries++) usleep(1000);
+  wait_for_end(pid, first_tenths, long_nap);
 }
 
 // Returns 0 or an errno.
@@ -525,9 +575,9 @@ static int unlink_in_time(const char *path) {
     _exit(unlink_if_present(path));
   }
 
-  for (int status, tries = 0; tries < patience_in_tenths * 500; tries++) {
-    if (waitpid(pid, &status, WNOHANG) == pid) return WIFEXITED(status) ? WEXITSTATUS(status) : EINTR;
-    usleep(200);
+  int status;
+  if (wait_for_end(pid, jam_tenths, short_nap) && waitpid(pid, &status, WNOHANG) == pid) {
+    return WIFEXITED(status) ? WEXITSTATUS(status) : EINTR;
   }
   kill(pid, SIGKILL);
   return EBUSY;
@@ -593,8 +643,8 @@ static StetOutcome kernel_count_unread(int64_t fd, StetOutcome ok(int64_t)) {
   ssize_t in_hand = 0;
   if (is_stalled(fd)) {
     Desk *stalled = slots[fd].stalled;
-    int error = wait_for_answer(stalled, patience_in_tenths);
-    if (error != 0) return fail_with_Errno((Errno){.number = error});
+    Reply reply = wait_for_reply(stalled, jam_tenths);
+    if (reply != Reply_answered) return fail_with_Errno((Errno){.number = reply == Reply_died ? ECHILD : jammed});
     sem_post(&stalled->answered);  // The next read still collects it.
     if (stalled->result > 0) in_hand = stalled->result;
   }
