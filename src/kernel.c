@@ -168,69 +168,6 @@ static StetOutcome kernel_try_lock(int64_t fd, bool is_exclusive, StetOutcome ok
   return errno == EWOULDBLOCK ? ok(false) : fail_with_errno();
 }
 
-// Pid files
-
-static bool is_missing(int error) { return error == ENOENT || error == ENOTDIR; }
-
-static StetOutcome kernel_type_at(Bytes path, StetOutcome ok(FileTypeOrNone)) {
-  struct stat status;
-  if (lstat(c_string(path), &status) < 0) {
-    return is_missing(errno) ? ok((FileTypeOrNone){0}) : fail_with_errno();
-  }
-  return ok((FileTypeOrNone){.is_some = true, .value = type_of(status.st_mode)});
-}
-
-// Linux only refuses a stranger's file in a sticky folder, as it does for a write, with O_CREAT.
-static StetOutcome kernel_open_to_write(Bytes path, bool is_new, StetOutcome ok(int64_t)) {
-  int flags = O_WRONLY | O_CREAT | O_NOFOLLOW | O_NONBLOCK | O_CLOEXEC | O_NOCTTY;
-  int fd = TEMP_FAILURE_RETRY(open(c_string(path), flags | (is_new ? O_EXCL : 0), 0666));
-  return fd < 0 ? fail_with_errno() : ok(fd);
-}
-
-static StetOutcome kernel_put_line(int64_t fd, Bytes line, StetOutcome ok(void)) {
-  struct stat status;
-  struct rlimit limit;
-  if (fstat(fd, &status) < 0 || getrlimit(RLIMIT_FSIZE, &limit) < 0) return fail_with_errno();
-
-  // Under that limit a write would stop part-way, and leave someone else's pid.
-  if (limit.rlim_cur < line.size) return fail_with_Errno((Errno){.number = EFBIG});
-
-  // Truncating to the same size finds out whether it's allowed.
-  bool shrinks = (size_t)status.st_size > line.size;
-  if (shrinks && TEMP_FAILURE_RETRY(ftruncate(fd, status.st_size)) < 0) return fail_with_errno();
-
-  // Until the file is shortened, the end of a longer pid would read as a second one. So it's blanked.
-  size_t size = line.size + (shrinks ? sizeof "4194304" : 0);
-  uint8_t *padded = memset(stet_allocate(size), '\n', size);
-  ssize_t written = TEMP_FAILURE_RETRY(pwrite(fd, memcpy(padded, line.data, line.size), size, 0));
-  if (written < 0) return fail_with_errno();
-  if ((size_t)written < line.size) return fail_with_Errno((Errno){.number = ENOSPC});
-  return shrinks && TEMP_FAILURE_RETRY(ftruncate(fd, line.size)) < 0 ? fail_with_errno() : ok();
-}
-
-static StetOutcome kernel_has_name(int64_t fd, Bytes path, StetOutcome ok(bool)) {
-  struct stat held, named;
-  if (fstat(fd, &held) < 0) return fail_with_errno();
-  if (lstat(c_string(path), &named) < 0) return is_missing(errno) ? ok(false) : fail_with_errno();
-  return ok(held.st_dev == named.st_dev && held.st_ino == named.st_ino);
-}
-
-// Opening a jammed pipe would block, so the file is only opened once it's held and known to be regular.
-static StetOutcome kernel_read_regular(Bytes path, int64_t size, StetOutcome ok(BytesOrNone)) {
-  int held = TEMP_FAILURE_RETRY(open(c_string(path), O_PATH | O_NOFOLLOW | O_CLOEXEC));
-  if (held < 0) return is_missing(errno) ? ok((BytesOrNone){0}) : fail_with_errno();
-
-  struct stat status;
-  char link[32];
-  snprintf(link, sizeof link, "/proc/self/fd/%d", held);
-  bool is_known = fstat(held, &status) == 0, is_regular = is_known && S_ISREG(status.st_mode);
-  int fd = is_regular ? TEMP_FAILURE_RETRY(open(link, O_RDONLY | O_NONBLOCK | O_CLOEXEC)) : -1;
-  Errno error = {.number = errno};
-  close(held);
-  if (is_known && !is_regular) return ok((BytesOrNone){0});
-  return fd < 0 ? fail_with_Errno(error) : read_and_close(fd, size, ok);
-}
-
 // Waiting for the launcher's own forks
 //
 // A wait counts its tenths of a second or its naps, and not the time that has passed, so that a
@@ -563,6 +500,86 @@ static void kernel_tell(Bytes message) {
   wait_for_end(pid, first_tenths, long_nap);
 }
 
+static IntList kernel_porters(void) {
+  forget_ended_porters();
+  IntList pids = {0};
+  for (size_t i = 0; i < porter_count; i++) stet_push(&pids, porters[i]);
+  return pids;
+}
+
+static void kernel_dismiss(void) {
+  // With no porter to make the last closes, they're left for the launcher's exit.
+  if (slot_count == 0 || (!desk && !hire_porter())) return;
+  for (int fd = 0; fd < slot_count; fd++) {
+    if (!slots[fd].is_entrusted) continue;
+    if (slots[fd].role == Role_end || slots[fd].role == Role_source) close_own_copy(fd);
+  }
+  kill_porter(&desk);
+}
+
+// Pid files
+
+static bool is_missing(int error) { return error == ENOENT || error == ENOTDIR; }
+
+static StetOutcome kernel_type_at(Bytes path, StetOutcome ok(FileTypeOrNone)) {
+  struct stat status;
+  if (lstat(c_string(path), &status) < 0) {
+    return is_missing(errno) ? ok((FileTypeOrNone){0}) : fail_with_errno();
+  }
+  return ok((FileTypeOrNone){.is_some = true, .value = type_of(status.st_mode)});
+}
+
+// Linux only refuses a stranger's file in a sticky folder, as it does for a write, with O_CREAT.
+static StetOutcome kernel_open_to_write(Bytes path, bool is_new, StetOutcome ok(int64_t)) {
+  int flags = O_WRONLY | O_CREAT | O_NOFOLLOW | O_NONBLOCK | O_CLOEXEC | O_NOCTTY;
+  int fd = TEMP_FAILURE_RETRY(open(c_string(path), flags | (is_new ? O_EXCL : 0), 0666));
+  return fd < 0 ? fail_with_errno() : ok(fd);
+}
+
+static StetOutcome kernel_put_line(int64_t fd, Bytes line, StetOutcome ok(void)) {
+  struct stat status;
+  struct rlimit limit;
+  if (fstat(fd, &status) < 0 || getrlimit(RLIMIT_FSIZE, &limit) < 0) return fail_with_errno();
+
+  // Under that limit a write would stop part-way, and leave someone else's pid.
+  if (limit.rlim_cur < line.size) return fail_with_Errno((Errno){.number = EFBIG});
+
+  // Truncating to the same size finds out whether it's allowed.
+  bool shrinks = (size_t)status.st_size > line.size;
+  if (shrinks && TEMP_FAILURE_RETRY(ftruncate(fd, status.st_size)) < 0) return fail_with_errno();
+
+  // Until the file is shortened, the end of a longer pid would read as a second one. So it's blanked.
+  size_t size = line.size + (shrinks ? sizeof "4194304" : 0);
+  uint8_t *padded = memset(stet_allocate(size), '\n', size);
+  ssize_t written = TEMP_FAILURE_RETRY(pwrite(fd, memcpy(padded, line.data, line.size), size, 0));
+  if (written < 0) return fail_with_errno();
+  if ((size_t)written < line.size) return fail_with_Errno((Errno){.number = ENOSPC});
+  return shrinks && TEMP_FAILURE_RETRY(ftruncate(fd, line.size)) < 0 ? fail_with_errno() : ok();
+}
+
+static StetOutcome kernel_has_name(int64_t fd, Bytes path, StetOutcome ok(bool)) {
+  struct stat held, named;
+  if (fstat(fd, &held) < 0) return fail_with_errno();
+  if (lstat(c_string(path), &named) < 0) return is_missing(errno) ? ok(false) : fail_with_errno();
+  return ok(held.st_dev == named.st_dev && held.st_ino == named.st_ino);
+}
+
+// Opening a jammed pipe would block, so the file is only opened once it's held and known to be regular.
+static StetOutcome kernel_read_regular(Bytes path, int64_t size, StetOutcome ok(BytesOrNone)) {
+  int held = TEMP_FAILURE_RETRY(open(c_string(path), O_PATH | O_NOFOLLOW | O_CLOEXEC));
+  if (held < 0) return is_missing(errno) ? ok((BytesOrNone){0}) : fail_with_errno();
+
+  struct stat status;
+  char link[32];
+  snprintf(link, sizeof link, "/proc/self/fd/%d", held);
+  bool is_known = fstat(held, &status) == 0, is_regular = is_known && S_ISREG(status.st_mode);
+  int fd = is_regular ? TEMP_FAILURE_RETRY(open(link, O_RDONLY | O_NONBLOCK | O_CLOEXEC)) : -1;
+  Errno error = {.number = errno};
+  close(held);
+  if (is_known && !is_regular) return ok((BytesOrNone){0});
+  return fd < 0 ? fail_with_Errno(error) : read_and_close(fd, size, ok);
+}
+
 // Returns 0 or an errno.
 static int unlink_if_present(const char *path) { return unlink(path) < 0 && !is_missing(errno) ? errno : 0; }
 
@@ -588,23 +605,6 @@ static StetOutcome kernel_unlink(Bytes path, StetOutcome ok(void)) {
   return error != 0 ? fail_with_Errno((Errno){.number = error}) : ok();
 }
 
-static IntList kernel_porters(void) {
-  forget_ended_porters();
-  IntList pids = {0};
-  for (size_t i = 0; i < porter_count; i++) stet_push(&pids, porters[i]);
-  return pids;
-}
-
-static void kernel_dismiss(void) {
-  // With no porter to make the last closes, they're left for the launcher's exit.
-  if (slot_count == 0 || (!desk && !hire_porter())) return;
-  for (int fd = 0; fd < slot_count; fd++) {
-    if (!slots[fd].is_entrusted) continue;
-    if (slots[fd].role == Role_end || slots[fd].role == Role_source) close_own_copy(fd);
-  }
-  kill_porter(&desk);
-}
-
 // Streams
 
 static StetOutcome kernel_make_pipe(StetOutcome ok(IntIntTuple)) {
@@ -616,14 +616,14 @@ static StetOutcome kernel_make_nonblocking(int64_t fd, StetOutcome ok(void)) {
   return add_flag(fd, O_NONBLOCK, ok);
 }
 
-static atomic_int prompt;  // This is the signal of a prompt that has been caught, or 0.
+static bool is_kept_from_terminal(int fd, int error);  // See "Job control".
 
 static StetOutcome kernel_read(int64_t fd, StetOutcome ok(Chunk)) {
   static uint8_t buffer[chunk_size];
   ssize_t size = run_errand(Errand_read, fd, buffer, sizeof buffer);
 
   // The terminal goes on looking ready until the foreground takes its input, so this pauses.
-  if (size < 0 && errno == EIO && prompt && isatty(fd)) {
+  if (size < 0 && is_kept_from_terminal(fd, errno)) {
     usleep(10000);
     errno = EAGAIN;
   }
@@ -901,6 +901,7 @@ static const int prompts[] = {SIGTTIN, SIGTTOU};
 enum { prompt_count = sizeof prompts / sizeof *prompts };
 
 static struct sigaction former_prompt_actions[prompt_count];
+static atomic_int prompt;  // This is the signal of a prompt that has been caught, or 0.
 
 static void kernel_ignore_prompts(void) {
   for (int i = 0; i < prompt_count; i++) signal(prompts[i], SIG_IGN);
@@ -926,6 +927,10 @@ static void kernel_catch_prompts(void) {
 }
 
 static bool kernel_has_prompt(void) { return prompt != 0; }
+
+// Whether a read only failed because the launcher is in the background. Once a prompt has been caught,
+// the next ones are ignored, and Linux gives EIO in their place.
+static bool is_kept_from_terminal(int fd, int error) { return error == EIO && prompt && isatty(fd); }
 
 static void kernel_restore_prompts(void) {
   for (int i = 0; i < prompt_count; i++) sigaction(prompts[i], &former_prompt_actions[i], NULL);
