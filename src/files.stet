@@ -152,14 +152,14 @@ pub fn OpenFile.current_facts(self) -> Facts {
 fn OpenFile.is_input(self) -> Bool {
   match @opening.origin {
     :file(mode, _) => mode.is_input
-    :inherited(_) => @facts.access.can_read
+    :inherited(_) => @facts.can_read
   }
 }
 
 fn OpenFile.is_written(self) -> Bool {
   match @opening.origin {
     :file(mode, _) => mode.access.can_write
-    :inherited(_) => @facts.access.can_write
+    :inherited(_) => @facts.can_write
   }
 }
 
@@ -175,7 +175,7 @@ pub spec fn is_output(file: OpenFile) -> Bool {
 
 pub spec fn is_read(file: OpenFile) -> Bool {
   file.opening.origin is :file(:read | :update | :feed, _)
-    or (file.opening.origin is :inherited(_) and file.facts.access is :read | :read_write)
+    or (file.opening.origin is :inherited(_) and file.facts.can_read)
 }
 
 // Whether no output is a file that the layout reads, or one of `other_inputs`.
@@ -225,7 +225,7 @@ pub spec fn captures_are_sole_writers(files: [OpenFile], standard_error: FileId)
       capture.facts.file != standard_error and every other_at, other in files {
         if other_at != at and other.facts.file == capture.facts.file {
           other.opening.origin is :file(:read | :feed | :lock | :shared_lock, _)
-            or (other.opening.origin is :inherited(_) and other.facts.access is :read | :neither)
+            or (other.opening.origin is :inherited(_) and not other.facts.can_write)
         }
       }
     }
@@ -265,7 +265,7 @@ pub fn check_captures(files: [OpenFile], standard_error: FileId) {
 // Whether writing to `standard_error` can't overwrite the file of a write, an append or an update.
 pub spec fn are_safe_from(files: [OpenFile], standard_error: Facts) -> Bool {
   standard_error.file_type != :regular
-    or standard_error.access is :read | :neither
+    or not standard_error.can_write
     or standard_error.is_appending
     or every file in files {
       if file.opening.origin is :file(:write | :append | :update, _) {
@@ -279,7 +279,7 @@ pub fn first_overwritten(files: [OpenFile], standard_error: Facts) -> OpenFile? 
   claim (result is none) == are_safe_from(files, standard_error)
 
   overwrites = standard_error.file_type == :regular
-    and standard_error.access.can_write
+    and standard_error.can_write
     and not standard_error.is_appending
   if not overwrites { return none }
   copy files.first_where(file => {

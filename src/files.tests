@@ -25,7 +25,9 @@ FakeFiles is Descriptors {
     Facts {
       file: FileId { device: 1, inode },
       file_type: if inode == 0 { :other } else { :regular },
-      access,
+      can_read: access.can_read,
+      can_write: access.can_write,
+      is_appending: access == :append,
       size: 0,
     }
   }

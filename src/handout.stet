@@ -164,11 +164,17 @@ fn Handout.direct_usage(self, file: OpenFile, can_measure: Bool) -> Usage {
 
   end = proc.own_position(file.fd) catch e { fail Failure { message: "{label}: {e}" } }
   :file(FileUse {
-    position: if start.facts.access == :append {
+    position: if only_appends(start.facts) {
       none
     } else {
       Change { before: start.position, after: end }
     },
     size: Change { before: start.facts.size, after: size },
   })
+}
+
+// Each write jumps to the end, so the position of such a descriptor adds nothing to its size. If it
+// can be read too, the position shows the reading.
+fn only_appends(facts: Facts) -> Bool {
+  facts.is_appending and facts.can_write and not facts.can_read
 }

@@ -45,16 +45,6 @@ static int open_flags(Access access) {
   }
 }
 
-static Access access_of(int flags) {
-  if (flags & O_PATH) return Access_neither;
-  switch (flags & O_ACCMODE) {
-    case O_RDONLY: return Access_read;
-    case O_WRONLY: return flags & O_APPEND ? Access_append : Access_write;
-    case O_RDWR: return Access_read_write;
-    default: return Access_neither;
-  }
-}
-
 static FileType type_of(mode_t mode) {
   if (S_ISREG(mode)) return FileType_regular;
   if (S_ISDIR(mode)) return FileType_folder;
@@ -75,10 +65,12 @@ static StetOutcome kernel_describe(int64_t fd, StetOutcome ok(Facts)) {
   int flags = fcntl(fd, F_GETFL);
   if (flags < 0 || fstat(fd, &status) < 0) return fail_with_errno();
 
+  int mode = flags & O_PATH ? -1 : flags & O_ACCMODE;
   return ok((Facts){
       .file = {.device = status.st_dev, .inode = status.st_ino},
       .file_type = type_of(status.st_mode),
-      .access = access_of(flags),
+      .can_read = mode == O_RDONLY || mode == O_RDWR,
+      .can_write = mode == O_WRONLY || mode == O_RDWR,
       .is_appending = flags & O_APPEND,
       .size = status.st_size,
   });

@@ -25,11 +25,12 @@ pub data FileId { device: u64, inode: u64 }
 // A stream is a pipe or a socket.
 pub type FileType = regular | folder | stream | other
 
-// An open descriptor. One whose access is `read_write` may be appending too.
+// An open descriptor.
 pub data Facts {
   file: FileId,
   file_type: FileType,
-  access: Access,
+  can_read: Bool,
+  can_write: Bool,
   is_appending: Bool = false,
   size: Int,
 }

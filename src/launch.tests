@@ -21,7 +21,13 @@ FakeOverlay is Descriptors {
   fn describe(self, fd: Fd) -> Facts fails Errno {
     (name, access) = @open[fd]
     file = FileId { device: 1, inode: @inodes[name] }
-    Facts { file, file_type: :regular, access, size: 0 }
+    Facts {
+      file,
+      file_type: :regular,
+      can_read: access.can_read,
+      can_write: access.can_write,
+      size: 0,
+    }
   }
 
   fn identify(self, path: [u8]) -> FileId fails Errno {

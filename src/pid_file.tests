@@ -31,7 +31,7 @@ FakeFolder is Streams {
 FakeFolder is Descriptors {
   fn describe(self, fd: Fd) -> Facts fails Errno {
     file = FileId { device: 1, inode: u64(fd) }
-    Facts { file, file_type: :regular, access: :write, size: @files[fd].size }
+    Facts { file, file_type: :regular, can_read: false, can_write: true, size: @files[fd].size }
   }
 
   forward position,

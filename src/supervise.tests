@@ -92,7 +92,7 @@ fn put_status(pid: Pid, state: Str) {
 fn linger_for(grace: Duration, own_copy: Fd? = none) -> (Findings, Duration) {
   opening = layout.parse(["3=capture:out"]).openings[0]
   file = FileId { device: 1, inode: 2 }
-  facts = Facts { file, file_type: :regular, access: :write, size: 0 }
+  facts = Facts { file, file_type: :regular, can_read: false, can_write: true, size: 0 }
   var capture = pipes.open_all([OpenFile { opening, fd: 4, facts }])
 
   Process.pid.answer_next(10)
