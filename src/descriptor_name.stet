@@ -3,7 +3,7 @@
 
 import ./failure { Failure, about }
 import ./kernel { Descriptors }
-import ./layout { Access, Fd }
+import ./layout { Fd }
 
 const max_links = 40  // Linux refuses a path that has more.
 
@@ -19,19 +19,6 @@ pub spec fn was_found(path: [u8], appends: Bool) -> Bool {
         not appends
       }
   }
-}
-
-// How to open `path`, to have `wanted`. What the caller appends to is only appended to.
-pub fn choose_access(label: Str, path: [u8], wanted: Access) -> Access {
-  claim if succeeds {
-    result == wanted or (wanted == :write and result == :append and was_found(path, appends: true))
-  }
-
-  claim if succeeds and result == :write { was_found(path, appends: false) }
-
-  fd = find(label, path) else return wanted
-  is_appending = about(label, () => Descriptors.describe(fd)).is_appending
-  if wanted == :write and is_appending { :append } else { wanted }
 }
 
 // The descriptor that `path` names, if any. Fails if it leads to or through one that the launcher

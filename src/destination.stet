@@ -3,6 +3,7 @@
 import io
 import printf
 import system
+import ./checked_path { CheckedPath }
 import ./descriptor_name
 import ./failure { Failure, about }
 import ./family { Family }
@@ -34,9 +35,7 @@ pub fn open(path: Str?) -> Destination {
 
   name = path else return Destination { label: "standard error", fd: 2, is_named: false }
   label = "--report {name}"
-  raw_name = system.raw_name_bytes(name)
-  access = descriptor_name.choose_access(label, raw_name, :write)
-  fd = about(label, () => Descriptors.open(raw_name, access, creates: true))
+  fd = CheckedPath(label, name).open(:write, creates: true)
   Destination { label, fd, is_named: true }
 }
 

@@ -1,6 +1,7 @@
 // Opens the files of a layout, without truncating any.
 
 import system
+import ./checked_path { CheckedPath }
 import ./descriptor_name
 import ./failure { Failure, about }
 import ./kernel { Facts, FileId, Descriptors }
@@ -107,15 +108,14 @@ fn open(opening: Opening) -> OpenFile {
   fd = match opening.origin {
     :inherited(from) if Descriptors.is_inherited(from) => from
     :inherited(from) => fail Failure { message: "{label}: descriptor {from} isn't open" }
-    :file(mode, path) => open_path(label, system.raw_name_bytes(path), mode)
+    :file(mode, path) => CheckedPath(label, path).open(mode.access, creates: not mode.is_input)
   }
 
-  OpenFile { opening, fd, facts: about(label, () => Descriptors.describe(fd)) }
+  OpenFile.new(opening, fd)
 }
 
-fn open_path(label: Str, path: [u8], mode: Mode) -> Fd {
-  access = descriptor_name.choose_access(label, path, mode.access)
-  about(label, () => Descriptors.open(path, access, creates: not mode.is_input))
+pub fn OpenFile.new(opening: Opening, fd: Fd) -> OpenFile {
+  OpenFile { opening, fd, facts: about(opening.label(), () => Descriptors.describe(fd)) }
 }
 
 // Opening a file can change the inode of one that's already open, as when overlayfs copies it up.

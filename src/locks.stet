@@ -1,7 +1,7 @@
 // Takes a layout's locks. They're flocks, which belong to the opening, so the command inherits
 // them.
 
-import system
+import ./checked_path { CheckedPath }
 import ./descriptor_name
 import ./failure { Failure, about }
 import ./files { OpenFile }
@@ -126,31 +126,24 @@ fn open_all(declared: Layout, may_create: Bool) -> List<Lock> {
 
   for opening in declared.openings {
     if opening.origin is :file(mode, name) and opening.is_lock() {
-      path = system.raw_name_bytes(name)
-      _ = descriptor_name.find(opening.label(), path)
+      path = CheckedPath(opening.label(), name)
 
-      // An input that was just found may have been removed since, by whoever has it locked.
-      fd = open(path, may_create: may_create and not inputs.has(name)) catch errno {
-        if errno == no_such_file and not may_create { continue }
-        fail Failure { message: "{opening.label()}: {errno.message()}" }
+      // A folder can be locked too, but only if the open doesn't ask to create it.
+      fd = path.open_existing() else {
+        if not may_create { continue }
+
+        // An input that was just found may have been removed since, by whoever has it locked.
+        path.open(:read, creates: not inputs.has(name))
       }
 
-      file = OpenFile { opening, fd, facts: about(opening.label(), () => Descriptors.describe(fd)) }
-      lock = Lock { file, path, is_exclusive: mode == :lock }
+      file = OpenFile.new(opening, fd)
+      lock = Lock { file, path: path.bytes, is_exclusive: mode == :lock }
       if file.facts.file_type == :stream { fail lock.refusal("a pipe can't be locked") }
       locks.push(lock)
     }
   }
 
   locks
-}
-
-// A folder can be locked too, but only if the open doesn't ask to create it.
-fn open(path: [u8], may_create: Bool) -> Fd {
-  Descriptors.open(path, :read, creates: false) catch errno {
-    if errno != no_such_file or not may_create { fail errno }
-    Descriptors.open(path, :read, creates: true)
-  }
 }
 
 // Every run takes them in the same order, so no two runs wait for each other. Fails if one run
