@@ -2,7 +2,7 @@
 // they stay below it even if they start a new session or their parents end.
 
 import unix
-import ./failure { Failure, about }
+import ./failure { about }
 import ./kernel { Events, Pid, Porters }
 import ./proc { Status }
 
@@ -22,7 +22,7 @@ pub fn begin() -> Family {
   })
 
   if first == :no_children { return everyone }
-  table = proc.processes() catch e { fail Failure { message: "can't list the processes: {e}" } }
+  table = about("can't list the processes", () => proc.processes())
   earlier = everyone.members(table).map(process => (process.pid, process.start_time))
   Family { ..everyone, strangers: Set.of(earlier) }
 }

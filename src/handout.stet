@@ -1,7 +1,7 @@
 // The launcher's side of the descriptors that it hands to the command, from before the fork until
 // it has measured how each was used.
 
-import ./failure { Failure }
+import ./failure { Failure, about }
 import ./files { OpenFile }
 import ./holders { Findings, Target }
 import ./kernel { Charge, Descriptors, Facts, Pid, Porters, Streams, jammed }
@@ -60,10 +60,7 @@ pub fn Handout.sources(self) -> Map<Fd, Fd> {
 
 pub fn Handout.targets(self) -> List<Target> {
   @opened.map(file => {
-    entry = proc.own_entry(@source_of(file)) catch e {
-      fail Failure { message: "{file.opening.label()}: {e}" }
-    }
-
+    entry = about(file.opening.label(), () => proc.own_entry(@source_of(file)))
     is_stream = not @is_direct(file) or file.facts.file_type == :stream
     Target { opening: file.opening, entry, own_copy: if is_stream { none } else { file.fd } }
   })
@@ -157,12 +154,8 @@ fn Handout.direct_usage(self, file: OpenFile, can_measure: Bool) -> Usage {
   if not can_measure { return :not_measured_in_time }
 
   label = file.opening.label()
-  size = Streams.file_size(file.fd) catch errno {
-    if errno == jammed { return :not_measured_in_time }
-    fail Failure { message: "{label}: {errno.message()}" }
-  }
-
-  end = proc.own_position(file.fd) catch e { fail Failure { message: "{label}: {e}" } }
+  size = about(label, () => size_in_time(file.fd)) else return :not_measured_in_time
+  end = about(label, () => proc.own_position(file.fd))
   :file(FileUse {
     position: if only_appends(start.facts) {
       none
@@ -171,6 +164,13 @@ fn Handout.direct_usage(self, file: OpenFile, can_measure: Bool) -> Usage {
     },
     size: Change { before: start.facts.size, after: size },
   })
+}
+
+fn size_in_time(fd: Fd) -> Int? {
+  Streams.file_size(fd) catch errno {
+    if errno == jammed { return none }
+    fail errno
+  }
 }
 
 // Each write jumps to the end, so the position of such a descriptor adds nothing to its size. If it

@@ -191,9 +191,6 @@ fn Lock.refusal(self, reason: Str) -> Failure {
 
 // The launcher shares the opening, so it sees whether the command has unlocked it.
 pub fn usage_of(file: OpenFile) -> Usage {
-  was_held_to_end = proc.holds_own_lock(file.fd) catch e {
-    fail Failure { message: "{file.opening.label()}: {e}" }
-  }
-
+  was_held_to_end = about(file.opening.label(), () => proc.holds_own_lock(file.fd))
   :lock(LockUse { was_held_to_end })
 }
