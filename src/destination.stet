@@ -12,13 +12,13 @@ import ./kernel { Charge, Descriptors, Events, Facts, FileId, Porters, Streams, 
 import ./layout { Fd }
 import ./proc
 import ./relay
-import ./truncation { Approval, Input, Output }
+import ./truncation { UsedFile, Output }
 
 const patience = 10s
 
 pub type Destination { label: Text, pub readonly fd: Fd, pub readonly is_named: Bool }
 
-pub spec fn is_unused(id: FileId, opened: [OpenFile], other_inputs: [Input]) -> Bool {
+pub spec fn is_unused(id: FileId, opened: [OpenFile], other_inputs: [UsedFile]) -> Bool {
   every file in opened { file.facts.file != id }
     and every input in other_inputs { input.file != id }
 }
@@ -39,46 +39,36 @@ pub fn open(path: Str?) -> Destination {
   Destination { label, fd, is_named: true }
 }
 
-// A regular file may be neither one of `opened` nor one of `other_inputs`.
-pub fn Destination.approve(self, opened: [OpenFile], other_inputs: [Input]) -> Approval {
-  claim if not @is_named { succeeds and result.outputs.is_empty() }
+// Returns the report's file, if it was named and is regular. Fails if it's then one of `opened` or
+// `other_inputs`.
+pub fn Destination.check_unused(self, opened: [OpenFile], other_inputs: [UsedFile]) -> Output? {
+  claim if not @is_named { succeeds and result is none }
 
-  // All that's approved to be truncated is the report's own file, which the run doesn't otherwise
-  // use.
-  claim if succeeds {
-    every output in result.outputs {
-      output.fd == @fd
-        and any Descriptors.describe(described) returned found {
-          described == output.fd
-            and found.is_appending == output.is_appending
-            and is_unused(found.file, opened, other_inputs)
-        }
-    }
+  // All that's returned is the report's own file, which the run doesn't otherwise use.
+  claim if succeeds and result is some(output) {
+    output.fd == @fd
+      and any Descriptors.describe(described) returned found {
+        described == output.fd
+          and found.is_appending == output.is_appending
+          and is_unused(found.file, opened, other_inputs)
+      }
   }
 
-  // Only a regular file that's in use is refused. Any other regular file is approved.
+  // Only a regular file that's in use is refused. Any other regular file is returned.
   claim every Descriptors.describe(_) returned found {
     if found.file_type == :regular {
-      succeeds == is_unused(found.file, opened, other_inputs)
-        and if succeeds { result.outputs.size == 1 }
+      succeeds == is_unused(found.file, opened, other_inputs) and if succeeds { result is not none }
     } else {
-      succeeds and result.outputs.is_empty()
+      succeeds and result is none
     }
   }
 
-  if not @is_named { return truncation.approve([], []) }
+  if not @is_named { return none }
   facts = about(@label, () => Descriptors.describe(@fd))
-  var outputs = List<Output>()
-  if facts.file_type == :regular {
-    outputs.push(Output {
-      label: @label,
-      file: facts.file,
-      fd: @fd,
-      is_appending: facts.is_appending,
-    })
-  }
-
-  truncation.approve(opened.map(file => file.as_input()) + other_inputs, outputs)
+  if facts.file_type != :regular { return none }
+  output = Output { label: @label, file: facts.file, fd: @fd, is_appending: facts.is_appending }
+  truncation.check_apart([output.as_used()], opened.map(file => file.as_used()) + other_inputs)
+  output
 }
 
 // Refuses a report to a standard error that would overwrite one of `opened`.

@@ -7,7 +7,7 @@ import ./failure { Failure, about }
 import ./kernel { Facts, FileId, Descriptors }
 import ./layout { Access, Fd, Layout, Mode, Opening }
 import ./locks
-import ./truncation { Approval, Input, Output }
+import ./truncation { UsedFile, Output }
 
 // An opening's file, as the launcher holds it.
 pub data OpenFile { opening: Opening, fd: Fd, facts: Facts }
@@ -179,7 +179,7 @@ pub spec fn is_read(file: OpenFile) -> Bool {
 }
 
 // Whether no output is a file that the layout reads, or one of `other_inputs`.
-pub spec fn outputs_spare_inputs(files: [OpenFile], other_inputs: [Input]) -> Bool {
+pub spec fn outputs_spare_inputs(files: [OpenFile], other_inputs: [UsedFile]) -> Bool {
   every output in files {
     if is_output(output) {
       every input in files {
@@ -189,33 +189,40 @@ pub spec fn outputs_spare_inputs(files: [OpenFile], other_inputs: [Input]) -> Bo
   }
 }
 
-// Fails if an output would truncate one of the layout's inputs, or one of `other_inputs`.
-pub fn approve_outputs(files: [OpenFile], other_inputs: [Input]) -> Approval {
+pub fn inputs_among(files: [OpenFile]) -> List<UsedFile> {
+  files.filter(file => file.is_input()).map(file => file.as_used())
+}
+
+// Returns the layout's outputs. Fails if one is also among its inputs, or `other_inputs`.
+pub fn check_outputs(files: [OpenFile], other_inputs: [UsedFile]) -> List<Output> {
   claim succeeds == outputs_spare_inputs(files, other_inputs)
 
-  // Every output is approved, and is to be truncated unless it appends.
+  // Every output is there, and says whether it appends.
   claim if succeeds {
     every file in files {
       if is_output(file) {
-        any output in result.outputs {
+        any output in result {
           output.fd == file.fd and output.is_appending == file.facts.is_appending
         }
       }
     }
   }
 
-  // Nothing else is approved to be truncated.
+  // Nothing else is.
   claim if succeeds {
-    every output in result.outputs {
+    every output in result {
       any file in files {
         file.fd == output.fd and is_output(file) and file.facts.is_appending == output.is_appending
       }
     }
   }
 
-  inputs = files.filter(file => file.is_input()).map(file => file.as_input())
   outputs = files.filter(file => file.is_output()).map(file => file.as_output())
-  truncation.approve(inputs + other_inputs, outputs)
+  truncation.check_apart(
+    outputs.map(output => output.as_used()),
+    inputs_among(files) + other_inputs,
+  )
+  outputs
 }
 
 // Whether no capture's regular file is also standard error, or that of another writable opening.
@@ -296,7 +303,9 @@ pub fn OpenFile.clash_with(self, writer: Str) -> Failure {
   Failure { message: "{@opening.label()} would write the same file as {writer}" }
 }
 
-pub fn OpenFile.as_input(self) -> Input { Input { label: @opening.label(), file: @facts.file } }
+pub fn OpenFile.as_used(self) -> UsedFile {
+  UsedFile { label: @opening.label(), file: @facts.file }
+}
 
 fn OpenFile.as_output(self) -> Output {
   Output { label: @opening.label(), file: @facts.file, fd: @fd, is_appending: @facts.is_appending }

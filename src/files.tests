@@ -40,18 +40,20 @@ FakeFiles is Descriptors {
   }
 
   fn read_link(self, _path: [u8]) -> List<u8>? fails Errno { none }
+  fn check_seals(self, _fd: Fd) fails Errno {}
 
-  forward position, is_own_table, may_run, read_head, make_appending, check_seals, try_lock
+  forward position, is_own_table, may_run, read_head, make_appending, try_lock
 }
 
 with Descriptors = FakeFiles {}
 
 fn prepare(declarations: Str) -> Text {
   words: List<Text> = declarations.words().map(word => "{word}")
-  approve_outputs(open_all(layout.parse(words), 0s), []).truncate() catch Failure(e) {
+  outputs = check_outputs(open_all(layout.parse(words), 0s), []) catch Failure(e) {
     return e.message
   }
 
+  truncation.approve(outputs).truncate()
   "truncated {Descriptors.truncated}"
 }
 

@@ -4,6 +4,7 @@ part launch_rules
 
 import system
 import unix
+import ./clashes { Compared }
 import ./descriptor_name
 import ./destination { Destination }
 import ./failure { Failure, about }
@@ -24,7 +25,7 @@ import ./relay
 import ./report { Report, shows_an_error }
 import ./script { Chain }
 import ./supervise { Aftermath, Terms }
-import ./truncation { Approval, Input }
+import ./truncation { Approval, UsedFile }
 import ./verify { Verified }
 
 pub data Options {
@@ -64,7 +65,7 @@ pub fn run(declared: Layout, command: Program, options: Options) -> u8 {
   // Nothing is truncated or run until the locks are held, the outputs are approved and the child is
   // known to have the right descriptors.
   claim before Approval.truncate(_) {
-    locks.take_all returned _ and files.approve_outputs returned _ and verify.check returned _
+    locks.take_all returned _ and files.check_outputs returned _ and verify.check returned _
   }
 
   claim before Child.release(_) { verify.check returned _ and Approval.truncate returned _ }
@@ -100,11 +101,11 @@ pub fn run(declared: Layout, command: Program, options: Options) -> u8 {
     last files.describe_again returned opened and are_as_declared(opened, declared)
   }
 
-  claim before Descriptors.truncate(fd) { has_passed_comparison(fd, command, options) }
+  claim before Descriptors.truncate(fd) { is_no_input(fd, command, options) }
   claim before Descriptors.truncate(fd) { is_no_interpreter(fd) }
 
   // An open may wait for long, or give a file a new inode, so none follows the comparison.
-  claim before compare_files(_) { script.follow returned _ }
+  claim before clashes.check(_) { script.follow returned _ }
 
   // No path is opened until it's known to lead through none of the launcher's private descriptors.
   // If it names one that appends, it isn't opened to overwrite, and what appends isn't truncated.
@@ -113,7 +114,7 @@ pub fn run(declared: Layout, command: Program, options: Options) -> u8 {
     access != :write or descriptor_name.was_found(path, appends: false)
   }
 
-  claim before Descriptors.truncate(fd) { is_known_not_to_append(fd) }
+  claim before Descriptors.truncate(fd) { clashes.is_known_not_to_append(fd) }
 
   // Every other output is truncated before the command starts, and nothing else but the report.
   claim before Descriptors.truncate(fd) { is_output_or_report(fd, options) }
@@ -194,16 +195,10 @@ pub fn run(declared: Layout, command: Program, options: Options) -> u8 {
   sink = destination.open(options.report_path)
   pid_place = options.pid_path.map(path => pid_file.find(path))
   chain = script.follow(command)
-  (opened, approval, report_approval) = compare_files(as_opened, sink, command, chain, options)
+  Compared { opened, standard_error, approval } =
+    clashes.check(as_opened, sink, pid_place, command, chain, options.layout_files)
   prove are_as_declared(opened, declared)
   prove has_every_lock(declared)
-
-  // This comes after the approvals, since a danger to an input is the one to report first.
-  standard_error = about("standard error", () => Descriptors.describe(2))
-  files.check_captures(opened, standard_error.file)
-  approval.check_seals()
-  report_approval.check_seals()
-  check_pid_file(pid_place, opened, approval, report_approval, standard_error.file)
 
   var handout = Handout.new(opened)
   descendants = family.begin()
@@ -228,10 +223,8 @@ pub fn run(declared: Layout, command: Program, options: Options) -> u8 {
   // This can still be refused, so it comes before anything is truncated.
   written = pid_place.map(place => place.write(child.pid()))
   prove every output in approval.outputs { is_no_interpreter(output.fd) }
-  prove every output in report_approval.outputs { is_no_interpreter(output.fd) }
   {
     approval.truncate()
-    report_approval.truncate()
     handout.start_measuring()
   } catch e {
     fail if written is some(file) { file.withdraw(e) } else { e }
@@ -242,90 +235,6 @@ pub fn run(declared: Layout, command: Program, options: Options) -> u8 {
 
   report = watch(command, child, written, verified, search, options.terms, edit handout)
   conclude(report, sink, descendants, options.is_json, options.terms.holders, edit handout)
-}
-
-// Call this once every file is open. Returns the layout's files as they are now, and the approvals
-// to truncate its outputs and the report's file.
-fn compare_files(
-  as_opened: [OpenFile],
-  sink: Destination,
-  command: Program,
-  chain: Chain,
-  options: Options,
-) -> (List<OpenFile>, Approval, Approval) {
-  claim if succeeds {
-    last files.describe_again returned opened and opened == result.0
-  }
-
-  claim if succeeds {
-    every output in result.1.outputs { leads_to_no_input(output.fd, result.0, command, options) }
-  }
-
-  claim if succeeds {
-    every output in result.2.outputs { leads_to_no_input(output.fd, result.0, command, options) }
-  }
-
-  claim if succeeds and chain.fault is none {
-    every output in result.1.outputs { leads_to_no_interpreter(output.fd, chain) }
-  }
-
-  claim if succeeds and chain.fault is none {
-    every output in result.2.outputs { leads_to_no_interpreter(output.fd, chain) }
-  }
-
-  opened = files.describe_again(as_opened)
-  other_inputs = find_other_inputs(command, chain, options.layout_files)
-  approval = files.approve_outputs(opened, other_inputs)
-  report_approval = sink.approve(opened, other_inputs)
-  prove every file in opened {
-    if files.is_output(file) {
-      is_apart_from_inputs(file.facts.file, opened, command, options)
-    }
-  }
-
-  (opened, approval, report_approval)
-}
-
-// The pid file can't be any other file of the run.
-fn check_pid_file(
-  pid_place: Place?,
-  opened: [OpenFile],
-  approval: Approval,
-  report_approval: Approval,
-  standard_error: FileId,
-) {
-  claim succeeds
-    == if pid_place?.existing is some(held) {
-      held.file != standard_error
-        and every file in opened { file.facts.file != held.file }
-        and every input in approval.inputs { input.file != held.file }
-        and every output in report_approval.outputs { output.file != held.file }
-    }
-
-  held = pid_place?.existing else return
-  var used: List<Input> = [Input { label: "standard error", file: standard_error }]
-  used.append(report_approval.outputs.map(output => Input {
-    label: output.label,
-    file: output.file,
-  }))
-
-  used.append(opened.map(file => file.as_input()))
-  _ = truncation.approve(used + approval.inputs, [held])
-}
-
-fn find_other_inputs(command: Program, chain: Chain, layout_files: [LayoutFile]) -> List<Input> {
-  claim if succeeds {
-    result.first() is some(first)
-      and Descriptors.identify(command.path) returned first.file
-      and chain.is_among(result)
-      and every file in layout_files { file.is_among(result) }
-  }
-
-  var inputs: List<Input> = [command.as_input()]
-  inputs.append(chain.as_inputs())
-  for file in layout_files { inputs.append(file.as_inputs()) }
-
-  inputs
 }
 
 // Looks after the command and its descendants until they've had their time, and any stopping is

@@ -60,53 +60,15 @@ spec fn has_every_lock(declared: Layout) -> Bool {
   }
 }
 
-// Whether `compare_files` approved `fd`, so that its claims hold of it.
-spec fn has_passed_comparison(fd: Fd, command: Program, options: Options) -> Bool {
-  any compare_files(_, _, compared, _, given) returned found {
-    compared == command
-      and given.layout_files == options.layout_files
-      and (any output in found.1.outputs { output.fd == fd }
-        or any output in found.2.outputs { output.fd == fd })
-  }
-}
-
 // Whether `fd` leads to none of the files that the layout reads, the command or the layout files.
-spec fn leads_to_no_input(fd: Fd, opened: [OpenFile], command: Program, options: Options) -> Bool {
-  any Descriptors.describe(described) returned target {
-    described == fd and is_apart_from_inputs(target.file, opened, command, options)
-  }
-}
-
-spec fn is_apart_from_inputs(
-  id: FileId,
-  opened: [OpenFile],
-  command: Program,
-  options: Options,
-) -> Bool {
-  every file in opened {
-    if files.is_read(file) {
-      any Descriptors.describe(fd) returned facts { fd == file.fd and facts.file != id }
-    }
-  }
-    and any Descriptors.identify(path) returned found { path == command.path and found != id }
-    and every file in options.layout_files {
-      any Descriptors.describe(fd) returned facts { fd == file.fd and facts.file != id }
-        and (file.has_lost_its_name()
-          or any Descriptors.identify(path) returned found { path == file.path and found != id })
-    }
+spec fn is_no_input(fd: Fd, command: Program, options: Options) -> Bool {
+  last files.describe_again returned opened
+    and clashes.leads_to_no_input(fd, opened, command, options.layout_files)
 }
 
 // Whether `fd` leads to none of the interpreters that the command was found to have.
 spec fn is_no_interpreter(fd: Fd) -> Bool {
-  last script.follow returned chain and leads_to_no_interpreter(fd, chain)
-}
-
-spec fn leads_to_no_interpreter(fd: Fd, chain: Chain) -> Bool {
-  any Descriptors.describe(described) returned target {
-    described == fd and every interpreter in chain.interpreters {
-      any Descriptors.identify(path) returned found { path == interpreter and found != target.file }
-    }
-  }
+  last script.follow returned chain and clashes.leads_to_no_interpreter(fd, chain)
 }
 
 // The report only counts if its file is none of the layout's.
@@ -115,13 +77,7 @@ spec fn is_output_or_report(fd: Fd, options: Options) -> Bool {
     and (any file in opened { file.fd == fd and files.is_output(file) }
       or (options.report_path is some(path)
         and Descriptors.open(system.raw_name_bytes(path)) returned fd
-        and any Descriptors.describe(described) returned target {
-          described == fd and every file in opened { file.facts.file != target.file }
-        }))
-}
-
-spec fn is_known_not_to_append(fd: Fd) -> Bool {
-  any Descriptors.describe(described) returned facts { described == fd and not facts.is_appending }
+        and clashes.leads_to_none_of(fd, opened)))
 }
 
 spec fn has_any_pid_file(options: Options) -> Bool {
@@ -136,14 +92,7 @@ spec fn is_only_the_pid_file(fd: Fd) -> Bool {
   last pid_file.find returned place
     and place.existing is some(held)
     and held.fd == fd
-    and last files.describe_again returned opened
-    and every file in opened { file.facts.file != held.file }
-    and last find_other_inputs returned inputs
-    and every input in inputs { input.file != held.file }
-    and last Destination.approve returned report
-    and every output in report.outputs { output.file != held.file }
-    and last Descriptors.describe(2) returned standard_error
-    and standard_error.file != held.file
+    and clashes.has_no_other_use(held.file)
 }
 
 spec fn has_truncated_outputs() -> Bool {

@@ -5,7 +5,7 @@ import system
 import ./failure { about }
 import ./kernel { Descriptors, FileId, no_such_file }
 import ./layout { Fd }
-import ./truncation { Input }
+import ./truncation { UsedFile }
 
 // While `fd` is open, no new file can be given this one's inode.
 pub data LayoutFile { label: Text, path: List<u8>, fd: Fd }
@@ -25,7 +25,7 @@ pub fn hold(name: Str) -> LayoutFile {
 }
 
 // Whether `inputs` has the file that's held, and any that has its name.
-pub spec fn LayoutFile.is_among(self, inputs: [Input]) -> Bool {
+pub spec fn LayoutFile.is_among(self, inputs: [UsedFile]) -> Bool {
   any Descriptors.describe(fd) returned facts { fd == @fd and has_file(inputs, facts.file) }
     and (@has_lost_its_name()
       or any Descriptors.identify(path) returned id { path == @path and has_file(inputs, id) })
@@ -35,20 +35,20 @@ pub spec fn LayoutFile.has_lost_its_name(self) -> Bool {
   Descriptors.identify(@path) failed no_such_file
 }
 
-spec fn has_file(inputs: [Input], id: FileId) -> Bool {
+spec fn has_file(inputs: [UsedFile], id: FileId) -> Bool {
   any input in inputs { input.file == id }
 }
 
-pub fn LayoutFile.as_inputs(self) -> List<Input> {
+pub fn LayoutFile.as_inputs(self) -> List<UsedFile> {
   claim if succeeds { @is_among(result) }
 
   about(@label, () => {
-    held = Input { label: @label, file: Descriptors.describe(@fd).file }
+    held = UsedFile { label: @label, file: Descriptors.describe(@fd).file }
     named = Descriptors.identify(@path) catch errno {
       if errno == no_such_file { return [held] }
       fail errno
     }
 
-    [held, Input { label: @label, file: named }]
+    [held, UsedFile { label: @label, file: named }]
   })
 }

@@ -2,14 +2,19 @@
 
 import system
 import ./failure { Failure, about }
-import ./kernel { Descriptors, Pid, PidFiles, Streams }
+import ./kernel { Descriptors, FileId, Pid, PidFiles, Streams }
 import ./layout { Fd }
 import ./relay
-import ./truncation { Output }
 
 // `existing` is the file that had the name, if one did. A new one isn't made until there's a pid to
 // put in it, so that a refused run leaves none.
-pub type Place { label: Text, pub readonly path: List<u8>, pub readonly existing: Output? }
+pub type Place {
+  pub readonly label: Text,
+  pub readonly path: List<u8>,
+  pub readonly existing: HeldFile?,
+}
+
+pub data HeldFile { fd: Fd, file: FileId }
 
 // Nothing is changed yet. Call this after every other open, since one can change a file's inode.
 pub fn find(name: Str) -> Place {
@@ -31,7 +36,7 @@ pub fn find(name: Str) -> Place {
   fd = about(label, () => PidFiles.open_to_write(path, is_new: false))
   facts = about(label, () => Descriptors.describe(fd))
   if facts.file_type != :regular { fail not_regular(label) }
-  Place { existing: Output { label, file: facts.file, fd }, label, path }
+  Place { existing: HeldFile { fd, file: facts.file }, label, path }
 }
 
 fn not_regular(label: Str) -> Failure { Failure { message: "{label}: it isn't a regular file" } }

@@ -4,7 +4,7 @@ import exec
 import system
 import ./failure { Failure, about }
 import ./kernel { Errno, Descriptors }
-import ./truncation { Input }
+import ./truncation { UsedFile }
 
 // These are a shell's codes.
 pub const not_runnable: u8 = 126
@@ -40,8 +40,8 @@ fn exists(path: Str) -> Bool {
   true
 }
 
-pub fn Program.as_input(self) -> Input {
-  Input { label: "the command {@name}", file: about(@name, () => Descriptors.identify(@path)) }
+pub fn Program.as_input(self) -> UsedFile {
+  UsedFile { label: "the command {@name}", file: about(@name, () => Descriptors.identify(@path)) }
 }
 
 pub fn Program.exec_failure(self, errno: Errno) -> Failure {

@@ -5,7 +5,7 @@ import system
 import ./failure { Failure, about }
 import ./kernel { Descriptors, Errno }
 import ./program { Program, not_runnable }
-import ./truncation { Input }
+import ./truncation { UsedFile }
 
 // These are Linux's limits.
 const head_size = 256
@@ -97,21 +97,21 @@ fn format_of(head: [u8]) -> Format {
 }
 
 // Whether `inputs` has each interpreter's file, if the command can be started.
-pub spec fn Chain.is_among(self, inputs: [Input]) -> Bool {
+pub spec fn Chain.is_among(self, inputs: [UsedFile]) -> Bool {
   @fault is not none or every interpreter in @interpreters {
     any input in inputs { Descriptors.identify(interpreter) returned input.file }
   }
 }
 
 // A broken chain has none, since `check` refuses it whatever the layout is.
-pub fn Chain.as_inputs(self) -> List<Input> {
+pub fn Chain.as_inputs(self) -> List<UsedFile> {
   claim if succeeds { @is_among(result) }
 
   if @fault is not none { return [] }
-  var inputs = List<Input>()
+  var inputs = List<UsedFile>()
   for path in @interpreters {
     label = "the interpreter {shown(path)}"
-    inputs.push(Input { file: about(label, () => Descriptors.identify(path)), label })
+    inputs.push(UsedFile { file: about(label, () => Descriptors.identify(path)), label })
   }
 
   inputs

@@ -5,60 +5,60 @@ import ./failure { Failure, about }
 import ./kernel { FileId, Descriptors }
 import ./layout { Fd }
 
-pub data Input { label: Text, file: FileId }
+// A file that the run uses in any way. `label` names that use in a message.
+pub data UsedFile { label: Text, file: FileId }
 
-// One that appends is refused as any other is, but is never truncated.
-pub data Output { label: Text, file: FileId, fd: Fd, is_appending: Bool = false }
+// The regular file of a write, a capture or the report.
+pub data Output { label: Text, file: FileId, fd: Fd, is_appending: Bool }
 
-// Outputs that are safe to truncate.
-pub type Approval { pub readonly inputs: List<Input>, pub readonly outputs: List<Output> }
-  claim are_apart(@inputs, @outputs)
+pub fn Output.as_used(self) -> UsedFile { UsedFile { label: @label, file: @file } }
 
-spec fn are_apart(inputs: [Input], outputs: [Output]) -> Bool {
-  every output in outputs {
-    every input in inputs { input.file != output.file }
+// Refuses the first of `rewritten` that's also one of `spared`, and names its last use there.
+pub fn check_apart(rewritten: [UsedFile], spared: [UsedFile]) {
+  claim succeeds == every one in rewritten {
+    every other in spared { other.file != one.file }
   }
-}
 
-pub fn approve(inputs: [Input], outputs: [Output]) -> Approval {
-  claim succeeds == are_apart(inputs, outputs)
-  claim if succeeds { result.inputs == inputs and result.outputs == outputs }
-
-  by_file = Map.of(inputs, input => (input.file, input.label))
-  for output in outputs {
-    if by_file.get(output.file) is some(input) {
-      fail Failure { message: "{output.label} would truncate the same file as {input}" }
+  labels = Map.of(spared, other => (other.file, other.label))
+  for one in rewritten {
+    if labels.get(one.file) is some(other) {
+      fail Failure { message: "{one.label} would truncate the same file as {other}" }
     }
   }
-
-  Approval { inputs, outputs }
 }
 
-// Call this on every approval before any is carried out.
-pub fn Approval.check_seals(self) {
-  for output in @outputs {
+// The outputs that are to be truncated.
+pub type Approval { pub readonly outputs: List<Output> }
+  claim every output in @outputs { not output.is_appending }
+
+// Call this with all of a run's outputs, once they've passed `check_apart`. One that appends is
+// refused for a seal as any other is, and is then left out.
+pub fn approve(outputs: [Output]) -> Approval {
+  claim if succeeds {
+    every output in outputs { output.is_appending or result.outputs.has(output) }
+  }
+
+  claim if succeeds {
+    every output in result.outputs { outputs.has(output) }
+  }
+
+  for output in outputs {
     about(output.label, () => Descriptors.check_seals(output.fd))
   }
+
+  Approval { outputs: outputs.filter(output => not output.is_appending) }
 }
 
 pub fn Approval.truncate(self) {
   claim before Descriptors.truncate(fd) {
-    any output in @outputs {
-      output.fd == fd
-        and not output.is_appending
-        and every input in @inputs { input.file != output.file }
-    }
+    any output in @outputs { output.fd == fd }
   }
 
   claim if succeeds {
-    every output in @outputs {
-      output.is_appending or Descriptors.truncate(output.fd) returned _
-    }
+    every output in @outputs { Descriptors.truncate(output.fd) returned _ }
   }
 
   claim if fails { Descriptors.truncate failed _ }
 
-  for output in @outputs {
-    if not output.is_appending { about(output.label, () => Descriptors.truncate(output.fd)) }
-  }
+  for output in @outputs { about(output.label, () => Descriptors.truncate(output.fd)) }
 }
