@@ -25,6 +25,12 @@ pub fn check(
   chain: Chain,
   layout_files: [LayoutFile],
 ) -> Compared {
+  // It has the same openings, as the kernel describes them now.
+  claim if succeeds {
+    result.opened.map(file => file.opening) == as_opened.map(file => file.opening)
+  }
+
+  claim if succeeds and files.have_own_numbers(as_opened) { files.have_own_numbers(result.opened) }
   claim if succeeds {
     last files.describe_again returned opened and opened == result.opened
   }
@@ -36,12 +42,12 @@ pub fn check(
   // No input is approved.
   claim if succeeds {
     every output in result.approval.outputs {
-      leads_to_no_input(output.fd, result.opened, command, layout_files)
+      is_no_input(output, result.opened, command, layout_files)
     }
   }
 
   claim if succeeds and chain.fault is none {
-    every output in result.approval.outputs { leads_to_no_interpreter(output.fd, chain) }
+    every output in result.approval.outputs { is_no_interpreter(output, chain) }
   }
 
   // Every output is, unless it appends, and nothing else but the report's file.
@@ -124,16 +130,18 @@ fn check_pid_file(
   truncation.check_apart([UsedFile { label: place.label, file: held.file }], used)
 }
 
-// Whether `fd` leads to none of the files that the layout reads, the command or the layout files.
-pub spec fn leads_to_no_input(
-  fd: Fd,
+// Whether `output` is none of the files that the layout reads, the command or the layout files.
+pub spec fn is_no_input(
+  output: Output,
   opened: [OpenFile],
   command: Program,
   layout_files: [LayoutFile],
 ) -> Bool {
-  any Descriptors.describe(described) returned target {
-    described == fd and is_apart_from_inputs(target.file, opened, command, layout_files)
-  }
+  is_as_described(output) and is_apart_from_inputs(output.file, opened, command, layout_files)
+}
+
+spec fn is_as_described(output: Output) -> Bool {
+  any Descriptors.describe(fd) returned facts { fd == output.fd and facts.file == output.file }
 }
 
 spec fn is_apart_from_inputs(
@@ -155,11 +163,9 @@ spec fn is_apart_from_inputs(
     }
 }
 
-pub spec fn leads_to_no_interpreter(fd: Fd, chain: Chain) -> Bool {
-  any Descriptors.describe(described) returned target {
-    described == fd and every interpreter in chain.interpreters {
-      any Descriptors.identify(path) returned found { path == interpreter and found != target.file }
-    }
+pub spec fn is_no_interpreter(output: Output, chain: Chain) -> Bool {
+  is_as_described(output) and every interpreter in chain.interpreters {
+    any Descriptors.identify(path) returned found { path == interpreter and found != output.file }
   }
 }
 

@@ -49,6 +49,7 @@ pub fn Destination.check_unused(self, opened: [OpenFile], other_inputs: [UsedFil
     output.fd == @fd
       and any Descriptors.describe(described) returned found {
         described == output.fd
+          and found.file == output.file
           and found.is_appending == output.is_appending
           and is_unused(found.file, opened, other_inputs)
       }

@@ -212,7 +212,10 @@ pub fn check_outputs(files: [OpenFile], other_inputs: [UsedFile]) -> List<Output
   claim if succeeds {
     every output in result {
       any file in files {
-        file.fd == output.fd and is_output(file) and file.facts.is_appending == output.is_appending
+        file.fd == output.fd
+          and file.facts.file == output.file
+          and is_output(file)
+          and file.facts.is_appending == output.is_appending
       }
     }
   }

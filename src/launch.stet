@@ -1,11 +1,10 @@
-// One run, from opening the files to the command's end.
+// One run, from opening the files to delivering the report and the last of the captures. It has
+// five stages: `setup.prepare`, `start.arrange`, `start.release`, `watch` and `conclude`. Each has
+// claims of its own, and those of `run` join them up.
 
 part launch_rules
 
-import system
-import unix
-import ./clashes { Compared }
-import ./descriptor_name
+import ./clashes
 import ./destination { Destination }
 import ./failure { Failure, about }
 import ./family { Family }
@@ -13,19 +12,19 @@ import ./files { OpenFile }
 import ./handout { Handout }
 import ./holders { Policy, Search }
 import ./job { Job }
-import ./kernel { Child, Descriptors, Events, FileId, JobControl, PidFiles, Streams }
+import ./kernel { Child, Descriptors, Events, JobControl, PidFiles }
 import ./layout { Fd, Layout }
 import ./layout_file { LayoutFile }
 import ./locks
-import ./pid_file { PidFile, Place }
+import ./pid_file { PidFile }
 import ./pipes { Pipes }
-import ./plan { Plan }
 import ./program { Program }
 import ./relay
 import ./report { Report, shows_an_error }
-import ./script { Chain }
+import ./setup
+import ./start { Arranged }
 import ./supervise { Aftermath, Terms }
-import ./truncation { Approval, UsedFile }
+import ./truncation { Approval }
 import ./verify { Verified }
 
 pub data Options {
@@ -39,115 +38,44 @@ pub data Options {
 
 // Returns the launcher's exit code.
 pub fn run(declared: Layout, command: Program, options: Options) -> u8 {
-  // What's handed out is the declared openings, each opened as it asks and with its lock granted.
-  claim files.open_all.calls.size <= 1 and files.describe_again.calls.size <= 1
-  claim before Handout.new(opened) {
-    files.describe_again returned opened and are_as_declared(opened, declared)
+  // Each stage runs once, and is given what was asked for and what the earlier ones made.
+  claim setup.prepare.calls.size <= 1
+    and start.arrange.calls.size <= 1
+    and start.release.calls.size <= 1
+  claim before setup.prepare(layout, program, given) {
+    layout == declared and program == command and given == options
   }
 
-  // There's one child, which is arranged to have exactly those, and is checked against them.
-  claim Child.prepare.calls.size <= 1
-  claim before Child.prepare(_, _, steps, kept) { gives_each_opening(steps, kept) }
-  claim before Child.prepare(_, _, steps, _) { closes_the_undeclared(steps, declared) }
-  claim before verify.check(pid, wanted) {
-    Child.pid returned pid and are_the_sources(wanted, declared)
+  claim before start.arrange(opened, layout, program) {
+    last setup.prepare returned ready
+      and opened == ready.opened
+      and layout == declared
+      and program == command
   }
 
-  // It runs the program that the outputs were compared with, and the report says what its check
-  // found.
-  claim before Child.prepare(path, arguments) {
-    path == command.path and arguments == command.arguments
+  claim before start.release(given) {
+    last setup.prepare returned ready and given == ready and start.arrange returned _
   }
 
-  claim before Report.text(told) { verify.check returned told.verified }
-  claim before Report.json(told) { verify.check returned told.verified }
+  claim before watch(_, _, _, _, _, terms) { terms == options.terms }
 
-  // Nothing is truncated or run until the locks are held, the outputs are approved and the child is
-  // known to have the right descriptors.
-  claim before Approval.truncate(_) {
-    locks.take_all returned _ and files.check_outputs returned _ and verify.check returned _
-  }
-
-  claim before Child.release(_) { verify.check returned _ and Approval.truncate returned _ }
-  claim before Approval.truncate(_) { has_every_lock(declared) }
+  // No stage does another's work, out of reach of its claims.
+  claim never uses Descriptors.open except [setup.prepare]
+  claim never uses Child.prepare except [start.arrange]
+  claim never uses PidFiles.put_line except [start.release]
+  claim never uses Approval.truncate except [start.release]
   claim never uses Descriptors.truncate except [Approval.truncate]
+  claim never uses Child.release except [start.release]
+  claim never uses JobControl.suspend except [watch]
+  claim never uses JobControl.restore_prompts except [watch]
 
-  // Nor is anything truncated or run if another opening or standard error could overwrite a
-  // capture.
-  claim before Approval.truncate(_) {
-    last files.describe_again returned opened
-      and last Descriptors.describe(2) returned standard_error
-      and files.captures_are_sole_writers(opened, standard_error.file)
-  }
-
-  // Nor if the report could overwrite a file that the command writes.
-  claim before Approval.truncate(_) {
-    options.report_path is not none
-      or (last files.describe_again returned opened
-        and last Descriptors.describe(2) returned standard_error
-        and files.are_safe_from(opened, standard_error))
-  }
-
-  // Nor if the command's #! lines, as they are once every file is open, don't lead to a program.
-  claim before Approval.truncate(_) {
-    last script.follow returned chain and chain.can_start(command.path)
-  }
-
-  claim before Descriptors.open(_) { script.follow never called }
-
-  // What's truncated was opened by this run, and is no input of the declared layout or the command.
-  claim before Descriptors.truncate(fd) { Descriptors.open returned fd }
-  claim before Descriptors.truncate(_) {
-    last files.describe_again returned opened and are_as_declared(opened, declared)
-  }
-
+  // Nothing is emptied, written or run until the locks are held and the child is known to have
+  // the right descriptors. No input is ever truncated.
+  claim before start.release(_) { has_every_lock(declared) and verify.check returned _ }
   claim before Descriptors.truncate(fd) { is_no_input(fd, command, options) }
   claim before Descriptors.truncate(fd) { is_no_interpreter(fd) }
-
-  // An open may wait for long, or give a file a new inode, so none follows the comparison.
-  claim before clashes.check(_) { script.follow returned _ }
-
-  // No path is opened until it's known to lead through none of the launcher's private descriptors.
-  // If it names one that appends, it isn't opened to overwrite, and what appends isn't truncated.
-  claim before Descriptors.open(path, _) { descriptor_name.find(_, path) returned _ }
-  claim before Descriptors.open(path, access) {
-    access != :write or descriptor_name.was_found(path, appends: false)
-  }
-
-  claim before Descriptors.truncate(fd) { clashes.is_known_not_to_append(fd) }
-
-  // Every other output is truncated before the command starts, and nothing else but the report.
-  claim before Descriptors.truncate(fd) { is_output_or_report(fd, options) }
-  claim before Child.release(_) { has_truncated_outputs() }
-
-  // The pid file holds the child's whole pid before anything is truncated or run.
-  claim before Approval.truncate(_) { has_any_pid_file(options) }
-  claim before Child.release(_) { has_any_pid_file(options) }
   claim if options.pid_path is none {
     PidFiles.open_to_write never called and PidFiles.put_line never called
-  }
-
-  // It's only written once every other refusal has been passed, and is new or else no other file of
-  // the run.
-  claim before PidFiles.put_line(_, _) {
-    has_every_lock(declared)
-      and verify.check returned _
-      and files.check_captures returned _
-      and Chain.check returned _
-      and Destination.check_writers returned _
-  }
-
-  claim before PidFiles.put_line(fd, _) {
-    PidFiles.open_to_write(is_new: true) returned fd or is_only_the_pid_file(fd)
-  }
-
-  claim before pid_file.find(_) {
-    files.describe_again never called and script.follow never called
-  }
-
-  // There's no refusal once truncating has begun. Only a failed system call can stop the start.
-  claim after Approval.truncate(_) returned _ {
-    Child.release called or Descriptors.truncate failed _ or Descriptors.describe failed _
   }
 
   // If any read, write or close fails, the exit code is 125, unless the command couldn't be run.
@@ -157,7 +85,7 @@ pub fn run(declared: Layout, command: Program, options: Options) -> u8 {
 
   // With any other result, all that was taken from each capture has been saved.
   claim if succeeds and result != 125 {
-    last files.describe_again returned opened and has_saved_captures(opened)
+    last setup.prepare returned ready and has_saved_captures(ready.opened)
   }
 
   // Unless holders are only to be named, 0 means that nothing is still held.
@@ -165,10 +93,12 @@ pub fn run(declared: Layout, command: Program, options: Options) -> u8 {
     last Handout.new returned handout and is_all_let_go(handout)
   }
 
-  // The report is written. It says that a capture failed or was cut off, unless it was read to its
-  // end.
+  // The report is written. It says what the check of the child found, and that a capture failed or
+  // was cut off, unless it was read to its end.
   claim if succeeds { Destination.write returned _ }
   claim before Destination.write(_, text) { Report.text returned text or Report.json returned text }
+  claim before Report.text(told) { verify.check returned told.verified }
+  claim before Report.json(told) { verify.check returned told.verified }
   claim before Report.text(told) { last Handout.new returned handout and owns_up(told, handout) }
   claim before Report.json(told) { last Handout.new returned handout and owns_up(told, handout) }
 
@@ -184,57 +114,12 @@ pub fn run(declared: Layout, command: Program, options: Options) -> u8 {
   // Once there may be descendants, no position is asked for in a way that waits for their calls.
   claim before Descriptors.position(_) { Child.release never called }
 
-  // Prompts are caught before the command can make one, and it's for `watch` to give way to them.
-  claim before Child.release(_) { JobControl.catch_prompts called }
-  claim never uses JobControl.suspend except [watch]
-  claim never uses JobControl.restore_prompts except [watch]
-  claim before watch(_, _, _, _, _, terms) { terms == options.terms }
-
-  check_numbers(declared)
-  as_opened = files.open_all(declared, options.lock_wait)
-  sink = destination.open(options.report_path)
-  pid_place = options.pid_path.map(path => pid_file.find(path))
-  chain = script.follow(command)
-  Compared { opened, standard_error, approval } =
-    clashes.check(as_opened, sink, pid_place, command, chain, options.layout_files)
-  prove are_as_declared(opened, declared)
-  prove has_every_lock(declared)
-
-  var handout = Handout.new(opened)
-  descendants = family.begin()
-  search = Search.new(descendants, handout.targets())
-  wanted = handout.sources()
-  proof has_the_declared_numbers(wanted, handout.opened, declared)
-  var child = about("can't arrange the descriptors", () => {
-    Child.prepare(command.path, command.arguments, plan.make(wanted), wanted.keys())
-  })
-
-  verified = verify.check(child.pid(), wanted)
-  about("can't get ready to watch the command", () => {
-    handout.hand_over(child.pid())
-    Events.catch_signals()
-    check_room(options.terms.may_stop())
-  })
-
-  // These come last, so that a fault in the layout itself is the one that's reported.
-  chain.check()
-  sink.check_writers(handout.opened, standard_error)
-
-  // This can still be refused, so it comes before anything is truncated.
-  written = pid_place.map(place => place.write(child.pid()))
-  prove every output in approval.outputs { is_no_interpreter(output.fd) }
-  {
-    approval.truncate()
-    handout.start_measuring()
-  } catch e {
-    fail if written is some(file) { file.withdraw(e) } else { e }
-  }
-
-  JobControl.catch_prompts()
-  child.release()
-
+  ready = setup.prepare(declared, command, options)
+  var Arranged { child, handout, search, verified } =
+    start.arrange(ready.opened, proof_only(declared), command, options.terms.may_stop())
+  written = start.release(ready, edit child, edit handout)
   report = watch(command, child, written, verified, search, options.terms, edit handout)
-  conclude(report, sink, descendants, options.is_json, options.terms.holders, edit handout)
+  conclude(report, ready.sink, search.family, options.is_json, options.terms.holders, edit handout)
 }
 
 // Looks after the command and its descendants until they've had their time, and any stopping is
@@ -361,28 +246,4 @@ fn conclude(
   losses.append(handout.pipes.finish())
   if not losses.is_empty() { fail Failure { ..failure.several(losses), may_wait } }
   report.exit_code(policy)
-}
-
-fn check_numbers(declared: Layout) {
-  :ok(limit, _) = Process.resource_limit(:files)
-    else fail Failure { message: "can't read the limit on open files" }
-
-  for opening in declared.openings {
-    if opening.numbers.any(number => number >= limit) {
-      fail Failure {
-        message: "{opening.label()}: numbers have to be below {limit}, the limit on open files",
-      }
-    }
-  }
-}
-
-// Fails unless four more descriptors can be opened. The report needs two to read /proc, and one of
-// the runtime's threads may not have opened its two yet. Stopping needs a pin as well.
-fn check_room(may_stop: Bool) {
-  var pairs: List<(Fd, Fd)> = [Streams.make_pipe(), Streams.make_pipe()]
-  if may_stop { pairs.push(Streams.make_pipe()) }
-  for (read_end, write_end) in pairs {
-    Streams.close(read_end)
-    Streams.close(write_end)
-  }
 }

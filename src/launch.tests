@@ -1,3 +1,4 @@
+import unix
 import ./kernel { Errno, Facts, FileId }
 import ./layout { Access }
 

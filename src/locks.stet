@@ -6,7 +6,7 @@ import ./descriptor_name
 import ./failure { Failure, about }
 import ./files { OpenFile }
 import ./kernel { Descriptors, Events, FileId, Streams, no_such_file }
-import ./layout { Fd, Layout, Opening }
+import ./layout { Layout }
 import ./proc
 import ./report { LockUse, Usage }
 
