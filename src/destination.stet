@@ -104,7 +104,7 @@ pub fn Destination.write(self, report: Str, opened: [OpenFile], descendants: Fam
     about(@loss(), () => Descriptors.make_appending(@fd))
   }
 
-  if facts.file_type is not :stream | :regular or not descendants.has_survivors() {
+  if facts.file_type is not :stream | :regular or not descendants.has_living_descendants() {
     _ = about(@loss(), () => @send(report.bytes, deadline: none))
     return
   }
@@ -118,7 +118,7 @@ pub fn Destination.write(self, report: Str, opened: [OpenFile], descendants: Fam
   }
 
   if done < report.size {
-    if descendants.has_survivors() {
+    if descendants.has_living_descendants() {
       fail @give_up("it was unfinished after {patience}, and a descendant is still alive")
     }
 
@@ -130,7 +130,7 @@ pub fn Destination.write(self, report: Str, opened: [OpenFile], descendants: Fam
 
 // Whether `fd` is no pipe, socket or regular file, or else no descendant was left to block it.
 spec fn is_beyond_descendants(fd: Fd) -> Bool {
-  Family.has_survivors returned false
+  Family.has_living_descendants returned false
     or any Descriptors.describe(described) returned facts {
       described == fd and facts.file_type is not :stream | :regular
     }

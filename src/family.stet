@@ -39,7 +39,7 @@ pub fn reap_orphans(deadline: MonotonicTime) -> Bool {
 }
 
 // Whether a descendant is still alive. If that can't be found out, it says that one is.
-pub fn Family.has_survivors(self) -> Bool {
+pub fn Family.has_living_descendants(self) -> Bool {
   {
     // Nothing is reaped during the listing, so even a descendant that keeps forking and ending
     // shows up in it, if only as a zombie.

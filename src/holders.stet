@@ -47,7 +47,7 @@ pub spec fn Findings.are_the_latest(self) -> Bool {
 pub type Policy = name | fail | stop
 
 // Descendants can multiply faster than they're searched, so these bound a search.
-const time_limit = 5s
+const search_limit = 5s
 const max_passes = 4
 
 // These bound the looks at one process that's running, and the descriptors that they try in all.
@@ -106,7 +106,7 @@ pub fn Search.run(self) -> Findings {
   Findings { ..findings, is_complete: false }
 }
 
-fn is_overdue(start: MonotonicTime) -> Bool { Clock.monotonic() - start > time_limit }
+fn is_overdue(start: MonotonicTime) -> Bool { Clock.monotonic() - start > search_limit }
 
 // A porter is the launcher's own, so it needs no look.
 spec fn was_looked_at(pid: Pid) -> Bool {

@@ -153,7 +153,7 @@ fn watch(
   }
 
   claim before JobControl.restore_prompts {
-    terms.time_limit is none and last Family.has_survivors returned false
+    terms.time_limit is none and last Family.has_living_descendants returned false
   }
 
   // The report has all that the search found, and admits what it missed.
@@ -177,7 +177,7 @@ fn watch(
     },
   )
 
-  has_descendants = search.family.has_survivors()
+  has_descendants = search.family.has_living_descendants()
   rows = handout.stop(outcome.findings, has_descendants)
   Events.restore_signals()
 

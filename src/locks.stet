@@ -76,7 +76,7 @@ pub fn take_all(declared: Layout, wait: Duration) -> List<OpenFile> {
       else return locks.map(lock => lock.file)
 
     if Clock.monotonic() >= deadline { fail stale.refusal("it was replaced while being locked") }
-    give_up(locks)
+    unlock_all(locks)
   }
 }
 
@@ -90,11 +90,11 @@ fn wait_for_inputs(declared: Layout, deadline: MonotonicTime) {
     existing = in_locking_order(open_all(declared, may_create: false))
     for lock in existing { lock.take_by(deadline) }
     files.find_inputs(declared)
-    give_up(existing)
+    unlock_all(existing)
   }
 }
 
-fn give_up(locks: [Lock]) {
+fn unlock_all(locks: [Lock]) {
   for lock in locks {
     about(lock.file.opening.label(), () => Streams.close(lock.file.fd))
   }

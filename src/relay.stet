@@ -86,7 +86,7 @@ pub fn Relay.advance(edit self) {
     if @supply == :open and @held.is_empty() { _ = @take_chunk() }
     @deliver()
   } catch errno {
-    @give_up(errno)
+    @finish_with_error(errno)
   }
 }
 
@@ -114,7 +114,7 @@ pub fn Relay.cut_off(edit self) {
     if @supply == :open { @stop_reading(:cut_off) }
     @deliver()
   } catch errno {
-    @give_up(errno)
+    @finish_with_error(errno)
   }
 }
 
@@ -160,7 +160,7 @@ fn Relay.deliver(edit self) {
 }
 
 // Only the first error is kept, since it's the one that explains what was lost.
-fn Relay.give_up(edit self, errno: Errno) {
+fn Relay.finish_with_error(edit self, errno: Errno) {
   if @supply == :open {
     @stop_reading(:cut_off) catch _ {}
   }

@@ -122,7 +122,7 @@ fn stop(
     terminate(sighting.suspects, edit ledger)
   }
 
-  give_up_at = Clock.monotonic() + killing_limit
+  killing_deadline = Clock.monotonic() + killing_limit
   var is_killing = true
   while is_killing and not sighting.is_clear {
     invariant pipes.follow(old pipes) and job.pid == old job.pid and sighting.is_the_latest(first)
@@ -137,7 +137,7 @@ fn stop(
     signal_all(sighting.suspects, edit ledger, kills: true)
     pipes.pump_until(Clock.monotonic() + killing_interval)
     sighting = look(quarry, edit job, search)
-    is_killing = Clock.monotonic() < give_up_at
+    is_killing = Clock.monotonic() < killing_deadline
   }
 
   var findings = sighting.findings else search.run()
