@@ -199,6 +199,7 @@ pub port Pins {
 
 // When a background process uses the terminal, Linux suspends its whole process group by SIGTTIN or
 // SIGTTOU. That's called a *prompt* here, and the command starts in the launcher's group.
+// prompts.stet says what the launcher does about one.
 pub port JobControl {
   // From now on, a prompt doesn't suspend the launcher, and only ends `Events.wait`. Reading the
   // terminal from the background makes one, and says "not yet".

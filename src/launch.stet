@@ -19,6 +19,7 @@ import ./locks
 import ./pid_file { PidFile }
 import ./pipes { Pipes }
 import ./program { Program }
+import ./prompts
 import ./relay
 import ./report { Report, shows_an_error }
 import ./setup
@@ -180,13 +181,7 @@ fn watch(
   has_descendants = search.family.has_living_descendants()
   rows = handout.stop(outcome.findings, has_descendants)
   Events.restore_signals()
-
-  // A report that's kept from the terminal until `fg` keeps the locks held too.
-  if terms.may_stop() or has_descendants {
-    JobControl.ignore_prompts()
-  } else {
-    JobControl.restore_prompts()
-  }
+  prompts.end(terms.may_stop(), has_descendants)
 
   if child.exec_error() is some(errno) {
     fail pid_file.with_error(command.exec_failure(errno), pid_file_error)

@@ -11,6 +11,7 @@ import ./layout { Fd, Layout }
 import ./pid_file { PidFile }
 import ./plan { Plan }
 import ./program { Program }
+import ./prompts
 import ./relay
 import ./setup { Setup }
 import ./truncation { Approval }
@@ -133,7 +134,7 @@ pub fn release(ready: Setup, edit child: Child, edit handout: Handout) -> PidFil
     fail if written is some(file) { file.withdraw(e) } else { e }
   }
 
-  JobControl.catch_prompts()
+  prompts.begin()
   child.release()
   written
 }

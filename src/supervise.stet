@@ -5,11 +5,11 @@ import ./holders { Findings, Policy, Search }
 import ./job { Job }
 import ./kernel { Caught, Ending, Events, JobControl, Pid, Pins, Porters, Signal }
 import ./pipes { Pipes }
+import ./prompts
 import ./signalling { Ledger, sigcont }
 import ./stopping { Outcome }
 
 const search_interval = 25ms
-const prompt_interval = 100ms
 
 // How long the command and its descendants get, and what happens to them then.
 pub data Terms { time_limit: Duration?, grace: Duration, holders: Policy, kill_after: Duration }
@@ -73,17 +73,12 @@ fn until_end(edit job: Job, time_limit: Duration?, edit pipes: Pipes) {
     invariant pipes.follow(old pipes)
 
     pass_on_signals(job.pid)
-    var timeout = deadline.map(end => end - Clock.monotonic())
+    timeout = deadline.map(end => end - Clock.monotonic())
     has_caught_up = job.reap()
     if job.ending is not none or (timeout is some(left) and left <= 0s) { return }
-    if JobControl.has_prompt() and time_limit is none and JobControl.is_suspended(job.pid) {
-      JobControl.suspend()
-      continue
-    }
-
-    resume_after_fg()
-    if JobControl.has_prompt() { timeout = min(timeout else prompt_interval, prompt_interval) }
-    if has_caught_up { pipes.pump(timeout) }
+    if prompts.suspend_with_command(job.pid, time_limit) { continue }
+    prompts.resume_after_fg()
+    if has_caught_up { pipes.pump(prompts.limit_wait(timeout)) }
   }
 }
 
@@ -108,14 +103,9 @@ fn linger(grace: Duration, search: Search, edit pipes: Pipes) -> Findings {
       if is_over or findings.is_clear() or Clock.monotonic() >= deadline { return findings }
     }
 
-    resume_after_fg()
+    prompts.resume_after_fg()
     pipes.pump_until(min(deadline, Clock.monotonic() + search_interval))
   }
-}
-
-// A shell sends no SIGCONT to a job that it takes to be running, and nothing announces an `fg`.
-fn resume_after_fg() {
-  if JobControl.has_prompt() and JobControl.is_in_foreground() { JobControl.resume_group() }
 }
 
 fn pass_on_signals(command: Pid) {
