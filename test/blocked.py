@@ -4,8 +4,9 @@ import json
 import os
 import sys
 import unittest
-from jamming import open_faults
-from support import PATIENCE, Case, hang_fstat, is_running, python, read, rows, wait_for, write
+from support import PATIENCE, Case, is_running, python, read, rows, wait_for, write
+from support.faults import open_faults
+from support.seccomp import hang_fstat
 
 if open_faults() < 0:
     write(os.environ["SKIP_FILE"], "this user may not use userfaultfd")

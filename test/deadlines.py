@@ -5,7 +5,8 @@ import signal
 import subprocess
 import time
 import unittest
-from support import PATIENCE, Case, is_running, python, read, refuse_signals, rows, wait_for
+from support import PATIENCE, Case, is_running, python, read, rows, wait_for
+from support.seccomp import refuse_signals
 
 # Each way of stopping, and how the command goes on when SIGTERM is a quarter of a second away.
 WAYS = {"--time-limit 3s": "time.sleep(60)", "--holders stop --grace 250ms": ""}

@@ -9,7 +9,7 @@ import socket
 import subprocess
 import sys
 import unittest
-from support import PATIENCE, Case, command_line, read, rows, run, state_of, stops, wait_for, write
+from support import PATIENCE, Case, command_line, python, read, rows, run, state_of, stops, wait_for, write
 
 UNTIL_SLEEPING = 'until test -s pid && test "$(cat /proc/$(cat pid)/comm)" = sleep; do sleep 0.01; done'
 
@@ -77,24 +77,12 @@ class Holders(Case):
         self.assertIn("was cut off while still open\n    still held by", result.stderr)
 
     def test_nor_can_a_holder_that_jams_a_pipe(self):
-        # A splice that waits on a socket keeps the pipe's lock, so even a non-blocking call blocks.
-        script = """if True:
-            import os, signal, socket, sys, time
-            near, far = socket.socketpair()
-            if pid := os.fork():
-                print(pid, file=open("pid", "w"), flush=True)
-                time.sleep(0.5)
-                os.write(5, b"last words")
-                os._exit(0)
-            signal.alarm(100)
-            far.send(sys.argv[2].encode())
-            while True:
-                os.splice(*((near.fileno(), 3) if sys.argv[1] == "capture" else (3, near.fileno())), 65536)"""
+        script = "write('pid', str(start_jammer(3, sent=%r, is_reader=%r))); time.sleep(0.5); os.write(5, b'last words')"
         runs = []
         for kind, sent in [("capture", ""), ("capture", "hi"), ("feed", "")]:
             os.mkdir(folder := kind + sent)
             layout = f"--grace 100ms 3={kind}:/dev/zero 5=capture:status 9=lock:lock"
-            runs.append((folder, self.start(layout, [sys.executable, "-c", script, kind, sent], cwd=folder)))
+            runs.append((folder, self.start(layout, python(script % (sent.encode(), kind == "feed")), cwd=folder)))
         for folder, launcher in runs:
             pid = self.pid_in(f"{folder}/pid")
             report = launcher.communicate(timeout=PATIENCE)[1]

@@ -40,11 +40,8 @@ class Jams(Case):
     def test_nor_can_a_jam_that_lets_a_trickle_through(self):
         script = """if True:
             near, far = socket.socketpair()
-            if not (pid := os.fork()):
-                far.close()
-                while os.splice(near.fileno(), 3, 100): pass
-            elif not os.fork():
-                near.close()
+            pid = start_jammer(3, (near, far))
+            if not os.fork():
                 for _ in range(200): far.send(b"."); time.sleep(0.3)
             else:
                 write("pid", str(pid))

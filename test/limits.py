@@ -6,8 +6,9 @@ import signal
 import subprocess
 import time
 import unittest
-from support import (IDLE, PATIENCE, Case, command_line, is_running, python, read, refuse_signals, rows, run,
-                     state_of, stops, wait_for, write)
+from support import (IDLE, PATIENCE, Case, command_line, is_running, python, read, rows, run, state_of, stops, wait_for,
+                     write)
+from support.seccomp import refuse_signals
 
 TIMED_OUT = "exactfd: the time limit ran out"
 

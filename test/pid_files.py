@@ -7,8 +7,8 @@ import signal
 import socket
 import stat
 import unittest
-from support import (IDLE, PATIENCE, Case, is_running, python, read, refuse_calls, refuse_signals, run, wait_for,
-                     write, write_program)
+from support import IDLE, PATIENCE, Case, is_running, python, read, run, wait_for, write, write_program
+from support.seccomp import refuse_calls, refuse_signals
 
 MINE = "echo $$ | cmp - job.pid && echo mine"
 OLD = "99999999\nleft by a crash\n"

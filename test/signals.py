@@ -8,8 +8,8 @@ import signal
 import termios
 import time
 import unittest
-from support import (PATIENCE, Case, command_line, is_running, python, read, refuse_signals, run, state_of, wait_for,
-                     write)
+from support import PATIENCE, Case, command_line, is_running, python, read, run, state_of, wait_for, write
+from support.seccomp import refuse_signals
 
 SLEEP = "ulimit -c 0; echo $$ > pid; exec sleep 60"
 PASSED_ON = [signal.SIGTERM, signal.SIGINT, signal.SIGHUP, signal.SIGQUIT, signal.SIGUSR1, signal.SIGUSR2]

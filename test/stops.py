@@ -6,8 +6,8 @@ import random
 import signal
 import subprocess
 import unittest
-from support import (IDLE, PATIENCE, Case, command_line, is_running, python, read, refuse_signals, rows, run, stops,
-                     wait_for, write)
+from support import IDLE, PATIENCE, Case, command_line, is_running, python, read, rows, run, stops, wait_for, write
+from support.seccomp import refuse_signals
 
 STOP = "--holders stop --grace 200ms"
 

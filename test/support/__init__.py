@@ -1,12 +1,9 @@
-"""What the scripts in this folder share. Each test runs in an empty folder of its own."""
+"""What all the scripts in test/ share. Each test runs in an empty folder of its own."""
 import ctypes
-import fcntl
 import os
 import platform
 import re
-import select
 import signal
-import struct
 import subprocess
 import sys
 import tempfile
@@ -15,7 +12,7 @@ import unittest
 from pathlib import Path
 
 PROGRAM = os.environ["PROGRAM"]
-HERE = os.path.dirname(os.path.abspath(__file__))
+TEST_FOLDER = str(Path(__file__).absolute().parent.parent)
 PATIENCE = 30  # Seconds after which something that should be quick has hung.
 IDLE = "exec 8<> <(:); while ((SECONDS < 60)); do read -t 0.05 -u 8; done"  # bash waits, with no child.
 
@@ -32,8 +29,8 @@ def run(layout, command, **options):
 
 
 def python(script):
-    """A command whose script can use all of jamming.py."""
-    imports = f"import os, sys, time; sys.path.append({HERE!r}); from jamming import *; from support import write"
+    """A command whose script can use all that in_command.py imports."""
+    imports = f"import sys; sys.path.append({TEST_FOLDER!r}); from support.in_command import *"
     return [sys.executable, "-B", "-c", f"{imports}\n{script}"]
 
 
@@ -84,63 +81,6 @@ def share_a_position(pid, first, second):
     order = ctypes.CDLL(None).syscall(kcmp, pid, pid, 0, first, second)
     assert order >= 0
     return order == 0
-
-
-load, jump_if_equal, answer, allow, refuse = 0x20, 0x15, 0x06, 0x7fff0000, 0x50001  # seccomp's codes
-
-
-def refuse_signals(*numbers):
-    """Makes this process and its descendants get EPERM when they send one of these signals."""
-    kill, pidfd_send_signal = {"x86_64": 62, "aarch64": 129}[platform.machine()], 424
-    call, second_argument = 0, 24
-    steps = [(load, 0, 0, call),
-             (jump_if_equal, 1, 0, kill),
-             (jump_if_equal, 0, len(numbers) + 1, pidfd_send_signal),
-             (load, 0, 0, second_argument),
-             *((jump_if_equal, len(numbers) - at, 0, number) for at, number in enumerate(numbers)),
-             (answer, 0, 0, allow),
-             (answer, 0, 0, refuse)]
-    add_filter(steps)
-
-
-def refuse_calls(*names):
-    """Makes this process and its descendants get EPERM from these system calls."""
-    known = {"x86_64": dict(pwrite=[18], ftruncate=[77], unlink=[87, 263]),
-             "aarch64": dict(pwrite=[68], ftruncate=[46], unlink=[35])}[platform.machine()]
-    numbers = [number for name in names for number in known[name]]
-    add_filter([(load, 0, 0, 0),
-                *((jump_if_equal, len(numbers) - at, 0, number) for at, number in enumerate(numbers)),
-                (answer, 0, 0, allow),
-                (answer, 0, 0, refuse)])
-
-
-def hang_fstat(fd, flag):
-    """Once the file `flag` exists, this process and its descendants hang in any fstat of `fd`, as on a dead mount."""
-    fstat, newfstatat = {"x86_64": (5, 262), "aarch64": (80, 79)}[platform.machine()]
-    first_argument, ask_listener, new_listener, receive, send, go_on = 16, 0x7fc00000, 8, 0xc0502100, 0xc0182101, 1
-    listener = add_filter([(load, 0, 0, 0), (jump_if_equal, 1, 0, fstat), (jump_if_equal, 0, 2, newfstatat),
-                           (load, 0, 0, first_argument), (jump_if_equal, 1, 0, fd),
-                           (answer, 0, 0, allow), (answer, 0, 0, ask_listener)], new_listener)
-    parent = os.getpid()
-    if not os.fork():
-        os.dup2(listener, 0)
-        os.closerange(1, 1000)
-        while os.getppid() == parent:
-            if select.select([0], [], [], 0.05)[0]:
-                call = fcntl.ioctl(0, receive, bytes(80))
-                if not os.path.exists(flag):
-                    fcntl.ioctl(0, send, call[:8] + struct.pack("qiI", 0, 0, go_on))
-        os._exit(0)
-
-
-def add_filter(steps, flags=0):
-    code = ctypes.create_string_buffer(b"".join(struct.pack("HBBI", *step) for step in steps))
-    libc, set_no_new_privs, set_filter = ctypes.CDLL(None), 38, 1
-    seccomp = {"x86_64": 317, "aarch64": 277}[platform.machine()]
-    assert libc.prctl(set_no_new_privs, 1, 0, 0, 0) == 0
-    result = libc.syscall(seccomp, set_filter, flags, struct.pack("HP", len(steps), ctypes.addressof(code)))
-    assert result >= 0
-    return result
 
 
 class Case(unittest.TestCase):
