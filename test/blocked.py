@@ -4,7 +4,7 @@ import json
 import os
 import sys
 import unittest
-from support import PATIENCE, Case, is_running, python, read, rows, wait_for, write
+from support import PATIENCE, Case, is_running, python, read, rows, wait_for_text, write
 from support.faults import open_faults
 from support.seccomp import hang_fstat
 
@@ -73,7 +73,7 @@ class Blocked(Case):
         write("in", "text")
         launcher = self.start(["--grace=0s", "--report=report", *(f"{fd}=read:in" for fd in range(3, 63))],
                               python(script))
-        for pid in wait_for(lambda: os.path.exists("pid") and read("pid")).split():
+        for pid in wait_for_text("pid").split():
             write("one", pid)
             self.pid_in("one")
         self.assertEqual((launcher.wait(PATIENCE), read("report").count("position stayed 0, size stayed 4")), (0, 60))
@@ -81,7 +81,7 @@ class Blocked(Case):
     def test_a_capture_whose_file_is_blocked_is_delivered_after_the_report(self):
         script = "write('pid', str(block_on(os.open('data', os.O_WRONLY), os.writev))); os.write(3, b'late')"
         launcher, pid = self.start_in("run", "3=capture:data", script)
-        self.assertIn(f"(pid {pid}) as 3", wait_for(lambda: read("run/log")))
+        self.assertIn(f"(pid {pid}) as 3", wait_for_text("run/log"))
         os.kill(pid, 9)
         self.assertEqual((launcher.wait(PATIENCE), read("run/data")), (0, "late"))
 

@@ -5,7 +5,7 @@ import signal
 import subprocess
 import time
 import unittest
-from support import PATIENCE, Case, is_running, python, read, rows, wait_for
+from support import PATIENCE, Case, is_running, python, read, rows, wait_for, wait_for_text
 from support.seccomp import refuse_signals
 
 # Each way of stopping, and how the command goes on when SIGTERM is a quarter of a second away.
@@ -37,7 +37,7 @@ class Deadlines(Case):
             killed, terminated, due = time.monotonic(), float(read(f"{folder}/term")), float(read(f"{folder}/due"))
             self.assertLess(terminated - due, 1, way)
             self.assertLess(killed - (terminated + 0.5), 1, way)
-            yield launcher, wait_for(lambda: read(f"{folder}/report"))
+            yield launcher, wait_for_text(f"{folder}/report")
 
     def test_many_jammed_captures_are_saved_once_their_jammers_are_killed(self):
         fds = range(3, 33)

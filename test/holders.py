@@ -9,14 +9,14 @@ import socket
 import subprocess
 import sys
 import unittest
-from support import PATIENCE, Case, command_line, python, read, rows, run, state_of, stops, wait_for, write
-
-UNTIL_SLEEPING = 'until test -s pid && test "$(cat /proc/$(cat pid)/comm)" = sleep; do sleep 0.01; done'
+from support import (PATIENCE, Case, after_earlier_child, command_line, python, read, rows, run, state_of, stops,
+                     until_running, until_written, wait_for, wait_for_text, write)
 
 
 def leave_sleeping(redirections="", prefix=""):
     """A line for bash that leaves an orphan behind, whose ID is in the file pid."""
-    return f"({prefix} bash -c 'echo $$ > pid; exec sleep 100 {redirections}' &); {UNTIL_SLEEPING}"
+    return (f"({prefix} bash -c 'echo $$ > pid; exec sleep 100 {redirections}' &); "
+            f"{until_written('pid')}; {until_running('sleep', '$(cat pid)')}")
 
 
 class Holders(Case):
@@ -67,7 +67,7 @@ class Holders(Case):
         self.assertEqual(rows(result.stderr), ["3=capture:out: wrote 0 bytes"])
 
     def test_a_flood_cannot_delay_the_report(self):
-        result = run("--grace 200ms 1=capture:/dev/null", "yes & until test $(cat /proc/$!/comm) = yes; do :; done")
+        result = run("--grace 200ms 1=capture:/dev/null", f"yes & {until_running('yes')}")
         self.assertRegex(rows(result.stderr)[1], r"still held by yes \(pid \d+\) as 1")
 
     def test_nor_can_a_holder_that_keeps_changing_its_id(self):
@@ -77,7 +77,8 @@ class Holders(Case):
         self.assertIn("was cut off while still open\n    still held by", result.stderr)
 
     def test_nor_can_a_holder_that_jams_a_pipe(self):
-        script = "write('pid', str(start_jammer(3, sent=%r, is_reader=%r))); time.sleep(0.5); os.write(5, b'last words')"
+        script = ("write('pid', str(start_jammer(3, sent=%r, is_reader=%r))); time.sleep(0.5); "
+                  "os.write(5, b'last words')")
         runs = []
         for kind, sent in [("capture", ""), ("capture", "hi"), ("feed", "")]:
             os.mkdir(folder := kind + sent)
@@ -105,18 +106,17 @@ class Holders(Case):
     def test_a_signal_ends_the_grace(self):
         launcher = self.start("--grace 1h 3=capture:out", leave_sleeping() + "; echo $$ > command")
         pid = self.pid_in("pid")
-        command = int(wait_for(lambda: os.path.exists("command") and read("command")))
+        command = int(wait_for_text("command"))
         wait_for(lambda: not os.path.exists(f"/proc/{command}"))
         launcher.send_signal(signal.SIGTERM)
         self.assertEqual(launcher.wait(PATIENCE), 0)
         self.assertIn(f"still held by sleep (pid {pid}) as 3\n", launcher.stderr.read())
 
     def test_an_inherited_pipes_holder_is_named_but_the_shells_child_is_not(self):
-        shell = ["bash", "-c", 'sleep 100 2>&- & echo $! > stranger; exec "$@"', "bash"]
-        result = subprocess.Popen(shell + command_line("--grace 0s 5=inherit:1", leave_sleeping()), text=True,
-                                  stdout=subprocess.PIPE, stderr=subprocess.PIPE)
+        line = after_earlier_child(command_line("--grace 0s 5=inherit:1", leave_sleeping()))
+        result = subprocess.Popen(line, text=True, stdout=subprocess.PIPE, stderr=subprocess.PIPE)
         with result:
-            self.pid_in("stranger")
+            self.pid_in("early")
             pid = self.pid_in("pid")
             self.assertEqual(rows(result.stderr.read())[1:], [f"  still held by sleep (pid {pid}) as 5"])
 
@@ -191,7 +191,7 @@ class BusyHolders(Case):
             for index, (mover, held) in enumerate(drawn):
                 closes = " ".join(f"{fd}>&-" for fd in range(3, 7) if fd not in held)
                 lines.append(f"{shlex.join(MOVERS[mover](f'pid{index}'))} {closes} &")
-            lines.append("until test -s pid0 -a -s pid1; do sleep 0.01; done")
+            lines += [until_written("pid0"), until_written("pid1")]
             result = run("--json --grace 0s --holders fail 3=write:log 4=feed:/dev/zero 5=capture:out 6=lock:lock",
                          "\n".join(lines), cwd=folder)
             pids = [self.pid_in(f"{folder}/pid{index}") for index in range(2)]

@@ -6,7 +6,7 @@ import signal
 import subprocess
 import unittest
 from pathlib import Path
-from support import PATIENCE, Case, python, read, rows, wait_for
+from support import PATIENCE, Case, python, read, rows, wait_for_text
 
 JAM_3 = "write('pid', str(jam('/dev/fd/3', lambda: os.write(3, b'x'))))"
 
@@ -33,7 +33,7 @@ class Jams(Case):
         launcher = self.start("--grace 0s --report report 1=inherit 3=capture:/dev/stdout", python(script),
                               stdout=subprocess.PIPE)
         pid = self.pid_in("pid")
-        self.assertRegex(rows(wait_for(lambda: read("report")))[1], rf"still held by .* \(pid {pid}\)")
+        self.assertRegex(rows(wait_for_text("report"))[1], rf"still held by .* \(pid {pid}\)")
         os.kill(pid, signal.SIGKILL)
         self.assertEqual((launcher.stdout.read(), launcher.wait(PATIENCE)), ("late", 0))
 

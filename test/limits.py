@@ -6,8 +6,8 @@ import signal
 import subprocess
 import time
 import unittest
-from support import (IDLE, PATIENCE, Case, command_line, is_running, python, read, rows, run, state_of, stops, wait_for,
-                     write)
+from support import (IDLE, PATIENCE, Case, after_earlier_child, command_line, is_running, python, read, rows, run,
+                     state_of, stops, until_running, wait_for, wait_for_text, write)
 from support.seccomp import refuse_signals
 
 TIMED_OUT = "exactfd: the time limit ran out"
@@ -17,7 +17,7 @@ class Limits(Case):
     def test_every_descendant_is_stopped_with_no_grace(self):
         result = run("--time-limit 1s --grace 1h --kill-after 1h 9=lock:lock",
                      "(setsid sleep 60 9<&- & echo $! > pids); sleep 60 & echo $$ $! >> pids; "
-                     "until test $(</proc/$!/comm) = sleep; do :; done; kill -STOP $!; exec sleep 60")
+                     f"{until_running('sleep')}; kill -STOP $!; exec sleep 60")
         pids = sorted(map(int, read("pids").split()))
         self.assertEqual((result.returncode, result.stderr.splitlines()[2:]), (124, [
             "  9=lock:lock: locked to the end", TIMED_OUT,
@@ -41,7 +41,7 @@ class Limits(Case):
 
     def test_one_that_is_forked_and_left_behind_gets_sigterm(self):
         result = run("--time-limit 1s --kill-after 1h",
-                     f"trap 'sleep 60 & until read a </proc/$!/comm; test $a = sleep; do :; done; exit' TERM; {IDLE}")
+                     f"trap 'sleep 60 & {until_running('sleep')}; exit' TERM; {IDLE}")
         self.assertEqual(stops(result.stderr), ["SIGTERM to bash", "SIGTERM to sleep"])
 
     def test_those_that_keep_forking_are_stopped(self):
@@ -53,7 +53,7 @@ class Limits(Case):
 
     def test_a_signal_cuts_the_wait_short(self):
         launcher = self.start("--time-limit 1s --kill-after 1h", f"trap 'echo term >> got' TERM; {IDLE}")
-        wait_for(lambda: os.path.exists("got") and read("got"))
+        wait_for_text("got")
         launcher.send_signal(signal.SIGTERM)
         self.assertEqual((launcher.wait(PATIENCE), read("got")), (124, "term\n"))
         self.assertEqual(stops(launcher.stderr.read()), ["SIGKILL to bash"])
@@ -79,9 +79,9 @@ class Limits(Case):
             {"pid": each, "name": "sleep", "refusal": "operation not permitted"} for each in others]))
 
     def test_an_earlier_child_and_its_children_are_left_alone(self):
-        shell = ["bash", "-c", '(sleep 0.3; sleep 60 & echo $! > late; wait) & echo $! > early; exec "$@"', "bash"]
-        line = command_line("--time-limit 1s --report report 1=inherit", ["sleep", "60"])
-        self.assertEqual(subprocess.run(shell + line, stdout=subprocess.DEVNULL, timeout=PATIENCE).returncode, 124)
+        line = after_earlier_child(command_line("--time-limit 1s --report report 1=inherit", ["sleep", "60"]),
+                                   "(sleep 0.3; sleep 60 & echo $! > late; wait)")
+        self.assertEqual(subprocess.run(line, stdout=subprocess.DEVNULL, timeout=PATIENCE).returncode, 124)
         self.assertTrue(is_running(self.pid_in("early")) and is_running(self.pid_in("late")))
         self.assertEqual(stops(read("report")), ["SIGTERM to sleep"])
 

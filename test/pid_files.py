@@ -7,7 +7,7 @@ import signal
 import socket
 import stat
 import unittest
-from support import IDLE, PATIENCE, Case, is_running, python, read, run, wait_for, write, write_program
+from support import IDLE, PATIENCE, Case, is_running, python, read, run, wait_for_sleep, write, write_program
 from support.seccomp import refuse_calls, refuse_signals
 
 MINE = "echo $$ | cmp - job.pid && echo mine"
@@ -131,7 +131,7 @@ class Removal(Case):
         for number in [signal.SIGTERM, signal.SIGKILL, signal.SIGSEGV]:
             launcher = self.start("--pid-file job.pid", "ulimit -c 0; exec sleep 60")
             pid = self.pid_in("job.pid")
-            wait_for(lambda: read(f"/proc/{pid}/comm") == "sleep\n")
+            wait_for_sleep(pid)
             os.kill(pid, number)
             self.assertEqual((launcher.wait(PATIENCE), os.listdir()), (128 + number, []))
             self.assertIn(f"(pid {pid}) was killed by {number.name}\n", launcher.stderr.read())

@@ -6,7 +6,7 @@ import os
 import subprocess
 import sys
 import unittest
-from support import PATIENCE, Case, read, run, write
+from support import PATIENCE, Case, read, run, until_running, write
 
 
 class Reports(Case):
@@ -16,7 +16,7 @@ class Reports(Case):
         result = run("--json --report report --grace 0s 0=read:in 1=append:log 2=same:1 3=capture:status "
                      "4=feed:in 5=lock:lock 6=read:/dev/null",
                      "echo $$ > command; read a; echo $a; echo ok >&3; cat <&4; exec 0<&- 1>&- 2>&- 4<&- 5<&- 6<&-; "
-                     "sleep 100 & echo $! > pid; until test $(</proc/$!/comm) = sleep; do :; done; exit 3")
+                     f"sleep 100 & echo $! > pid; {until_running('sleep')}; exit 3")
         holder = {"pid": self.pid_in("pid"), "name": "sleep", "descriptors": [3]}
         self.assertEqual((result.returncode, result.stderr), (3, ""))
         report = json.loads(read("report"))

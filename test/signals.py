@@ -2,14 +2,15 @@
 """Signals reach the command once, and the launcher lives to report."""
 import itertools
 import os
-import pty
 import random
 import signal
 import termios
 import time
 import unittest
-from support import PATIENCE, Case, command_line, is_running, python, read, run, state_of, wait_for, write
+from support import (PATIENCE, Case, command_line, is_running, python, read, run, state_of, wait_for, wait_for_sleep,
+                     write)
 from support.seccomp import refuse_signals
+from support.terminal import Terminal
 
 SLEEP = "ulimit -c 0; echo $$ > pid; exec sleep 60"
 PASSED_ON = [signal.SIGTERM, signal.SIGINT, signal.SIGHUP, signal.SIGQUIT, signal.SIGUSR1, signal.SIGUSR2]
@@ -25,17 +26,13 @@ def restore_all():
         signal.signal(number, signal.SIG_DFL)
 
 
-def exit_code_of(pid):
-    return os.waitstatus_to_exitcode(os.waitpid(pid, 0)[1])
-
-
 class Signals(Case):
     def test_a_signal_is_passed_on(self):
         for number in PASSED_ON:
             launcher = self.start("", SLEEP, preexec_fn=restore_all)
             pid = self.pid_in("pid")
             os.remove("pid")
-            wait_for(lambda: read(f"/proc/{pid}/comm") == "sleep\n")
+            wait_for_sleep(pid)
             launcher.send_signal(number)
             self.assertEqual(launcher.wait(PATIENCE), 128 + number)
             self.assertIn(f"was killed by {number.name}\n", launcher.stderr.read())
@@ -49,7 +46,7 @@ class Signals(Case):
         self.assertEqual(launcher.wait(PATIENCE), 128 + signal.SIGTERM)
 
     def test_that_message_cannot_hold_up_the_report(self):
-        _, terminal = [self.enterContext(open(fd)) for fd in pty.openpty()]
+        terminal = Terminal(self).device
         termios.tcflow(terminal, termios.TCOOFF)
         for block, options in [("leave_descendant('fills')", {}), ("leave_descendant('unblocks')", {}),
                                ("leave_descendant('jams')", {}), ("", dict(stderr=terminal))]:
@@ -70,21 +67,16 @@ class Signals(Case):
             self.assertNotIn(f"held by {os.path.basename(launcher.args[0])}", read("report"))
 
     def start_at_terminal(self, layout, command):
-        launcher, terminal = pty.fork()
-        if launcher == 0:
-            restore_all()
-            line = command_line(layout, command)
-            os.execv(line[0], line)
-        self.addCleanup(os.close, terminal)
-        return launcher, terminal
+        terminal = Terminal(self)
+        return terminal.start(command_line(layout, command)), terminal
 
     def test_ctrl_c_reaches_a_command_that_has_made_its_own_group(self):
         command = ["timeout", "8", "sh", "-c", "echo $$ > pid; exec sleep 6"]
         launcher, terminal = self.start_at_terminal("--stdio", command)
         pid = self.pid_in("pid")
-        wait_for(lambda: read(f"/proc/{pid}/comm") == "sleep\n")
-        os.write(terminal, b"\x03")
-        self.assertEqual(exit_code_of(launcher), 128 + signal.SIGINT)
+        wait_for_sleep(pid)
+        terminal.type("\x03")
+        self.assertEqual(launcher.wait(PATIENCE), 128 + signal.SIGINT)
 
     def test_a_typed_signal_comes_once_whatever_group_the_command_is_in(self):
         # Each lists who sent it what, up to a SIGUSR1. The terminal counts as 0.
@@ -107,19 +99,19 @@ class Signals(Case):
             if name == "command": os.wait()"""
         moves = {"pass": "terminal", "take_terminal()": "terminal", "os.setpgid(0, 0)": "launcher",
                  "os.setsid()": "launcher", "join_another()": "launcher"}
-        for (move, sender), (key, number) in itertools.product(moves.items(), [(b"\x03", 2), (b"\x1c", 3)]):
+        for (move, sender), (key, number) in itertools.product(moves.items(), [("\x03", 2), ("\x1c", 3)]):
             launcher, terminal = self.start_at_terminal("--stdio --grace 0s", python(script % move))
             pid, child = self.pid_in("command.pid"), self.pid_in("child.pid")
-            os.write(terminal, key)
+            terminal.type(key)
             wait_for(lambda: os.path.exists("command"))
             time.sleep(0.1)
             for each in [child, pid]:
                 os.kill(each, signal.SIGUSR1)
-            self.assertEqual(exit_code_of(launcher), 0)
+            self.assertEqual(launcher.wait(PATIENCE), 0)
             wait_for(lambda: not is_running(child))
 
             # A group that the command has only joined may be anyone's.
-            once = f"{number} {launcher if sender == 'launcher' else 0}\n"
+            once = f"{number} {launcher.pid if sender == 'launcher' else 0}\n"
             self.assertEqual({name: read(name) for name in os.listdir() if "." not in name},
                              {"command": once} | ({} if "join" in move else {"child": once}), move)
             for name in os.listdir():
@@ -131,8 +123,8 @@ class Signals(Case):
         launcher, terminal = self.start_at_terminal("--stdio --time-limit 10s", python(script))
         pid = self.pid_in("pid")
         wait_for(lambda: state_of(pid) == "T")
-        os.write(terminal, b"\x03")
-        self.assertEqual(exit_code_of(launcher), 128 + signal.SIGINT)
+        terminal.type("\x03")
+        self.assertEqual(launcher.wait(PATIENCE), 128 + signal.SIGINT)
 
     def test_the_command_ignores_what_its_caller_did_and_blocks_nothing(self):
         result = run("--stdio", ["cat", "/proc/self/status"], preexec_fn=ignore_some)
@@ -162,7 +154,7 @@ class Signals(Case):
             launcher = self.start(rng.choice(["", "3=capture:out"]), SLEEP, preexec_fn=draw_inheritance)
             pid = self.pid_in("pid")
             os.remove("pid")
-            wait_for(lambda: read(f"/proc/{pid}/comm") == "sleep\n")
+            wait_for_sleep(pid)
             launcher.send_signal(sent)
             self.assertEqual(launcher.wait(PATIENCE), 128 + sent, seed)
             self.assertIn(f"was killed by {sent.name}\n", launcher.stderr.read())

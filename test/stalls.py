@@ -6,7 +6,7 @@ import socket
 import subprocess
 import time
 import unittest
-from support import PATIENCE, Case, command_line, python, read, wait_for, write
+from support import PATIENCE, Case, after_earlier_child, command_line, python, read, wait_for, write
 
 HABITS = ["fills", "unblocks", "lets go", "ends its first thread", "keeps forking", "jams"]
 
@@ -63,13 +63,12 @@ class Stalls(Case):
         read_in_time = self.start_blocked("3=inherit:2", "fills")
 
         # These have no descendant, one that ends during the wait, a porter and an earlier child.
-        shell = ["bash", "-c", 'sleep 100 2>&- & echo $! > stranger; exec "$@"', "bash"]
+        with_child = after_earlier_child(command_line("3=inherit:2", python("fill(3)")))
         waiting = [self.start_blocked("3=inherit:2", "leaves"),
                    self.start_blocked("3=inherit:2", "leaves", "os.system('sleep 5 &')"),
                    self.start_blocked(capture[0], "leaves", f"os.system('sleep 5 &'); {capture[1]}"),
-                   self.enterContext(subprocess.Popen(shell + command_line("3=inherit:2", python("fill(3)")),
-                                                      stderr=subprocess.PIPE, text=True))]
-        self.pid_in("stranger")
+                   self.enterContext(subprocess.Popen(with_child, stderr=subprocess.PIPE, text=True))]
+        self.pid_in("early")
         self.addCleanup(os.remove, "stay")
         self.wait_for_commands(7)
 

@@ -6,7 +6,8 @@ import random
 import signal
 import subprocess
 import unittest
-from support import IDLE, PATIENCE, Case, command_line, is_running, python, read, rows, run, stops, wait_for, write
+from support import (IDLE, PATIENCE, Case, after_earlier_child, command_line, is_running, python, read, rows, run,
+                     stops, until_written, wait_for, wait_for_text, write)
 from support.seccomp import refuse_signals
 
 STOP = "--holders stop --grace 200ms"
@@ -14,7 +15,7 @@ STOP = "--holders stop --grace 200ms"
 
 def leave(script):
     """A line for bash that leaves a shell behind, which runs `script` and then idles."""
-    return f"({script}; echo $BASHPID > pid; {IDLE}) & until test -s pid; do sleep 0.01; done"
+    return f"({script}; echo $BASHPID > pid; {IDLE}) & {until_written('pid')}"
 
 
 class Stops(Case):
@@ -31,10 +32,9 @@ class Stops(Case):
         log = self.enterContext(open("log", "w"))
         outsider = self.enterContext(subprocess.Popen(["sleep", "60"], stdout=log))
         self.addCleanup(outsider.kill)
-        shell = ["bash", "-c", 'sleep 60 & echo $! > early; exec "$@"', "bash"]
         line = command_line(f"{STOP} --kill-after 200ms --report report 5=inherit:1",
                             "sleep 60 5>&- & echo $! > daemon; trap '' TERM; sleep 60 & exit 3")
-        self.assertEqual(subprocess.run(shell + line, stdout=log, timeout=PATIENCE).returncode, 3)
+        self.assertEqual(subprocess.run(after_earlier_child(line), stdout=log, timeout=PATIENCE).returncode, 3)
         self.assertTrue(all(map(is_running, [outsider.pid, self.pid_in("early"), self.pid_in("daemon")])))
         self.assertEqual(stops(read("report")), ["SIGKILL to sleep, which held 5"])
 
@@ -52,7 +52,7 @@ class Stops(Case):
                     write(f"pid{index}", str(os.getpid()))
                     for _ in range(600): time.sleep(0.1)
                     os._exit(0)
-                wait_for(lambda: os.path.exists(f"pid{index}") and os.path.getsize(f"pid{index}"))"""
+                wait_for_text(f"pid{index}")"""
         for seed in range(4):
             rng = random.Random(seed)
             drawn = [(rng.choice(["exits", "lets go", "stays"]), sorted(rng.sample(range(3, 7), rng.randrange(4))))
@@ -93,10 +93,10 @@ class Stops(Case):
     def test_one_signal_ends_the_grace_and_another_the_wait(self):
         launcher = self.start("--holders stop --grace 1h --kill-after 1h 3=capture:out",
                               leave("trap 'echo term >&3' TERM") + "; echo $$ > command")
-        command = int(wait_for(lambda: os.path.exists("command") and read("command")))
+        command = int(wait_for_text("command"))
         wait_for(lambda: not os.path.exists(f"/proc/{command}"))
         launcher.send_signal(signal.SIGTERM)
-        wait_for(lambda: read("out"))
+        wait_for_text("out")
         with self.assertRaises(subprocess.TimeoutExpired):
             launcher.wait(0.5)
         launcher.send_signal(signal.SIGTERM)

@@ -1,63 +1,29 @@
 #!/usr/bin/env python3
 """Runs at a terminal, under a shell that has job control."""
-import fcntl
 import itertools
 import os
-import pty
-import select
 import shlex
 import signal
-import subprocess
-import termios
 import unittest
-from support import Case, command_line, python, read, state_of, wait_for
-
-
-def take_terminal():
-    fcntl.ioctl(0, termios.TIOCSCTTY, 0)
-    for number in [signal.SIGINT, signal.SIGQUIT, signal.SIGTSTP, signal.SIGTTIN, signal.SIGTTOU]:
-        signal.signal(number, signal.SIG_DFL)
+from support import Case, command_line, python, state_of, until_written, wait_for, wait_for_text
+from support.terminal import Terminal
 
 
 def line(layout, command):
     return shlex.join(command_line(layout, command))
 
 
-class Session:
+class Session(Terminal):
     """bash at a new terminal. `wait` returns when a job is suspended too, with 128 plus the signal."""
 
     def __init__(self, case, script):
-        os.mkdir(folder := f"session{len(os.listdir())}")
-        self.folder, self.screen = folder, ""
-        self.keyboard, self.terminal = pty.openpty()
-        self.shell = subprocess.Popen(["bash", "-c", f"set -m; ulimit -c 0; {script}\nsleep 60"], cwd=folder,
-                                      stdin=self.terminal, stdout=self.terminal, stderr=self.terminal,
-                                      start_new_session=True, preexec_fn=take_terminal)
-        case.addCleanup(self.close)
-
-    def close(self):
-        for pid in map(int, filter(str.isdigit, os.listdir("/proc"))):
-            try:
-                if os.getsid(pid) == self.shell.pid:
-                    os.kill(pid, signal.SIGKILL)
-            except ProcessLookupError:
-                pass
-        self.shell.wait()
-        os.close(self.keyboard)
-        os.close(self.terminal)
-
-    def type(self, text):
-        os.write(self.keyboard, text.encode())
+        super().__init__(case)
+        self.folder = f"session{len(os.listdir())}"
+        os.mkdir(self.folder)
+        self.start(["bash", "-c", f"set -m; ulimit -c 0; {script}\nsleep 60"], cwd=self.folder)
 
     def file(self, name):
-        """Waits for a file to have something in it."""
-        path = f"{self.folder}/{name}"
-        return wait_for(lambda: os.path.exists(path) and read(path)).strip()
-
-    def shown(self):
-        while select.select([self.keyboard], [], [], 0.1)[0]:
-            self.screen += os.read(self.keyboard, 65536).decode()
-        return self.screen
+        return wait_for_text(f"{self.folder}/{name}").strip()
 
 
 THEN_WAIT = "& wait $!; echo $? $(flock -n lock echo free) > result"
@@ -137,7 +103,7 @@ class Prompts(Case):
     def test_fg_lets_any_other_prompt_go_on_too(self):
         for layout, command in [("--time-limit 1h", ASK), ("", f"trap : TTIN; ({ASK}); true"),
                                 ("--grace 1h 3=capture:out", f"(while kill -0 $$; do sleep 0.01; done; {ASK}) &")]:
-            session = Session(self, f"{line(layout, command)} & until test -s pid; do sleep 0.01; done; sleep 0.3; "
+            session = Session(self, f"{line(layout, command)} & {until_written('pid')}; sleep 0.3; "
                                     "fg; echo $? > result")
             session.type("yes\n")
             self.assertEqual([session.file("answer"), session.file("result")], ["yes", "0"], command)

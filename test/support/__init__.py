@@ -22,6 +22,21 @@ def command_line(layout, command):
     return [PROGRAM, "run", *words, "--", *(["bash", "-c", command] if isinstance(command, str) else command)]
 
 
+def after_earlier_child(line, child="sleep 100 2>&-"):
+    """Has bash start `child`, put its ID in the file early, and exec `line`. So the launcher begins with a child."""
+    return ["bash", "-c", f'{child} & echo $! > early; exec "$@"', "bash", *line]
+
+
+def until_written(name):
+    """A line for a shell that waits for a file to have something in it."""
+    return f"until test -s {name}; do sleep 0.01; done"
+
+
+def until_running(program, pid="$!"):
+    """A line for a shell that waits, with no child of its own, for a process to exec `program`."""
+    return f'until read name </proc/{pid}/comm; test "$name" = {program}; do :; done'
+
+
 def run(layout, command, **options):
     """Runs a command, which is a line for bash or a list of words."""
     streams = dict(stdin=subprocess.DEVNULL, stdout=subprocess.PIPE, stderr=subprocess.PIPE)
@@ -50,6 +65,16 @@ def wait_for(condition):
         assert time.monotonic() < deadline, "gave up waiting"
         time.sleep(0.005)
     return result
+
+
+def wait_for_text(name):
+    """Waits for a file to have something in it, and returns that."""
+    return wait_for(lambda: os.path.exists(name) and read(name))
+
+
+def wait_for_sleep(pid):
+    """Waits for a process to exec sleep."""
+    wait_for(lambda: read(f"/proc/{pid}/comm") == "sleep\n")
 
 
 def read(name):
@@ -99,7 +124,7 @@ class Case(unittest.TestCase):
 
     def pid_in(self, name):
         """Waits for a process to write its ID in a file, and kills it when the test ends."""
-        pid = int(wait_for(lambda: os.path.exists(name) and read(name)))
+        pid = int(wait_for_text(name))
         handle = os.pidfd_open(pid)
         self.addCleanup(kill_and_close, handle)
         return pid

@@ -5,7 +5,7 @@ import signal
 import socket
 import threading
 import time
-from support import wait_for, write
+from support import wait_for, wait_for_text, write
 from support.faults import block_on
 from support.habits import leave_descendant
 from support.jamming import fill, jam, jam_all, start_jammer
