@@ -64,6 +64,6 @@ test "an input isn't truncated though opening it to write changes its inode" {
   }
 }
 
-test "nor is the command" {
+test "the command isn't truncated though opening it to write changes its inode" {
   expect refusal([], "job") == "--report job would truncate the same file as the command job"
 }

@@ -67,7 +67,7 @@ test "a file that's removed while the run gets ready is made again" {
   expect PidFiles.text() == "42\n"
 }
 
-test "one that's made or replaced meanwhile wasn't compared with the inputs, so it's refused" {
+test "a file that's made or replaced while the run gets ready wasn't compared, so it's refused" {
   if each(true, false) { _ = PidFiles.replace_with("7\n") }
   place = find("job.pid")
   _ = PidFiles.replace_with("precious")
@@ -75,7 +75,7 @@ test "one that's made or replaced meanwhile wasn't compared with the inputs, so 
   expect PidFiles.text() == "precious"
 }
 
-test "so is a new one that loses its name" {
+test "a new file that loses its name is refused" {
   PidFiles.has_name.answer_next(false)
   expect find("job.pid").write(42) fails Failure {
     message: "--pid-file job.pid: it was replaced while being written",
@@ -94,7 +94,7 @@ test "a file whose close fails doesn't keep the pid of a command that never star
   expect PidFiles.text() is none
 }
 
-test "it's only removed if it holds just the line" {
+test "the file is only removed if it holds just the line" {
   file = find("job.pid").write(42)
   text = each("42\n", "", "4", "42", "42\n\n", "42\n43\n", "421\n", "142\n", "43\n", "42\r\n")
   _ = PidFiles.replace_with(text)

@@ -70,13 +70,13 @@ class Holders(Case):
         result = run("--grace 200ms 1=capture:/dev/null", f"yes & {until_running('yes')}")
         self.assertRegex(rows(result.stderr)[1], r"still held by yes \(pid \d+\) as 1")
 
-    def test_nor_can_a_holder_that_keeps_changing_its_id(self):
+    def test_a_holder_that_keeps_changing_its_id_cannot_delay_the_report(self):
         # It hops until its pipe is closed, which kills it.
         script = "import os\nwhile True:\n  if os.fork(): os._exit(0)\n  os.write(3, b'.')"
         result = run("--grace 200ms --stdio 2=write:errors 3=capture:/dev/null", [sys.executable, "-c", script])
         self.assertIn("was cut off while still open\n    still held by", result.stderr)
 
-    def test_nor_can_a_holder_that_jams_a_pipe(self):
+    def test_a_holder_that_jams_a_pipe_cannot_delay_the_report(self):
         script = ("write('pid', str(start_jammer(3, sent=%r, is_reader=%r))); time.sleep(0.5); "
                   "os.write(5, b'last words')")
         runs = []
@@ -127,7 +127,7 @@ class Holders(Case):
         self.pid_in("pid")
         self.assertIsNone(launcher.poll())
 
-    def test_nor_an_inherited_socket(self):
+    def test_the_launcher_does_not_hold_an_inherited_socket_itself(self):
         near, far = socket.socketpair()
         with near, far:
             launcher = self.start("3=inherit:1", "echo $$ > pid; exec sleep 100 3>&-", stdout=far)

@@ -160,7 +160,7 @@ class Truncation(Case):
         result = run("--layout layout 2=write:./layout", "true")
         self.assertRefused(result, "2=write:./layout would truncate the same file as --layout layout")
 
-    def test_so_is_each_layout_file_and_a_command_on_the_path(self):
+    def test_each_layout_file_and_a_command_on_the_path_are_inputs(self):
         os.mkdir("jobs")
         texts = {"jobs/job": "#!/bin/sh\n", "first": "0=read:/dev/null\n", "second": "3=same:0\n"}
         for name, text in texts.items():
@@ -191,7 +191,7 @@ class Truncation(Case):
         self.assertRefused(result, "1=write:/dev/stdin: operation not permitted")
         self.assertFalse(os.path.exists("ran"))
 
-    def test_and_leaves_the_other_outputs_alone(self):
+    def test_an_output_that_cannot_be_truncated_leaves_the_others_alone(self):
         write("out", "precious")
         result = run("1=write:out 3=write:/dev/stdin", "touch ran", stdin=self.sealed_file())
         self.assertRefused(result, "3=write:/dev/stdin: operation not permitted")

@@ -96,20 +96,20 @@ class Locks(Case):
     def test_a_lock_does_not_create_a_missing_input(self):
         self.assertRefused(run("0=read:data 9=lock:data", "true"), "0=read:data: no such file or directory")
 
-    def test_nor_one_that_it_names_another_way(self):
+    def test_a_lock_does_not_create_a_missing_input_by_another_name(self):
         write("out", "precious")
         result = run("0=read:./data 1=write:out 9=lock:data", ["cat"])
         self.assertRefused(result, "0=read:./data: no such file or directory")
         self.assertEqual((os.listdir(), read("out")), (["out"], "precious"))
 
-    def test_nor_one_that_a_link_leads_to(self):
+    def test_a_lock_does_not_create_a_missing_input_through_a_link(self):
         os.symlink("data", "link")
         for kind, (name, other) in itertools.product(["read", "update", "feed"], [("data", "link"), ("link", "data")]):
             result = run(f"0={kind}:{name} 9=shared-lock:{other}", "true")
             self.assertRefused(result, f"0={kind}:{name}: no such file or directory")
             self.assertEqual(os.listdir(), ["link"])
 
-    def test_nor_one_that_the_last_holder_removed(self):
+    def test_a_lock_does_not_create_an_input_that_the_last_holder_removed(self):
         with self.hold("data"):
             launcher = self.start_waiting("0=read:./data 9=lock:data", "true", "data")
             os.remove("data")
@@ -129,7 +129,7 @@ class Locks(Case):
             os.rename("edited", "layout")
         self.assertEqual((launcher.wait(PATIENCE), read("layout")), (125, "9=lock:lock\n# precious\n"))
 
-    def test_and_a_new_output_is_not_taken_for_its_old_self(self):
+    def test_a_new_output_is_not_taken_for_a_layout_file_that_was_replaced(self):
         # Most file systems would give the output the inode that was just freed.
         write("layout", "9=lock:lock\n")
         with self.hold("lock"):

@@ -27,7 +27,7 @@ class Writing(Case):
             self.assertEqual((result.returncode, result.stdout), (3, "mine\n"))
             self.assertFalse(os.path.exists("job.pid"))
 
-    def test_it_is_the_pid_in_the_report_and_is_not_one_of_the_descriptors(self):
+    def test_the_file_has_the_reports_pid_and_is_not_one_of_the_descriptors(self):
         result = run("1=inherit --json --pid-file job.pid", "cat job.pid; ls /proc/$$/fd; true")
         self.assertEqual(result.stdout, f"{json.loads(result.stderr)['pid']}\n1\n")
 
@@ -63,11 +63,11 @@ class Refusals(Case):
         self.assertEqual((read("link"), os.path.exists("missing")), ("x\n", False))
         self.assertTrue(stat.S_ISFIFO(os.stat("pipe").st_mode))
 
-    def test_one_that_cannot_be_created(self):
+    def test_a_file_that_cannot_be_created_is_refused(self):
         self.assertNothingHappens("--pid-file no/job.pid", "--pid-file no/job.pid: no such file or directory")
         self.assertNothingHappens("--pid-file out/job.pid", "--pid-file out/job.pid: not a directory")
 
-    def test_one_that_cannot_be_wholly_written_is_left_as_it_was(self):
+    def test_an_old_file_that_cannot_be_wholly_written_is_left_as_it_was(self):
         write("job.pid", OLD)
         for hinder, reason in [(limit_size(0), "file too large"), (limit_size(1), "file too large"),
                                (lambda: refuse_calls("pwrite"), "operation not permitted"),
@@ -75,11 +75,11 @@ class Refusals(Case):
             self.assertNothingHappens("--pid-file job.pid", f"--pid-file job.pid: {reason}", preexec_fn=hinder)
             self.assertEqual(read("job.pid"), OLD)
 
-    def test_and_a_new_one_is_not_left_behind(self):
+    def test_a_new_file_that_cannot_be_wholly_written_is_not_left_behind(self):
         self.assertNothingHappens("--pid-file job.pid", "--pid-file job.pid: file too large", preexec_fn=limit_size(1))
         self.assertFalse(os.path.exists("job.pid"))
 
-    def test_it_cannot_be_a_file_of_the_layout_or_the_report(self):
+    def test_the_pid_file_cannot_be_a_file_of_the_layout_or_the_report(self):
         write("data", "precious")
         os.link("data", "link")
         kinds = ["read", "update", "feed", "write", "append", "capture", "lock", "shared-lock"]
@@ -92,12 +92,12 @@ class Refusals(Case):
                                       stdin=self.enterContext(open("data", mode)))
         self.assertEqual(read("data"), "precious")
 
-    def test_even_one_that_the_run_creates(self):
+    def test_the_pid_file_cannot_be_another_file_that_the_run_creates(self):
         for name, other in [("a", "3=capture:a"), ("b", "3=lock:b"), ("c", "--report c")]:
             self.assertNothingHappens(f"--pid-file ./{name} {other}",
                                       f"--pid-file ./{name} would truncate the same file as {other}")
 
-    def test_nor_the_command_its_interpreter_or_a_layout_file(self):
+    def test_the_pid_file_cannot_be_the_command_its_interpreter_or_a_layout_file(self):
         texts = {"job": "#!./shell\n", "shell": "#!/bin/sh\n", "layout": "0=read:/dev/null\n"}
         for name, text in texts.items():
             write_program(name, text)
@@ -106,7 +106,7 @@ class Refusals(Case):
                                f"--pid-file {name} would truncate the same file as {label}")
         self.assertEqual({name: read(name) for name in texts}, texts)
 
-    def test_nor_standard_error(self):
+    def test_the_pid_file_cannot_be_standard_error(self):
         for report in ["", "--report report"]:
             write("log", "earlier\n")
             result = run(f"--pid-file log {report}", "true", stderr=self.enterContext(open("log", "a")))
@@ -136,11 +136,11 @@ class Removal(Case):
             self.assertEqual((launcher.wait(PATIENCE), os.listdir()), (128 + number, []))
             self.assertIn(f"(pid {pid}) was killed by {number.name}\n", launcher.stderr.read())
 
-    def test_it_stays_while_orphans_end(self):
+    def test_the_file_stays_while_orphans_end(self):
         result = run("1=inherit --pid-file job.pid", f"(sleep 0.05 &); (exit 4 &); sleep 0.3; {MINE}")
         self.assertEqual((result.returncode, result.stdout), (0, "mine\n"))
 
-    def test_it_goes_before_the_pid_is_free(self):
+    def test_the_file_goes_before_the_pid_is_free(self):
         for _ in range(30):
             launcher = self.start("--pid-file job.pid", ["sleep", "60"])
             pid = self.pid_in("job.pid")
@@ -150,7 +150,7 @@ class Removal(Case):
             self.assertFalse(os.path.exists("job.pid"))
             self.assertEqual(launcher.wait(PATIENCE), 137)
 
-    def test_that_waits_neither_for_the_grace_nor_for_stopping_the_others(self):
+    def test_removal_waits_neither_for_the_grace_nor_for_stopping_the_others(self):
         job = "test -s job.pid || exit 9; trap '' TERM; (while test -e job.pid; do sleep 0.05; done; echo gone) &"
         for options, rest, code in [("--grace 1h --holders fail", "", 0),
                                     ("--grace 0s --holders stop --kill-after 1h", "", 0),
@@ -158,12 +158,12 @@ class Removal(Case):
             result = run(f"--stdio --pid-file job.pid {options}", f"{job} {rest}")
             self.assertEqual((result.returncode, result.stdout), (code, "gone\n"))
 
-    def test_it_stays_while_the_command_is_being_stopped(self):
+    def test_the_file_stays_while_the_command_is_being_stopped(self):
         result = run("1=inherit --pid-file job.pid --time-limit 1s --kill-after 1h",
                      f"trap 'sleep 0.3; {MINE}; exit' TERM; {IDLE}")
         self.assertEqual((result.returncode, result.stdout, os.listdir()), (124, "mine\n", []))
 
-    def test_and_if_it_survives_or_the_launcher_is_killed(self):
+    def test_the_file_stays_if_the_command_survives_or_the_launcher_is_killed(self):
         survived = self.start("--pid-file a --time-limit 1s --kill-after 0s", ["sleep", "60"],
                               preexec_fn=lambda: refuse_signals(signal.SIGTERM))
         killed = self.start("--pid-file b", "kill -KILL $PPID; exec sleep 60")
@@ -171,7 +171,7 @@ class Removal(Case):
         self.assertEqual((survived.wait(PATIENCE), killed.wait(PATIENCE)), (124, -signal.SIGKILL))
         self.assertEqual([read(name) for name in "ab"], [f"{pid}\n" for pid in pids if is_running(pid)])
 
-    def test_it_goes_if_the_exec_or_the_truncating_fails(self):
+    def test_the_file_goes_if_the_exec_or_the_truncating_fails(self):
         write_program("damaged", "\0")
         self.assertRefused(run("--pid-file job.pid", ["./damaged"]), "./damaged: exec format error", 126)
         self.assertEqual(os.listdir(), ["damaged"])
@@ -189,7 +189,7 @@ class Removal(Case):
             self.assertEqual((result.returncode, "pid_file_error" in json.loads(result.stderr), os.path.lexists(name)),
                              (0, False, stays), change)
 
-    def test_nor_is_a_folder_that_has_gone(self):
+    def test_it_is_no_error_if_the_files_folder_has_gone(self):
         for change in ["rm -r run", "rm -r run; touch run"]:
             os.mkdir("run")
             self.assertNotIn("pid_file_error", json.loads(run("--json --pid-file run/job.pid", change).stderr))
@@ -201,7 +201,7 @@ class Removal(Case):
         self.pid_in("holder")
         self.assertEqual(result.returncode, 0)
 
-    def test_if_it_cannot_be_removed_the_reason_is_given_and_the_exit_code_is_unchanged(self):
+    def test_if_the_file_cannot_be_removed_the_reason_is_given_and_the_exit_code_is_unchanged(self):
         line = "the --pid-file couldn't be removed: operation not permitted"
         cannot_remove = dict(preexec_fn=lambda: refuse_calls("unlink"))
         result = run("--pid-file job.pid --holders fail", "true", **cannot_remove)

@@ -42,7 +42,7 @@ class Reports(Case):
             self.assertRefused(result, f"--report link would truncate the same file as {declaration}")
         self.assertEqual(read("data"), "precious")
 
-    def test_nor_the_command_or_any_layout_file(self):
+    def test_the_report_cannot_overwrite_the_command_or_any_layout_file(self):
         texts = {"script": "#!/bin/sh\n", "first": "0=read:/dev/null\n", "second": "1=same:0\n"}
         for name, text in texts.items():
             write(name, text)
@@ -57,7 +57,7 @@ class Reports(Case):
         self.assertRefused(run("--report /dev/full", "true"),
                            "the report was lost: --report /dev/full: no space left on device")
 
-    def test_it_waits_for_room_in_a_standard_error_that_was_left_non_blocking(self):
+    def test_the_report_waits_for_room_in_a_standard_error_that_was_left_non_blocking(self):
         launcher = self.start("1=inherit:2", "dd if=/dev/zero oflag=nonblock count=1000 2>/dev/null; true")
         with self.assertRaises(subprocess.TimeoutExpired):
             launcher.wait(0.5)
@@ -117,7 +117,7 @@ class SharedWithStandardError(Case):
             written = written.removeprefix("old\n")
             self.assertEqual((code, written.splitlines()[0]), expected, (flags, options))
 
-    def test_or_if_the_command_stops_standard_error_from_appending(self):
+    def test_output_survives_if_the_command_stops_standard_error_from_appending(self):
         script = "import fcntl; fcntl.fcntl(2, fcntl.F_SETFL, 0); print('result')"
         code = self.run_with_log("1=write:log 2=inherit", [sys.executable, "-c", script], os.O_WRONLY | os.O_APPEND)
         self.assertEqual((code, read("log")[:15]), (0, "result\nexactfd:"))

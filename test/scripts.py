@@ -95,7 +95,7 @@ class Interpreters(ScriptCase):
             self.assertEqual((os.path.getsize("mysh"), read("out")), (size, "old\n"))
             self.assertRefused(result, "3=write:mysh would truncate the same file as the interpreter ./mysh")
 
-    def test_each_one_in_the_longest_chain_is_by_any_name_and_for_any_output(self):
+    def test_each_interpreter_of_the_longest_chain_is_an_input_by_any_name_and_for_any_output(self):
         chain = ["job", *"abcd", "mysh"]
         for name, interpreter in zip(chain, chain[1:]):
             write_program(name, f"#!{interpreter}-named\n")

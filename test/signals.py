@@ -37,7 +37,7 @@ class Signals(Case):
             self.assertEqual(launcher.wait(PATIENCE), 128 + number)
             self.assertIn(f"was killed by {number.name}\n", launcher.stderr.read())
 
-    def test_one_that_cannot_be_passed_on_is_told_at_once(self):
+    def test_a_signal_that_cannot_be_passed_on_is_told_at_once(self):
         launcher = self.start("", SLEEP, preexec_fn=lambda: refuse_signals(signal.SIGUSR1))
         self.pid_in("pid")
         launcher.send_signal(signal.SIGUSR1)
@@ -45,7 +45,7 @@ class Signals(Case):
         launcher.send_signal(signal.SIGTERM)
         self.assertEqual(launcher.wait(PATIENCE), 128 + signal.SIGTERM)
 
-    def test_that_message_cannot_hold_up_the_report(self):
+    def test_the_message_that_a_signal_was_not_passed_on_cannot_hold_up_the_report(self):
         terminal = Terminal(self).device
         termios.tcflow(terminal, termios.TCOOFF)
         for block, options in [("leave_descendant('fills')", {}), ("leave_descendant('unblocks')", {}),

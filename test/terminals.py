@@ -45,7 +45,7 @@ class Prompts(Case):
         self.assertEqual(session.file("result"), "124 free")
         self.assertIn("the time limit ran out", session.shown())
 
-    def test_nor_does_a_grandchilds_hold_up_the_report(self):
+    def test_a_grandchilds_prompt_does_not_hold_up_the_report(self):
         session = Session(self, f"{line('3=capture:out', '(sleep 0.3; read x </dev/tty) &')} {THEN_WAIT}")
         self.assertEqual(session.file("result"), "0 free")
         self.assertIn("still held by bash", session.shown())
@@ -59,7 +59,7 @@ class Prompts(Case):
                 self.assertEqual(session.file("result"), "124 free", name)
                 self.assertIn("the time limit ran out", session.shown())
 
-    def test_nor_the_report_once_the_command_has_ended(self):
+    def test_no_use_of_the_terminal_postpones_the_report_once_the_command_has_ended(self):
         outcomes = {"name": ("0 free", "still held by"), "fail": ("123 free", "still held by"),
                     "stop": ("0 free", "which held 3")}
         for name, touch in TOUCHES.items():
@@ -74,7 +74,7 @@ class Prompts(Case):
                 self.assertEqual(session.file("result"), outcomes[policy][0], (name, policy))
                 self.assertIn(outcomes[policy][1], session.shown())
 
-    def test_nor_does_a_feed_from_the_terminal_or_a_capture_to_it(self):
+    def test_a_feed_from_the_terminal_or_a_capture_to_it_does_not_postpone_the_time_limit(self):
         layout = "0=feed:/dev/tty 1=capture:/dev/tty 9=lock:lock --time-limit 1s"
         fed, captured = [Session(self, f"stty tostop; {line(layout, command)} {THEN_WAIT}")
                          for command in ["cat", "echo hi; sleep 60"]]
@@ -90,7 +90,7 @@ class Prompts(Case):
             self.assertEqual([session.file(name) for name in ["first", "answer", "result"]],
                              [code, "yes", "0"], command)
 
-    def test_and_does_so_again_if_it_is_continued_in_the_background(self):
+    def test_a_prompt_suspends_the_job_again_if_it_is_continued_in_the_background(self):
         # They're continued in turn, since the SIGCONT of `bg` can cancel the next prompt's signal.
         session = Session(self, f"{line('', ASK)} & echo $! > launcher")
         launcher, pid = int(session.file("launcher")), int(session.file("pid"))
@@ -100,7 +100,7 @@ class Prompts(Case):
             wait_for(lambda: state_of(launcher) == "S")
             os.kill(pid, signal.SIGCONT)
 
-    def test_fg_lets_any_other_prompt_go_on_too(self):
+    def test_fg_lets_a_prompt_go_on_though_the_launcher_kept_running(self):
         for layout, command in [("--time-limit 1h", ASK), ("", f"trap : TTIN; ({ASK}); true"),
                                 ("--grace 1h 3=capture:out", f"(while kill -0 $$; do sleep 0.01; done; {ASK}) &")]:
             session = Session(self, f"{line(layout, command)} & {until_written('pid')}; sleep 0.3; "

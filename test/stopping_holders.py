@@ -18,7 +18,7 @@ def leave(script):
     return f"({script}; echo $BASHPID > pid; {IDLE}) & {until_written('pid')}"
 
 
-class Stops(Case):
+class StoppingHolders(Case):
     def test_last_words_are_saved_and_the_next_run_gets_the_lock(self):
         result = run(f"{STOP} --kill-after 1h 1=capture:out 2=same:1 9=lock:lock",
                      leave("exec 7<&9 9<&-; trap 'sleep 0.2 && echo bye; exit' TERM") + "; echo hi")
@@ -112,7 +112,7 @@ class Stops(Case):
             f"exactfd: sent SIGTERM to bash (pid {pid}), which held 9",
             f"exactfd: bash (pid {pid}) survived, and a signal was refused: operation not permitted"]))
 
-    def test_so_does_a_capture_that_an_outsider_holds(self):
+    def test_a_capture_that_an_outsider_holds_gives_123(self):
         launcher = self.start(f"{STOP} --kill-after 1h 3=capture:out",
                               "echo $$ > pid; until test -e go; do sleep 0.01; done")
         self.enterContext(open(f"/proc/{self.pid_in('pid')}/fd/3", "w"))

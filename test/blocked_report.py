@@ -16,7 +16,7 @@ ELSEWHERE = ["3=inherit:1 --report /dev/stdout", "3=write:/dev/stdout --report /
 LOST = "exactfd: the report was lost: --report /dev/stdout: it was unfinished after 10s, and a descendant is still alive\n"
 
 
-class Stalls(Case):
+class BlockedReport(Case):
     def setUp(self):
         super().setUp()
         write("stay", "")
@@ -34,7 +34,7 @@ class Stalls(Case):
             launcher.wait(9)
         self.assertEqual(launcher.wait(16), 125)
 
-    def test_nor_can_any_descendant_on_any_route(self):
+    def test_no_descendant_can_hang_the_run_by_any_route_to_the_reports_pipe(self):
         runs = {case: self.start_blocked(*case) for case in itertools.product(TO_STANDARD_ERROR + ELSEWHERE, HABITS)}
         for habit in ["fills", "unblocks"]:
             _, far = map(self.enterContext, socket.socketpair())

@@ -13,7 +13,7 @@ if open_faults() < 0:
     sys.exit()
 
 
-class Blocked(Case):
+class BlockedFiles(Case):
     def test_a_blocked_reader_is_named_and_the_file_is_measured(self):
         write("in", "one\ntwo\n")
         launcher = self.start("0=read:in", python("os.read(0, 4); write('pid', str(block_on(0, os.readv))); exit(3)"))
@@ -68,7 +68,7 @@ class Blocked(Case):
                 self.assertIn(pid, [each["pid"] for each in named])
                 self.assertIn(report["openings"][0]["usage"]["type"], ["file", "lock", "feed"])
 
-    def test_nor_do_many_blocked_files(self):
+    def test_many_blocked_files_do_not_delay_the_report(self):
         script = "write('pid', ' '.join([str(block_on(fd, os.readv)) for fd in range(3, 63)]))"
         write("in", "text")
         launcher = self.start(["--grace=0s", "--report=report", *(f"{fd}=read:in" for fd in range(3, 63))],
@@ -85,7 +85,7 @@ class Blocked(Case):
         os.kill(pid, 9)
         self.assertEqual((launcher.wait(PATIENCE), read("run/data")), (0, "late"))
 
-    def test_nor_does_it_postpone_the_time_limit(self):
+    def test_a_capture_whose_file_is_blocked_does_not_postpone_the_time_limit(self):
         script = ("write('pid', str(block_on(os.open('data', os.O_WRONLY), os.writev))); os.write(3, b'late'); "
                   "time.sleep(60)")
         launcher, pid = self.start_in("run", "--time-limit 2s 3=capture:data", script)

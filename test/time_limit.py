@@ -13,7 +13,7 @@ from support.seccomp import refuse_signals
 TIMED_OUT = "exactfd: the time limit ran out"
 
 
-class Limits(Case):
+class TimeLimit(Case):
     def test_every_descendant_is_stopped_with_no_grace(self):
         result = run("--time-limit 1s --grace 1h --kill-after 1h 9=lock:lock",
                      "(setsid sleep 60 9<&- & echo $! > pids); sleep 60 & echo $$ $! >> pids; "
@@ -39,12 +39,12 @@ class Limits(Case):
         self.assertEqual((result.returncode, rows(result.stderr)), (124, ["1=capture:out: wrote 5 bytes"]))
         self.assertEqual(stops(result.stderr), ["SIGKILL to bash", "SIGKILL to sleep"])
 
-    def test_one_that_is_forked_and_left_behind_gets_sigterm(self):
+    def test_a_process_that_a_trap_forks_and_leaves_behind_gets_sigterm(self):
         result = run("--time-limit 1s --kill-after 1h",
                      f"trap 'sleep 60 & {until_running('sleep')}; exit' TERM; {IDLE}")
         self.assertEqual(stops(result.stderr), ["SIGTERM to bash", "SIGTERM to sleep"])
 
-    def test_those_that_keep_forking_are_stopped(self):
+    def test_descendants_that_keep_forking_are_stopped(self):
         for step in ["if os.fork(): os._exit(0)", "time.sleep(0.01 if os.fork() else 20)"]:
             script = (f"signal.signal(15, signal.SIG_IGN); end = time.time() + 20; os.fork() and time.sleep(20)\n"
                       f"while time.time() < end:\n  {step}")
@@ -94,17 +94,17 @@ class Limits(Case):
         report = json.loads(run("--json --holders fail --kill-after 1s", "true").stderr)
         self.assertEqual(report.keys() & {"timed_out", "stopped", "survivors"}, set())
 
-    def test_waiting_for_a_lock_does_not_count(self):
+    def test_waiting_for_a_lock_does_not_count_toward_the_limit(self):
         self.start("9=lock:lock", "touch ready; sleep 2")
         wait_for(lambda: os.path.exists("ready"))
         result = run("1=inherit 9=lock:lock --lock-wait 20s --time-limit 1s", "sleep 0.2; echo ran")
         self.assertEqual((result.returncode, result.stdout), (0, "ran\n"))
 
-    def test_nor_does_the_grace(self):
+    def test_the_grace_does_not_count_toward_the_limit(self):
         result = run("--time-limit 1s --grace 1h --holders fail 1=capture:out", "(sleep 1.5; echo late) &")
         self.assertEqual((result.returncode, read("out"), TIMED_OUT in result.stderr), (0, "late\n", False))
 
-    def test_nor_time_that_the_launcher_is_suspended_after_the_command_has_ended(self):
+    def test_a_command_that_ended_while_the_launcher_was_suspended_has_not_timed_out(self):
         launcher = self.start("--time-limit 1s", "echo $$ > pid; sleep 0.1; kill -STOP $PPID; sleep 0.1")
         pid = self.pid_in("pid")
         wait_for(lambda: state_of(pid) == "Z")

@@ -25,7 +25,7 @@ SCRIPT = """if True:
     {then}"""
 
 
-class Deadlines(Case):
+class StoppingOnTime(Case):
     def runs_stopped_on_time(self, layout, block, **options):
         """Yields a run for each way of stopping. If `block` suspends the launcher, it resumes just in time."""
         for index, (way, then) in enumerate(WAYS.items()):
@@ -53,7 +53,7 @@ class Deadlines(Case):
             self.assertEqual(len(launcher.stdout.read()), 100000)
             self.assertEqual(launcher.wait(PATIENCE), 124 if "--time-limit" in launcher.args else 0)
 
-    def test_a_message_that_cannot_be_written(self):
+    def test_a_message_that_cannot_be_written_does_not_postpone_stopping(self):
         block = "fill(3); os.set_blocking(3, True); ctypes.CDLL(None).sigqueue(os.getppid(), signal.SIGUSR1, 0)"
         for launcher, report in self.runs_stopped_on_time("3=inherit:2", block,
                                                           preexec_fn=lambda: refuse_signals(signal.SIGUSR1)):

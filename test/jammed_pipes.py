@@ -11,7 +11,7 @@ from support import PATIENCE, Case, python, read, rows, wait_for_text
 JAM_3 = "write('pid', str(jam('/dev/fd/3', lambda: os.write(3, b'x'))))"
 
 
-class Jams(Case):
+class JammedPipes(Case):
     def test_a_signal_is_still_passed_on(self):
         launcher = self.start("--grace 0s 3=capture:a", python(f"{JAM_3}; time.sleep(60)"))
         self.pid_in("pid")
@@ -37,7 +37,7 @@ class Jams(Case):
         os.kill(pid, signal.SIGKILL)
         self.assertEqual((launcher.stdout.read(), launcher.wait(PATIENCE)), ("late", 0))
 
-    def test_nor_can_a_jam_that_lets_a_trickle_through(self):
+    def test_a_jam_that_lets_a_trickle_through_cannot_delay_the_report(self):
         script = """if True:
             near, far = socket.socketpair()
             pid = start_jammer(3, (near, far))
