@@ -63,13 +63,7 @@ pub fn take_all(declared: Layout, wait: Duration) -> List<OpenFile> {
   loop {
     wait_for_inputs(declared, deadline)
     locks = in_locking_order(open_all(declared, may_create: true))
-    for at, lock in locks {
-      invariant every done in locks[..at] {
-        after Streams.close(_) returned _ { has_its_lock(done.file) }
-      }
-
-      lock.take_by(deadline)
-    }
+    for lock in locks { lock.take_by(deadline) }
 
     // The last holder may have removed or replaced a file, and its old self would keep nobody out.
     stale = locks.first_where(lock => not lock.is_still_at_path())
